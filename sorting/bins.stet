@@ -1,0 +1,99 @@
+// The hierarchy of bins, and the most precise bin that several destinations have in common.
+
+// A bin's position in its hierarchy.
+pub type Bin = Size
+
+// Manual review can take any piece, so it's the top of every hierarchy.
+pub const review = 0
+
+// A bin always comes after its parent, so there are no cycles.
+pub type Hierarchy { pub readonly parents: List<Bin> }
+  claim @parents.size > 0
+  claim every bin in 1..@parents.size { @parents[bin] < bin }
+
+// What some readings of an address have in common.
+pub type Agreement =
+  | no_reading
+  | exactly(Bin)      // All of them go to this bin.
+  | split_under(Bin)  // They go to several bins, and this is the lowest that has them all under it.
+
+pub fn Hierarchy.new() -> Hierarchy { Hierarchy { parents: [review] } }
+
+pub fn Hierarchy.add(edit self, parent: Bin) -> Bin {
+  require parent < @parents.size
+  claim @parents == old @parents + [parent] and result == @parents.size - 1
+
+  @parents.push(parent)
+  @parents.size - 1
+}
+
+// Whether `bin` is `ancestor` itself, or is somewhere below it.
+pub spec fn Hierarchy.is_under(self, bin: Int, ancestor: Int) -> Bool {
+  decreases bin
+  claim if result { ancestor <= bin }
+
+  bin == ancestor or (0 < bin < @parents.size and @is_under(@parents[bin], ancestor))
+}
+
+// Whether `narrow` is at least as precise as `broad`, and doesn't contradict it.
+pub spec fn Hierarchy.fits(self, narrow: Agreement, broad: Agreement) -> Bool {
+  match narrow {
+    :no_reading => true
+    :exactly(bin) => broad == narrow or (broad is :split_under(above) and @is_under(bin, above))
+    :split_under(bin) => broad is :split_under(above) and @is_under(bin, above)
+  }
+}
+
+proof fn Hierarchy.under_is_transitive(self, low: Int, middle: Int, high: Int) {
+  about @is_under(low, middle), @is_under(middle, high)
+  claim if @is_under(low, middle) and @is_under(middle, high) { @is_under(low, high) }
+}
+
+// Returns the lowest bin that has both `a` and `b` under it.
+pub fn Hierarchy.common_bin(self, a: Bin, b: Bin) -> Bin {
+  claim every other: Bin {
+    @is_under(result, other) == (@is_under(a, other) and @is_under(b, other))
+  }
+
+  var left = a, right = b
+  while left != right {
+    invariant every other: Bin {
+      (@is_under(left, other) and @is_under(right, other))
+        == (@is_under(a, other) and @is_under(b, other))
+    }
+
+    if left > right { left = @parents[left] } else { right = @parents[right] }
+  }
+
+  left
+}
+
+// Returns what two groups of readings have in common.
+pub fn Hierarchy.join(self, a: Agreement, b: Agreement) -> Agreement {
+  claim @fits(a, result) and @fits(b, result)
+  claim every other: Agreement {
+    @fits(result, other) == (@fits(a, other) and @fits(b, other))
+  }
+
+  left = a.bin() else return b
+  right = b.bin() else return a
+  if a == b { a } else { :split_under(@common_bin(left, right)) }
+}
+
+// Returns how many steps below manual review a bin is.
+pub fn Hierarchy.depth(self, bin: Bin) -> Int {
+  var at = bin, steps = 0
+  while at != review {
+    at = @parents[at]
+    steps += 1
+  }
+
+  steps
+}
+
+pub fn Agreement.bin(self) -> Bin? {
+  match self {
+    :no_reading => none
+    :exactly(bin) | :split_under(bin) => bin
+  }
+}

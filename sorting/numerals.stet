@@ -1,0 +1,110 @@
+// A number whose digits each have several candidates. Its readings can be too many to list, so
+// they're only ever searched by range.
+
+// Postal codes are numbers in base 36, whose digits are 0 to 9 and then A to Z.
+pub const code_radix = 36
+pub const house_radix = 10
+
+// These are the longest that fit in a Number.
+pub const max_code_size = 12
+pub const max_house_size = 18
+pub const max_number = 5_000_000_000_000_000_000
+
+pub type Radix = Int where 2 <= it <= 36
+pub type Digit = Int where 0 <= it < 36
+pub type Number = Int where 0 <= it <= max_number
+
+// A set of digits, with a bit for each.
+pub data Digits { bits: u64 }
+
+pub const no_digits = Digits { bits: 0 }
+pub const decimal_digits = Digits { bits: 0x3ff }
+pub const letters = Digits { bits: 0xf_ffff_fc00 }
+pub const all_digits = Digits { bits: 0xf_ffff_ffff }
+pub const even_digits = Digits { bits: 0x155 }
+pub const odd_digits = Digits { bits: 0x2aa }
+
+pub fn Digits.only(digit: Digit) -> Digits {
+  claim every other: Digit { result.has(other) == (other == digit) }
+
+  Digits { bits: u64(1) << digit }
+}
+
+pub fn Digits.has(self, digit: Digit) -> Bool { ((@bits >> digit) & 1) == 1 }
+
+pub fn Digits.union(self, other: Digits) -> Digits {
+  claim every digit: Digit { result.has(digit) == (@has(digit) or other.has(digit)) }
+
+  Digits { bits: @bits | other.bits }
+}
+
+pub fn Digits.meet(self, other: Digits) -> Digits {
+  claim every digit: Digit { result.has(digit) == (@has(digit) and other.has(digit)) }
+
+  Digits { bits: @bits & other.bits }
+}
+
+pub fn Digits.list(self) -> List<Digit> {
+  var found = List<Digit>()
+  for digit in 0..36 {
+    if @has(digit) { found.push(digit) }
+  }
+
+  found
+}
+
+// Returns the lowest digit of the set in from..radix.
+fn Digits.first_from(self, from: Digit, radix: Radix) -> Digit? {
+  claim if result is some(digit) { from <= digit < radix and @has(digit) }
+  claim every other: Digit {
+    if from <= other < radix and @has(other) { result is some(digit) and digit <= other }
+  }
+
+  digit = from + (@bits >> from).trailing_zeros()
+  if digit < radix { digit } else { none }
+}
+
+// Whether choosing one candidate for each place can give `number`. Leading zeros are allowed.
+pub spec fn spells(places: [Digits], radix: Radix, number: Int) -> Bool {
+  decreases places.size
+
+  last = places.last() else return number == 0
+  number >= 0
+    and last.has(number % radix)
+    and spells(places[..places.size - 1], radix, number / radix)
+}
+
+// Returns the lowest reading in low..=high whose last digit is one of `endings`. A numeral with no
+// places reads as 0, whatever the endings are.
+pub fn first_reading(
+  places: [Digits],
+  radix: Radix,
+  low: Number,
+  high: Number,
+  endings: Digits = all_digits,
+) -> Number? {
+  decreases places.size
+  claim if result is some(found) {
+    low <= found <= high
+      and spells(places, radix, found)
+      and (places.is_empty() or endings.has(found % radix))
+  }
+
+  claim every other: Number {
+    if low <= other <= high and spells(places, radix, other) and endings.has(other % radix) {
+      result is some(found) and found <= other
+    }
+  }
+
+  last = places.last() else return if low == 0 { 0 } else { none }
+  candidates = last.meet(endings)
+  lowest = try candidates.first_from(0, radix)
+
+  // The places before the last can stay as they are in `low`, unless the last has to carry.
+  without_carry = candidates.first_from(low % radix, radix)
+  lowest_prefix = low / radix + if without_carry is none { 1 } else { 0 }
+  prefix = try first_reading(places[..places.size - 1], radix, lowest_prefix, high / radix)
+  digit = if prefix == low / radix and without_carry is some(kept) { kept } else { lowest }
+  found = prefix * radix + digit
+  if found <= high { found } else { none }
+}

@@ -16,13 +16,24 @@ pub const all_numbers = Span { low: 0, high: numerals.max_number }
 pub const even_side = Span { low: 0, high: 0 }
 pub const odd_side = Span { low: 1, high: 1 }
 pub const both_sides = Span { low: 0, high: 1 }
-const no_numbers = Span { low: 1, high: 0 }
+
+// With these ends, the hull of this and another span is just that span.
+pub const no_numbers = Span { low: numerals.max_number, high: 0 }
+
+pub const nowhere = Region {
+  codes: no_numbers,
+  streets: no_numbers,
+  houses: no_numbers,
+  sides: no_numbers,
+}
 
 pub fn Span.only(number: Number) -> Span { Span { low: number, high: number } }
 
 pub fn Span.has(self, number: Int) -> Bool { @low <= number <= @high }
 
 pub fn Span.is_empty(self) -> Bool { @low > @high }
+
+spec fn Span.contains(self, other: Span) -> Bool { @low <= other.low and other.high <= @high }
 
 pub fn Span.meet(self, other: Span) -> Span {
   Span { low: max(@low, other.low), high: min(@high, other.high) }
@@ -70,11 +81,18 @@ pub fn Region.meet(self, other: Region) -> Region {
   }
 }
 
-// Returns a region that holds both.
+pub fn Region.overlaps(self, other: Region) -> Bool { @meet(other).first() is not none }
+
+pub spec fn Region.contains(self, other: Region) -> Bool {
+  @codes.contains(other.codes)
+    and @streets.contains(other.streets)
+    and @houses.contains(other.houses)
+    and @sides.contains(other.sides)
+}
+
+// Returns the smallest region that holds both.
 pub fn Region.hull(self, other: Region) -> Region {
-  claim every point: Point {
-    if @has(point) or other.has(point) { result.has(point) }
-  }
+  claim result.contains(self) and result.contains(other)
 
   Region {
     codes: @codes.hull(other.codes),

@@ -1,0 +1,160 @@
+// A tree over a plan's routes, which lets a search skip the groups that can't matter to it.
+//
+// Routes are stored as they were written. Cutting them into pieces that don't overlap would make
+// a lookup simpler, but n streets that cross m exceptions would then take n * m pieces.
+
+import ./bins { Agreement, Bin, Hierarchy }
+import ./numerals { Number }
+import ./regions { Region, Span }
+
+// Sends a region's addresses to a bin, or says that they don't exist if the bin is none.
+pub data Route { region: Region, priority: Number, bin: Bin?, line: Int }
+
+// What's true of every route in a group.
+pub data Summary { region: Region, priorities: Span, bins: Agreement, has_gaps: Bool }
+
+pub type Index = one(Route) | group(Summary, List<Index>)
+
+const group_size = 8
+
+const empty_summary = Summary {
+  region: regions.nowhere,
+  priorities: regions.no_numbers,
+  bins: :no_reading,
+  has_gaps: false,
+}
+
+pub spec fn Index.holds(self, route: Route) -> Bool {
+  match self {
+    :one(only) => only == route
+    :group(_, parts) => any part in parts { part.holds(route) }
+  }
+}
+
+pub spec fn Summary.describes(self, route: Route, hierarchy: Hierarchy) -> Bool {
+  @region.contains(route.region)
+    and @priorities.has(route.priority)
+    and if route.bin is some(bin) { hierarchy.fits(:exactly(bin), @bins) } else { @has_gaps }
+}
+
+// Whether every summary in the tree is true.
+pub spec fn Index.is_sound(self, hierarchy: Hierarchy) -> Bool {
+  :group(summary, parts) = self else return true
+  (every route: Route {
+    if @holds(route) { summary.describes(route, hierarchy) }
+  }) and every part in parts { part.is_sound(hierarchy) }
+}
+
+pub fn Index.build(
+  take routes: List<Route>,
+  hierarchy: Hierarchy,
+  by_street: Bool = false,
+) -> Index {
+  decreases routes.size
+  claim result.is_sound(hierarchy)
+  claim every route: Route { result.holds(route) == routes.has(route) }
+
+  if routes.size == 1 { return :one(routes[0]) }
+
+  // Levels take turns, so that a search is quick if it knows either the code or the street.
+  sorted = if by_street { routes.sorted_by(street_order) } else { routes.sorted_by(code_order) }
+  part_size = sorted.size.ceil_div(group_size)
+
+  var parts = List<Index>(), summary = empty_summary, done = 0
+  while done < sorted.size {
+    invariant 0 <= done <= sorted.size
+    invariant every route: Route {
+      parts.any(each => each.holds(route)) == sorted[..done].has(route)
+    }
+
+    end = min(done + part_size, sorted.size)
+    part = Index.build(copy sorted[done..end], hierarchy, not by_street)
+    summary = summary.merge(part.summary(), hierarchy)
+    parts.push(part)
+    done = end
+  }
+
+  :group(summary, parts)
+}
+
+fn code_order(route: Route) -> (Int, Int, Int, Int) {
+  region = route.region
+  (region.codes.low, region.codes.high, region.streets.high, region.houses.low)
+}
+
+fn street_order(route: Route) -> (Int, Int, Int, Int) {
+  region = route.region
+  (region.streets.high, region.codes.low, region.codes.high, region.houses.low)
+}
+
+pub fn Index.summary(self) -> Summary {
+  match self {
+    :one(route) => summary_of(route)
+    :group(summary, _) => summary
+  }
+}
+
+fn summary_of(route: Route) -> Summary {
+  Summary {
+    region: route.region,
+    priorities: Span.only(route.priority),
+    bins: if route.bin is some(bin) { :exactly(bin) } else { :no_reading },
+    has_gaps: route.bin is none,
+  }
+}
+
+fn Summary.merge(self, other: Summary, hierarchy: Hierarchy) -> Summary {
+  claim every route: Route {
+    if @describes(route, hierarchy) or other.describes(route, hierarchy) {
+      result.describes(route, hierarchy)
+    }
+  }
+
+  Summary {
+    region: @region.hull(other.region),
+    priorities: @priorities.hull(other.priorities),
+    bins: hierarchy.join(@bins, other.bins),
+    has_gaps: @has_gaps or other.has_gaps,
+  }
+}
+
+fn Summary.only_leads_to(self, bin: Bin?) -> Bool {
+  if bin is some(only) { @bins == :exactly(only) and not @has_gaps } else { @bins == :no_reading }
+}
+
+// Whether the route has one of these priorities, and sends part of `region` elsewhere than `bin`.
+pub spec fn Route.is_rival(self, region: Region, priorities: Span, bin: Bin?) -> Bool {
+  priorities.has(@priority) and @bin != bin and @region.overlaps(region)
+}
+
+pub fn Index.find_rival(self, region: Region, priorities: Span, bin: Bin?) -> Route? {
+  claim if result is some(rival) { @holds(rival) and rival.is_rival(region, priorities, bin) }
+  claim every hierarchy: Hierarchy {
+    if result is none and @is_sound(hierarchy) {
+      every route: Route {
+        if @holds(route) { not route.is_rival(region, priorities, bin) }
+      }
+    }
+  }
+
+  match self {
+    :one(route) => {
+      if priorities.has(route.priority) and route.bin != bin and route.region.overlaps(region) {
+        return route
+      }
+    }
+    :group(summary, parts) => {
+      if not summary.region.overlaps(region)
+          or summary.priorities.meet(priorities).is_empty()
+          or summary.only_leads_to(bin) {
+        return none
+      }
+
+      for part in parts {
+        if part.find_rival(region, priorities, bin) is some(rival) { return rival }
+      }
+    }
+  }
+
+  none
+}

@@ -1,0 +1,41 @@
+// A set of routes that never contradict each other, and the bin that it gives each address.
+
+import ./bins { Bin, Hierarchy }
+import ./index { Index, Route }
+import ./regions { Point, Span }
+
+pub type Routing { pub readonly hierarchy: Hierarchy, pub readonly tree: Index }
+  claim @tree.is_sound(@hierarchy)
+
+  // Rule 4.
+  claim every a: Route, b: Route, point: Point {
+    if @tree.holds(a) and @tree.holds(b) { not clash_at(a, b, point) }
+  }
+
+// Two routes that clash, and an address at which they do.
+pub data Clash { first: Route, second: Route, point: Point }
+
+pub spec fn clash_at(a: Route, b: Route, point: Point) -> Bool {
+  a.priority == b.priority and a.bin != b.bin and a.region.has(point) and b.region.has(point)
+}
+
+pub fn Routing.new(hierarchy: Hierarchy, routes: [Route]) -> Routing fails Clash {
+  claim if succeeds {
+    result.hierarchy == hierarchy
+      and every route: Route { result.tree.holds(route) == routes.has(route) }
+  }
+
+  // Rule 4: a refusal always shows a real clash.
+  claim if fails Clash { first, second, point } {
+    routes.has(first) and routes.has(second) and clash_at(first, second, point)
+  }
+
+  tree = Index.build(routes, hierarchy)
+  for first in routes {
+    second = tree.find_rival(first.region, Span.only(first.priority), first.bin) else continue
+    point = second.region.meet(first.region).first() else panic("a rival overlaps its region")
+    fail Clash { first, second, point }
+  }
+
+  Routing { hierarchy, tree }
+}

@@ -1,0 +1,162 @@
+// Reads the text of a sort plan. README.md describes it.
+
+import ./bins { Bin, Hierarchy }
+import ./index { Route }
+import ./numerals { Number }
+import ./regions { Region, Span }
+import ./spelling { Format }
+import ./words { Mistake, Words }
+
+pub type BinKind = manual_review | district | carrier
+pub data Label { name: Text, kind: BinKind }
+
+// A plan whose lines each make sense, but whose routes may still clash.
+pub data Draft {
+  format: Format,
+  hierarchy: Hierarchy,
+  labels: List<Label>,  // One for each bin.
+  bins_by_name: Map<Text, Bin>,
+  streets: Map<Text, Number>,  // By their keys, and numbered from 1.
+  routes: List<Route>,
+}
+
+pub data BadLine { line: Int, message: Text }
+
+// The number of every street that the plan doesn't name.
+pub const unnamed_street = 0
+
+pub fn parse(text: [u8]) -> Draft fails BadLine {
+  var draft: Draft? = none, line = 0
+  for bytes in (text.strip_prefix("\u{feff}") else text).split('\n') {
+    line += 1
+    {
+      var input = Words.new(bytes.utf8() else fail Mistake { message: "the line isn't UTF-8" })
+      if input.is_done() { continue }
+
+      if edit draft is some(begun) {
+        begun.add(edit input, line)
+      } else {
+        draft = Draft.begin(edit input)
+      }
+
+      input.demand_end()
+    } catch mistake {
+      fail BadLine { line, message: mistake.message }
+    }
+  }
+
+  draft else fail BadLine { line: 1, message: "the plan is empty" }
+}
+
+fn Draft.begin(edit input: Words) -> Draft fails Mistake {
+  input.demand("format")
+  format = Format.parse(input.next("a format")) else fail Mistake {
+    message: "a format has 1 to {numerals.max_code_size} places, and each is 9, A or X",
+  }
+
+  Draft {
+    format,
+    hierarchy: Hierarchy.new(),
+    labels: [Label { name: "review", kind: :manual_review }],
+    bins_by_name: Map.of_pairs([("review", bins.review)]),
+    streets: Map(),
+    routes: [],
+  }
+}
+
+fn Draft.add(edit self, edit input: Words, line: Int) fails Mistake {
+  match input.next("a statement") {
+    "district" => @add_bin(edit input, :district)
+    "carrier" => @add_bin(edit input, :carrier)
+    "route" => @add_route(edit input, line)
+    other => fail Mistake {
+      message: "expected `district`, `carrier` or `route`, but found `{other}`",
+    }
+  }
+}
+
+fn Draft.add_bin(edit self, edit input: Words, kind: BinKind) fails Mistake {
+  name = input.next("a name")
+  if name.is_blank() { fail Mistake { message: "a bin's name can't be blank" } }
+  if name == "nowhere" or @bins_by_name.has(name) {
+    fail Mistake { message: "the name `{name}` is taken" }
+  }
+
+  var parent: Bin = bins.review
+  if input.accept("in") {
+    parent = @bin_named(input.next("a district"))
+    label = @labels[parent]
+    if label.kind != :district { fail Mistake { message: "`{label.name}` isn't a district" } }
+  }
+
+  @bins_by_name[name] = @hierarchy.add(parent)
+  @labels.push(Label { name, kind })
+}
+
+fn Draft.add_route(edit self, edit input: Words, line: Int) fails Mistake {
+  codes = parse_range(
+    input.next("a postal code"),
+    "a postal code in the plan's format",
+    word => @format.parse_code(word),
+  )
+  streets = if input.accept("street") {
+    Span.only(@number_street(input.next("a street")))
+  } else {
+    regions.all_numbers
+  }
+
+  houses = if input.accept("houses") {
+    parse_range(input.next("a house number"), "a house number", parse_number)
+  } else {
+    regions.all_numbers
+  }
+
+  sides = if input.accept("odd") {
+    regions.odd_side
+  } else if input.accept("even") {
+    regions.even_side
+  } else {
+    regions.both_sides
+  }
+
+  priority = if input.accept("priority") { parse_priority(input.next("a priority")) } else { 0 }
+  input.demand("to")
+  bin = if input.accept("nowhere") { none } else { @bin_named(input.next("a bin")) }
+
+  // Such a route is a slip, which would leave the house that it meant to some other bin.
+  region = Region { codes, streets, houses, sides }
+  if region.first() is none {
+    fail Mistake { message: "that house isn't on that side of the street" }
+  }
+
+  @routes.push(Route { region, priority, bin, line })
+}
+
+fn Draft.bin_named(self, name: Str) -> Bin fails Mistake {
+  @bins_by_name.get(name) else fail Mistake { message: "no bin named `{name}` is declared above" }
+}
+
+fn Draft.number_street(edit self, name: Str) -> Number fails Mistake {
+  key = spelling.street_key(name)
+  if key.is_empty() { fail Mistake { message: "a street's name can't be blank" } }
+  @streets.get_or_insert(key, @streets.size + 1)
+}
+
+// Reads LOW-HIGH, or one number by itself.
+fn parse_range(word: Str, wanted: Str, parse_end: fn(Str) -> Number?) -> Span fails Mistake {
+  (first, rest) = word.cut('-')
+  last = rest else first
+  low = parse_end(first) else fail Mistake { message: "`{first}` isn't {wanted}" }
+  high = parse_end(last) else fail Mistake { message: "`{last}` isn't {wanted}" }
+  if low > high { fail Mistake { message: "the range `{word}` runs backward" } }
+  Span { low, high }
+}
+
+fn parse_priority(word: Str) -> Number fails Mistake {
+  parse_number(word) else fail Mistake { message: "`{word}` isn't a priority" }
+}
+
+fn parse_number(word: Str) -> Number? {
+  if word.size > numerals.max_house_size { return none }
+  Number.of(try word.to_u64())
+}

@@ -1,13 +1,17 @@
 // Sends each partly legible address to the most precise bin that all of its readings agree on.
 
+import ./sorting/bins { Agreement, Bin }
+import ./sorting/index { Route }
 import ./sorting/numerals { Number }
 import ./sorting/plan_text { Draft, Label }
-import ./sorting/regions
+import ./sorting/regions { Point, Span }
 import ./sorting/routing { Clash, Routing }
+import ./sorting/scans { Scan }
+import ./sorting/search
 import ./sorting/spelling { Format }
 
 // The bin for manual review. A plan's own bins are numbered from 1, in the order it declares them.
-export const review_bin = 0
+export const review_bin = bins.review
 
 // A compiled sort plan. Nothing changes one, so several threads may use it at once.
 pub type Plan { format: Format, streets: Map<Text, Number>, labels: List<Label>, routing: Routing }
@@ -21,6 +25,31 @@ pub data Refusal {
   // An explanation for the plan's author.
   message: Text,
 }
+
+// What a scanner made of one piece. Whatever is empty wasn't read, and so could be anything.
+pub data Address {
+  // The candidates for each character of the postal code, such as "17" for a 1 or a 7.
+  code: [[u8]],
+  // The street's name in UTF-8. Leave it empty unless the scanner is sure of it.
+  street: [u8],
+  // The candidates for each digit of the house number.
+  house: [[u8]],
+}
+
+// The kind of bin that a piece goes to. The last three are the reasons for manual review.
+pub type Outcome =
+  // Every valid reading goes to this carrier.
+  | carrier
+  // This is the lowest district that has every valid reading under it.
+  | district
+  // No district has every valid reading under it.
+  | no_common_bin
+  // The plan has none of the readings.
+  | no_valid_reading
+  // The plan sends every valid reading to manual review.
+  | marked_for_review
+
+pub data Decision { bin: Int, outcome: Outcome }
 
 // Compiles the text of a sort plan. The result doesn't borrow the text.
 export fn Plan.compile(text: [u8]) -> Plan fails Refusal {
@@ -50,6 +79,97 @@ fn refusal_for(clash: Clash, draft: Draft) -> Refusal {
     line: clash.first.line,
     other_line: clash.second.line,
     message: "line {clash.second.line} has the same priority and a different bin for {address}",
+  }
+}
+
+// Chooses the most precise bin that all the valid readings of the address belong under.
+export fn Plan.sort(self, address: Address) -> Decision {
+  spec readings = @scan_of(address)
+  spec has_valid_reading = any point: Point, bin: Bin { @is_valid(readings, point, bin) }
+
+  // Rule 1.
+  claim @all_under(readings, result.bin)
+  claim if result.outcome == :carrier {
+    every point: Point, bin: Bin {
+      if @is_valid(readings, point, bin) { bin == result.bin }
+    }
+  }
+
+  // Rule 2.
+  claim every other: Bin {
+    if has_valid_reading and @all_under(readings, other) {
+      @routing.hierarchy.is_under(result.bin, other)
+    }
+  }
+
+  // Rule 3.
+  claim (result.outcome == :no_valid_reading) == not has_valid_reading
+  claim (result.bin == review_bin)
+    == (result.outcome is :no_valid_reading | :no_common_bin | :marked_for_review)
+
+  scan = @scan_of(address)
+  agreement = search.agreement_of(@routing, scan)
+  proof @agreement_is_tight(scan, agreement)
+  Decision { bin: agreement.bin() else review_bin, outcome: @outcome_of(agreement) }
+}
+
+// Whether `point` is one of the readings, and the plan sends it to `bin`.
+spec fn Plan.is_valid(self, readings: Scan, point: Point, bin: Bin) -> Bool {
+  readings.reads(point) and any route: Route {
+    @routing.tree.holds(route) and route.bin == bin and search.decides(@routing, route, point)
+  }
+}
+
+spec fn Plan.all_under(self, readings: Scan, ancestor: Int) -> Bool {
+  every point: Point, bin: Bin {
+    if @is_valid(readings, point, bin) { @routing.hierarchy.is_under(bin, ancestor) }
+  }
+}
+
+// Restates what the search claims, in terms of valid readings.
+proof fn Plan.agreement_is_tight(self, scan: Scan, agreement: Agreement) {
+  require every other: Agreement {
+    if search.holds_in(@routing, @routing.tree, scan, other) {
+      @routing.hierarchy.fits(agreement, other)
+    }
+  }
+
+  claim agreement == :no_reading or any point: Point, bin: Bin { @is_valid(scan, point, bin) }
+  claim every other: Bin {
+    if @all_under(scan, other) { @routing.hierarchy.fits(agreement, :split_under(other)) }
+  }
+
+  prove search.holds_in(@routing, @routing.tree, scan, :no_reading)
+    or any point: Point, bin: Bin { @is_valid(scan, point, bin) }
+  prove every other: Bin {
+    if @all_under(scan, other) {
+      search.holds_in(@routing, @routing.tree, scan, :split_under(other))
+    }
+  }
+}
+
+fn Plan.scan_of(self, address: Address) -> Scan {
+  Scan {
+    code: @format.code_candidates(address.code),
+    streets: @streets_named(address.street),
+    house: spelling.house_candidates(address.house),
+  }
+}
+
+fn Plan.streets_named(self, name: [u8]) -> Span {
+  // A name in another encoding may be one of the plan's, so it counts as unread and not as unknown.
+  key = spelling.street_key(name.utf8() else return regions.all_numbers)
+  if key.is_empty() { return regions.all_numbers }
+  Span.only(@streets.get(key) else plan_text.unnamed_street)
+}
+
+fn Plan.outcome_of(self, agreement: Agreement) -> Outcome {
+  match agreement {
+    :no_reading => :no_valid_reading
+    :exactly(bins.review) => :marked_for_review
+    :split_under(bins.review) => :no_common_bin
+    :exactly(bin) if @labels[bin].kind == :carrier => :carrier
+    :exactly(_) | :split_under(_) => :district
   }
 }
 

@@ -26,3 +26,83 @@ test overlap_of {
   "K07 street Elm", "K07 street Oak"          => "accepted"
   "K07 street Elm", "K07 priority 1"          => "accepted"
 }
+
+const town = """
+  format 99999
+  district north
+  district hills in north
+  district south
+  carrier ann in north
+  carrier bo in hills
+  carrier cy in hills
+  carrier dee in south
+
+  route 10100-10109 to ann
+  route 10110-10119 to hills
+  route 10115 street "Mill Lane" houses 1-99 odd priority 1 to bo
+  route 10115 street "Mill Lane" houses 2-98 even priority 1 to cy
+  route 10115 street "Mill Lane" houses 17 priority 2 to ann
+  route 10115 street "Mill Lane" houses 40-49 priority 2 to nowhere
+  route 10200-10299 to dee
+  route 10250 priority 1 to review
+  """
+
+// A field has a word for each character's candidates, or ? for one that wasn't read.
+fn characters_of(field: Str) -> List<[u8]> {
+  field.words().map(word => word.trim_prefix("?").bytes)
+}
+
+fn decide(plan: Plan, code: Str, street: [u8], house: Str) -> Decision {
+  plan.sort(Address { code: characters_of(code), street, house: characters_of(house) })
+}
+
+fn sorted_in_town(code: Str, street: [u8], house: Str) -> Text {
+  plan = Plan.compile(town)
+  decision = decide(plan, code, street, house)
+  "{plan.bin_name(decision.bin) else "no bin"}: {decision.outcome.name}"
+}
+
+test sorted_in_town {
+  "1 0 1 1 5", "Mill Lane", "2 3"    => "bo: carrier"
+  "1 0 1 1 5", "mill  LANE", "0 2 4" => "cy: carrier"
+  "1 0 1 1 5", "Mill Lane", "1 7"    => "ann: carrier"
+  "1 0 1 1 5", "Mill Lane", "1 0 1"  => "hills: district"
+  "1 0 1 1 5", "Oak Road", "2 3"     => "hills: district"
+  "1 0 2 5 0", "", ""                => "review: marked_for_review"
+
+  // Some doubts make no difference.
+  "1 0 1 1 5", "Mill Lane", "? 3"    => "bo: carrier"
+  "1 0 1 0 ?", "", ""                => "ann: carrier"
+
+  // Others widen the bin.
+  "1 0 1 1 5", "Mill Lane", "2 38"   => "hills: district"
+  "1 0 1 1 5", "Mill Lane", "1 17"   => "north: district"
+  "1 0 1 1 5", "Mill Lane", ""       => "north: district"
+  "1 0 1 1 5", "", "2 3"             => "hills: district"
+  "1 0 12 0 0", "", ""               => "review: no_common_bin"
+  "1 0 2 ? 0", "", ""                => "review: no_common_bin"
+  "", "Mill Lane", "2 3"             => "review: no_common_bin"
+
+  // Readings that can't be right are left out.
+  "17 0O 1I 0 5S", "", ""            => "ann: carrier"
+  "1 0 1 1 5", "Mill Lane", "24 3"   => "bo: carrier"
+  "1 0 1 1 5", "Mill Lane", "4 ?"    => "review: no_valid_reading"
+  "1 0 1 0 O", "", ""                => "review: no_valid_reading"
+  "1 0 1 0 0", "", "1 *"             => "review: no_valid_reading"
+  "9 ? ? ? ?", "", ""                => "review: no_valid_reading"
+  "1 0 1 0", "", ""                  => "review: no_valid_reading"
+  "0 1 0 1 0 0", "", ""              => "review: no_valid_reading"
+}
+
+test "a street that isn't UTF-8 counts as unread" {
+  expect sorted_in_town("1 0 1 1 5", [0xff], "1 7") == "north: district"
+}
+
+test "a house number has up to 18 digits" {
+  expect sorted_in_town("1 0 1 0 0", "", "9 ".repeat(18)) == "ann: carrier"
+  expect sorted_in_town("1 0 1 0 0", "", "9 ".repeat(19)) == "review: no_valid_reading"
+}
+
+test "a plan with no routes sends everything to review" {
+  expect decide(Plan.compile("format 9"), "", "", "").outcome == :no_valid_reading
+}

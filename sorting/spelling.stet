@@ -1,7 +1,7 @@
-// How postal codes and street names are written, in a plan and on a piece alike.
+// How postal codes, house numbers and street names are written, in a plan and on a piece alike.
 
 import unicode
-import ./numerals { Digit, Digits, Number, code_radix, max_code_size }
+import ./numerals { Digit, Digits, Number, code_radix, max_code_size, max_house_size }
 
 // The characters that each place of a postal code may have.
 pub type Format { pub readonly places: List<Digits> }
@@ -38,7 +38,37 @@ pub fn Format.code_text(self, code: Number) -> Text {
   code.to_radix(code_radix, @places.size).upper_ascii()
 }
 
-pub fn digit_of(byte: u8) -> Digit? {
+// Returns what each place of a scanned code may be. A code of the wrong length has no readings.
+pub fn Format.code_candidates(self, characters: [[u8]]) -> List<Digits> {
+  if characters.is_empty() { return @places }
+  if characters.size != @places.size { return [numerals.no_digits] }
+  List.filled_by(@places.size, at => candidates_of(characters[at], @places[at]))
+}
+
+// Returns what each place of a scanned house number may be. Leading zeros don't count, so the
+// longest number with every digit unread stands for a number of any length.
+pub fn house_candidates(characters: [[u8]]) -> List<Digits> {
+  claim result.size > 0
+
+  if characters.is_empty() { return List.filled(max_house_size, numerals.decimal_digits) }
+  if characters.size > max_house_size { return [numerals.no_digits] }
+  characters.map(bytes => candidates_of(bytes, numerals.decimal_digits))
+}
+
+// Returns the allowed digits that are among the scanner's candidates, or all of them if it has
+// none.
+fn candidates_of(bytes: [u8], allowed: Digits) -> Digits {
+  if bytes.is_empty() { return allowed }
+
+  var offered = numerals.no_digits
+  for byte in bytes {
+    if digit_of(byte) is some(digit) { offered = offered.union(Digits.only(digit)) }
+  }
+
+  offered.meet(allowed)
+}
+
+fn digit_of(byte: u8) -> Digit? {
   match byte {
     '0'..='9' => byte - '0'
     'A'..='Z' => byte - 'A' + 10

@@ -41,6 +41,26 @@ static void test_refusals(void) {
   expect_refusal("format 9\ncarrier a\ncarrier b\nroute 1-5 to a\nroute 5-9 to b\n", 4, 5);
 }
 
+static void test_sorting(const sortplan_Plan *plan) {
+  sortplan_Bytes code[] = {bytes("17"), bytes("1I"), bytes("")};
+  sortplan_Bytes house[] = {bytes("17"), bytes("3")};
+  sortplan_Address address = {.code = {code, 3}, .street = bytes("ELM"), .house = {house, 2}};
+  sortplan_Decision decision = sortplan_Plan_sort(plan, &address);
+  EXPECT(decision.outcome == sortplan_Outcome_carrier && decision.bin == 2);
+
+  house[1] = bytes("38");
+  decision = sortplan_Plan_sort(plan, &address);
+  EXPECT(decision.outcome == sortplan_Outcome_district && decision.bin == 1);
+
+  house[1] = bytes("\xff");
+  decision = sortplan_Plan_sort(plan, &address);
+  EXPECT(decision.outcome == sortplan_Outcome_no_valid_reading);
+  EXPECT(decision.bin == sortplan_review_bin);
+
+  // An address of null pointers is one of which nothing was read.
+  EXPECT(sortplan_Plan_sort(plan, &(sortplan_Address){0}).bin == 1);
+}
+
 int main(void) {
   // The text is freed at once, to show that the plan doesn't need it.
   char *text = strdup(plan_text);
@@ -51,6 +71,7 @@ int main(void) {
   EXPECT(compiled.kind == sortplan_PlanOrRefusal_ok);
 
   test_bin_names(&compiled.ok);
+  test_sorting(&compiled.ok);
   test_refusals();
   sortplan_drop_Plan(&compiled.ok);
 }

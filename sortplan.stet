@@ -5,6 +5,7 @@ import ./sorting/index { Route }
 import ./sorting/numerals { Number }
 import ./sorting/plan_text { Draft, Label }
 import ./sorting/regions { Point, Span }
+import ./sorting/reread { Reread }
 import ./sorting/routing { Clash, Routing }
 import ./sorting/scans { Scan }
 import ./sorting/search
@@ -49,7 +50,8 @@ pub type Outcome =
   // The plan sends every valid reading to manual review.
   | marked_for_review
 
-pub data Decision { bin: Int, outcome: Outcome }
+// Where a piece goes, and what could be read again to send it somewhere more precise.
+pub data Decision { bin: Int, outcome: Outcome, reread: Reread }
 
 // Compiles the text of a sort plan. The result doesn't borrow the text.
 export fn Plan.compile(text: [u8]) -> Plan fails Refusal {
@@ -107,10 +109,19 @@ export fn Plan.sort(self, address: Address) -> Decision {
   claim (result.bin == review_bin)
     == (result.outcome is :no_valid_reading | :no_common_bin | :marked_for_review)
 
+  // Rule 5.
+  claim (result.reread == :nothing) == every point: Point, bin: Bin {
+    if @is_valid(readings, point, bin) { bin == result.bin }
+  }
+
   scan = @scan_of(address)
   agreement = search.agreement_of(@routing, scan)
   proof @agreement_is_tight(scan, agreement)
-  Decision { bin: agreement.bin() else review_bin, outcome: @outcome_of(agreement) }
+  Decision {
+    bin: agreement.bin() else review_bin,
+    outcome: @outcome_of(agreement),
+    reread: reread.advice(@routing, scan, agreement, not address.house.is_empty()),
+  }
 }
 
 // Whether `point` is one of the readings, and the plan sends it to `bin`.
@@ -135,12 +146,22 @@ proof fn Plan.agreement_is_tight(self, scan: Scan, agreement: Agreement) {
   }
 
   claim agreement == :no_reading or any point: Point, bin: Bin { @is_valid(scan, point, bin) }
+  claim every only: Bin {
+    @routing.hierarchy.fits(agreement, :exactly(only))
+      or any point: Point, bin: Bin { @is_valid(scan, point, bin) and bin != only }
+  }
+
   claim every other: Bin {
     if @all_under(scan, other) { @routing.hierarchy.fits(agreement, :split_under(other)) }
   }
 
   prove search.holds_in(@routing, @routing.tree, scan, :no_reading)
     or any point: Point, bin: Bin { @is_valid(scan, point, bin) }
+  prove every only: Bin {
+    search.holds_in(@routing, @routing.tree, scan, :exactly(only))
+      or any point: Point, bin: Bin { @is_valid(scan, point, bin) and bin != only }
+  }
+
   prove every other: Bin {
     if @all_under(scan, other) {
       search.holds_in(@routing, @routing.tree, scan, :split_under(other))

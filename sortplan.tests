@@ -106,3 +106,35 @@ test "a house number has up to 18 digits" {
 test "a plan with no routes sends everything to review" {
   expect decide(Plan.compile("format 9"), "", "", "").outcome == :no_valid_reading
 }
+
+fn reread_in_town(code: Str, street: Str, house: Str) -> Reread {
+  decide(Plan.compile(town), code, street, house).reread
+}
+
+test reread_in_town {
+  "1 0 1 1 5", "Mill Lane", "? 3"    => :nothing
+  "9 ? ? ? ?", "", ""                => :nothing
+  "17 0 1 1 5", "Mill Lane", "23 38" => :house_digit(1)
+  "1 0 1 1 5", "Mill Lane", "17 7"   => :house_digit(0)
+  "1 0 12 0 ?", "", ""               => :code_character(2)
+  "1 0 1 1 5", "Mill Lane", ""       => :house_number
+  "1 0 1 1 5", "", "2 3"             => :street
+  "1 0 1 1 5", "", ""                => :street
+
+  // The district comes before the side of the street.
+  "1 0 12 1 5", "Mill Lane", "2 38"  => :code_character(2)
+}
+
+test "when two characters only help together, one of them is named" {
+  plan = Plan.compile("""
+    format 99
+    carrier ann
+    carrier bo
+    route 10-19 odd to ann
+    route 10-19 even to bo
+    route 20-29 odd to bo
+    route 20-29 even to ann
+    """)
+  expect decide(plan, "12 ?", "", "? 38 ?").reread == :house_digit(2)
+  expect decide(plan, "12 ?", "", "? 38").reread == :house_digit(1)
+}

@@ -7,8 +7,8 @@ pub type Bin = Size
 pub const review = 0
 
 // A bin always comes after its parent, so there are no cycles.
-pub type Hierarchy { pub readonly parents: List<Bin> }
-  claim @parents.size > 0
+pub type Hierarchy { pub readonly parents: List<Bin>, depths: List<Size>, deepest: Size }
+  claim @parents.size > 0 and @depths.size == @parents.size
   claim every bin in 1..@parents.size { @parents[bin] < bin }
 
 // What some readings of an address have in common.
@@ -17,13 +17,16 @@ pub type Agreement =
   | exactly(Bin)      // All of them go to this bin.
   | split_under(Bin)  // They go to several bins, and this is the lowest that has them all under it.
 
-pub fn Hierarchy.new() -> Hierarchy { Hierarchy { parents: [review] } }
+pub fn Hierarchy.new() -> Hierarchy { Hierarchy { parents: [review], depths: [0], deepest: 0 } }
 
 pub fn Hierarchy.add(edit self, parent: Bin) -> Bin {
   require parent < @parents.size
   claim @parents == old @parents + [parent] and result == @parents.size - 1
 
+  depth = @depths[parent] + 1
   @parents.push(parent)
+  @depths.push(depth)
+  @deepest = max(@deepest, depth)
   @parents.size - 1
 }
 
@@ -80,16 +83,8 @@ pub fn Hierarchy.join(self, a: Agreement, b: Agreement) -> Agreement {
   if a == b { a } else { :split_under(@common_bin(left, right)) }
 }
 
-// Returns how many steps below manual review a bin is.
-pub fn Hierarchy.depth(self, bin: Bin) -> Int {
-  var at = bin, steps = 0
-  while at != review {
-    at = @parents[at]
-    steps += 1
-  }
-
-  steps
-}
+// Returns how many levels of the hierarchy are lower than the one that `bin` is on.
+pub fn Hierarchy.levels_below(self, bin: Bin) -> Int { @deepest - @depths[bin] }
 
 pub fn Agreement.bin(self) -> Bin? {
   match self {

@@ -28,6 +28,6 @@ test "readings agree exactly only while they all go to one bin" {
   expect sample().join(:split_under(hills), :exactly(cy)) == :split_under(review)
 }
 
-test "depth counts from manual review" {
-  expect [review, north, ann, bo].map(bin => sample().depth(bin)) == [0, 1, 2, 3]
+test "levels are counted down to the deepest bin" {
+  expect [review, north, ann, bo].map(bin => sample().levels_below(bin)) == [3, 2, 1, 0]
 }

@@ -32,6 +32,8 @@ pub fn Digits.only(digit: Digit) -> Digits {
 
 pub fn Digits.has(self, digit: Digit) -> Bool { ((@bits >> digit) & 1) == 1 }
 
+pub fn Digits.has_several(self) -> Bool { @bits.count_ones() > 1 }
+
 pub fn Digits.union(self, other: Digits) -> Digits {
   claim every digit: Digit { result.has(digit) == (@has(digit) or other.has(digit)) }
 

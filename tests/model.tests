@@ -213,3 +213,64 @@ test "a piece goes where all of its valid readings do" (seed: u64) {
     expect decision.outcome == expected_outcome(readings)
   }
 }
+
+// The deepest carriers are three levels below review.
+fn levels_left(readings: [Reading]) -> Int {
+  if do_agree(readings) { 0 } else { 3 - shared_path(readings).size }
+}
+
+fn levels_after_reread(readings: [Reading], place: Int) -> F64 {
+  var levels = List<Int>()
+  for digit in 0..10 {
+    kept = readings.filter(reading => reading.characters[place] == digit)
+    if not kept.is_empty() { levels.push(levels_left(kept)) }
+  }
+
+  F64(levels.sum()) / F64(levels.size)
+}
+
+// Whether changing just this character ever changes where a reading goes, or whether it's valid.
+fn makes_a_difference(rules: [Rule], piece: Piece, place: Int) -> Bool {
+  outcomes = piece.characters[place].map(digit => {
+    var resolved = piece
+    resolved.characters[place] = [digit]
+    valid_readings(rules, resolved).map(reading => {
+      var others = reading.characters
+      others[place] = 0
+      (
+        others,
+        reading.street,
+        reading.path,
+        if piece.characters.size == 2 { reading.house } else { 0 },
+      )
+    })
+  })
+
+  outcomes.any(outcome => outcome != outcomes[0])
+}
+
+test "the character to reread is the most helpful, and always makes a difference" (seed: u64) {
+  var rng = random.new(seed)
+  rules = random_rules(edit rng)
+  plan = Plan.compile(text_of(rules))
+  for _ in 0..10 {
+    piece = random_piece(edit rng)
+    readings = valid_readings(rules, piece)
+    reread = decide(plan, piece).reread
+    expect (reread == :nothing) == do_agree(readings)
+    if reread == :nothing { continue }
+
+    prospects = List.filled_by(piece.characters.size, place => levels_after_reread(readings, place))
+    best = prospects.find_min_by(levels => levels) else panic("a code has two characters")
+    named: Int? = match reread {
+      :code_character(at) => at
+      :house_digit(at) => at + 2
+      :nothing | :street | :house_number => none
+    }
+
+    if prospects[best] < F64(levels_left(readings)) { expect named == best }
+    if named is some(place) { expect makes_a_difference(rules, piece, place) }
+    if reread == :street { expect piece.street is none }
+    if reread == :house_number { expect piece.characters.size == 2 }
+  }
+}

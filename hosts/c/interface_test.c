@@ -47,10 +47,12 @@ static void test_sorting(const sortplan_Plan *plan) {
   sortplan_Address address = {.code = {code, 3}, .street = bytes("ELM"), .house = {house, 2}};
   sortplan_Decision decision = sortplan_Plan_sort(plan, &address);
   EXPECT(decision.outcome == sortplan_Outcome_carrier && decision.bin == 2);
+  EXPECT(decision.reread.kind == sortplan_Reread_nothing);
 
   house[1] = bytes("38");
   decision = sortplan_Plan_sort(plan, &address);
   EXPECT(decision.outcome == sortplan_Outcome_district && decision.bin == 1);
+  EXPECT(decision.reread.kind == sortplan_Reread_house_digit && decision.reread.house_digit == 1);
 
   house[1] = bytes("\xff");
   decision = sortplan_Plan_sort(plan, &address);

@@ -1,0 +1,121 @@
+// Chooses what a scanner should look at again when an address's readings disagree.
+
+import ./bins { Agreement }
+import ./numerals { Digits }
+import ./regions { Span }
+import ./routing { Routing }
+import ./scans { Scan }
+import ./search { agreement_of }
+
+// What's worth reading again. Positions count from 0.
+pub type Reread =
+  // The valid readings all go to one bin, or there are none.
+  | nothing
+  | code_character(Size)
+  | house_digit(Size)
+  // These two are only named if they weren't read at all.
+  | street
+  | house_number
+
+// A character that has several candidates.
+type Doubt = in_code(Size) | in_house(Size)
+
+// The levels of the hierarchy that would still be undecided, summed over a character's candidates.
+data Prospect { levels: Int, candidates: Int }
+
+// `agreement` is what the scan's readings agree on now.
+pub fn advice(routing: Routing, scan: Scan, agreement: Agreement, is_house_read: Bool) -> Reread {
+  // Rule 5.
+  claim (result == :nothing) == (agreement is not :split_under(_))
+
+  if agreement is not :split_under(_) { return :nothing }
+
+  doubts = doubts_in(scan, is_house_read)
+  if most_helpful(routing, scan, agreement, doubts) is some(doubt) { return doubt.reread() }
+  first_of_several(routing, scan, doubts)
+}
+
+fn doubts_in(scan: Scan, is_house_read: Bool) -> List<Doubt> {
+  var doubts = List<Doubt>()
+  for at, candidates in scan.code {
+    if candidates.has_several() { doubts.push(:in_code(at)) }
+  }
+
+  for at, candidates in scan.house {
+    if is_house_read and candidates.has_several() { doubts.push(:in_house(at)) }
+  }
+
+  doubts
+}
+
+// Returns the first of the characters that leave the fewest levels undecided, on average over the
+// candidates that can be right. Returns none if no character helps by itself.
+fn most_helpful(routing: Routing, scan: Scan, now: Agreement, doubts: [Doubt]) -> Doubt? {
+  var best: Doubt? = none
+  var best_prospect = Prospect { levels: levels_left(routing, now), candidates: 1 }
+  for doubt in doubts {
+    var prospect = Prospect { levels: 0, candidates: 0 }
+    for resolved in doubt.resolutions(scan) {
+      agreement = agreement_of(routing, resolved)
+      if agreement == :no_reading { continue }
+
+      prospect.levels += levels_left(routing, agreement)
+      prospect.candidates += 1
+    }
+
+    if prospect.beats(best_prospect) { (best, best_prospect) = (doubt, prospect) }
+  }
+
+  best
+}
+
+fn levels_left(routing: Routing, agreement: Agreement) -> Int {
+  if agreement is :split_under(bin) { routing.hierarchy.levels_below(bin) } else { 0 }
+}
+
+fn Prospect.beats(self, other: Prospect) -> Bool {
+  @levels * other.candidates < other.levels * @candidates
+}
+
+// Finds something that matters when it takes more than one reread to get anywhere. It supposes a
+// value for one character after another, for as long as the readings can still disagree. A
+// character that makes no difference can't end the disagreement, so it's never the one named.
+fn first_of_several(routing: Routing, scan: Scan, doubts: [Doubt]) -> Reread {
+  claim result != :nothing
+
+  var supposed = scan
+  for doubt in doubts {
+    resolutions = doubt.resolutions(supposed)
+    supposed = resolutions.first_where(each => is_split(routing, each)) else return doubt.reread()
+  }
+
+  on_one_street = Scan { ..supposed, streets: Span.only(scan.streets.low) }
+  if is_split(routing, on_one_street) { :house_number } else { :street }
+}
+
+fn is_split(routing: Routing, scan: Scan) -> Bool { agreement_of(routing, scan) is :split_under(_) }
+
+// Returns the scans that rereading this character could give.
+fn Doubt.resolutions(self, scan: Scan) -> List<Scan> {
+  candidates = match self {
+    :in_code(at) => scan.code[at]
+    :in_house(at) => scan.house[at]
+  }
+
+  candidates.list().map(digit => {
+    var resolved = scan
+    match self {
+      :in_code(at) => resolved.code[at] = Digits.only(digit)
+      :in_house(at) => resolved.house[at] = Digits.only(digit)
+    }
+
+    resolved
+  })
+}
+
+fn Doubt.reread(self) -> Reread {
+  match self {
+    :in_code(at) => :code_character(at)
+    :in_house(at) => :house_digit(at)
+  }
+}

@@ -11,3 +11,21 @@ build() {
 
 build interface_test
 dist/interface_test
+
+build sorter
+dist/sorter examples/town.plan < examples/pieces.txt > dist/sorted.txt
+diff examples/sorted.txt dist/sorted.txt
+
+# Runs the sorter on a plan and a piece, and expects it to fail and say why.
+expect_failure() {
+  status=0
+  printf '%s\n' "$2" | dist/sorter "$1" > dist/failure.txt 2>&1 || status=$?
+  test "$status" = 1
+  grep -qF "$3" dist/failure.txt
+}
+
+{ cat examples/town.plan; echo 'route 10115 houses 98-200 to Dee'; } > dist/overlap.plan
+expect_failure dist/overlap.plan '' 'dist/overlap.plan:13: line 23 has the same priority'
+expect_failure dist/missing.plan '' 'dist/missing.plan: '
+expect_failure examples/town.plan '101[15||' "isn't CODE|STREET|HOUSE"
+expect_failure examples/town.plan '10115' "isn't CODE|STREET|HOUSE"

@@ -1,0 +1,8 @@
+10115|Mill Lane|23
+[17]0115|Mill Lane|?3
+10115|Mill Lane|2[38]
+10115|Mill Lane|[17]7
+10115||23
+10[12]00||
+10115|Mill Lane|4?
+10250||

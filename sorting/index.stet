@@ -15,6 +15,9 @@ pub data Summary { region: Region, priorities: Span, bins: Agreement, has_gaps: 
 
 pub type Index = one(Route) | group(Summary, List<Index>)
 
+// Where a route has to lead for a search to want it.
+pub type Leading = anywhere | other_than(Bin?)
+
 const group_size = 8
 
 const empty_summary = Summary {
@@ -82,9 +85,9 @@ fn code_order(route: Route) -> (Int, Int, Int, Int) {
   (region.codes.low, region.codes.high, region.streets.high, region.houses.low)
 }
 
-fn street_order(route: Route) -> (Int, Int, Int, Int) {
+fn street_order(route: Route) -> (Int, Int, Int, Int, Int) {
   region = route.region
-  (region.streets.high, region.codes.low, region.codes.high, region.houses.low)
+  (region.streets.high, region.sides.low, region.codes.low, region.codes.high, region.houses.low)
 }
 
 pub fn Index.summary(self) -> Summary {
@@ -122,36 +125,41 @@ fn Summary.only_leads_to(self, bin: Bin?) -> Bool {
   if bin is some(only) { @bins == :exactly(only) and not @has_gaps } else { @bins == :no_reading }
 }
 
-// Whether the route has one of these priorities, and sends part of `region` elsewhere than `bin`.
-pub spec fn Route.is_rival(self, region: Region, priorities: Span, bin: Bin?) -> Bool {
-  priorities.has(@priority) and @bin != bin and @region.overlaps(region)
+// Whether the route covers part of `region`, has one of these priorities and leads where it should.
+pub spec fn Route.is_rival(self, region: Region, priorities: Span, leading: Leading) -> Bool {
+  priorities.has(@priority) and leading != :other_than(@bin) and @region.overlaps(region)
 }
 
-pub fn Index.find_rival(self, region: Region, priorities: Span, bin: Bin?) -> Route? {
-  claim if result is some(rival) { @holds(rival) and rival.is_rival(region, priorities, bin) }
+pub fn Index.find_rival(self, region: Region, priorities: Span, leading: Leading) -> Route? {
+  claim if result is some(rival) {
+    @holds(rival) and rival.is_rival(region, priorities, leading)
+  }
+
   claim every hierarchy: Hierarchy {
     if result is none and @is_sound(hierarchy) {
       every route: Route {
-        if @holds(route) { not route.is_rival(region, priorities, bin) }
+        if @holds(route) { not route.is_rival(region, priorities, leading) }
       }
     }
   }
 
   match self {
     :one(route) => {
-      if priorities.has(route.priority) and route.bin != bin and route.region.overlaps(region) {
+      if priorities.has(route.priority)
+          and leading != :other_than(route.bin)
+          and route.region.overlaps(region) {
         return route
       }
     }
     :group(summary, parts) => {
       if not summary.region.overlaps(region)
           or summary.priorities.meet(priorities).is_empty()
-          or summary.only_leads_to(bin) {
+          or (leading is :other_than(bin) and summary.only_leads_to(bin)) {
         return none
       }
 
       for part in parts {
-        if part.find_rival(region, priorities, bin) is some(rival) { return rival }
+        if part.find_rival(region, priorities, leading) is some(rival) { return rival }
       }
     }
   }

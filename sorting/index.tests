@@ -22,9 +22,10 @@ test "each of a thousand routes is found" {
 
   tree = Index.build(routes, flat_hierarchy())
   for route in routes {
-    expect tree.find_rival(route.region, Span.only(0), 2) == route
-    expect tree.find_rival(route.region, Span.only(0), 1) is none
-    expect tree.find_rival(route.region, Span.only(1), 2) is none
+    expect tree.find_rival(route.region, Span.only(0), :other_than(2)) == route
+    expect tree.find_rival(route.region, Span.only(0), :other_than(1)) is none
+    expect tree.find_rival(route.region, Span.only(0), :anywhere) == route
+    expect tree.find_rival(route.region, Span.only(1), :anywhere) is none
   }
 }
 
@@ -38,7 +39,7 @@ test "a rival is found whenever a plain search finds one" (
   routes =
     rows.map(row => Route { region: region_at(row.0, row.1), priority: row.2, bin: row.3, line: 0 })
   tree = Index.build(routes, flat_hierarchy())
-  found = tree.find_rival(region_at(code, street), Span.only(priority), bin)
+  found = tree.find_rival(region_at(code, street), Span.only(priority), :other_than(bin))
   expect (found is not none)
     == rows.any(row => (row.0, row.1, row.2) == (code, street, priority) and row.3 != bin)
 }

@@ -47,7 +47,7 @@ fn Span.below(self, hole: Span) -> Span {
   if hole.low == 0 { no_numbers } else { Span { low: @low, high: min(@high, hole.low - 1) } }
 }
 
-fn Span.above(self, hole: Span) -> Span {
+pub fn Span.above(self, hole: Span) -> Span {
   if hole.high >= @high { no_numbers } else { Span { low: max(@low, hole.high + 1), high: @high } }
 }
 

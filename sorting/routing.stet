@@ -32,7 +32,8 @@ pub fn Routing.new(hierarchy: Hierarchy, routes: [Route]) -> Routing fails Clash
 
   tree = Index.build(routes, hierarchy)
   for first in routes {
-    second = tree.find_rival(first.region, Span.only(first.priority), first.bin) else continue
+    second =
+      tree.find_rival(first.region, Span.only(first.priority), :other_than(first.bin)) else continue
     point = second.region.meet(first.region).first() else panic("a rival overlaps its region")
     fail Clash { first, second, point }
   }

@@ -1,19 +1,21 @@
 // Finds what all the valid readings of an address agree on.
 
-import ./bins { Agreement, Bin }
+import ./bins { Agreement }
 import ./index { Index, Route }
-import ./numerals
+import ./numerals { Number }
 import ./regions { Point, Region, Span }
 import ./routing { Routing }
 import ./scans { Scan }
 
-// Whether the route covers the address, and outranks every route that would send it elsewhere.
-pub spec fn decides(routing: Routing, route: Route, point: Point) -> Bool {
-  route.region.has(point) and every other: Route {
-    if routing.tree.holds(other) and other.region.has(point) and other.bin != route.bin {
-      other.priority < route.priority
-    }
+// Whether a route of higher priority than this covers the address.
+pub spec fn is_overridden(routing: Routing, priority: Number, point: Point) -> Bool {
+  any route: Route {
+    routing.tree.holds(route) and route.priority > priority and route.region.has(point)
   }
+}
+
+pub spec fn decides(routing: Routing, route: Route, point: Point) -> Bool {
+  route.region.has(point) and not is_overridden(routing, route.priority, point)
 }
 
 // Whether `agreement` is true of each reading that one of `part`'s routes sends to a bin.
@@ -50,47 +52,58 @@ fn widen(routing: Routing, part: Index, scan: Scan, so_far: Agreement) -> Agreem
     }
   }
 
-  // The second test is what keeps a barely legible address from visiting every route.
+  // A group is skipped whole if its bins can't widen the answer, or if exceptions take all of its
+  // readings. That's what keeps a barely legible address from visiting every route.
   summary = part.summary()
-  if scan.reading_in(summary.region) is none { return so_far }
   widest = routing.hierarchy.join(so_far, summary.bins)
   if widest == so_far { return so_far }
-
-  match part {
-    :one(route) => if reading_decided_by(routing, route, scan) is none { so_far } else { widest }
-    :group(_, parts) => {
-      var agreement = so_far
-      for inner in parts { agreement = widen(routing, inner, scan, agreement) }
-      agreement
-    }
+  if exposed_reading(routing, scan, summary.region, summary.priorities.high) is none {
+    return so_far
   }
+
+  :group(_, parts) = part else return widest
+  var agreement = so_far
+  for inner in parts { agreement = widen(routing, inner, scan, agreement) }
+  agreement
 }
 
-// Looks for a reading that no exception takes away from the route. Each exception that's met on
-// the way is cut out of what's left to search.
-fn reading_decided_by(routing: Routing, route: Route, scan: Scan) -> Point? {
-  claim if result is some(point) { scan.reads(point) and decides(routing, route, point) }
+// Looks for a reading in the region that no route of higher priority covers. Each such exception
+// that's met on the way is cut out of what's left to search.
+fn exposed_reading(routing: Routing, scan: Scan, whole: Region, priority: Number) -> Point? {
+  claim if result is some(point) { is_exposed(routing, scan, whole, priority, point) }
   claim if result is none {
-    every point: Point { not (scan.reads(point) and decides(routing, route, point)) }
+    every point: Point { not is_exposed(routing, scan, whole, priority, point) }
   }
 
-  priorities = Span { low: route.priority, high: numerals.max_number }
-  var unsearched: List<Region> = [route.region]
+  if scan.reading_in(whole) is none { return none }  // Most calls end here, and allocate nothing.
+
+  higher = regions.all_numbers.above(Span.only(priority))
+  var unsearched: List<Region> = [whole]
   while unsearched.pop() is some(region) {
     invariant every point: Point {
-      if unsearched.any(each => each.has(point)) { route.region.has(point) }
+      if unsearched.any(each => each.has(point)) { whole.has(point) }
     }
 
     invariant every point: Point {
-      if scan.reads(point) and decides(routing, route, point) {
+      if is_exposed(routing, scan, whole, priority, point) {
         unsearched.any(each => each.has(point))
       }
     }
 
     point = scan.reading_in(region) else continue
-    exception = routing.tree.find_rival(Region.only(point), priorities, route.bin) else return point
+    exception = routing.tree.find_rival(Region.only(point), higher, :anywhere) else return point
     unsearched.extend(region.without(exception.region))
   }
 
   none
+}
+
+spec fn is_exposed(
+  routing: Routing,
+  scan: Scan,
+  region: Region,
+  priority: Number,
+  point: Point,
+) -> Bool {
+  scan.reads(point) and region.has(point) and not is_overridden(routing, priority, point)
 }

@@ -1,4 +1,4 @@
-import ./bins { Hierarchy }
+import ./bins { Bin, Hierarchy }
 import ./numerals { Digit, Digits }
 
 const district = 1

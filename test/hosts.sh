@@ -29,3 +29,7 @@ expect_failure dist/overlap.plan '' 'dist/overlap.plan:13: line 23 has the same 
 expect_failure dist/missing.plan '' 'dist/missing.plan: '
 expect_failure examples/town.plan '101[15||' "isn't CODE|STREET|HOUSE"
 expect_failure examples/town.plan '10115' "isn't CODE|STREET|HOUSE"
+
+# This takes a few seconds, but would take hours if a search visited every pair of routes.
+build scale_test
+timeout 120 dist/scale_test

@@ -1,0 +1,173 @@
+// Sorts mail for a large region on several threads, and compiles plans of awkward shapes.
+// It prints its timings, and fails on a wrong answer.
+#include <pthread.h>
+#include <stdio.h>
+#include <stdlib.h>
+#include <string.h>
+#include <time.h>
+
+#include "sortplan.h"
+
+#define EXPECT(condition) \
+  ((condition) ? (void)0 : (fprintf(stderr, "line %d: %s\n", __LINE__, #condition), exit(1)))
+
+// Each code is a district, whose streets each have a carrier for the odd side and one for the even.
+enum { FIRST_CODE = 10000, CODES = 1000, STREETS = 250, CARRIERS = 20, THREADS = 4 };
+enum { PIECES = 20000, AWKWARD_ROUTES = 100000 };
+
+static double seconds(void) {
+  struct timespec now;
+  clock_gettime(CLOCK_MONOTONIC, &now);
+  return (double)now.tv_sec + (double)now.tv_nsec / 1e9;
+}
+
+static sortplan_Plan compile(const char *title, void (*write_plan)(FILE *)) {
+  char *text;
+  size_t size;
+  FILE *out = open_memstream(&text, &size);
+  EXPECT(out);
+  fputs("format 99999\n", out);
+  write_plan(out);
+  EXPECT(fclose(out) == 0);
+
+  double start = seconds();
+  sortplan_PlanOrRefusal result = sortplan_Plan_compile((sortplan_Bytes){(uint8_t *)text, size});
+  printf("%s: compiled in %.2f s\n", title, seconds() - start);
+  free(text);
+  EXPECT(result.kind == sortplan_PlanOrRefusal_ok);
+  return result.ok;
+}
+
+// A ? is a character that wasn't read.
+static sortplan_BytesSlice characters(const char *text, sortplan_Bytes *room) {
+  size_t size = strlen(text);
+  for (size_t i = 0; i < size; i++) {
+    room[i] = (sortplan_Bytes){(const uint8_t *)text + i, text[i] != '?'};
+  }
+  return (sortplan_BytesSlice){room, size};
+}
+
+static int64_t bin_for(const sortplan_Plan *plan, const char *code, const char *street,
+                       const char *house) {
+  sortplan_Bytes code_room[18], house_room[18];
+  sortplan_Address address = {
+      .code = characters(code, code_room),
+      .street = {(const uint8_t *)street, strlen(street)},
+      .house = characters(house, house_room),
+  };
+  return sortplan_Plan_sort(plan, &address).bin;
+}
+
+static void time_piece(const sortplan_Plan *plan, const char *code, const char *street,
+                       const char *house, int64_t bin) {
+  double start = seconds();
+  EXPECT(bin_for(plan, code, street, house) == bin);
+  printf("  %s|%s|%s: %.3f ms\n", code, street, house, (seconds() - start) * 1e3);
+}
+
+// Bin 1 is the whole region.
+static int district_bin(int code) { return 2 + code * (1 + CARRIERS); }
+static int carrier_of(int street, int house) { return (street * 2 + house % 2) % CARRIERS; }
+
+// Street names recur in many codes, in no order.
+static int street_name(int code, int street) { return (code * 7919 + street * 191) % 50000; }
+
+static void write_region(FILE *out) {
+  fputs("district region\n", out);
+  for (int code = 0; code < CODES; code++) {
+    fprintf(out, "district d%d in region\n", code);
+    for (int i = 0; i < CARRIERS; i++) fprintf(out, "carrier c%d.%d in d%d\n", code, i, code);
+    fprintf(out, "route %d to d%d\n", FIRST_CODE + code, code);
+    for (int street = 0; street < STREETS; street++) {
+      for (int side = 0; side < 2; side++) {
+        fprintf(out, "route %d street s%d houses 1-999 %s priority 1 to c%d.%d\n",
+                FIRST_CODE + code, street_name(code, street), side ? "odd" : "even", code,
+                carrier_of(street, side));
+      }
+    }
+  }
+}
+
+static void *sort_pieces(void *plan) {
+  for (int piece = 0; piece < PIECES; piece++) {
+    int code = piece * 13 % CODES, street = piece / 7 % STREETS, house = 100 + piece % 899;
+    char code_text[16], street_text[16], house_text[16];
+    sprintf(code_text, "%d", FIRST_CODE + code);
+    sprintf(street_text, "s%d", street_name(code, street));
+    sprintf(house_text, "%d", house);
+
+    int carrier = district_bin(code) + 1 + carrier_of(street, house);
+    EXPECT(bin_for(plan, code_text, street_text, house_text) == carrier);
+    house_text[1] = '?';
+    EXPECT(bin_for(plan, code_text, street_text, house_text) == carrier);
+    house_text[2] = '?';
+    EXPECT(bin_for(plan, code_text, street_text, house_text) == district_bin(code));
+  }
+  return NULL;
+}
+
+static void test_region(void) {
+  sortplan_Plan plan = compile("A region of 501,000 routes", write_region);
+
+  double start = seconds();
+  pthread_t threads[THREADS];
+  for (int i = 0; i < THREADS; i++) EXPECT(!pthread_create(&threads[i], NULL, sort_pieces, &plan));
+  for (int i = 0; i < THREADS; i++) EXPECT(!pthread_join(threads[i], NULL));
+  printf("  %.3f ms a piece on each thread\n", (seconds() - start) * 1e3 / (3 * PIECES));
+
+  time_piece(&plan, "10000", "s0", "123", district_bin(0) + 2);
+  time_piece(&plan, "10500", "", "", district_bin(500));
+  time_piece(&plan, "?????", "s191", "???", 1);
+  time_piece(&plan, "", "", "", 1);
+  time_piece(&plan, "?????", "", "??????????????????", 1);
+  sortplan_drop_Plan(&plan);
+}
+
+enum { BIN_D = 1, BIN_A, BIN_B };
+static const char two_carriers[] = "district d\ncarrier a in d\ncarrier b in d\n";
+
+// Every street crosses every exception.
+static void write_grid(FILE *out) {
+  fputs(two_carriers, out);
+  for (int i = 0; i < AWKWARD_ROUTES / 2; i++) {
+    fprintf(out, "route 00000-99999 street s%d to a\nroute %05d priority 1 to b\n", i, i * 2);
+  }
+}
+
+// Every range overlaps every other, with the same bin.
+static void write_nested(FILE *out) {
+  fputs(two_carriers, out);
+  for (int i = 0; i < AWKWARD_ROUTES / 2; i++) {
+    fprintf(out, "route %05d-%05d odd to a\n", i, 99999 - i);
+    fprintf(out, "route %05d-%05d even to b\n", i, 99999 - i);
+  }
+}
+
+// One route is wholly hidden, but only by all the exceptions together.
+static void write_hidden(FILE *out) {
+  fputs(two_carriers, out);
+  fputs("route 00000-99999 to a\n", out);
+  for (int i = 0; i < AWKWARD_ROUTES; i++) fprintf(out, "route %05d priority 1 to b\n", i);
+}
+
+// Every street is wholly hidden by the same exceptions.
+static void write_hidden_streets(FILE *out) {
+  fputs(two_carriers, out);
+  for (int i = 0; i < 2000; i++) fprintf(out, "route 10000-10999 street s%d to a\n", i);
+  for (int i = 0; i < 1000; i++) fprintf(out, "route %d priority 1 to b\n", 10000 + i);
+}
+
+static void test_shape(const char *title, void (*write_plan)(FILE *), int64_t bin_if_unread) {
+  sortplan_Plan plan = compile(title, write_plan);
+  time_piece(&plan, "10500", "s1", "2", BIN_B);
+  time_piece(&plan, "", "", "", bin_if_unread);
+  sortplan_drop_Plan(&plan);
+}
+
+int main(void) {
+  test_region();
+  test_shape("A grid", write_grid, BIN_D);
+  test_shape("Nested ranges", write_nested, BIN_D);
+  test_shape("A hidden route", write_hidden, BIN_B);
+  test_shape("Hidden streets", write_hidden_streets, BIN_B);
+}

@@ -138,3 +138,40 @@ test "when two characters only help together, one of them is named" {
   expect decide(plan, "12 ?", "", "? 38 ?").reread == :house_digit(2)
   expect decide(plan, "12 ?", "", "? 38").reread == :house_digit(1)
 }
+
+// Rule 6. A panic would end the C program.
+test "any scan gets a bin of the plan" (code: [[u8]], street: [u8], house: [[u8]]) {
+  plan = Plan.compile(town)
+  expect plan.bin_name(plan.sort(Address { code, street, house }).bin) is not none
+
+  // Random codes are seldom valid, so this gets further.
+  expect plan.bin_name(plan.sort(Address { code: [], street, house }).bin) is not none
+}
+
+test "a damaged plan is compiled, or refused at one of its lines" (changes: List<(u16, u8)>) {
+  var text = copy town.bytes
+  for (at, byte) in changes { text[Int(at) % text.size] = byte }
+
+  plan = Plan.compile(text) catch refusal {
+    expect 1 <= refusal.line <= text.split('\n').count()
+    return
+  }
+
+  expect plan.bin_name(decide(plan, "", "", "").bin) is not none
+}
+
+test "the largest code, house number and priority are handled" {
+  largest = "9".repeat(18)
+  plan = Plan.compile("""
+    format XXXXXXXXXXXX
+    district all
+    carrier ann in all
+    carrier bo in all
+    route 000000000000-ZZZZZZZZZZZZ to ann
+    route ZZZZZZZZZZZZ houses {largest} priority {largest} to bo
+    """)
+  expect decide(plan, "Z ".repeat(12), "", "9 ".repeat(18)).bin == 3
+  expect decide(plan, "Z ".repeat(12), "", "? ".repeat(17)).bin == 2
+  expect decide(plan, "", "", "")
+    == Decision { bin: 1, outcome: :district, reread: :code_character(0) }
+}

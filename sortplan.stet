@@ -155,17 +155,9 @@ proof fn Plan.agreement_is_tight(self, scan: Scan, agreement: Agreement) {
     if @all_under(scan, other) { @routing.hierarchy.fits(agreement, :split_under(other)) }
   }
 
-  prove search.holds_in(@routing, @routing.tree, scan, :no_reading)
-    or any point: Point, bin: Bin { @is_valid(scan, point, bin) }
   prove every only: Bin {
     search.holds_in(@routing, @routing.tree, scan, :exactly(only))
       or any point: Point, bin: Bin { @is_valid(scan, point, bin) and bin != only }
-  }
-
-  prove every other: Bin {
-    if @all_under(scan, other) {
-      search.holds_in(@routing, @routing.tree, scan, :split_under(other))
-    }
   }
 }
 

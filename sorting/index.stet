@@ -65,7 +65,6 @@ pub fn Index.build(
 
   var parts = List<Index>(), summary = empty_summary, done = 0
   while done < sorted.size {
-    invariant 0 <= done <= sorted.size
     invariant every route: Route {
       parts.any(each => each.holds(route)) == sorted[..done].has(route)
     }

@@ -19,3 +19,24 @@
 5. When the readings disagree, the answer names something to reread, and never a character that
    makes no difference.
 6. Nothing that a scanner reads, and no mistake in a plan, stops the sorting program.
+
+## Other rules
+- A candidate that can't be in its place, such as a letter O where the format has a digit, is
+  dropped. Letters in codes may be in either case, and sort after digits.
+- A code of the wrong length has no valid reading.
+- A house number has as many characters as the scanner gives, or any number if it gives none.
+  Leading zeros don't count, so `?2` may be house 2.
+- House numbers and priorities have up to 18 digits. A longer one is refused in a plan, and a longer
+  house number on a piece has no valid reading.
+- Street names match regardless of case and spacing. Bin names have to match exactly.
+- A street that the plan doesn't name is only covered by routes that name no street. A street that
+  isn't UTF-8 counts as unread.
+- An overlap is refused even where an exception hides it. `review` and `nowhere` count as bins
+  there. The refusal names the first line that has an overlap.
+- A backward range is refused, and so is a route with no house, such as `houses 4 odd`.
+- A plan with a format and no routes is accepted, and sends everything to manual review.
+- The character to reread is the one that leaves the fewest levels of the hierarchy undecided, on
+  average over its candidates that can be right. A tie goes to the earliest, with the code first.
+- If no character helps by itself, the answer names one that helps together with others. If the
+  readings could still disagree with every character known, it names the unread street or house
+  number.

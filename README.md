@@ -1,4 +1,102 @@
 # sortplan
 
 A library for a mail center's sorting program, which is written in C. It compiles a sort plan, and
-sends each partly legible address to the most precise bin that all of its readings agree on.
+sends each partly legible address to the most precise bin that all of its valid readings agree on:
+a carrier's, a district's or manual review. If they disagree, it names the character to reread.
+
+## Try it
+
+    stet build --lib c sortplan.stet -o dist/c
+    cc -O2 -iquote dist/c hosts/c/sorter.c dist/c/libsortplan.a -pthread -o dist/sorter
+    dist/sorter examples/town.plan < examples/pieces.txt
+
+In this small caller, `[38]` is a 3 or an 8, and `?` is a character that wasn't read. It prints:
+
+    10115|Mill Lane|23         Bo (carrier)
+    [17]0115|Mill Lane|?3      Bo (carrier)
+    10115|Mill Lane|2[38]      Hills (district), reread digit 2 of the house number
+    10115|Mill Lane|[17]7      North (district), reread digit 1 of the house number
+    10115||23                  Hills (district), reread the street
+    10[12]00||                 review (no common bin), reread character 3 of the code
+    10115|Mill Lane|4?         review (no valid reading)
+    10250||                    review (as planned)
+
+To ship the library, write `release` in place of `build`. test/hosts.sh runs the tests that are in C.
+
+## A plan
+
+A plan is UTF-8 text with one statement on each line, as in examples/town.plan. `#` begins a
+comment, and a name that has spaces goes in double quotes.
+
+    format FORMAT
+    district NAME [in DISTRICT]
+    carrier NAME [in DISTRICT]
+    route CODE[-CODE] [street NAME] [houses N[-N]] [odd | even] [priority N] to BIN
+
+- The format comes first. It has up to 12 places, and each is `9` for a digit, `A` for a letter or
+  `X` for either, as in `99999` or `A9A9A9`. Codes are written without spaces or hyphens.
+- Declare a bin before you use it. Districts can be nested.
+- A route covers every street, house or side unless it names one. Ranges include both ends.
+- An exception is a route with a higher priority. The default is 0.
+- In place of a bin, write `review` for manual review, or `nowhere` for addresses that don't exist.
+- A reading is *valid* if a route covers it, and the one of highest priority doesn't say `nowhere`.
+- A plan is refused if two routes of equal priority send one address to different places.
+
+## Calling it
+
+```c
+#include <stdio.h>
+#include "sortplan.h"
+
+#define BYTES(text) ((sortplan_Bytes){(const uint8_t *)text, sizeof text - 1})
+
+int main(void) {
+  sortplan_PlanOrRefusal plan = sortplan_Plan_compile(BYTES(
+      "format 999\n district North\n carrier Ann in North\n carrier Bo in North\n"
+      "route 100-199 odd to Ann\n route 100-199 even to Bo\n"));
+  if (plan.kind == sortplan_PlanOrRefusal_failed) {
+    sortplan_Text why = plan.failed.message;
+    fprintf(stderr, "line %d: %.*s\n", (int)plan.failed.line, (int)why.size, why.data);
+    sortplan_drop_Refusal(&plan.failed);
+    return 1;
+  }
+
+  // Give each character's candidates. Whatever is empty or left out, like the street, wasn't read.
+  sortplan_Bytes code[] = {BYTES("17"), BYTES(""), BYTES("5")};
+  sortplan_Bytes house[] = {BYTES("2"), BYTES("38")};
+  sortplan_Address address = {.code = {code, 3}, .house = {house, 2}};
+
+  sortplan_Decision decision = sortplan_Plan_sort(&plan.ok, &address);
+  printf("bin %d\n", (int)decision.bin);  // bin 1, which is North
+  if (decision.reread.kind == sortplan_Reread_house_digit) {
+    printf("reread house[%d]\n", (int)decision.reread.house_digit);  // reread house[1]
+  }
+  sortplan_drop_Plan(&plan.ok);
+}
+```
+
+Bin 0 is manual review, and the plan's bins follow in the order that it declares them. Threads can
+share a plan. dist/c/sortplan.h documents the rest, and NOTES.md has the finer rules.
+
+A plan of 500,000 routes compiles in about 1.5 s and 300 MB. A typical piece then takes 0.05 ms, and
+one that's hardly legible a few ms. The slowest case found is a wholly unread address in a plan
+where 50,000 streets each cross 50,000 exceptions, which takes 4 s.
+
+## What's proved
+
+Once a plan's text has been read into routes, and a scan into candidates:
+- A piece goes to a bin only if every valid reading belongs under it, and no lower bin would do.
+- An address with no valid reading goes to manual review, and no other is said to have none.
+- A compiled plan has just the routes that were read, and no two of equal priority send an address
+  to different places. A refusal for an overlap comes from two routes that really do.
+- Something is named for rereading exactly when the valid readings don't all go to one bin.
+
+## What's only tested
+
+- Reading a plan's text and a scanner's candidates, matching street names, and a refusal's wording.
+- Whether a bin is reported as a carrier's or a district's, and which character is named. Those and
+  the rules above are compared with a model that lists every reading.
+- That every call ends, and that no input causes a panic, which would end the C program. Some
+  indexes and sums are checked at run time. Running out of memory ends it too, unless the call is
+  inside `sortplan_TRY`.
+- The C interface, and sorting on several threads.

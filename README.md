@@ -76,10 +76,11 @@ int main(void) {
 ```
 
 Bin 0 is manual review, and the plan's bins follow in the order that it declares them. Threads can
-share a plan. dist/c/sortplan.h documents the rest, and NOTES.md has the finer rules.
+share a plan, and each should leave a call a little over 1 MB of stack. dist/c/sortplan.h documents
+the rest, and NOTES.md has the finer rules.
 
 A plan of 500,000 routes compiles in about 1.5 s and 300 MB. A typical piece then takes 0.05 ms, and
-one that's hardly legible a few ms. The slowest case found is a wholly unread address in a plan
+one that's hardly legible a few ms. The slowest piece found is a wholly unread address in a plan
 where 50,000 streets each cross 50,000 exceptions, which takes 4 s.
 
 ## What's proved
@@ -87,13 +88,15 @@ where 50,000 streets each cross 50,000 exceptions, which takes 4 s.
 Once a plan's text has been read into routes, and a scan into candidates:
 - A piece goes to a bin only if every valid reading belongs under it, and no lower bin would do.
 - An address with no valid reading goes to manual review, and no other is said to have none.
-- A compiled plan has just the routes that were read, and no two of equal priority send an address
-  to different places. A refusal for an overlap comes from two routes that really do.
+- Indexing the routes loses none and adds none. It only succeeds if no two of equal priority send an
+  address to different places, and it only reports an overlap for two that do.
 - Something is named for rereading exactly when the valid readings don't all go to one bin.
 
 ## What's only tested
 
-- Reading a plan's text and a scanner's candidates, matching street names, and a refusal's wording.
+- Reading a plan's text and passing its routes on to be indexed, reading a scanner's candidates,
+  matching street names, and a refusal's wording.
+- The small tests of whether a range covers a number, which the proofs take as definitions.
 - Whether a bin is reported as a carrier's or a district's, and which character is named. Those and
   the rules above are compared with a model that lists every reading.
 - That every call ends, and that no input causes a panic, which would end the C program. Some

@@ -4,20 +4,28 @@
 import random { Rng }
 import ../sortplan { Address, Decision, Outcome, Plan }
 
-// No route names the last street.
-const street_names: List<Text> = ["Elm", "Oak", "Ash"]
+const digits = "0123456789"
+const letters = "ABCDEFGHIJKLMNOPQRSTUVWXYZ"
 
-// Routes stay below these, so higher codes and houses are all alike.
-const code_limit = 23
+// These are never right. Most are next to a digit or a letter in ASCII, or one bit away from one.
+const smudges: List<u8> = ['/', ':', '@', '[', '`', '{', ' ', '?', 0, 0x11, 0xb1, 0xc1, 0xff]
+
+// No route names the last street.
+const street_names: List<Text> = ["Elm", "Oak Lane", "Ash"]
+
+// Routes stay below this, so higher houses are all alike.
 const house_limit = 23
+
+// A piece with more readings than this takes too long to list, and is drawn again.
+const max_readings = 8000
 
 // `path` lists the bins from manual review, which is 0, down to this one.
 data Bin { path: List<Int>, is_carrier: Bool }
 
-data Town { bins: List<Bin>, rules: List<Rule> }
+data Town { format: Text, bins: List<Bin>, rules: List<Rule> }
 
 data Rule {
-  codes: (Int, Int),
+  codes: (Text, Text),  // In upper case, so that they sort as text does.
   street: Int?,
   houses: (Int, Int)?,
   side: Int?,
@@ -25,13 +33,19 @@ data Rule {
   bin: Int?,  // This is none for addresses that don't exist.
 }
 
-// The candidates for two characters of a code, and then for those of a house number, if any.
-data Piece { characters: List<List<Int>>, street: Int? }
+// What a scanner offers for each character. Whatever is empty wasn't read.
+data Piece { code: List<List<u8>>, street: Int?, house: List<List<u8>> }
 
-data Reading { characters: List<Int>, street: Int, house: Int, bin: Int }
+// `characters` has the code's, and then the house number's if that was read.
+data Reading { characters: List<u8>, street: Int, house: Int, bin: Int }
 
-fn Rule.covers(self, code: Int, street: Int, house: Int) -> Bool {
-  if not @codes.0 <= code <= @codes.1 { return false }
+fn alphabet_of(symbol: u8) -> Text {
+  if symbol == '9' { digits } else if symbol == 'A' { letters } else { digits + letters }
+}
+
+fn Rule.covers_code(self, code: [u8]) -> Bool { @codes.0.bytes <= code <= @codes.1.bytes }
+
+fn Rule.covers_house(self, street: Int, house: Int) -> Bool {
   if @houses is some((low, high)) and not low <= house <= high { return false }
   (@street is none or @street == street) and (@side is none or @side == house % 2)
 }
@@ -40,55 +54,86 @@ fn name_of(bin: Int) -> Text {
   if bin == 0 { "review" } else { "b{bin}" }
 }
 
-fn Rule.line(self) -> Text {
-  var line = "route {@codes.0.zero_pad(2)}-{@codes.1.zero_pad(2)}"
-  if @street is some(street) { line.add(" street {street_names[street]}") }
-  if @houses is some((low, high)) { line.add(" houses {low}-{high}") }
+fn in_any_case(text: Str, edit rng: Rng) -> Text {
+  match rng.below(3) {
+    0 => text.lower_ascii()
+    1 => text.upper_ascii()
+    else => text
+  }
+}
+
+fn spelled_street(street: Int, edit rng: Rng) -> Text {
+  name = in_any_case(street_names[street], edit rng)
+  if rng.below(2) == 0 { name } else { " {name.replace(" ", " \t")} " }
+}
+
+// Writes the rule in one of the ways that README.md allows.
+fn Rule.line(self, edit rng: Rng) -> Text {
+  var line = "route {in_any_case(@codes.0, edit rng)}"
+  if @codes.0 != @codes.1 or rng.below(2) == 0 { line.add("-{in_any_case(@codes.1, edit rng)}") }
+  if @street is some(street) { line.add(" street \"{spelled_street(street, edit rng)}\"") }
+  if @houses is some((low, high)) {
+    line.add(if low == high { " houses {low}" } else { " houses {low}-{high}" })
+  }
+
   if @side is some(side) {
     line.add(if side == 1 { " odd" } else { " even" })
   }
 
+  if @priority > 0 or rng.below(2) == 0 { line.add(" priority {@priority}") }
   target = @bin.map(name_of) else "nowhere"
-  "{line} priority {@priority} to {target}\n"
+  ending = rng.choice(["\n", "\r\n", " # odd to review\n"]) else never
+  "{line} to {target}{ending}"
 }
 
 fn do_clash(a: Rule, b: Rule) -> Bool {
   if a.priority != b.priority or a.bin == b.bin { return false }
+  if not a.covers_code(b.codes.0) and not b.covers_code(a.codes.0) { return false }
 
-  for code in a.codes.0..=a.codes.1 {
-    for street in 0..street_names.size {
-      for house in 0..house_limit + 2 {
-        if a.covers(code, street, house) and b.covers(code, street, house) { return true }
-      }
+  for street in 0..street_names.size {
+    for house in 0..house_limit + 2 {
+      if a.covers_house(street, house) and b.covers_house(street, house) { return true }
     }
   }
 
   false
 }
 
-fn bin_for(rules: [Rule], code: Int, street: Int, house: Int) -> Int? {
-  (try rules.filter(rule => rule.covers(code, street, house)).max_by(rule => rule.priority)).bin
+// Returns what each character may be, with those of the code first.
+fn Town.candidates(self, piece: Piece) -> List<List<u8>> {
+  if not piece.code.is_empty() and piece.code.size != @format.size { return [[]] }
+
+  code = if piece.code.is_empty() { List.filled(@format.size, List<u8>()) } else { piece.code }
+  symbols = @format + "9".repeat(piece.house.size)
+  var candidates = List<List<u8>>()
+  for at, offered in code + piece.house {
+    alphabet = alphabet_of(symbols[at])
+    candidates.push(alphabet.bytes.filter(c => offered.is_empty() or offered.upper_ascii().has(c)))
+  }
+
+  candidates
 }
 
-fn valid_readings(rules: [Rule], piece: Piece) -> List<Reading> {
-  var choices: List<List<Int>> = [[]]
-  for candidates in piece.characters {
-    choices = choices.flat_map(chosen => candidates.map(digit => chosen + [digit]))
+fn Town.valid_readings(self, piece: Piece) -> List<Reading> {
+  var choices: List<List<u8>> = [[]]
+  for candidates in @candidates(piece) {
+    choices = choices.flat_map(chosen => candidates.map(character => chosen + [character]))
   }
 
   var readings = List<Reading>()
   for characters in choices {
-    houses = if characters.size == 2 {
+    for_code = @rules.filter(rule => rule.covers_code(characters[..@format.size]))
+    houses = if piece.house.is_empty() {
       List.filled_by(house_limit + 2, n => n)
     } else {
-      [number_of(characters[2..])]
+      [number_of(characters[@format.size..])]
     }
 
     for street in 0..street_names.size {
       if piece.street is not none and piece.street != street { continue }
 
       for house in houses {
-        bin = bin_for(rules, number_of(characters[..2]), street, house) else continue
+        bin = bin_for(for_code, street, house) else continue
         readings.push(Reading { characters, street, house, bin })
       }
     }
@@ -97,9 +142,18 @@ fn valid_readings(rules: [Rule], piece: Piece) -> List<Reading> {
   readings
 }
 
-fn number_of(digits: [Int]) -> Int {
+fn bin_for(rules: [Rule], street: Int, house: Int) -> Int? {
+  var best: read Rule? = none
+  for rule in rules {
+    if rule.covers_house(street, house) and rule.priority >= (best?.priority else 0) { best = rule }
+  }
+
+  (try best).bin
+}
+
+fn number_of(characters: [u8]) -> Int {
   var number = 0
-  for digit in digits { number = number * 10 + digit }
+  for character in characters { number = number * 10 + Int(character - '0') }
   number
 }
 
@@ -135,25 +189,43 @@ fn random_bins(edit rng: Rng) -> List<Bin> {
   bins
 }
 
-fn random_range(edit rng: Rng, limit: Int) -> (Int, Int) {
-  low = rng.below(limit - 1)
-  (low, low + 1 + rng.below(limit - 1 - low))
+// Most come from the ends of the digits and the letters, so that routes and pieces often meet.
+fn random_character(symbol: u8, edit rng: Rng) -> u8 {
+  alphabet = alphabet_of(symbol)
+  common = alphabet.bytes.filter(c => "0129ABZ".has(c))
+  rng.choice(if rng.below(3) == 0 { alphabet.bytes } else { common[..] }) else never
+}
+
+fn Town.random_code(self, edit rng: Rng) -> Text {
+  var code = List<u8>()
+  for symbol in @format.bytes { code.push(random_character(symbol, edit rng)) }
+  code.utf8_lossy()
+}
+
+// A single house is drawn only for a route with both sides, so that no route is empty.
+fn random_houses(side: Int?, edit rng: Rng) -> (Int, Int) {
+  low = rng.below(house_limit - 1)
+  (low, rng.between(if side is none { low } else { low + 1 }, house_limit - 1))
 }
 
 fn Town.random_rule(self, edit rng: Rng) -> Rule {
-  codes = random_range(edit rng, code_limit)
+  (a, b) = (@random_code(edit rng), @random_code(edit rng))
+  side: Int? = if rng.below(2) == 0 { none } else { rng.below(2) }
   Rule {
-    codes: if rng.below(4) == 0 { (codes.0, codes.0) } else { codes },
+    codes: if rng.below(4) == 0 { (a, a) } else if a <= b { (a, b) } else { (b, a) },
     street: if rng.below(2) == 0 { none } else { rng.below(2) },
-    houses: if rng.below(3) == 0 { none } else { random_range(edit rng, house_limit) },
-    side: if rng.below(2) == 0 { none } else { rng.below(2) },
+    houses: if rng.below(3) == 0 { none } else { random_houses(side, edit rng) },
+    side,
     priority: rng.below(4),
     bin: if rng.below(8) == 0 { none } else { rng.below(@bins.size) },
   }
 }
 
 fn random_town(edit rng: Rng) -> Town {
-  var town = Town { bins: random_bins(edit rng), rules: [] }
+  var format = ""
+  for _ in 0..rng.between(1, 3) { format.add(rng.choice(["9", "A", "X"]) else never) }
+
+  var town = Town { format, bins: random_bins(edit rng), rules: [] }
   for _ in 0..1 + rng.below(30) {
     rule = town.random_rule(edit rng)
     if not town.rules.any(earlier => do_clash(earlier, rule)) { town.rules.push(rule) }
@@ -162,39 +234,71 @@ fn random_town(edit rng: Rng) -> Town {
   town
 }
 
-fn random_piece(edit rng: Rng) -> Piece {
-  var characters = List<List<Int>>()
-  for place in 0..2 + rng.below(3) {
-    var candidates = List<Int>()
-    for _ in 0..1 + rng.below(3) {
-      candidates.push_unique(rng.below(if place % 2 == 0 { 3 } else { 10 }))
+fn random_offer(symbol: u8, edit rng: Rng) -> List<u8> {
+  var offered = List<u8>()
+  if rng.below(6) == 0 { return offered }
+
+  for _ in 0..rng.between(1, 4) {
+    character = match rng.below(12) {
+      0 => rng.choice(smudges) else never
+      1 => random_character('X', edit rng)  // This may not fit the format.
+      else => random_character(symbol, edit rng)
     }
 
-    characters.push(candidates)
+    offered.push(if rng.below(3) == 0 { character.lower_ascii() } else { character })
   }
 
-  Piece { characters, street: if rng.below(4) == 0 { none } else { rng.below(3) } }
+  offered
+}
+
+fn Town.random_piece(self, edit rng: Rng) -> Piece {
+  loop {
+    symbols = match rng.below(24) {
+      0..=3 => ""
+      4 => @format + "9"
+      5 => @format[1..]
+      else => @format
+    }
+
+    street: Int? = if rng.below(3) == 0 { none } else { rng.below(street_names.size) }
+    var piece = Piece { code: [], street, house: [] }
+    for symbol in symbols.bytes { piece.code.push(random_offer(symbol, edit rng)) }
+    house_size = rng.choice([0, 0, 1, 1, 2, 2, 3]) else never
+    for _ in 0..house_size { piece.house.push(random_offer('9', edit rng)) }
+
+    var count = if street is none { street_names.size } else { 1 }
+    if piece.house.is_empty() { count *= house_limit + 2 }
+    for candidates in @candidates(piece) { count *= candidates.size }
+    if count <= max_readings { return piece }
+  }
 }
 
 // Each bin but review has a line, after the one for the format.
-fn Town.text(self) -> Text {
-  var text = "format 99\n"
+fn Town.text(self, edit rng: Rng) -> Text {
+  var text = "format {@format}\n"
   for bin in @bins[1..] {
     [.., parent, number] = bin.path else panic("only review has no parent")
     text.add("{if bin.is_carrier { "carrier" } else { "district" }} {name_of(number)}")
     text.add(if parent == 0 { "\n" } else { " in {name_of(parent)}\n" })
   }
 
-  text + @rules.map(rule => rule.line()).join("")
+  for rule in @rules { text.add(rule.line(edit rng)) }
+  text
 }
 
-fn decide(plan: Plan, piece: Piece) -> Decision {
-  texts = piece.characters.map(candidates => candidates.map(digit => "{digit}").join(""))
-  var characters = List<[u8]>()
-  for text in texts { characters.push(text.bytes) }
+fn decide(plan: Plan, piece: Piece, edit rng: Rng) -> Decision {
+  var code = List<[u8]>(), house = List<[u8]>()
+  for offered in piece.code { code.push(offered) }
+  for offered in piece.house { house.push(offered) }
 
-  street = if piece.street is some(known) { street_names[known] } else { "" }
-  plan.sort(Address { code: characters[..2], street: street.bytes, house: characters[2..] })
+  street = if piece.street is some(known) {
+    spelled_street(known, edit rng).into_bytes()
+  } else {
+    unread: List<List<u8>> = [[], [' '], ['E', 'l', 'm', 0xff]]
+    rng.choice(unread) else never
+  }
+
+  plan.sort(Address { code, street, house })
 }
 
 test "a plan is refused just when two of its routes clash" (seed: u64) {
@@ -203,7 +307,7 @@ test "a plan is refused just when two of its routes clash" (seed: u64) {
   town.rules.insert(rng.below(town.rules.size + 1), extra)
   first_clash = town.rules.find_where(rule => town.rules.any(other => do_clash(rule, other)))
 
-  _ = Plan.compile(town.text()) catch refusal {
+  _ = Plan.compile(town.text(edit rng)) catch refusal {
     first_line = town.bins.size + 1
     other_line = refusal.other_line else panic("{refusal.message}")
     expect refusal.line - first_line == first_clash and refusal.line < other_line
@@ -217,11 +321,11 @@ test "a plan is refused just when two of its routes clash" (seed: u64) {
 test "a piece goes where all of its valid readings do" (seed: u64) {
   var rng = random.new(seed)
   town = random_town(edit rng)
-  plan = Plan.compile(town.text())
+  plan = Plan.compile(town.text(edit rng))
   for _ in 0..10 {
-    piece = random_piece(edit rng)
-    readings = valid_readings(town.rules, piece)
-    decision = decide(plan, piece)
+    piece = town.random_piece(edit rng)
+    readings = town.valid_readings(piece)
+    decision = decide(plan, piece, edit rng)
     expect decision.bin == town.shared_bin(readings)
     expect plan.bin_name(decision.bin) == name_of(decision.bin)
     expect decision.outcome == town.expected_outcome(readings)
@@ -236,29 +340,19 @@ fn Town.levels_left(self, readings: [Reading]) -> Int {
 }
 
 fn Town.levels_after_reread(self, readings: [Reading], place: Int) -> F64 {
-  var levels = List<Int>()
-  for digit in 0..10 {
-    kept = readings.filter(reading => reading.characters[place] == digit)
-    if not kept.is_empty() { levels.push(@levels_left(kept)) }
-  }
-
+  levels =
+    readings.group_by(reading => reading.characters[place]).map((_, kept) => @levels_left(kept))
   F64(levels.sum()) / F64(levels.size)
 }
 
 // Whether changing just this character ever changes where a reading goes, or whether it's valid.
-fn makes_a_difference(rules: [Rule], piece: Piece, place: Int) -> Bool {
-  outcomes = piece.characters[place].map(digit => {
-    var resolved = piece
-    resolved.characters[place] = [digit]
-    valid_readings(rules, resolved).map(reading => {
-      var others = reading.characters
-      others[place] = 0
-      (
-        others,
-        reading.street,
-        reading.bin,
-        if piece.characters.size == 2 { reading.house } else { 0 },
-      )
+fn Town.makes_a_difference(self, piece: Piece, readings: [Reading], place: Int) -> Bool {
+  outcomes = @candidates(piece)[place].map(character => {
+    readings.filter(reading => reading.characters[place] == character).map(reading => {
+      var others = reading
+      others.characters[place] = 0
+      if not piece.house.is_empty() { others.house = 0 }
+      others
     })
   })
 
@@ -268,26 +362,28 @@ fn makes_a_difference(rules: [Rule], piece: Piece, place: Int) -> Bool {
 test "the character to reread is the most helpful, and always makes a difference" (seed: u64) {
   var rng = random.new(seed)
   town = random_town(edit rng)
-  plan = Plan.compile(town.text())
+  plan = Plan.compile(town.text(edit rng))
   for _ in 0..10 {
-    piece = random_piece(edit rng)
-    readings = valid_readings(town.rules, piece)
-    reread = decide(plan, piece).reread
+    piece = town.random_piece(edit rng)
+    readings = town.valid_readings(piece)
+    reread = decide(plan, piece, edit rng).reread
     expect (reread == :nothing) == do_agree(readings)
     if reread == :nothing { continue }
 
-    prospects =
-      List.filled_by(piece.characters.size, place => town.levels_after_reread(readings, place))
-    best = prospects.find_min_by(levels => levels) else panic("a code has two characters")
+    prospects = List.filled_by(
+      readings[0].characters.size,
+      place => town.levels_after_reread(readings, place),
+    )
+    best = prospects.find_min_by(levels => levels) else panic("a code has a character")
     named: Int? = match reread {
       :code_character(at) => at
-      :house_digit(at) => at + 2
+      :house_digit(at) => at + town.format.size
       :nothing | :street | :house_number => none
     }
 
     if prospects[best] < F64(town.levels_left(readings)) { expect named == best }
-    if named is some(place) { expect makes_a_difference(town.rules, piece, place) }
+    if named is some(place) { expect town.makes_a_difference(piece, readings, place) }
     if reread == :street { expect piece.street is none }
-    if reread == :house_number { expect piece.characters.size == 2 }
+    if reread == :house_number { expect piece.house.is_empty() }
   }
 }

@@ -16,8 +16,8 @@
 3. An address with no valid reading goes to manual review.
 4. A plan is refused if two ranges of equal priority overlap and have different bins, and ranges
    that share no address are never called an overlap.
-5. When the readings disagree, the answer names something to reread, and never a character that
-   makes no difference.
+5. When the readings disagree, the answer names something to reread, and never a character, a street
+   or a house number that makes no difference.
 6. Nothing that a scanner reads, and no mistake in a plan, stops the sorting program.
 
 ## Other rules
@@ -40,3 +40,5 @@
 - If no character helps by itself, the answer names one that helps together with others. If the
   readings could still disagree with every character known, it names the unread street or house
   number.
+- If both of those are unread, the house number is named only if it's needed on some street. The
+  street is named only if it's needed for some house number, or is enough by itself.

@@ -139,6 +139,24 @@ test "when two characters only help together, one of them is named" {
   expect decide(plan, "12 ?", "", "? 38").reread == :house_digit(1)
 }
 
+fn reread_with_only_a_code(routes: [Str]) -> Reread {
+  lines = routes.map(route => "route 10 {route}\n").join("")
+  decide(Plan.compile("format 99\ncarrier Ann\ncarrier Bo\n{lines}"), "1 0", "", "").reread
+}
+
+test "the street isn't named if only the house number can settle it" {
+  elm = ["street Elm odd to Ann", "street Elm even to Bo"]
+  oak = ["street Oak odd to Ann", "street Oak even to Bo"]
+  expect reread_with_only_a_code(elm) == :house_number
+  expect reread_with_only_a_code([elm[0], elm[1], oak[0], oak[1]]) == :house_number
+  expect reread_with_only_a_code(["odd to Ann", "street Elm even to Bo"]) == :house_number
+}
+
+test "the street is named if it's needed, or is enough by itself" {
+  expect reread_with_only_a_code(["street Elm to Ann", "street Oak to Bo"]) == :street
+  expect reread_with_only_a_code(["street Elm odd to Ann", "street Oak even to Bo"]) == :street
+}
+
 // Rule 6. A panic would end the C program.
 test "any scan gets a bin of the plan" (code: [[u8]], street: [u8], house: [[u8]]) {
   plan = Plan.compile(town)

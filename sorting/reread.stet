@@ -20,6 +20,9 @@ pub type Reread =
 // A character that has several candidates.
 type Doubt = in_code(Size) | in_house(Size)
 
+// How it ends if values are supposed for some characters.
+type Supposing = settled_by(Doubt) | still_split(Scan)
+
 // The levels of the hierarchy that would still be undecided, summed over a character's candidates.
 data Prospect { levels: Int, candidates: Int }
 
@@ -30,19 +33,30 @@ pub fn advice(routing: Routing, scan: Scan, agreement: Agreement, is_house_read:
 
   if agreement is not :split_under(_) { return :nothing }
 
-  doubts = doubts_in(scan, is_house_read)
+  var doubts = code_doubts(scan)
+  if is_house_read { doubts.append(house_doubts(scan)) }
   if most_helpful(routing, scan, agreement, doubts) is some(doubt) { return doubt.reread() }
-  first_of_several(routing, scan, doubts)
+
+  match suppose(routing, scan, doubts) {
+    :settled_by(doubt) => doubt.reread()
+    :still_split(_) if is_house_read => :street
+    :still_split(supposed) => street_or_house(routing, supposed)
+  }
 }
 
-fn doubts_in(scan: Scan, is_house_read: Bool) -> List<Doubt> {
+fn code_doubts(scan: Scan) -> List<Doubt> {
   var doubts = List<Doubt>()
   for at, candidates in scan.code {
     if candidates.has_several() { doubts.push(:in_code(at)) }
   }
 
+  doubts
+}
+
+fn house_doubts(scan: Scan) -> List<Doubt> {
+  var doubts = List<Doubt>()
   for at, candidates in scan.house {
-    if is_house_read and candidates.has_several() { doubts.push(:in_house(at)) }
+    if candidates.has_several() { doubts.push(:in_house(at)) }
   }
 
   doubts
@@ -80,17 +94,52 @@ fn Prospect.beats(self, other: Prospect) -> Bool {
 // Finds something that matters when it takes more than one reread to get anywhere. It supposes a
 // value for one character after another, for as long as the readings can still disagree. A
 // character that makes no difference can't end the disagreement, so it's never the one named.
-fn first_of_several(routing: Routing, scan: Scan, doubts: [Doubt]) -> Reread {
-  claim result != :nothing
-
+fn suppose(routing: Routing, scan: Scan, doubts: [Doubt]) -> Supposing {
   var supposed = scan
   for doubt in doubts {
     resolutions = doubt.resolutions(supposed)
-    supposed = resolutions.first_where(each => is_split(routing, each)) else return doubt.reread()
+    supposed =
+      resolutions.first_where(each => is_split(routing, each)) else return :settled_by(doubt)
   }
 
-  on_one_street = Scan { ..supposed, streets: Span.only(scan.streets.low) }
-  if is_split(routing, on_one_street) { :house_number } else { :street }
+  :still_split(supposed)
+}
+
+// Chooses for readings that have one code and an unread house number, and still disagree. It names
+// the house number only if that's needed, and the street if that's needed or is enough by itself.
+fn street_or_house(routing: Routing, scan: Scan) -> Reread {
+  // This is the street that was read, or else all of those that the plan doesn't name.
+  if is_split(routing, scan.on(Span.only(scan.streets.low))) { return :house_number }
+  if finds_split_house(routing, scan) { return :street }
+  if has_split_street(routing, scan) { :house_number } else { :street }
+}
+
+// Looks for a house number that has different bins on two streets. It only tries the shortest
+// numbers that disagree, so it's quick but may miss one.
+fn finds_split_house(routing: Routing, scan: Scan) -> Bool {
+  var short = scan
+  for size in 1..=numerals.max_house_size {
+    short.house = List.filled(size, numerals.decimal_digits)
+    if is_split(routing, short) {
+      return suppose(routing, short, house_doubts(short)) is :still_split(_)
+    }
+  }
+
+  false
+}
+
+// Whether the readings on any one street disagree.
+fn has_split_street(routing: Routing, scan: Scan) -> Bool {
+  decreases scan.streets.high - scan.streets.low
+
+  if not is_split(routing, scan) { return false }
+
+  Span { low, high } = scan.streets
+  if low >= high { return true }
+
+  middle = low + (high - low) / 2
+  has_split_street(routing, scan.on(Span { low, high: middle }))
+    or has_split_street(routing, scan.on(Span { low: middle + 1, high }))
 }
 
 fn is_split(routing: Routing, scan: Scan) -> Bool { agreement_of(routing, scan) is :split_under(_) }

@@ -11,6 +11,8 @@ pub spec fn Scan.reads(self, point: Point) -> Bool {
     and spells(@house, house_radix, point.house)
 }
 
+pub fn Scan.on(self, streets: Span) -> Scan { Scan { ..self, streets } }
+
 // Returns one of the readings that are in the region, if there are any.
 pub fn Scan.reading_in(self, region: Region) -> Point? {
   claim if result is some(point) { @reads(point) and region.has(point) }

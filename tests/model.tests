@@ -359,7 +359,24 @@ fn Town.makes_a_difference(self, piece: Piece, readings: [Reading], place: Int) 
   outcomes.any(outcome => outcome != outcomes[0])
 }
 
-test "the character to reread is the most helpful, and always makes a difference" (seed: u64) {
+// Whether two readings that only differ in their house numbers go to different bins.
+fn needs_house_number(readings: [Reading]) -> Bool {
+  readings.group_by(each => (each.characters, each.street)).any((_, group) => not do_agree(group))
+}
+
+// Whether two readings that only differ in their streets go to different bins.
+fn needs_street(readings: [Reading]) -> Bool {
+  readings.group_by(each => (each.characters, each.house)).any((_, group) => not do_agree(group))
+}
+
+// Whether, for some choice of the characters, the street is either needed or enough by itself.
+fn street_makes_a_difference(readings: [Reading]) -> Bool {
+  readings.group_by(each => each.characters).any((_, group) => {
+    needs_street(group) or (not do_agree(group) and not needs_house_number(group))
+  })
+}
+
+test "what's named for rereading is the most helpful, and always makes a difference" (seed: u64) {
   var rng = random.new(seed)
   town = random_town(edit rng)
   plan = Plan.compile(town.text(edit rng))
@@ -382,8 +399,55 @@ test "the character to reread is the most helpful, and always makes a difference
     }
 
     if prospects[best] < F64(town.levels_left(readings)) { expect named == best }
-    if named is some(place) { expect town.makes_a_difference(piece, readings, place) }
-    if reread == :street { expect piece.street is none }
-    if reread == :house_number { expect piece.house.is_empty() }
+    if named is some(place) {
+      expect town.makes_a_difference(piece, readings, place)
+      expect readings.any(each => each.characters[place] != readings[0].characters[place])
+    }
+
+    if reread == :street {
+      expect piece.street is none and street_makes_a_difference(readings)
+    }
+
+    if reread == :house_number {
+      expect piece.house.is_empty() and needs_house_number(readings)
+    }
+  }
+}
+
+// Random towns seldom leave just this choice, so here's every town of three streets with two
+// houses.
+test "an unread street or house number is only named if it makes a difference" {
+  bins: List<Bin> = [
+    Bin { path: [0], is_carrier: false },
+    Bin { path: [0, 1], is_carrier: true },
+    Bin { path: [0, 2], is_carrier: true },
+  ]
+
+  var rng = random.new(0)
+  for choices in 0..3.pow(6) {
+    var town = Town { format: "9", bins, rules: [] }
+    for at in 0..6 {
+      (street, house, bin) = (at / 2, at % 2 + 1, choices / 3.pow(at) % 3)
+      is_named = street < 2
+      town.rules.push(Rule {
+        codes: ("1", "1"),
+        street: if is_named { street } else { none },
+        houses: (house, house),
+        side: none,
+        priority: Int(is_named),
+        bin: if bin == 0 { none } else { bin },
+      })
+    }
+
+    piece = Piece { code: [['1']], street: none, house: [] }
+    readings = town.valid_readings(piece)
+    reread = decide(Plan.compile(town.text(edit rng)), piece, edit rng).reread
+    if do_agree(readings) {
+      expect reread == :nothing
+    } else if reread == :street {
+      expect street_makes_a_difference(readings)
+    } else {
+      expect reread == :house_number and needs_house_number(readings)
+    }
   }
 }

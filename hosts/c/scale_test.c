@@ -157,6 +157,16 @@ static void write_hidden_streets(FILE *out) {
   for (int i = 0; i < 1000; i++) fprintf(out, "route %d priority 1 to b\n", 10000 + i);
 }
 
+// No two streets share a house number, so only a search of all the streets shows that the last one
+// has two carriers.
+static void write_separate_streets(FILE *out) {
+  fputs(two_carriers, out);
+  for (int i = 0; i < AWKWARD_ROUTES; i++) {
+    fprintf(out, "route 10500 street s%d houses %d to %c\n", i, i + 1, "ab"[i % 2]);
+  }
+  fprintf(out, "route 10500 street s%d houses 0 to a\n", AWKWARD_ROUTES - 1);
+}
+
 static void test_shape(const char *title, void (*write_plan)(FILE *), int64_t bin_if_unread) {
   sortplan_Plan plan = compile(title, write_plan);
   time_piece(&plan, "10500", "s1", "2", BIN_B);
@@ -170,4 +180,5 @@ int main(void) {
   test_shape("Nested ranges", write_nested, BIN_D);
   test_shape("A hidden route", write_hidden, BIN_B);
   test_shape("Hidden streets", write_hidden_streets, BIN_B);
+  test_shape("Separate streets", write_separate_streets, BIN_D);
 }

@@ -4,6 +4,7 @@ import ./sorting/bins { Agreement, Bin }
 import ./sorting/index { Route }
 import ./sorting/numerals { Number }
 import ./sorting/plan_text { Draft, Label }
+import ./sorting/readings { Piece }
 import ./sorting/regions { Point, Span }
 import ./sorting/reread { Reread }
 import ./sorting/routing { Clash, Routing }
@@ -86,20 +87,21 @@ fn refusal_for(clash: Clash, draft: Draft) -> Refusal {
 
 // Chooses the most precise bin that all the valid readings of the address belong under.
 export fn Plan.sort(self, address: Address) -> Decision {
-  spec readings = @scan_of(address)
-  spec has_valid_reading = any point: Point, bin: Bin { @is_valid(readings, point, bin) }
+  spec street_key = spelling.scanned_street_key(address.street)
+  spec piece = Piece { code: address.code, street_key, house: address.house }
+  spec has_valid_reading = any point: Point, bin: Bin { @is_valid(piece, point, bin) }
 
   // Rule 1.
-  claim @all_under(readings, result.bin)
+  claim @all_under(piece, result.bin)
   claim if result.outcome == :carrier {
     every point: Point, bin: Bin {
-      if @is_valid(readings, point, bin) { bin == result.bin }
+      if @is_valid(piece, point, bin) { bin == result.bin }
     }
   }
 
   // Rule 2.
   claim every other: Bin {
-    if has_valid_reading and @all_under(readings, other) {
+    if has_valid_reading and @all_under(piece, other) {
       @routing.hierarchy.is_under(result.bin, other)
     }
   }
@@ -111,12 +113,12 @@ export fn Plan.sort(self, address: Address) -> Decision {
 
   // Rule 5.
   claim (result.reread == :nothing) == every point: Point, bin: Bin {
-    if @is_valid(readings, point, bin) { bin == result.bin }
+    if @is_valid(piece, point, bin) { bin == result.bin }
   }
 
   scan = @scan_of(address)
   agreement = search.agreement_of(@routing, scan)
-  proof @agreement_is_tight(scan, agreement)
+  proof @agreement_is_tight(piece, scan, agreement)
   Decision {
     bin: agreement.bin() else review_bin,
     outcome: @outcome_of(agreement),
@@ -124,44 +126,56 @@ export fn Plan.sort(self, address: Address) -> Decision {
   }
 }
 
+// Whether `point` is one of the addresses that the scanner's candidates allow.
+spec fn Plan.is_reading(self, piece: Piece, point: Point) -> Bool {
+  readings.can_be_code(piece.code, @format.places, point.code)
+    and readings.can_be_street(piece.street_key, @streets, point.street)
+    and readings.can_be_house(piece.house, point.house)
+}
+
 // Whether `point` is one of the readings, and the plan sends it to `bin`.
-spec fn Plan.is_valid(self, readings: Scan, point: Point, bin: Bin) -> Bool {
-  readings.reads(point) and any route: Route {
+spec fn Plan.is_valid(self, piece: Piece, point: Point, bin: Bin) -> Bool {
+  @is_reading(piece, point) and any route: Route {
     @routing.tree.holds(route) and route.bin == bin and search.decides(@routing, route, point)
   }
 }
 
-spec fn Plan.all_under(self, readings: Scan, ancestor: Int) -> Bool {
+spec fn Plan.all_under(self, piece: Piece, ancestor: Int) -> Bool {
   every point: Point, bin: Bin {
-    if @is_valid(readings, point, bin) { @routing.hierarchy.is_under(bin, ancestor) }
+    if @is_valid(piece, point, bin) { @routing.hierarchy.is_under(bin, ancestor) }
   }
 }
 
 // Restates what the search claims, in terms of valid readings.
-proof fn Plan.agreement_is_tight(self, scan: Scan, agreement: Agreement) {
+proof fn Plan.agreement_is_tight(self, piece: Piece, scan: Scan, agreement: Agreement) {
+  require every point: Point { scan.reads(point) == @is_reading(piece, point) }
   require every other: Agreement {
     if search.holds_in(@routing, @routing.tree, scan, other) {
       @routing.hierarchy.fits(agreement, other)
     }
   }
 
-  claim agreement == :no_reading or any point: Point, bin: Bin { @is_valid(scan, point, bin) }
+  claim agreement == :no_reading or any point: Point, bin: Bin { @is_valid(piece, point, bin) }
   claim every only: Bin {
     @routing.hierarchy.fits(agreement, :exactly(only))
-      or any point: Point, bin: Bin { @is_valid(scan, point, bin) and bin != only }
+      or any point: Point, bin: Bin { @is_valid(piece, point, bin) and bin != only }
   }
 
   claim every other: Bin {
-    if @all_under(scan, other) { @routing.hierarchy.fits(agreement, :split_under(other)) }
+    if @all_under(piece, other) { @routing.hierarchy.fits(agreement, :split_under(other)) }
   }
 
   prove every only: Bin {
     search.holds_in(@routing, @routing.tree, scan, :exactly(only))
-      or any point: Point, bin: Bin { @is_valid(scan, point, bin) and bin != only }
+      or any point: Point, bin: Bin { @is_valid(piece, point, bin) and bin != only }
   }
 }
 
 fn Plan.scan_of(self, address: Address) -> Scan {
+  spec street_key = spelling.scanned_street_key(address.street)
+  spec piece = Piece { code: address.code, street_key, house: address.house }
+  claim every point: Point { result.reads(point) == @is_reading(piece, point) }
+
   Scan {
     code: @format.code_candidates(address.code),
     streets: @streets_named(address.street),
@@ -170,8 +184,7 @@ fn Plan.scan_of(self, address: Address) -> Scan {
 }
 
 fn Plan.streets_named(self, name: [u8]) -> Span {
-  // A name in another encoding may be one of the plan's, so it counts as unread and not as unknown.
-  key = spelling.street_key(name.utf8() else return regions.all_numbers)
+  key = spelling.scanned_street_key(name)
   if key.is_empty() { return regions.all_numbers }
   Span.only(@streets.get(key) else plan_text.unnamed_street)
 }

@@ -76,6 +76,27 @@ pub spec fn spells(places: [Digits], radix: Radix, number: Int) -> Bool {
     and spells(places[..places.size - 1], radix, number / radix)
 }
 
+// The last `size` digits of a number, from left to right.
+pub spec fn digits_of(number: Int, radix: Radix, size: Int) -> [Digit] {
+  decreases size
+  claim result.size == max(size, 0)
+  claim every digit in result { digit < radix }
+
+  if size <= 0 { return [] }
+  digits_of(number.floor_div(radix), radix, size - 1) + [number.floor_mod(radix)]
+}
+
+pub proof fn spells_by_place(places: [Digits], radix: Radix, number: Int) {
+  decreases places.size
+  claim spells(places, radix, number)
+    == (0 <= number < radix.power(places.size)
+      and every at, digit in digits_of(number, radix, places.size) { places[at].has(digit) })
+
+  if places.size > 0 and number >= 0 {
+    spells_by_place(places[..places.size - 1], radix, number / radix)
+  }
+}
+
 // Returns the lowest reading in low..=high whose last digit is one of `endings`. A numeral with no
 // places reads as 0, whatever the endings are.
 pub fn first_reading(

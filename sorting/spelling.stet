@@ -1,7 +1,10 @@
 // How postal codes, house numbers and street names are written, in a plan and on a piece alike.
 
 import unicode
-import ./numerals { Digit, Digits, Number, code_radix, max_code_size, max_house_size }
+import ./numerals {
+  Digit, Digits, Number, code_radix, house_radix, max_code_size, max_house_size, spells,
+}
+import ./readings
 
 // The characters that each place of a postal code may have.
 pub type Format { pub readonly places: List<Digits> }
@@ -40,6 +43,12 @@ pub fn Format.code_text(self, code: Number) -> Text {
 
 // Returns what each place of a scanned code may be. A code of the wrong length has no readings.
 pub fn Format.code_candidates(self, characters: [[u8]]) -> List<Digits> {
+  claim every code: Number {
+    spells(result, code_radix, code) == readings.can_be_code(characters, @places, code)
+  } by {
+    numerals.spells_by_place(result, code_radix, code)
+  }
+
   if characters.is_empty() { return @places }
   if characters.size != @places.size { return [numerals.no_digits] }
   List.filled_by(@places.size, at => candidates_of(characters[at], @places[at]))
@@ -49,19 +58,32 @@ pub fn Format.code_candidates(self, characters: [[u8]]) -> List<Digits> {
 // longest number with every digit unread stands for a number of any length.
 pub fn house_candidates(characters: [[u8]]) -> List<Digits> {
   claim result.size > 0
+  claim every house: Number {
+    spells(result, house_radix, house) == readings.can_be_house(characters, house)
+  } by {
+    numerals.spells_by_place(result, house_radix, house)
+  }
 
   if characters.is_empty() { return List.filled(max_house_size, numerals.decimal_digits) }
   if characters.size > max_house_size { return [numerals.no_digits] }
-  characters.map(bytes => candidates_of(bytes, numerals.decimal_digits))
+  List.filled_by(characters.size, at => candidates_of(characters[at], numerals.decimal_digits))
 }
 
 // Returns the allowed digits that are among the scanner's candidates, or all of them if it has
 // none.
 fn candidates_of(bytes: [u8], allowed: Digits) -> Digits {
+  claim every digit: Digit {
+    result.has(digit) == (allowed.has(digit) and readings.offers(bytes, digit))
+  }
+
   if bytes.is_empty() { return allowed }
 
   var offered = numerals.no_digits
-  for byte in bytes {
+  for at, byte in bytes {
+    invariant every digit: Digit {
+      offered.has(digit) == any seen in bytes[..at] { readings.stands_for(seen, digit) }
+    }
+
     if digit_of(byte) is some(digit) { offered = offered.union(Digits.only(digit)) }
   }
 
@@ -69,6 +91,8 @@ fn candidates_of(bytes: [u8], allowed: Digits) -> Digits {
 }
 
 fn digit_of(byte: u8) -> Digit? {
+  claim every digit: Digit { (result == digit) == readings.stands_for(byte, digit) }
+
   match byte {
     '0'..='9' => byte - '0'
     'A'..='Z' => byte - 'A' + 10
@@ -79,3 +103,7 @@ fn digit_of(byte: u8) -> Digit? {
 
 // Two spellings name the same street if they only differ in case or spacing.
 pub fn street_key(name: Str) -> Text { unicode.name_key(name.words().list().join(" ")) }
+
+// Returns an empty key for a street that wasn't read. A name in another encoding may be one of the
+// plan's, so it counts as unread and not as unknown.
+pub fn scanned_street_key(name: [u8]) -> Text { street_key(name.utf8() else return "") }

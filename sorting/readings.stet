@@ -26,9 +26,20 @@ pub spec fn can_write(characters: [[u8]], radix: Radix, number: Int) -> Bool {
     }
 }
 
+// Whether a format's symbol allows this digit in its place.
+pub spec fn allows(symbol: u8, digit: Int) -> Bool {
+  symbol == 'X' or (symbol == '9' and digit < 10) or (symbol == 'A' and digit >= 10)
+}
+
 pub spec fn fits_format(format: [Digits], code: Int) -> Bool {
   0 <= code < 36.power(format.size)
     and every at, digit in digits_of(code, 36, format.size) { format[at].has(digit) }
+}
+
+// Whether `text` is `number`, with a character for each digit.
+pub spec fn is_written(text: [u8], radix: Radix, number: Int) -> Bool {
+  0 <= number < radix.power(text.size)
+    and every at, digit in digits_of(number, radix, text.size) { stands_for(text[at], digit) }
 }
 
 pub spec fn can_be_code(characters: [[u8]], format: [Digits], code: Int) -> Bool {
@@ -45,4 +56,15 @@ pub spec fn can_be_street(key: Str, streets: Map<Text, Number>, street: Int) -> 
 pub spec fn can_be_house(characters: [[u8]], house: Int) -> Bool {
   if characters.is_empty() { return 0 <= house < 10.power(18) }
   characters.size <= 18 and can_write(characters, 10, house)
+}
+
+// The standard library reads a number as this file does.
+pub proof fn written_as_parsed(text: [u8], radix: Radix, number: Int) {
+  decreases text.size
+  claim is_written(text, radix, number)
+    == (number == value_of_digits(text, radix) and every byte in text { digit_of(byte) < radix })
+
+  if text.size > 0 {
+    written_as_parsed(text[..text.size - 1], radix, number.floor_div(radix))
+  }
 }

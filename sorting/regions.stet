@@ -63,6 +63,13 @@ pub fn Region.only(point: Point) -> Region {
 }
 
 pub fn Region.has(self, point: Point) -> Bool {
+  // Ranges include both ends. This is spelled out because other claims take it as their definition.
+  claim result
+    == (@codes.low <= point.code <= @codes.high
+      and @streets.low <= point.street <= @streets.high
+      and @houses.low <= point.house <= @houses.high
+      and @sides.low <= point.house % 2 <= @sides.high)
+
   @codes.has(point.code)
     and @streets.has(point.street)
     and @houses.has(point.house)

@@ -11,6 +11,14 @@ pub type Format { pub readonly places: List<Digits> }
 
 // Reads a format such as A9A9A9, where 9 stands for a digit, A for a letter and X for either.
 pub fn Format.parse(text: Str) -> Format? {
+  claim (result is not none)
+    == (1 <= text.size <= 12 and every symbol in text.bytes { symbol is '9' | 'A' | 'X' })
+  claim if result is some(format) {
+    format.places.size == text.size and every at, place in format.places {
+      every digit: Digit { place.has(digit) == readings.allows(text[at], digit) }
+    }
+  }
+
   if not 1 <= text.size <= max_code_size { return none }
 
   var places = List<Digits>()
@@ -28,6 +36,15 @@ pub fn Format.parse(text: Str) -> Format? {
 
 // Returns none unless the code fits the format.
 pub fn Format.parse_code(self, text: Str) -> Number? {
+  // A code in the plan has the same number as when it's read from a piece.
+  claim if result is some(code) {
+    text.size == @places.size
+      and readings.is_written(text, code_radix, code)
+      and readings.fits_format(@places, code)
+  } by {
+    if result is some(code) { readings.written_as_parsed(text, code_radix, code) }
+  }
+
   if text.size != @places.size { return none }
 
   for at, byte in text.bytes {

@@ -56,6 +56,25 @@ pub data Decision { bin: Int, outcome: Outcome, reread: Reread }
 
 // Compiles the text of a sort plan. The result doesn't borrow the text.
 export fn Plan.compile(text: [u8]) -> Plan fails Refusal {
+  // A mistake in the text is refused with its line.
+  claim if plan_text.parse(text) fails bad {
+    fails Refusal { line, other_line, .. } and line == bad.line and other_line is none
+  }
+
+  // The plan has all that was parsed, and nothing else.
+  claim if succeeds {
+    plan_text.parse(text) returns draft and result.is_made_from(draft)
+  }
+
+  // Rule 4.
+  claim if plan_text.parse(text) returns draft {
+    fails == any route in draft.routes { routing.has_clash(route, draft.routes) }
+  }
+
+  claim if plan_text.parse(text) returns draft and fails Refusal { line, other_line, .. } {
+    is_first_clash(draft.routes, line, other_line)
+  }
+
   draft = plan_text.parse(text) catch bad {
     fail Refusal { line: bad.line, other_line: none, message: bad.message }
   }
@@ -65,6 +84,25 @@ export fn Plan.compile(text: [u8]) -> Plan fails Refusal {
   }
 
   Plan { format: draft.format, streets: draft.streets, labels: draft.labels, routing: checked }
+}
+
+spec fn Plan.is_made_from(self, draft: Draft) -> Bool {
+  @format == draft.format
+    and identical(@streets, draft.streets)
+    and @labels == draft.labels
+    and @routing.hierarchy == draft.hierarchy
+    and every route: Route { @routing.tree.holds(route) == draft.routes.has(route) }
+}
+
+// Whether the routes on these lines clash, and none above `line` does.
+spec fn is_first_clash(routes: [Route], line: Int, other_line: Int?) -> Bool {
+  (any first: Route, second: Route, point: Point {
+    routes.has(first)
+      and routes.has(second)
+      and first.line == line
+      and second.line == other_line
+      and routing.clash_at(first, second, point)
+  }) and every route in routes { route.line >= line or not routing.has_clash(route, routes) }
 }
 
 fn refusal_for(clash: Clash, draft: Draft) -> Refusal {

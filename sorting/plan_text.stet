@@ -11,13 +11,13 @@ pub type BinKind = manual_review | district | carrier
 pub data Label { name: Text, kind: BinKind }
 
 // A plan whose lines each make sense, but whose routes may still clash.
-pub data Draft {
-  format: Format,
-  hierarchy: Hierarchy,
-  labels: List<Label>,  // One for each bin.
+pub type Draft {
+  pub readonly format: Format,
+  pub readonly hierarchy: Hierarchy,
+  pub readonly labels: List<Label>,  // One for each bin.
   bins_by_name: Map<Text, Bin>,
-  streets: Map<Text, Number>,  // By their keys, and numbered from 1.
-  routes: List<Route>,
+  pub readonly streets: Map<Text, Number>,  // By their keys, and numbered from 1.
+  pub readonly routes: List<Route>,
 }
 
 pub data BadLine { line: Int, message: Text }
@@ -25,9 +25,21 @@ pub data BadLine { line: Int, message: Text }
 // The number of every street that the plan doesn't name.
 pub const unnamed_street = 0
 
+pub spec fn is_in_order(routes: [Route]) -> Bool {
+  every later in 0..routes.size {
+    every earlier in 0..later { routes[earlier].line < routes[later].line }
+  }
+}
+
 pub fn parse(text: [u8]) -> Draft fails BadLine {
+  claim if succeeds { is_in_order(result.routes) }
+
   var draft: Draft? = none, line = 0
   for bytes in (text.strip_prefix("\u{feff}") else text).split('\n') {
+    invariant if draft is some(begun) {
+      is_in_order(begun.routes) and every route in begun.routes { route.line <= line }
+    }
+
     line += 1
     {
       var input = Words.new(bytes.utf8() else fail Mistake { message: "the line isn't UTF-8" })
@@ -65,6 +77,9 @@ fn Draft.begin(edit input: Words) -> Draft fails Mistake {
 }
 
 fn Draft.add(edit self, edit input: Words, line: Int) fails Mistake {
+  claim @routes == old @routes
+    or (@routes.last() is some(route) and route.line == line and @routes == old @routes + [route])
+
   match input.next("a statement") {
     "district" => @add_bin(edit input, :district)
     "carrier" => @add_bin(edit input, :carrier)

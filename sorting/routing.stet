@@ -19,19 +19,30 @@ pub spec fn clash_at(a: Route, b: Route, point: Point) -> Bool {
   a.priority == b.priority and a.bin != b.bin and a.region.has(point) and b.region.has(point)
 }
 
+pub spec fn has_clash(route: Route, routes: [Route]) -> Bool {
+  any other: Route, point: Point { routes.has(other) and clash_at(route, other, point) }
+}
+
 pub fn Routing.new(hierarchy: Hierarchy, routes: [Route]) -> Routing fails Clash {
   claim if succeeds {
     result.hierarchy == hierarchy
       and every route: Route { result.tree.holds(route) == routes.has(route) }
   }
 
-  // Rule 4: a refusal always shows a real clash.
+  // Rule 4: a refusal always shows a real clash, of the first route that has one.
+  claim fails == any route in routes { has_clash(route, routes) }
+  claim if fails Clash { first, .. } {
+    first == routes.first_where(route => has_clash(route, routes))
+  }
+
   claim if fails Clash { first, second, point } {
     routes.has(first) and routes.has(second) and clash_at(first, second, point)
   }
 
   tree = Index.build(routes, hierarchy)
-  for first in routes {
+  for at, first in routes {
+    invariant every route in routes[..at] { not has_clash(route, routes) }
+
     second =
       tree.find_rival(first.region, Span.only(first.priority), :other_than(first.bin)) else continue
     point = second.region.meet(first.region).first() else panic("a rival overlaps its region")

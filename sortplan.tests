@@ -94,6 +94,13 @@ test sorted_in_town {
   "0 1 0 1 0 0", "", ""              => "review: no_valid_reading"
 }
 
+test "a no-break space doesn't make another street" {
+  expect sorted_in_town("1 0 1 1 5", "Mill\u{a0}Lane", "1 7") == "ann: carrier"
+
+  pasted = Plan.compile(town.replace("Mill Lane", "Mill\u{a0}Lane"))
+  expect pasted.bin_name(decide(pasted, "1 0 1 1 5", "Mill Lane", "1 7").bin) == "ann"
+}
+
 test "a street that isn't UTF-8 counts as unread" {
   expect sorted_in_town("1 0 1 1 5", [0xff], "1 7") == "north: district"
 }

@@ -119,7 +119,7 @@ fn digit_of(byte: u8) -> Digit? {
 }
 
 // Two spellings name the same street if they only differ in case or spacing.
-pub fn street_key(name: Str) -> Text { unicode.name_key(name.words().list().join(" ")) }
+pub fn street_key(name: Str) -> Text { unicode.name_key(unicode.words(name).join(" ")) }
 
 // Returns an empty key for a street that wasn't read. A name in another encoding may be one of the
 // plan's, so it counts as unread and not as unknown.

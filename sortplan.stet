@@ -1,5 +1,8 @@
 // Sends each partly legible address to the most precise bin that all of its readings agree on.
 
+// Rule 6. A panic would end the C program.
+must only panic explicitly
+
 import ./sorting/bins { Agreement, Bin }
 import ./sorting/index { Route }
 import ./sorting/numerals { Number }
@@ -17,6 +20,7 @@ export const review_bin = bins.review
 
 // A compiled sort plan. Nothing changes one, so several threads may use it at once.
 pub type Plan { format: Format, streets: Map<Text, Number>, labels: List<Label>, routing: Routing }
+  claim plan_text.are_labels_of(@labels, @routing.hierarchy)
 
 // Why a plan was refused.
 pub data Refusal {
@@ -149,6 +153,11 @@ export fn Plan.sort(self, address: Address) -> Decision {
   claim (result.bin == review_bin)
     == (result.outcome is :no_valid_reading | :no_common_bin | :marked_for_review)
 
+  // The bin is one of the plan's, and is of the kind that the outcome says.
+  claim 0 <= result.bin < @labels.size
+  claim (result.outcome == :carrier) == (@labels[result.bin].kind == :carrier)
+  claim (result.outcome == :district) == (@labels[result.bin].kind == :district)
+
   // Rule 5.
   claim (result.reread == :nothing) == every point: Point, bin: Bin {
     if @is_valid(piece, point, bin) { bin == result.bin }
@@ -157,6 +166,7 @@ export fn Plan.sort(self, address: Address) -> Decision {
   scan = @scan_of(address)
   agreement = search.agreement_of(@routing, scan)
   proof @agreement_is_tight(piece, scan, agreement)
+  proof @split_is_above_carriers(scan, agreement)
   Decision {
     bin: agreement.bin() else review_bin,
     outcome: @outcome_of(agreement),
@@ -209,6 +219,30 @@ proof fn Plan.agreement_is_tight(self, piece: Piece, scan: Scan, agreement: Agre
   }
 }
 
+proof fn Plan.split_is_above_carriers(self, scan: Scan, agreement: Agreement) {
+  require search.holds_in(@routing, @routing.tree, scan, agreement)
+  require every other: Agreement {
+    if search.holds_in(@routing, @routing.tree, scan, other) {
+      @routing.hierarchy.fits(agreement, other)
+    }
+  }
+
+  claim if agreement is :split_under(above) {
+    above < @labels.size and @labels[above].kind != :carrier
+  }
+
+  if agreement is :split_under(above) {
+    prove not search.holds_in(@routing, @routing.tree, scan, :exactly(above))
+    prove every bin: Bin {
+      if @routing.hierarchy.is_under(bin, above) and bin != above {
+        above < @labels.size and @labels[above].kind != :carrier
+      }
+    } by {
+      @routing.hierarchy.only_parents_have_bins_under(bin, above)
+    }
+  }
+}
+
 fn Plan.scan_of(self, address: Address) -> Scan {
   spec street_key = spelling.scanned_street_key(address.street)
   spec piece = Piece { code: address.code, street_key, house: address.house }
@@ -228,6 +262,8 @@ fn Plan.streets_named(self, name: [u8]) -> Span {
 }
 
 fn Plan.outcome_of(self, agreement: Agreement) -> Outcome {
+  proved require @routing.hierarchy.knows(agreement)
+
   match agreement {
     :no_reading => :no_valid_reading
     :exactly(bins.review) => :marked_for_review

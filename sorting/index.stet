@@ -27,6 +27,10 @@ const empty_summary = Summary {
   has_gaps: false,
 }
 
+pub spec fn Route.is_for(self, hierarchy: Hierarchy) -> Bool {
+  if @bin is some(bin) { bin < hierarchy.parents.size } else { true }
+}
+
 pub spec fn Index.holds(self, route: Route) -> Bool {
   match self {
     :one(only) => only == route
@@ -42,6 +46,8 @@ pub spec fn Summary.describes(self, route: Route, hierarchy: Hierarchy) -> Bool 
 
 // Whether every summary in the tree is true.
 pub spec fn Index.is_sound(self, hierarchy: Hierarchy) -> Bool {
+  if not hierarchy.knows(@summary().bins) { return false }
+
   :group(summary, parts) = self else return true
   (every route: Route {
     if @holds(route) { summary.describes(route, hierarchy) }
@@ -54,6 +60,7 @@ pub fn Index.build(
   by_street: Bool = false,
 ) -> Index {
   decreases routes.size
+  proved require every route in routes { route.is_for(hierarchy) }
   claim result.is_sound(hierarchy)
   claim every route: Route { result.holds(route) == routes.has(route) }
 
@@ -65,6 +72,7 @@ pub fn Index.build(
 
   var parts = List<Index>(), summary = empty_summary, done = 0
   while done < sorted.size {
+    invariant hierarchy.knows(summary.bins)
     invariant every route: Route {
       parts.any(each => each.holds(route)) == sorted[..done].has(route)
     }
@@ -106,6 +114,8 @@ fn summary_of(route: Route) -> Summary {
 }
 
 fn Summary.merge(self, other: Summary, hierarchy: Hierarchy) -> Summary {
+  proved require hierarchy.knows(@bins) and hierarchy.knows(other.bins)
+  claim hierarchy.knows(result.bins)
   claim every route: Route {
     if @describes(route, hierarchy) or other.describes(route, hierarchy) {
       result.describes(route, hierarchy)

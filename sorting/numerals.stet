@@ -47,6 +47,8 @@ pub fn Digits.meet(self, other: Digits) -> Digits {
 }
 
 pub fn Digits.list(self) -> List<Digit> {
+  claim result.size <= 36 and every digit: Digit { result.has(digit) == @has(digit) }
+
   var found = List<Digit>()
   for digit in 0..36 {
     if @has(digit) { found.push(digit) }

@@ -19,11 +19,23 @@ pub type Draft {
   pub readonly streets: Map<Text, Number>,  // By their keys, and numbered from 1.
   pub readonly routes: List<Route>,
 }
+  claim are_labels_of(@labels, @hierarchy)
+  claim every _, bin in @bins_by_name { bin < @labels.size }
+  claim every route in @routes { route.is_for(@hierarchy) }
 
 pub data BadLine { line: Int, message: Text }
 
 // The number of every street that the plan doesn't name.
 pub const unnamed_street = 0
+
+// Whether each bin has a label, only the first is manual review, and nothing is under a carrier.
+pub spec fn are_labels_of(labels: [Label], hierarchy: Hierarchy) -> Bool {
+  labels.size == hierarchy.parents.size
+    and (every bin, label in labels { (label.kind == :manual_review) == (bin == bins.review) })
+    and every parent in hierarchy.parents {
+      parent < labels.size and labels[parent].kind != :carrier
+    }
+}
 
 pub spec fn is_in_order(routes: [Route]) -> Bool {
   every later in 0..routes.size {
@@ -91,6 +103,8 @@ fn Draft.add(edit self, edit input: Words, line: Int) fails Mistake {
 }
 
 fn Draft.add_bin(edit self, edit input: Words, kind: BinKind) fails Mistake {
+  proved require kind != :manual_review
+
   name = input.next("a name")
   if name.is_blank() { fail Mistake { message: "a bin's name can't be blank" } }
   if name == "nowhere" or @bins_by_name.has(name) {

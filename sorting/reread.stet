@@ -28,6 +28,8 @@ data Prospect { levels: Int, candidates: Int }
 
 // `agreement` is what the scan's readings agree on now.
 pub fn advice(routing: Routing, scan: Scan, agreement: Agreement, is_house_read: Bool) -> Reread {
+  proved require routing.hierarchy.knows(agreement)
+
   // Rule 5.
   claim (result == :nothing) == (agreement is not :split_under(_))
 
@@ -45,6 +47,8 @@ pub fn advice(routing: Routing, scan: Scan, agreement: Agreement, is_house_read:
 }
 
 fn code_doubts(scan: Scan) -> List<Doubt> {
+  claim every doubt in result { doubt.is_in(scan) }
+
   var doubts = List<Doubt>()
   for at, candidates in scan.code {
     if candidates.has_several() { doubts.push(:in_code(at)) }
@@ -54,6 +58,8 @@ fn code_doubts(scan: Scan) -> List<Doubt> {
 }
 
 fn house_doubts(scan: Scan) -> List<Doubt> {
+  claim every doubt in result { doubt.is_in(scan) }
+
   var doubts = List<Doubt>()
   for at, candidates in scan.house {
     if candidates.has_several() { doubts.push(:in_house(at)) }
@@ -65,6 +71,8 @@ fn house_doubts(scan: Scan) -> List<Doubt> {
 // Returns the first of the characters that leave the fewest levels undecided, on average over the
 // candidates that can be right. Returns none if no character helps by itself.
 fn most_helpful(routing: Routing, scan: Scan, now: Agreement, doubts: [Doubt]) -> Doubt? {
+  proved require routing.hierarchy.knows(now) and every doubt in doubts { doubt.is_in(scan) }
+
   var best: Doubt? = none
   var best_prospect = Prospect { levels: levels_left(routing, now), candidates: 1 }
   for doubt in doubts {
@@ -84,17 +92,21 @@ fn most_helpful(routing: Routing, scan: Scan, now: Agreement, doubts: [Doubt]) -
 }
 
 fn levels_left(routing: Routing, agreement: Agreement) -> Int {
+  proved require routing.hierarchy.knows(agreement)
+
   if agreement is :split_under(bin) { routing.hierarchy.levels_below(bin) } else { 0 }
 }
 
 fn Prospect.beats(self, other: Prospect) -> Bool {
-  @levels * other.candidates < other.levels * @candidates
+  i128(@levels) * other.candidates < i128(other.levels) * @candidates
 }
 
 // Finds something that matters when it takes more than one reread to get anywhere. It supposes a
 // value for one character after another, for as long as the readings can still disagree. A
 // character that makes no difference can't end the disagreement, so it's never the one named.
 fn suppose(routing: Routing, scan: Scan, doubts: [Doubt]) -> Supposing {
+  proved require every doubt in doubts { doubt.is_in(scan) }
+
   var supposed = scan
   for doubt in doubts {
     resolutions = doubt.resolutions(supposed)
@@ -144,8 +156,21 @@ fn has_split_street(routing: Routing, scan: Scan) -> Bool {
 
 fn is_split(routing: Routing, scan: Scan) -> Bool { agreement_of(routing, scan) is :split_under(_) }
 
+spec fn Doubt.is_in(self, scan: Scan) -> Bool {
+  match self {
+    :in_code(at) => at < scan.code.size
+    :in_house(at) => at < scan.house.size
+  }
+}
+
 // Returns the scans that rereading this character could give.
 fn Doubt.resolutions(self, scan: Scan) -> List<Scan> {
+  proved require @is_in(scan)
+  claim result.size <= 36
+  claim every each in result {
+    each.code.size == scan.code.size and each.house.size == scan.house.size
+  }
+
   candidates = match self {
     :in_code(at) => scan.code[at]
     :in_house(at) => scan.house[at]

@@ -24,6 +24,7 @@ pub spec fn has_clash(route: Route, routes: [Route]) -> Bool {
 }
 
 pub fn Routing.new(hierarchy: Hierarchy, routes: [Route]) -> Routing fails Clash {
+  proved require every route in routes { route.is_for(hierarchy) }
   claim if succeeds {
     result.hierarchy == hierarchy
       and every route: Route { result.tree.holds(route) == routes.has(route) }

@@ -31,6 +31,8 @@ pub spec fn holds_in(routing: Routing, part: Index, scan: Scan, agreement: Agree
 }
 
 pub fn agreement_of(routing: Routing, scan: Scan) -> Agreement {
+  claim routing.hierarchy.knows(result)
+
   // Rule 1.
   claim holds_in(routing, routing.tree, scan, result)
 
@@ -44,7 +46,8 @@ pub fn agreement_of(routing: Routing, scan: Scan) -> Agreement {
 
 // Widens `so_far` by just enough to take in the readings that `part`'s routes decide.
 fn widen(routing: Routing, part: Index, scan: Scan, so_far: Agreement) -> Agreement {
-  proved require part.is_sound(routing.hierarchy)
+  proved require part.is_sound(routing.hierarchy) and routing.hierarchy.knows(so_far)
+  claim routing.hierarchy.knows(result)
   claim routing.hierarchy.fits(so_far, result) and holds_in(routing, part, scan, result)
   claim every other: Agreement {
     if routing.hierarchy.fits(so_far, other) and holds_in(routing, part, scan, other) {

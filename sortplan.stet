@@ -1,7 +1,7 @@
 // Sends each partly legible address to the most precise bin that all of its readings agree on.
 
 // Rule 6. A panic would end the C program.
-must only panic explicitly
+must not panic
 
 import ./sorting/bins { Agreement, Bin }
 import ./sorting/index { Route }

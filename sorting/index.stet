@@ -13,7 +13,11 @@ pub data Route { region: Region, priority: Number, bin: Bin?, line: Int }
 // What's true of every route in a group.
 pub data Summary { region: Region, priorities: Span, bins: Agreement, has_gaps: Bool }
 
-pub type Index = one(Route) | group(Summary, List<Index>)
+pub type Index = one(Route) | group(Group)
+
+// No part has more than half of the routes, so a search can't recurse deeply.
+pub data Group { summary: Summary, route_count: Size, parts: List<Index> }
+  where parts.all(part => 0 < 2 * part.route_count() <= route_count)
 
 // Where a route has to lead for a search to want it.
 pub type Leading = anywhere | other_than(Bin?)
@@ -34,7 +38,7 @@ pub spec fn Route.is_for(self, hierarchy: Hierarchy) -> Bool {
 pub spec fn Index.holds(self, route: Route) -> Bool {
   match self {
     :one(only) => only == route
-    :group(_, parts) => any part in parts { part.holds(route) }
+    :group(group) => any part in group.parts { part.holds(route) }
   }
 }
 
@@ -48,10 +52,10 @@ pub spec fn Summary.describes(self, route: Route, hierarchy: Hierarchy) -> Bool 
 pub spec fn Index.is_sound(self, hierarchy: Hierarchy) -> Bool {
   if not hierarchy.knows(@summary().bins) { return false }
 
-  :group(summary, parts) = self else return true
+  :group(group) = self else return true
   (every route: Route {
-    if @holds(route) { summary.describes(route, hierarchy) }
-  }) and every part in parts { part.is_sound(hierarchy) }
+    if @holds(route) { group.summary.describes(route, hierarchy) }
+  }) and every part in group.parts { part.is_sound(hierarchy) }
 }
 
 pub fn Index.build(
@@ -61,7 +65,7 @@ pub fn Index.build(
 ) -> Index {
   decreases routes.size
   proved require every route in routes { route.is_for(hierarchy) }
-  claim result.is_sound(hierarchy)
+  claim result.is_sound(hierarchy) and result.route_count() == routes.size
   claim every route: Route { result.holds(route) == routes.has(route) }
 
   if routes.size == 1 { return :one(routes[0]) }
@@ -73,6 +77,7 @@ pub fn Index.build(
   var parts = List<Index>(), summary = empty_summary, done = 0
   while done < sorted.size {
     invariant hierarchy.knows(summary.bins)
+    invariant parts.all(part => 0 < part.route_count() <= part_size)
     invariant every route: Route {
       parts.any(each => each.holds(route)) == sorted[..done].has(route)
     }
@@ -84,7 +89,7 @@ pub fn Index.build(
     done = end
   }
 
-  :group(summary, parts)
+  :group(Group { summary, route_count: sorted.size, parts })
 }
 
 fn code_order(route: Route) -> (Int, Int, Int, Int) {
@@ -100,7 +105,14 @@ fn street_order(route: Route) -> (Int, Int, Int, Int, Int) {
 pub fn Index.summary(self) -> Summary {
   match self {
     :one(route) => summary_of(route)
-    :group(summary, _) => summary
+    :group(group) => group.summary
+  }
+}
+
+pub fn Index.route_count(self) -> Size {
+  match self {
+    :one(_) => 1
+    :group(group) => group.route_count
   }
 }
 
@@ -140,6 +152,7 @@ pub spec fn Route.is_rival(self, region: Region, priorities: Span, leading: Lead
 }
 
 pub fn Index.find_rival(self, region: Region, priorities: Span, leading: Leading) -> Route? {
+  decreases @route_count()
   claim if result is some(rival) {
     @holds(rival) and rival.is_rival(region, priorities, leading)
   }
@@ -160,7 +173,7 @@ pub fn Index.find_rival(self, region: Region, priorities: Span, leading: Leading
         return route
       }
     }
-    :group(summary, parts) => {
+    :group(Group { summary, parts, .. }) => {
       if not summary.region.overlaps(region)
           or summary.priorities.meet(priorities).is_empty()
           or (leading is :other_than(bin) and summary.only_leads_to(bin)) {

@@ -108,6 +108,7 @@ pub fn first_reading(
   high: Number,
   endings: Digits = all_digits,
 ) -> Number? {
+  require places.size <= max_house_size
   decreases places.size
   claim if result is some(found) {
     low <= found <= high

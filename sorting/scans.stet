@@ -3,7 +3,8 @@
 import ./numerals { Digits, code_radix, house_radix, spells }
 import ./regions { Point, Region, Span }
 
-pub data Scan { code: List<Digits>, streets: Span, house: List<Digits> } where house.size > 0
+pub data Scan { code: List<Digits>, streets: Span, house: List<Digits> }
+  where code.size <= numerals.max_code_size and 1 <= house.size <= numerals.max_house_size
 
 pub spec fn Scan.reads(self, point: Point) -> Bool {
   spells(@code, code_radix, point.code)

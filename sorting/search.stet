@@ -46,6 +46,7 @@ pub fn agreement_of(routing: Routing, scan: Scan) -> Agreement {
 
 // Widens `so_far` by just enough to take in the readings that `part`'s routes decide.
 fn widen(routing: Routing, part: Index, scan: Scan, so_far: Agreement) -> Agreement {
+  decreases part.route_count()
   proved require part.is_sound(routing.hierarchy) and routing.hierarchy.knows(so_far)
   claim routing.hierarchy.knows(result)
   claim routing.hierarchy.fits(so_far, result) and holds_in(routing, part, scan, result)
@@ -64,9 +65,9 @@ fn widen(routing: Routing, part: Index, scan: Scan, so_far: Agreement) -> Agreem
     return so_far
   }
 
-  :group(_, parts) = part else return widest
+  :group(group) = part else return widest
   var agreement = so_far
-  for inner in parts { agreement = widen(routing, inner, scan, agreement) }
+  for inner in group.parts { agreement = widen(routing, inner, scan, agreement) }
   agreement
 }
 

@@ -7,7 +7,7 @@ import ./numerals {
 import ./readings
 
 // The characters that each place of a postal code may have.
-pub type Format { pub readonly places: List<Digits> }
+pub type Format { pub readonly places: List<Digits> } where places.size <= max_code_size
 
 // Reads a format such as A9A9A9, where 9 stands for a digit, A for a letter and X for either.
 pub fn Format.parse(text: Str) -> Format? {
@@ -60,6 +60,7 @@ pub fn Format.code_text(self, code: Number) -> Text {
 
 // Returns what each place of a scanned code may be. A code of the wrong length has no readings.
 pub fn Format.code_candidates(self, characters: [[u8]]) -> List<Digits> {
+  claim result.size <= max_code_size
   claim every code: Number {
     spells(result, code_radix, code) == readings.can_be_code(characters, @places, code)
   } by {
@@ -74,7 +75,7 @@ pub fn Format.code_candidates(self, characters: [[u8]]) -> List<Digits> {
 // Returns what each place of a scanned house number may be. Leading zeros don't count, so the
 // longest number with every digit unread stands for a number of any length.
 pub fn house_candidates(characters: [[u8]]) -> List<Digits> {
-  claim result.size > 0
+  claim 1 <= result.size <= max_house_size
   claim every house: Number {
     spells(result, house_radix, house) == readings.can_be_house(characters, house)
   } by {

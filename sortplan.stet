@@ -1,7 +1,8 @@
 // Sends each partly legible address to the most precise bin that all of its readings agree on.
 
-// Rule 6. A panic would end the C program.
+// Rule 6. A panic would end the C program, and an endless loop would hang it.
 must not panic
+must terminate
 
 import ./sorting/bins { Agreement, Bin }
 import ./sorting/index { Route }

@@ -123,10 +123,23 @@ pub fn Region.first(self) -> Point? {
   Point { code: @codes.low, street: @streets.low, house }
 }
 
+spec fn Span.length(self) -> Int { max(@high - @low + 1, 0) }
+
+// A measure of a region's size, which falls whenever a part of it is cut off.
+pub spec fn Region.girth(self) -> Int {
+  claim result >= 0
+
+  @codes.length() + @streets.length() + @houses.length() + @sides.length()
+}
+
 // Cuts `hole` out of the region, and returns what's left as separate pieces, some of them empty.
 pub fn Region.without(self, hole: Region) -> [Region; 8] {
   claim every point: Point {
     result.any(piece => piece.has(point)) == (@has(point) and not hole.has(point))
+  }
+
+  claim if any point: Point { @has(point) and hole.has(point) } {
+    every piece in result { piece.girth() < @girth() }
   }
 
   same_codes = Region { ..self, codes: @codes.meet(hole.codes) }

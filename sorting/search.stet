@@ -84,6 +84,7 @@ fn exposed_reading(routing: Routing, scan: Scan, whole: Region, priority: Number
   higher = regions.all_numbers.above(Span.only(priority))
   var unsearched: List<Region> = [whole]
   while unsearched.pop() is some(region) {
+    decreases unsearched.sum(each => work_for(each.girth()))
     invariant every point: Point {
       if unsearched.any(each => each.has(point)) { whole.has(point) }
     }
@@ -96,7 +97,9 @@ fn exposed_reading(routing: Routing, scan: Scan, whole: Region, priority: Number
 
     point = scan.reading_in(region) else continue
     exception = routing.tree.find_rival(Region.only(point), higher, :anywhere) else return point
-    unsearched.extend(region.without(exception.region))
+    pieces = region.without(exception.region)
+    proof pieces_take_less_work(region, pieces)
+    unsearched.extend(pieces)
   }
 
   none
@@ -110,4 +113,29 @@ spec fn is_exposed(
   point: Point,
 ) -> Bool {
   scan.reads(point) and region.has(point) and not is_overridden(routing, priority, point)
+}
+
+// A limit on the passes that a region of this girth can take, given that each makes eight pieces.
+spec fn work_for(girth: Int) -> Int {
+  decreases girth
+  claim result >= 1
+
+  if girth <= 0 { 1 } else { 1 + 8 * work_for(girth - 1) }
+}
+
+proof fn work_grows(small: Int, large: Int) {
+  decreases large
+  claim if small <= large { work_for(small) <= work_for(large) }
+
+  if small < large and large > 0 { work_grows(small, large - 1) }
+}
+
+proof fn pieces_take_less_work(region: Region, pieces: [Region]) {
+  require pieces.size == 8 and every piece in pieces { piece.girth() < region.girth() }
+  claim pieces.sum(each => work_for(each.girth())) < work_for(region.girth())
+
+  prove pieces[0].girth() < region.girth()
+  prove every piece in pieces { work_for(piece.girth()) <= work_for(region.girth() - 1) } by {
+    work_grows(piece.girth(), region.girth() - 1)
+  }
 }

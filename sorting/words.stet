@@ -12,6 +12,8 @@ const word_end = ascii_set(" \t\r\"#")
 pub fn Words.new(line: Str) -> Words fails Mistake {
   var words = List<Str>(), rest = line.trim_chars(blank)
   while not rest.is_empty() and not rest.starts_with("#") {
+    decreases rest.size
+
     if rest.strip_prefix("\"") is some(quoted) {
       (word, after) = quoted.cut('"')
       words.push(word)

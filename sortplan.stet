@@ -164,6 +164,12 @@ export fn Plan.sort(self, address: Address) -> Decision {
     if @is_valid(piece, point, bin) { bin == result.bin }
   }
 
+  claim if result.reread is :code_character(at) { at < @format.places.size }
+  claim if result.reread is :house_digit(at) { at < address.house.size }
+  claim if result.reread is :code_character(_) | :house_digit(_) {
+    not result.reread.is_pointless(@routing, @scan_of(address))
+  }
+
   scan = @scan_of(address)
   agreement = search.agreement_of(@routing, scan)
   proof @agreement_is_tight(piece, scan, agreement)
@@ -184,9 +190,7 @@ spec fn Plan.is_reading(self, piece: Piece, point: Point) -> Bool {
 
 // Whether `point` is one of the readings, and the plan sends it to `bin`.
 spec fn Plan.is_valid(self, piece: Piece, point: Point, bin: Bin) -> Bool {
-  @is_reading(piece, point) and any route: Route {
-    @routing.tree.holds(route) and route.bin == bin and search.decides(@routing, route, point)
-  }
+  @is_reading(piece, point) and search.sends(@routing, point, bin)
 }
 
 spec fn Plan.all_under(self, piece: Piece, ancestor: Int) -> Bool {
@@ -198,12 +202,7 @@ spec fn Plan.all_under(self, piece: Piece, ancestor: Int) -> Bool {
 // Restates what the search claims, in terms of valid readings.
 proof fn Plan.agreement_is_tight(self, piece: Piece, scan: Scan, agreement: Agreement) {
   require every point: Point { scan.reads(point) == @is_reading(piece, point) }
-  require every other: Agreement {
-    if search.holds_in(@routing, @routing.tree, scan, other) {
-      @routing.hierarchy.fits(agreement, other)
-    }
-  }
-
+  require search.is_tightest(@routing, scan, agreement)
   claim agreement == :no_reading or any point: Point, bin: Bin { @is_valid(piece, point, bin) }
   claim every only: Bin {
     @routing.hierarchy.fits(agreement, :exactly(only))
@@ -221,13 +220,7 @@ proof fn Plan.agreement_is_tight(self, piece: Piece, scan: Scan, agreement: Agre
 }
 
 proof fn Plan.split_is_above_carriers(self, scan: Scan, agreement: Agreement) {
-  require search.holds_in(@routing, @routing.tree, scan, agreement)
-  require every other: Agreement {
-    if search.holds_in(@routing, @routing.tree, scan, other) {
-      @routing.hierarchy.fits(agreement, other)
-    }
-  }
-
+  require search.is_tightest(@routing, scan, agreement)
   claim if agreement is :split_under(above) {
     above < @labels.size and @labels[above].kind != :carrier
   }

@@ -32,6 +32,12 @@ pub fn Digits.only(digit: Digit) -> Digits {
 
 pub fn Digits.has(self, digit: Digit) -> Bool { ((@bits >> digit) & 1) == 1 }
 
+pub spec fn Digits.is_within(self, other: Digits) -> Bool {
+  every digit: Digit {
+    if @has(digit) { other.has(digit) }
+  }
+}
+
 pub fn Digits.has_several(self) -> Bool { @bits.count_ones() > 1 }
 
 pub fn Digits.union(self, other: Digits) -> Digits {

@@ -1,11 +1,13 @@
 // Chooses what a scanner should look at again when an address's readings disagree.
 
-import ./bins { Agreement }
-import ./numerals { Digits }
-import ./regions { Span }
+part reread_proofs
+
+import ./bins { Agreement, Bin }
+import ./numerals { Digit, Digits }
+import ./regions { Point, Span }
 import ./routing { Routing }
 import ./scans { Scan }
-import ./search { agreement_of }
+import ./search { agreement_of, disagree, is_tightest, is_valid }
 
 // What's worth reading again. Positions count from 0.
 pub type Reread =
@@ -26,13 +28,48 @@ type Supposing = settled_by(Doubt) | still_split(Scan)
 // The levels of the hierarchy that would still be undecided, summed over a character's candidates.
 data Prospect { levels: Int, candidates: Int }
 
+// Whether reading this again would make no difference: each valid reading stays valid, and keeps
+// its bin, if this part of it is swapped for that of any other.
+pub spec fn Reread.is_pointless(self, routing: Routing, scan: Scan) -> Bool {
+  every point: Point, bin: Bin, other: Point, other_bin: Bin {
+    if is_valid(routing, scan, point, bin) and is_valid(routing, scan, other, other_bin) {
+      any swapped: Point {
+        @is_swap(scan, point, other, swapped) and is_valid(routing, scan, swapped, bin)
+      }
+    }
+  }
+}
+
+// Whether `swapped` is `point`, with this part taken from `other`.
+spec fn Reread.is_swap(self, scan: Scan, point: Point, other: Point, swapped: Point) -> Bool {
+  match self {
+    :nothing => swapped == point
+    :code_character(at) => swapped.street == point.street
+      and swapped.house == point.house
+      and is_digit_swap(scan.code_of(point), scan.code_of(other), scan.code_of(swapped), at)
+    :house_digit(at) => swapped.code == point.code
+      and swapped.street == point.street
+      and is_digit_swap(scan.house_of(point), scan.house_of(other), scan.house_of(swapped), at)
+    :street => swapped == Point { ..point, street: other.street }
+    :house_number => swapped == Point { ..point, house: other.house }
+  }
+}
+
+spec fn is_digit_swap(digits: [Digit], other: [Digit], swapped: [Digit], at: Size) -> Bool {
+  at < digits.size and at < other.size and swapped == digits.with_item_at(at, other[at])
+}
+
 // `agreement` is what the scan's readings agree on now.
 pub fn advice(routing: Routing, scan: Scan, agreement: Agreement, is_house_read: Bool) -> Reread {
-  proved require routing.hierarchy.knows(agreement)
+  proved require is_tightest(routing, scan, agreement)
 
   // Rule 5.
   claim (result == :nothing) == (agreement is not :split_under(_))
+  claim if result is :code_character(at) { at < scan.code.size }
+  claim if result is :house_digit(at) { is_house_read and at < scan.house.size }
+  claim if result is :code_character(_) | :house_digit(_) { not result.is_pointless(routing, scan) }
 
+  proof search.split_if_readings_disagree(routing, scan, agreement)
   if agreement is not :split_under(_) { return :nothing }
 
   var doubts = code_doubts(scan)
@@ -47,7 +84,7 @@ pub fn advice(routing: Routing, scan: Scan, agreement: Agreement, is_house_read:
 }
 
 fn code_doubts(scan: Scan) -> List<Doubt> {
-  claim every doubt in result { doubt.is_in(scan) }
+  claim every doubt in result { doubt is :in_code(_) and doubt.is_in(scan) }
 
   var doubts = List<Doubt>()
   for at, candidates in scan.code {
@@ -71,24 +108,60 @@ fn house_doubts(scan: Scan) -> List<Doubt> {
 // Returns the first of the characters that leave the fewest levels undecided, on average over the
 // candidates that can be right. Returns none if no character helps by itself.
 fn most_helpful(routing: Routing, scan: Scan, now: Agreement, doubts: [Doubt]) -> Doubt? {
-  proved require routing.hierarchy.knows(now) and every doubt in doubts { doubt.is_in(scan) }
+  proved require is_tightest(routing, scan, now) and every doubt in doubts { doubt.is_in(scan) }
+  claim if result is some(doubt) {
+    doubts.has(doubt) and not doubt.reread().is_pointless(routing, scan)
+  }
 
   var best: Doubt? = none
   var best_prospect = Prospect { levels: levels_left(routing, now), candidates: 1 }
   for doubt in doubts {
-    var prospect = Prospect { levels: 0, candidates: 0 }
-    for resolved in doubt.resolutions(scan) {
-      agreement = agreement_of(routing, resolved)
-      if agreement == :no_reading { continue }
-
-      prospect.levels += levels_left(routing, agreement)
-      prospect.candidates += 1
+    invariant best_prospect.candidates > 0
+    invariant best_prospect.levels <= levels_left(routing, now) * best_prospect.candidates
+    invariant if best is some(found) {
+      doubts.has(found) and not found.reread().is_pointless(routing, scan)
     }
 
-    if prospect.beats(best_prospect) { (best, best_prospect) = (doubt, prospect) }
+    prospect = prospect_of(routing, scan, doubt)
+    if prospect.beats(best_prospect) {
+      proof prospect.beats_the_present(best_prospect, levels_left(routing, now))
+      (best, best_prospect) = (doubt, prospect)
+    }
   }
 
   best
+}
+
+fn prospect_of(routing: Routing, scan: Scan, doubt: Doubt) -> Prospect {
+  proved require doubt.is_in(scan)
+  claim result.levels >= 0
+    and result.candidates >= 0
+    and (result.candidates > 0 or result.levels == 0)
+  claim every now: Agreement {
+    if is_tightest(routing, scan, now) and doubt.reread().is_pointless(routing, scan) {
+      result.levels == levels_left(routing, now) * result.candidates
+    }
+  }
+
+  var prospect = Prospect { levels: 0, candidates: 0 }
+  for digit in doubt.candidates(scan).list() {
+    invariant prospect.levels >= 0 and (prospect.candidates > 0 or prospect.levels == 0)
+    invariant every now: Agreement {
+      if is_tightest(routing, scan, now) and doubt.reread().is_pointless(routing, scan) {
+        prospect.levels == levels_left(routing, now) * prospect.candidates
+      }
+    }
+
+    resolved = doubt.resolve(scan, digit)
+    agreement = agreement_of(routing, resolved)
+    if agreement == :no_reading { continue }
+
+    proof doubt.pointless_keeps_agreement(routing, scan, resolved, digit, agreement)
+    prospect.levels += levels_left(routing, agreement)
+    prospect.candidates += 1
+  }
+
+  prospect
 }
 
 fn levels_left(routing: Routing, agreement: Agreement) -> Int {
@@ -105,16 +178,47 @@ fn Prospect.beats(self, other: Prospect) -> Bool {
 // value for one character after another, for as long as the readings can still disagree. A
 // character that makes no difference can't end the disagreement, so it's never the one named.
 fn suppose(routing: Routing, scan: Scan, doubts: [Doubt]) -> Supposing {
-  proved require every doubt in doubts { doubt.is_in(scan) }
+  proved require disagree(routing, scan) and every doubt in doubts { doubt.is_in(scan) }
+  claim if result is :settled_by(doubt) {
+    doubts.has(doubt) and not doubt.reread().is_pointless(routing, scan)
+  }
 
   var supposed = scan
   for doubt in doubts {
-    resolutions = doubt.resolutions(supposed)
-    supposed =
-      resolutions.first_where(each => is_split(routing, each)) else return :settled_by(doubt)
+    invariant supposed.narrows(scan) and disagree(routing, supposed)
+
+    digit = splitting_digit(routing, supposed, doubt) else {
+      proof doubt.pointless_in_narrower(routing, scan, supposed)
+      return :settled_by(doubt)
+    }
+
+    supposed = doubt.resolve(supposed, digit)
   }
 
   :still_split(supposed)
+}
+
+// Returns a value of this character that leaves the readings in disagreement.
+fn splitting_digit(routing: Routing, scan: Scan, doubt: Doubt) -> Digit? {
+  proved require doubt.is_in(scan)
+  claim if result is some(digit) {
+    doubt.candidates(scan).has(digit) and doubt.disagree_at(routing, scan, digit)
+  }
+
+  claim if result is none {
+    every digit: Digit { not doubt.disagree_at(routing, scan, digit) }
+  } by {
+    doubt.readings_use_candidates(scan)
+  }
+
+  digits = doubt.candidates(scan).list()
+  for at, digit in digits {
+    invariant every tried in digits[..at] { not doubt.disagree_at(routing, scan, tried) }
+
+    if is_split(routing, doubt.resolve(scan, digit)) { return digit }
+  }
+
+  none
 }
 
 // Chooses for readings that have one code and an unread house number, and still disagree. It names
@@ -154,37 +258,41 @@ fn has_split_street(routing: Routing, scan: Scan) -> Bool {
     or has_split_street(routing, scan.on(Span { low: middle + 1, high }))
 }
 
-fn is_split(routing: Routing, scan: Scan) -> Bool { agreement_of(routing, scan) is :split_under(_) }
+fn is_split(routing: Routing, scan: Scan) -> Bool {
+  claim result == disagree(routing, scan)
 
-spec fn Doubt.is_in(self, scan: Scan) -> Bool {
-  match self {
-    :in_code(at) => at < scan.code.size
-    :in_house(at) => at < scan.house.size
-  }
+  agreement = agreement_of(routing, scan)
+  proof search.split_if_readings_disagree(routing, scan, agreement)
+  agreement is :split_under(_)
 }
 
-// Returns the scans that rereading this character could give.
-fn Doubt.resolutions(self, scan: Scan) -> List<Scan> {
+fn Doubt.candidates(self, scan: Scan) -> Digits {
   proved require @is_in(scan)
-  claim result.size <= 36
-  claim every each in result {
-    each.code.size == scan.code.size and each.house.size == scan.house.size
-  }
 
-  candidates = match self {
+  match self {
     :in_code(at) => scan.code[at]
     :in_house(at) => scan.house[at]
   }
+}
 
-  candidates.list().map(digit => {
-    var resolved = scan
-    match self {
-      :in_code(at) => resolved.code[at] = Digits.only(digit)
-      :in_house(at) => resolved.house[at] = Digits.only(digit)
-    }
+// Returns the scan that rereading this character as `digit` would give.
+fn Doubt.resolve(self, scan: Scan, digit: Digit) -> Scan {
+  proved require @is_in(scan) and @candidates(scan).has(digit)
+  claim result.narrows(scan)
+  claim every point: Point {
+    result.reads(point) == (scan.reads(point) and @digit_in(scan, point) == digit)
+  } by {
+    result.reads_by_place(point)
+    scan.reads_by_place(point)
+  }
 
-    resolved
-  })
+  var resolved = copy scan
+  match self {
+    :in_code(at) => resolved.code[at] = Digits.only(digit)
+    :in_house(at) => resolved.house[at] = Digits.only(digit)
+  }
+
+  resolved
 }
 
 fn Doubt.reread(self) -> Reread {

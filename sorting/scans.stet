@@ -1,6 +1,6 @@
 // All the readings of one address.
 
-import ./numerals { Digits, code_radix, house_radix, spells }
+import ./numerals { Digit, Digits, code_radix, digits_of, house_radix, spells }
 import ./regions { Point, Region, Span }
 
 pub data Scan { code: List<Digits>, streets: Span, house: List<Digits> }
@@ -10,6 +10,45 @@ pub spec fn Scan.reads(self, point: Point) -> Bool {
   spells(@code, code_radix, point.code)
     and @streets.has(point.street)
     and spells(@house, house_radix, point.house)
+}
+
+pub spec fn Scan.code_of(self, point: Point) -> [Digit] {
+  digits_of(point.code, code_radix, @code.size)
+}
+
+pub spec fn Scan.house_of(self, point: Point) -> [Digit] {
+  digits_of(point.house, house_radix, @house.size)
+}
+
+pub proof fn Scan.reads_by_place(self, point: Point) {
+  claim @reads(point)
+    == (@streets.has(point.street)
+      and point.code < code_radix.power(@code.size)
+      and point.house < house_radix.power(@house.size)
+      and (every at, digit in @code_of(point) { @code[at].has(digit) })
+      and every at, digit in @house_of(point) { @house[at].has(digit) })
+
+  numerals.spells_by_place(@code, code_radix, point.code)
+  numerals.spells_by_place(@house, house_radix, point.house)
+}
+
+// Whether this is `other` with some of its candidates ruled out.
+pub spec fn Scan.narrows(self, other: Scan) -> Bool {
+  @streets == other.streets
+    and @code.size == other.code.size
+    and @house.size == other.house.size
+    and (every at, place in @code { place.is_within(other.code[at]) })
+    and every at, place in @house { place.is_within(other.house[at]) }
+}
+
+pub proof fn Scan.narrower_reads_less(self, other: Scan) {
+  require @narrows(other)
+  claim every point: Point {
+    if @reads(point) { other.reads(point) }
+  } by {
+    @reads_by_place(point)
+    other.reads_by_place(point)
+  }
 }
 
 pub fn Scan.on(self, streets: Span) -> Scan { Scan { ..self, streets } }

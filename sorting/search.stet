@@ -1,6 +1,6 @@
 // Finds what all the valid readings of an address agree on.
 
-import ./bins { Agreement }
+import ./bins { Agreement, Bin }
 import ./index { Index, Route }
 import ./numerals { Number }
 import ./regions { Point, Region, Span }
@@ -18,6 +18,22 @@ pub spec fn decides(routing: Routing, route: Route, point: Point) -> Bool {
   route.region.has(point) and not is_overridden(routing, route.priority, point)
 }
 
+pub spec fn sends(routing: Routing, point: Point, bin: Bin) -> Bool {
+  any route: Route {
+    routing.tree.holds(route) and route.bin == bin and decides(routing, route, point)
+  }
+}
+
+pub spec fn is_valid(routing: Routing, scan: Scan, point: Point, bin: Bin) -> Bool {
+  scan.reads(point) and sends(routing, point, bin)
+}
+
+pub spec fn disagree(routing: Routing, scan: Scan) -> Bool {
+  any a: Point, a_bin: Bin, b: Point, b_bin: Bin {
+    is_valid(routing, scan, a, a_bin) and is_valid(routing, scan, b, b_bin) and a_bin != b_bin
+  }
+}
+
 // Whether `agreement` is true of each reading that one of `part`'s routes sends to a bin.
 pub spec fn holds_in(routing: Routing, part: Index, scan: Scan, agreement: Agreement) -> Bool {
   every route: Route, point: Point {
@@ -30,18 +46,44 @@ pub spec fn holds_in(routing: Routing, part: Index, scan: Scan, agreement: Agree
   }
 }
 
+// Whether `agreement` is true of all the valid readings, and nothing more precise is.
+pub spec fn is_tightest(routing: Routing, scan: Scan, agreement: Agreement) -> Bool {
+  routing.hierarchy.knows(agreement)
+    and holds_in(routing, routing.tree, scan, agreement)
+    and every other: Agreement {
+      if holds_in(routing, routing.tree, scan, other) { routing.hierarchy.fits(agreement, other) }
+    }
+}
+
 pub fn agreement_of(routing: Routing, scan: Scan) -> Agreement {
-  claim routing.hierarchy.knows(result)
-
-  // Rule 1.
-  claim holds_in(routing, routing.tree, scan, result)
-
-  // Rules 2 and 3: nothing that's true of all the valid readings is more precise.
-  claim every other: Agreement {
-    if holds_in(routing, routing.tree, scan, other) { routing.hierarchy.fits(result, other) }
-  }
+  // Rules 1, 2 and 3.
+  claim is_tightest(routing, scan, result)
 
   widen(routing, routing.tree, scan, :no_reading)
+}
+
+// Restates an agreement in terms of valid readings.
+pub proof fn holds_of_valid_readings(routing: Routing, scan: Scan, agreement: Agreement) {
+  claim holds_in(routing, routing.tree, scan, agreement) == every point: Point, bin: Bin {
+    if is_valid(routing, scan, point, bin) { routing.hierarchy.fits(:exactly(bin), agreement) }
+  }
+}
+
+pub proof fn split_if_readings_disagree(routing: Routing, scan: Scan, agreement: Agreement) {
+  require is_tightest(routing, scan, agreement)
+  claim (agreement == :no_reading)
+    == not any point: Point, bin: Bin { is_valid(routing, scan, point, bin) }
+  claim (agreement is :split_under(_)) == disagree(routing, scan)
+
+  holds_of_valid_readings(routing, scan, agreement)
+  holds_of_valid_readings(routing, scan, :no_reading)
+  prove every point: Point, bin: Bin {
+    if is_valid(routing, scan, point, bin) and agreement is :split_under(_) {
+      disagree(routing, scan)
+    }
+  } by {
+    holds_of_valid_readings(routing, scan, :exactly(bin))
+  }
 }
 
 // Widens `so_far` by just enough to take in the readings that `part`'s routes decide.

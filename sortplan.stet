@@ -164,10 +164,14 @@ export fn Plan.sort(self, address: Address) -> Decision {
     if @is_valid(piece, point, bin) { bin == result.bin }
   }
 
-  claim if result.reread is :code_character(at) { at < @format.places.size }
-  claim if result.reread is :house_digit(at) { at < address.house.size }
-  claim if result.reread is :code_character(_) | :house_digit(_) {
-    not result.reread.is_pointless(@routing, @scan_of(address))
+  spec scanned = @scan_of(address)
+  claim if result.reread != :nothing { not result.reread.is_pointless(@routing, scanned) }
+  claim match result.reread {
+    :nothing => true
+    :code_character(at) => at < scanned.code.size == @format.places.size
+    :house_digit(at) => at < scanned.house.size == address.house.size
+    :street => street_key.is_empty()
+    :house_number => address.house.is_empty()
   }
 
   scan = @scan_of(address)

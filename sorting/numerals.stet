@@ -38,7 +38,17 @@ pub spec fn Digits.is_within(self, other: Digits) -> Bool {
   }
 }
 
-pub fn Digits.has_several(self) -> Bool { @bits.count_ones() > 1 }
+pub spec fn Digits.is_certain(self) -> Bool {
+  every a: Digit, b: Digit {
+    if @has(a) and @has(b) { a == b }
+  }
+}
+
+pub fn Digits.has_several(self) -> Bool {
+  claim result or @is_certain()
+
+  @bits.count_ones() > 1
+}
 
 pub fn Digits.union(self, other: Digits) -> Digits {
   claim every digit: Digit { result.has(digit) == (@has(digit) or other.has(digit)) }
@@ -103,6 +113,23 @@ pub proof fn spells_by_place(places: [Digits], radix: Radix, number: Int) {
   if places.size > 0 and number >= 0 {
     spells_by_place(places[..places.size - 1], radix, number / radix)
   }
+}
+
+pub proof fn certain_places_spell_one(places: [Digits], radix: Radix, a: Int, b: Int) {
+  decreases places.size
+  require every place in places { place.is_certain() }
+  claim if spells(places, radix, a) and spells(places, radix, b) { a == b }
+
+  if places.size > 0 and a >= 0 and b >= 0 {
+    certain_places_spell_one(places[..places.size - 1], radix, a / radix, b / radix)
+  }
+}
+
+pub proof fn unread_places_spell_all(places: [Digits], number: Int) {
+  require every place in places { place == decimal_digits }
+  claim spells(places, house_radix, number) == (0 <= number < 10.power(places.size))
+
+  spells_by_place(places, house_radix, number)
 }
 
 // Returns the lowest reading in low..=high whose last digit is one of `endings`. A numeral with no

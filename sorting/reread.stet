@@ -61,13 +61,14 @@ spec fn is_digit_swap(digits: [Digit], other: [Digit], swapped: [Digit], at: Siz
 
 // `agreement` is what the scan's readings agree on now.
 pub fn advice(routing: Routing, scan: Scan, agreement: Agreement, is_house_read: Bool) -> Reread {
-  proved require is_tightest(routing, scan, agreement)
+  proved require is_tightest(routing, scan, agreement) and (is_house_read or scan.is_house_unread())
 
   // Rule 5.
   claim (result == :nothing) == (agreement is not :split_under(_))
   claim if result is :code_character(at) { at < scan.code.size }
   claim if result is :house_digit(at) { is_house_read and at < scan.house.size }
-  claim if result is :code_character(_) | :house_digit(_) { not result.is_pointless(routing, scan) }
+  claim if result == :house_number { not is_house_read }
+  claim if result != :nothing { not result.is_pointless(routing, scan) }
 
   proof search.split_if_readings_disagree(routing, scan, agreement)
   if agreement is not :split_under(_) { return :nothing }
@@ -78,13 +79,17 @@ pub fn advice(routing: Routing, scan: Scan, agreement: Agreement, is_house_read:
 
   match suppose(routing, scan, doubts) {
     :settled_by(doubt) => doubt.reread()
-    :still_split(_) if is_house_read => :street
-    :still_split(supposed) => street_or_house(routing, supposed)
+    :still_split(supposed) => {
+      proof pointless_street_or_house(routing, scan, supposed)
+      proof one_code_or_house(supposed)
+      if is_house_read { :street } else { street_or_house(routing, supposed) }
+    }
   }
 }
 
 fn code_doubts(scan: Scan) -> List<Doubt> {
   claim every doubt in result { doubt is :in_code(_) and doubt.is_in(scan) }
+  claim every at, place in scan.code { place.is_certain() or result.has(:in_code(at)) }
 
   var doubts = List<Doubt>()
   for at, candidates in scan.code {
@@ -96,6 +101,7 @@ fn code_doubts(scan: Scan) -> List<Doubt> {
 
 fn house_doubts(scan: Scan) -> List<Doubt> {
   claim every doubt in result { doubt.is_in(scan) }
+  claim every at, place in scan.house { place.is_certain() or result.has(:in_house(at)) }
 
   var doubts = List<Doubt>()
   for at, candidates in scan.house {
@@ -183,9 +189,13 @@ fn suppose(routing: Routing, scan: Scan, doubts: [Doubt]) -> Supposing {
     doubts.has(doubt) and not doubt.reread().is_pointless(routing, scan)
   }
 
+  claim if result is :still_split(narrow) {
+    disagree(routing, narrow) and is_supposed(narrow, scan, doubts)
+  }
+
   var supposed = scan
-  for doubt in doubts {
-    invariant supposed.narrows(scan) and disagree(routing, supposed)
+  for at, doubt in doubts {
+    invariant disagree(routing, supposed) and is_supposed(supposed, scan, doubts[..at])
 
     digit = splitting_digit(routing, supposed, doubt) else {
       proof doubt.pointless_in_narrower(routing, scan, supposed)
@@ -224,6 +234,13 @@ fn splitting_digit(routing: Routing, scan: Scan, doubt: Doubt) -> Digit? {
 // Chooses for readings that have one code and an unread house number, and still disagree. It names
 // the house number only if that's needed, and the street if that's needed or is enough by itself.
 fn street_or_house(routing: Routing, scan: Scan) -> Reread {
+  proved require has_one_code(scan) and scan.is_house_unread() and disagree(routing, scan)
+  claim result is :street | :house_number
+  claim if result == :house_number { needs_house_number(routing, scan) }
+  claim if result == :street {
+    needs_street(routing, scan) or not needs_house_number(routing, scan)
+  }
+
   // This is the street that was read, or else all of those that the plan doesn't name.
   if is_split(routing, scan.on(Span.only(scan.streets.low))) { return :house_number }
   if finds_split_house(routing, scan) { return :street }
@@ -233,12 +250,21 @@ fn street_or_house(routing: Routing, scan: Scan) -> Reread {
 // Looks for a house number that has different bins on two streets. It only tries the shortest
 // numbers that disagree, so it's quick but may miss one.
 fn finds_split_house(routing: Routing, scan: Scan) -> Bool {
+  proved require has_one_code(scan) and scan.is_house_unread()
+  claim if result { needs_street(routing, scan) }
+
   var short = scan
   for size in 1..=numerals.max_house_size {
+    invariant short.code == scan.code and short.streets == scan.streets
+
     short.house = List.filled(size, numerals.decimal_digits)
-    if is_split(routing, short) {
-      return suppose(routing, short, house_doubts(short)) is :still_split(_)
-    }
+    if not is_split(routing, short) { continue }
+
+    :still_split(supposed) = suppose(routing, short, house_doubts(short)) else return false
+    proof one_code_or_house(supposed)
+    proof supposed.narrower_reads_less(short)
+    proof shorter_houses_are_read(short, scan)
+    return true
   }
 
   false
@@ -247,6 +273,8 @@ fn finds_split_house(routing: Routing, scan: Scan) -> Bool {
 // Whether the readings on any one street disagree.
 fn has_split_street(routing: Routing, scan: Scan) -> Bool {
   decreases scan.streets.high - scan.streets.low
+  proved require has_one_code(scan)
+  claim result == needs_house_number(routing, scan)
 
   if not is_split(routing, scan) { return false }
 
@@ -279,6 +307,11 @@ fn Doubt.candidates(self, scan: Scan) -> Digits {
 fn Doubt.resolve(self, scan: Scan, digit: Digit) -> Scan {
   proved require @is_in(scan) and @candidates(scan).has(digit)
   claim result.narrows(scan)
+  claim match self {
+    :in_code(at) => result.code[at].is_certain() and result.house == scan.house
+    :in_house(at) => result.house[at].is_certain()
+  }
+
   claim every point: Point {
     result.reads(point) == (scan.reads(point) and @digit_in(scan, point) == digit)
   } by {

@@ -154,3 +154,92 @@ proof fn Prospect.beats_the_present(self, best: Prospect, levels_now: Int) {
   require best.candidates > 0 and best.levels <= levels_now * best.candidates
   claim @candidates > 0 and @levels < levels_now * @candidates
 }
+
+// Whether `narrow` is `scan` with a value chosen for each of these characters.
+spec fn is_supposed(narrow: Scan, scan: Scan, doubts: [Doubt]) -> Bool {
+  narrow.narrows(scan)
+    and (every at, place in narrow.code { place.is_certain() or not doubts.has(:in_code(at)) })
+    and (every at, place in narrow.house { place.is_certain() or not doubts.has(:in_house(at)) })
+    and (narrow.house == scan.house or any doubt in doubts { doubt is :in_house(_) })
+}
+
+spec fn has_one_code(scan: Scan) -> Bool {
+  every a: Point, b: Point {
+    if scan.reads(a) and scan.reads(b) { a.code == b.code }
+  }
+}
+
+spec fn has_one_house(scan: Scan) -> Bool {
+  every a: Point, b: Point {
+    if scan.reads(a) and scan.reads(b) { a.house == b.house }
+  }
+}
+
+proof fn one_code_or_house(scan: Scan) {
+  claim if every place in scan.code { place.is_certain() } { has_one_code(scan) }
+  claim if every place in scan.house { place.is_certain() } { has_one_house(scan) }
+
+  if every place in scan.code { place.is_certain() } {
+    prove every a: Point, b: Point {
+      if scan.reads(a) and scan.reads(b) { a.code == b.code }
+    } by {
+      numerals.certain_places_spell_one(scan.code, numerals.code_radix, a.code, b.code)
+    }
+  }
+
+  if every place in scan.house { place.is_certain() } {
+    prove every a: Point, b: Point {
+      if scan.reads(a) and scan.reads(b) { a.house == b.house }
+    } by {
+      numerals.certain_places_spell_one(scan.house, numerals.house_radix, a.house, b.house)
+    }
+  }
+}
+
+proof fn shorter_houses_are_read(short: Scan, scan: Scan) {
+  require short.code == scan.code and short.streets == scan.streets and scan.is_house_unread()
+  require every place in short.house { place == numerals.decimal_digits }
+  claim every point: Point {
+    if short.reads(point) { scan.reads(point) }
+  } by {
+    numerals.unread_places_spell_all(short.house, point.house)
+    numerals.unread_places_spell_all(scan.house, point.house)
+  }
+}
+
+// Whether two valid readings that only differ in their streets go to different bins.
+spec fn needs_street(routing: Routing, scan: Scan) -> Bool {
+  any a: Point, a_bin: Bin, b: Point, b_bin: Bin {
+    is_valid(routing, scan, a, a_bin)
+      and is_valid(routing, scan, b, b_bin)
+      and a_bin != b_bin
+      and a.code == b.code
+      and a.house == b.house
+  }
+}
+
+// Whether two valid readings that only differ in their house numbers go to different bins.
+spec fn needs_house_number(routing: Routing, scan: Scan) -> Bool {
+  any a: Point, a_bin: Bin, b: Point, b_bin: Bin {
+    is_valid(routing, scan, a, a_bin)
+      and is_valid(routing, scan, b, b_bin)
+      and a_bin != b_bin
+      and a.code == b.code
+      and a.street == b.street
+  }
+}
+
+proof fn pointless_street_or_house(routing: Routing, scan: Scan, narrow: Scan) {
+  require narrow.narrows(scan) and disagree(routing, narrow)
+  claim if Reread.house_number.is_pointless(routing, scan) {
+    not needs_house_number(routing, narrow)
+  }
+
+  claim if Reread.street.is_pointless(routing, scan) { not needs_street(routing, narrow) }
+  claim if Reread.street.is_pointless(routing, scan) and has_one_code(narrow) {
+    needs_house_number(routing, narrow)
+  }
+
+  narrow.narrower_reads_less(scan)
+  search.sends_to_one_bin(routing)
+}

@@ -51,6 +51,11 @@ pub proof fn Scan.narrower_reads_less(self, other: Scan) {
   }
 }
 
+pub spec fn Scan.is_house_unread(self) -> Bool {
+  @house.size == numerals.max_house_size
+    and every place in @house { place == numerals.decimal_digits }
+}
+
 pub fn Scan.on(self, streets: Span) -> Scan { Scan { ..self, streets } }
 
 // Returns one of the readings that are in the region, if there are any.

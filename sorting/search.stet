@@ -24,6 +24,13 @@ pub spec fn sends(routing: Routing, point: Point, bin: Bin) -> Bool {
   }
 }
 
+// Rule 4 leaves no doubt about where an address goes.
+pub proof fn sends_to_one_bin(routing: Routing) {
+  claim every point: Point, a: Bin, b: Bin {
+    if sends(routing, point, a) and sends(routing, point, b) { a == b }
+  }
+}
+
 pub spec fn is_valid(routing: Routing, scan: Scan, point: Point, bin: Bin) -> Bool {
   scan.reads(point) and sends(routing, point, bin)
 }

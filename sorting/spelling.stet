@@ -76,6 +76,10 @@ pub fn Format.code_candidates(self, characters: [[u8]]) -> List<Digits> {
 // longest number with every digit unread stands for a number of any length.
 pub fn house_candidates(characters: [[u8]]) -> List<Digits> {
   claim 1 <= result.size <= max_house_size
+  claim if characters.is_empty() {
+    result.size == max_house_size and every place in result { place == numerals.decimal_digits }
+  }
+
   claim every house: Number {
     spells(result, house_radix, house) == readings.can_be_house(characters, house)
   } by {

@@ -4,6 +4,9 @@
 must not panic
 must terminate
 
+// README.md calls these claims proved, so none may become a `tested claim` unnoticed.
+must be proved
+
 import ./sorting/bins { Agreement, Bin }
 import ./sorting/index { Route }
 import ./sorting/numerals { Number }
@@ -158,6 +161,8 @@ export fn Plan.sort(self, address: Address) -> Decision {
   claim 0 <= result.bin < @labels.size
   claim (result.outcome == :carrier) == (@labels[result.bin].kind == :carrier)
   claim (result.outcome == :district) == (@labels[result.bin].kind == :district)
+  claim (result.outcome == :no_common_bin)
+    == (result.bin == review_bin and result.reread != :nothing)
 
   // Rule 5.
   claim (result.reread == :nothing) == every point: Point, bin: Bin {

@@ -20,7 +20,8 @@ pub type Draft {
   pub readonly routes: List<Route>,
 }
   claim are_labels_of(@labels, @hierarchy)
-  claim every _, bin in @bins_by_name { bin < @labels.size }
+  claim every name, bin in @bins_by_name { bin < @labels.size and @labels[bin].name == name }
+  claim every at, street in @streets.entry_list() { street.value == at + 1 }
   claim every route in @routes { route.is_for(@hierarchy) }
 
 pub data BadLine { line: Int, message: Text }

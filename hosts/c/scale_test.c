@@ -15,6 +15,16 @@
 enum { FIRST_CODE = 10000, CODES = 1000, STREETS = 250, CARRIERS = 20, THREADS = 4 };
 enum { PIECES = 20000, AWKWARD_ROUTES = 100000 };
 
+// Every call is made on a thread with no more stack than README.md asks for.
+static pthread_t start_thread(void *(*work)(void *), void *argument) {
+  pthread_attr_t attributes;
+  pthread_t thread;
+  EXPECT(!pthread_attr_init(&attributes) && !pthread_attr_setstacksize(&attributes, 1088 * 1024));
+  EXPECT(!pthread_create(&thread, &attributes, work, argument));
+  EXPECT(!pthread_attr_destroy(&attributes));
+  return thread;
+}
+
 static double seconds(void) {
   struct timespec now;
   clock_gettime(CLOCK_MONOTONIC, &now);
@@ -111,7 +121,7 @@ static void test_region(void) {
 
   double start = seconds();
   pthread_t threads[THREADS];
-  for (int i = 0; i < THREADS; i++) EXPECT(!pthread_create(&threads[i], NULL, sort_pieces, &plan));
+  for (int i = 0; i < THREADS; i++) threads[i] = start_thread(sort_pieces, &plan);
   for (int i = 0; i < THREADS; i++) EXPECT(!pthread_join(threads[i], NULL));
   printf("  %.3f ms a piece on each thread\n", (seconds() - start) * 1e3 / (3 * PIECES));
 
@@ -174,11 +184,14 @@ static void test_shape(const char *title, void (*write_plan)(FILE *), int64_t bi
   sortplan_drop_Plan(&plan);
 }
 
-int main(void) {
+static void *test_all(void *unused) {
   test_region();
   test_shape("A grid", write_grid, BIN_D);
   test_shape("Nested ranges", write_nested, BIN_D);
   test_shape("A hidden route", write_hidden, BIN_B);
   test_shape("Hidden streets", write_hidden_streets, BIN_B);
   test_shape("Separate streets", write_separate_streets, BIN_D);
+  return unused;
 }
+
+int main(void) { EXPECT(!pthread_join(start_thread(test_all, NULL), NULL)); }

@@ -82,7 +82,6 @@ pub fn Hierarchy.common_bin(self, a: Bin, b: Bin) -> Bin {
   var left = a, right = b
   while left != right {
     decreases left + right
-    invariant left <= a and right <= b
     invariant every other: Bin {
       (@is_under(left, other) and @is_under(right, other))
         == (@is_under(a, other) and @is_under(b, other))

@@ -76,7 +76,6 @@ pub fn Index.build(
 
   var parts = List<Index>(), summary = empty_summary, done = 0
   while done < sorted.size {
-    invariant hierarchy.knows(summary.bins)
     invariant parts.all(part => 0 < part.route_count() <= part_size)
     invariant every route: Route {
       parts.any(each => each.holds(route)) == sorted[..done].has(route)

@@ -128,8 +128,6 @@ pub proof fn certain_places_spell_one(places: [Digits], radix: Radix, a: Int, b:
 pub proof fn unread_places_spell_all(places: [Digits], number: Int) {
   require every place in places { place == decimal_digits }
   claim spells(places, house_radix, number) == (0 <= number < 10.power(places.size))
-
-  spells_by_place(places, house_radix, number)
 }
 
 // Returns the lowest reading in low..=high whose last digit is one of `endings`. A numeral with no

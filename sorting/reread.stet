@@ -122,11 +122,8 @@ fn most_helpful(routing: Routing, scan: Scan, now: Agreement, doubts: [Doubt]) -
   var best: Doubt? = none
   var best_prospect = Prospect { levels: levels_left(routing, now), candidates: 1 }
   for doubt in doubts {
-    invariant best_prospect.candidates > 0
+    // The best so far is no worse than rereading nothing, so a pointless character can't beat it.
     invariant best_prospect.levels <= levels_left(routing, now) * best_prospect.candidates
-    invariant if best is some(found) {
-      doubts.has(found) and not found.reread().is_pointless(routing, scan)
-    }
 
     prospect = prospect_of(routing, scan, doubt)
     if prospect.beats(best_prospect) {
@@ -151,13 +148,6 @@ fn prospect_of(routing: Routing, scan: Scan, doubt: Doubt) -> Prospect {
 
   var prospect = Prospect { levels: 0, candidates: 0 }
   for digit in doubt.candidates(scan).list() {
-    invariant prospect.levels >= 0 and (prospect.candidates > 0 or prospect.levels == 0)
-    invariant every now: Agreement {
-      if is_tightest(routing, scan, now) and doubt.reread().is_pointless(routing, scan) {
-        prospect.levels == levels_left(routing, now) * prospect.candidates
-      }
-    }
-
     resolved = doubt.resolve(scan, digit)
     agreement = agreement_of(routing, resolved)
     if agreement == :no_reading { continue }
@@ -255,8 +245,6 @@ fn finds_split_house(routing: Routing, scan: Scan) -> Bool {
 
   var short = scan
   for size in 1..=numerals.max_house_size {
-    invariant short.code == scan.code and short.streets == scan.streets
-
     short.house = List.filled(size, numerals.decimal_digits)
     if not is_split(routing, short) { continue }
 
@@ -316,7 +304,6 @@ fn Doubt.resolve(self, scan: Scan, digit: Digit) -> Scan {
     result.reads(point) == (scan.reads(point) and @digit_in(scan, point) == digit)
   } by {
     result.reads_by_place(point)
-    scan.reads_by_place(point)
   }
 
   var resolved = copy scan

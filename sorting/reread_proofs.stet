@@ -58,7 +58,6 @@ proof fn Doubt.swap_is_read(
   narrow.reads_by_place(point)
   narrow.reads_by_place(other)
   narrow.reads_by_place(swapped)
-  scan.reads_by_place(swapped)
 }
 
 // If a character is pointless, a bin that some reading has is also reached with any other's digit.

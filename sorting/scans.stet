@@ -28,6 +28,7 @@ pub proof fn Scan.reads_by_place(self, point: Point) {
       and (every at, digit in @code_of(point) { @code[at].has(digit) })
       and every at, digit in @house_of(point) { @house[at].has(digit) })
 
+  // The same fact gives the code and the house number.
   numerals.spells_by_place(@code, code_radix, point.code)
   numerals.spells_by_place(@house, house_radix, point.house)
 }
@@ -47,7 +48,6 @@ pub proof fn Scan.narrower_reads_less(self, other: Scan) {
     if @reads(point) { other.reads(point) }
   } by {
     @reads_by_place(point)
-    other.reads_by_place(point)
   }
 }
 

@@ -82,7 +82,6 @@ pub proof fn split_if_readings_disagree(routing: Routing, scan: Scan, agreement:
     == not any point: Point, bin: Bin { is_valid(routing, scan, point, bin) }
   claim (agreement is :split_under(_)) == disagree(routing, scan)
 
-  holds_of_valid_readings(routing, scan, agreement)
   holds_of_valid_readings(routing, scan, :no_reading)
   prove every point: Point, bin: Bin {
     if is_valid(routing, scan, point, bin) and agreement is :split_under(_) {

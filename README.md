@@ -81,25 +81,45 @@ the rest, and NOTES.md has the finer rules.
 
 A plan of 500,000 routes compiles in about 1.5 s and 300 MB. A typical piece then takes 0.05 ms, and
 one that's hardly legible a few ms. The slowest piece found is a wholly unread address in a plan
-where 50,000 streets each cross 50,000 exceptions, which takes 4 s.
+where 50,000 streets each cross 50,000 exceptions, which takes 4 s. Choosing between
+an unread street and house number can take 1 s, if a code has 100,000 streets that share no number.
 
 ## What's proved
 
-Once a plan's text has been read into routes, and a scan into candidates:
-- A piece goes to a bin only if every valid reading belongs under it, and no lower bin would do.
+Of `Plan.sort`, for any candidates that a scanner offers:
+- A piece goes to a bin only if every valid reading belongs under it, and no lower bin would do. Each
+  choice of candidates that fits the format is a reading, as sorting/readings.stet spells out.
 - An address with no valid reading goes to manual review, and no other is said to have none.
-- Indexing the routes loses none and adds none. It only succeeds if no two of equal priority send an
-  address to different places, and it only reports an overlap for two that do.
+- The bin is one of the plan's, and the outcome says truly whether it's a carrier, a district or
+  manual review, and for which reason.
 - Something is named for rereading exactly when the valid readings don't all go to one bin.
+- What's named makes a difference: swapping it between some two valid readings sends one of them
+  elsewhere, or makes it invalid. A street or a whole house number is only named if it was unread.
+
+Of `Plan.compile`, once the text has been parsed:
+- The plan has the format, bins, streets and routes that were parsed, and no others.
+- It's refused exactly when two routes of equal priority send an address to different places. The
+  refusal names two such lines, and the first of them is the first that has an overlap.
+- A mistake that the parser finds is refused with the parser's line.
+
+Of every call, whatever the plan or the scan:
+- It ends, and doesn't panic, as long as it has enough memory and the stack that's asked for above.
+  That doesn't limit how long it takes.
 
 ## What's only tested
 
-- Reading a plan's text and passing its routes on to be indexed, reading a scanner's candidates,
-  matching street names, and a refusal's wording.
-- The small tests of whether a range covers a number, which the proofs take as definitions.
-- Whether a bin is reported as a carrier's or a district's, and which character is named. Those and
-  the rules above are compared with a model that lists every reading.
-- That every call ends, and that no input causes a panic, which would end the C program. Some
-  indexes and sums are checked at run time. Running out of memory ends it too, unless the call is
-  inside `sortplan_TRY`.
-- The C interface, and sorting on several threads.
+- That the parser reads each statement as this page describes it, and leaves none out. Only parts of
+  that are proved: a format means what it says, a code that's accepted is the one that's written,
+  and no two streets get one number.
+- Which spellings are the same street, and when a street counts as unread. The proofs take
+  `street_key` and `scanned_street_key` in sorting/spelling.stet as their definitions.
+- That the character that's named is the most helpful one, and the finer rule in NOTES.md for
+  choosing between an unread street and house number.
+- A refusal's wording, `Plan.bin_count` and `Plan.bin_name`.
+- The C interface, sorting on several threads, and the stack that a call needs.
+
+tests/model.tests compares whole calls, from a plan's text to a decision, with a model that lists
+every reading. It draws the formats, hierarchies, routes and scans of small towns.
+
+Running out of memory ends the C program, unless the call is inside `sortplan_TRY`. Nothing checks
+that the pointers which C passes are good.

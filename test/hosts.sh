@@ -30,6 +30,18 @@ expect_failure dist/missing.plan '' 'dist/missing.plan: '
 expect_failure examples/town.plan '101[15||' "isn't CODE|STREET|HOUSE"
 expect_failure examples/town.plan '10115' "isn't CODE|STREET|HOUSE"
 
+# In this plan, whatever is taken for another street or house goes to Ann.
+cat > dist/lane.plan <<'END'
+format 99999
+district North
+carrier Ann in North
+carrier Bo in North
+route 10100-10199 to Ann
+route 10115 street "Mill Lane" houses 23 priority 1 to Bo
+END
+
+echo '10115|M?ll Lane|23' | dist/sorter dist/lane.plan | grep -F 'North (district), reread the street'
+
 # This takes a few seconds, but would take hours if a search visited every pair of routes.
 build scale_test
 timeout 120 dist/scale_test

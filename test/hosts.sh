@@ -42,6 +42,16 @@ END
 
 echo '10115|M?ll Lane|23' | dist/sorter dist/lane.plan | grep -F 'North (district), reread the street'
 
+# Prints a piece of Bo's once for each of its characters, with a mark in that character's place.
+# In the mark, & stands for the character.
+smudge() {
+  for at in $(seq 16); do echo '10115|Mill Lane|23' | sed "s/[^|]/$1/$at"; done
+}
+
+# Whichever character is in doubt, the piece stays in Bo's bin or the one above it.
+{ smudge '?'; smudge '[&7]'; smudge '[7&]'; } | dist/sorter dist/lane.plan > dist/smudged.txt
+test "$(grep -c -e ' Bo (carrier)$' -e ' North (district), reread' dist/smudged.txt)" = 48
+
 # This takes a few seconds, but would take hours if a search visited every pair of routes.
 build scale_test
 timeout 120 dist/scale_test

@@ -10,7 +10,8 @@ a carrier's, a district's or manual review. If they disagree, it names the chara
     cc -O2 -iquote dist/c hosts/c/sorter.c dist/c/libsortplan.a -pthread -o dist/sorter
     dist/sorter examples/town.plan < examples/pieces.txt
 
-In this small caller, `[38]` is a 3 or an 8, and `?` is a character that wasn't read. It prints:
+In this small caller, `[38]` is a 3 or an 8, and `?` is a character that wasn't read. A street with
+either in it counts as unread. It prints:
 
     10115|Mill Lane|23         Bo (carrier)
     [17]0115|Mill Lane|?3      Bo (carrier)

@@ -2,8 +2,8 @@
 //
 //     sorter PLAN < PIECES
 //
-// Each line is CODE|STREET|HOUSE. In the code and the house number, [17] is a character that's
-// either a 1 or a 7, and ? is one that wasn't read. An empty field wasn't read at all.
+// Each line is CODE|STREET|HOUSE. In a field, [17] is a character that's either a 1 or a 7, and ?
+// is one that wasn't read. An empty field wasn't read at all.
 #include <stdio.h>
 #include <stdlib.h>
 #include <string.h>
@@ -63,9 +63,12 @@ static bool read_address(char *line, sortplan_Bytes *characters, sortplan_Addres
   if (!house || line || !read_characters(code, characters, &code_size)) return false;
   if (!read_characters(house, characters + code_size, &house_size)) return false;
 
+  // The library takes a street as certain, so one with any doubt in it is passed as unread.
+  size_t street_size = strpbrk(street, "?[") ? 0 : strlen(street);
+
   *address = (sortplan_Address){
       .code = {characters, code_size},
-      .street = {(const uint8_t *)street, strlen(street)},
+      .street = {(const uint8_t *)street, street_size},
       .house = {characters + code_size, house_size},
   };
   return true;

@@ -52,6 +52,8 @@ smudge() {
 { smudge '?'; smudge '[&7]'; smudge '[7&]'; } | dist/sorter dist/lane.plan > dist/smudged.txt
 test "$(grep -c -e ' Bo (carrier)$' -e ' North (district), reread' dist/smudged.txt)" = 48
 
+printf '10115|Mill Lane|2\0003\n' | dist/sorter dist/lane.plan | grep -F "isn't CODE|STREET|HOUSE"
+
 # This takes a few seconds, but would take hours if a search visited every pair of routes.
 build scale_test
 timeout 120 dist/scale_test

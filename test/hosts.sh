@@ -54,6 +54,13 @@ test "$(grep -c -e ' Bo (carrier)$' -e ' North (district), reread' dist/smudged.
 
 printf '10115|Mill Lane|2\0003\n' | dist/sorter dist/lane.plan | grep -F "isn't CODE|STREET|HOUSE"
 
+# A control byte anywhere in a house number never leaves part of it to be sorted on.
+for byte in $(seq 0 9) $(seq 11 31) 127; do
+  stray="\\$(printf %03o "$byte")"
+  printf "10115|Mill Lane|${stray}23\n10115|Mill Lane|2${stray}3\n"
+done | dist/sorter dist/lane.plan > dist/strays.txt || test $? = 1
+test "$(grep -ac -e ' review (no valid reading)$' -e "isn't CODE" dist/strays.txt)" = 64
+
 # This takes a few seconds, but would take hours if a search visited every pair of routes.
 build scale_test
 timeout 120 dist/scale_test

@@ -113,13 +113,16 @@ int main(int argc, char **argv) {
   char *line = NULL;
   size_t room = 0;
   int status = 0;
-  while (getline(&line, &room, stdin) >= 0) {
-    line[strcspn(line, "\r\n")] = '\0';
+  for (ssize_t size; (size = getline(&line, &room, stdin)) >= 0;) {
+    // A zero byte, or a carriage return before the line's end, would hide the rest of the piece.
+    size_t end = strcspn(line, "\r\n");
+    bool is_whole = end + strspn(line + end, "\r\n") == (size_t)size;
+    line[end] = '\0';
     printf("%-26s ", line);
 
     sortplan_Bytes *characters = need(calloc(strlen(line) + 1, sizeof *characters));
     sortplan_Address address;
-    if (read_address(line, characters, &address)) {
+    if (is_whole && read_address(line, characters, &address)) {
       print_decision(&plan, sortplan_Plan_sort(&plan, &address));
     } else {
       puts("isn't CODE|STREET|HOUSE");

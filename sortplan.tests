@@ -101,6 +101,14 @@ test "a no-break space doesn't make another street" {
   expect pasted.bin_name(decide(pasted, "1 0 1 1 5", "Mill Lane", "1 7").bin) == "ann"
 }
 
+test "an invisible character doesn't make another street" {
+  expect sorted_in_town("1 0 1 1 5", "\u{feff}Mill Lane", "1 7") == "ann: carrier"
+  expect sorted_in_town("1 0 1 1 5", "\u{200b}", "1 7") == "north: district"
+
+  pasted = Plan.compile(town.replace("Mill Lane", "Mill La\u{ad}ne"))
+  expect pasted.bin_name(decide(pasted, "1 0 1 1 5", "Mill Lane", "1 7").bin) == "ann"
+}
+
 test "a street that isn't UTF-8 counts as unread" {
   expect sorted_in_town("1 0 1 1 5", [0xff], "1 7") == "north: district"
 }

@@ -20,3 +20,25 @@ test "case and spacing don't make another street" {
   expect street_key("RUE ÉMILE") == street_key("rue émile")
   expect street_key("Mill Lane") != street_key("Mill Ln")
 }
+
+// Lists the characters that have one of Unicode's properties.
+fn characters_with(property: Str) -> List<Char> {
+  ranges = unicode.property_ranges(property) else panic("Unicode has this property")
+  var found = List<Char>()
+  for range in ranges.chunks(2) {
+    for code in range[0]..=range[1] { found.push(Char.of(u32(code)) else never) }
+  }
+
+  found
+}
+
+test "no invisible character changes a street, wherever it is" {
+  for c in characters_with("Default_Ignorable_Code_Point") {
+    for name in ["{c}Rue Émile", "Rue {c} Émile", "Rue E{c}\u{301}mile", "Rue Émile {c}"] {
+      expect street_key(name) == street_key("Rue Émile")
+      expect scanned_street_key(name) == street_key("Rue Émile")
+    }
+
+    expect scanned_street_key("{c}").is_empty()
+  }
+}

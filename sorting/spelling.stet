@@ -123,8 +123,16 @@ fn digit_of(byte: u8) -> Digit? {
   }
 }
 
-// Two spellings name the same street if they only differ in case or spacing.
-pub fn street_key(name: Str) -> Text { unicode.name_key(unicode.words(name).join(" ")) }
+// Two spellings name the same street if they only differ in case, in how wide their spaces are, or
+// in characters that can't be seen.
+pub fn street_key(name: Str) -> Text {
+  var visible = ""
+  for c in name.chars {
+    if not unicode.is_default_ignorable(c) { visible.push_char(c) }
+  }
+
+  unicode.name_key(unicode.words(visible).join(" "))
+}
 
 // Returns an empty key for a street that wasn't read. A name in another encoding may be one of the
 // plan's, so it counts as unread and not as unknown.

@@ -109,6 +109,11 @@ test "an invisible character doesn't make another street" {
   expect pasted.bin_name(decide(pasted, "1 0 1 1 5", "Mill Lane", "1 7").bin) == "ann"
 }
 
+test "a Turkish street is the same in capitals" {
+  plan = Plan.compile(town.replace("Mill Lane", "Işık Caddesi"))
+  expect plan.bin_name(decide(plan, "1 0 1 1 5", "IŞIK CADDESİ", "1 7").bin) == "ann"
+}
+
 test "a street that isn't UTF-8 counts as unread" {
   expect sorted_in_town("1 0 1 1 5", [0xff], "1 7") == "north: district"
 }

@@ -29,7 +29,8 @@
 - House numbers and priorities have up to 18 digits. A longer one is refused in a plan, and a longer
   house number on a piece has no valid reading.
 - Street names match regardless of case, of the kind and number of spaces around their words, and of
-  invisible characters such as soft hyphens. Bin names have to match exactly.
+  invisible characters such as soft hyphens. I, i, İ and ı are one letter. Bin names have to match
+  exactly.
 - A street that the plan doesn't name is only covered by routes that name no street. A street that
   isn't UTF-8 counts as unread.
 - An overlap is refused even where an exception hides it. `review` and `nowhere` count as bins

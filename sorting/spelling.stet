@@ -6,6 +6,8 @@ import ./numerals {
 }
 import ./readings
 
+const dot_above: Char = '\u{307}'
+
 // The characters that each place of a postal code may have.
 pub type Format { pub readonly places: List<Digits> } where places.size <= max_code_size
 
@@ -131,7 +133,21 @@ pub fn street_key(name: Str) -> Text {
     if not unicode.is_default_ignorable(c) { visible.push_char(c) }
   }
 
-  unicode.name_key(unicode.words(visible).join(" "))
+  unicode.name_key(with_one_kind_of_i(unicode.words(visible).join(" ")))
+}
+
+// Turkish pairs I with ı and İ with i, and other languages pair I with i, so all four have to
+// match.
+fn with_one_kind_of_i(name: Str) -> Text {
+  var plain = "", is_on_i = false
+  for c in unicode.nfd(name).chars {
+    // Other accents may come between an i and its dot.
+    if unicode.category(c) != :nonspacing_mark { is_on_i = c is 'I' | 'i' | 'ı' }
+    if is_on_i and c == dot_above { continue }
+    plain.push_char(if c == 'ı' { 'i' } else { c })
+  }
+
+  plain
 }
 
 // Returns an empty key for a street that wasn't read. A name in another encoding may be one of the

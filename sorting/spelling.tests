@@ -46,7 +46,7 @@ test "no invisible character changes a street, wherever it is" {
 test "every letter is the same street in either case, by Unicode's rules or by Turkish ones" {
   for c in characters_with("Cased") {
     // An accent may or may not combine with the letter, depending on its case.
-    for name in ["{c}", "{c}\u{301}"] {
+    for name in ["{c}", unicode.nfd("{c}\u{301}")] {
       turkish_upper = unicode.upper(name.replace("i", "İ"))
       turkish_lower = unicode.lower(name.replace("İ", "i").replace("I", "ı"))
       for other in [unicode.upper(name), unicode.lower(name), turkish_upper, turkish_lower] {

@@ -118,6 +118,12 @@ test "a street that isn't UTF-8 counts as unread" {
   expect sorted_in_town("1 0 1 1 5", [0xff], "1 7") == "north: district"
 }
 
+test "a damaged name isn't taken for another street" {
+  expect sorted_in_town("1 0 1 1 5", "M\u{fffd}ll Lane", "1 7") == "north: district"
+  expect sorted_in_town("1 0 1 1 5", "Mill Lane\u{0}", "1 7") == "north: district"
+  expect Plan.compile(town.replace("Mill", "M\u{fffd}ll")) fails Refusal { line: 12, .. }
+}
+
 test "a house number has up to 18 digits" {
   expect sorted_in_town("1 0 1 0 0", "", "9 ".repeat(18)) == "ann: carrier"
   expect sorted_in_town("1 0 1 0 0", "", "9 ".repeat(19)) == "review: no_valid_reading"

@@ -124,6 +124,30 @@ test "a damaged name isn't taken for another street" {
   expect Plan.compile(town.replace("Mill", "M\u{fffd}ll")) fails Refusal { line: 12, .. }
 }
 
+// Returns the name with one byte replaced, as it's passed on with or without a repair.
+fn damaged(name: Str, at: Int, byte: u8, is_repaired: Bool) -> List<u8> {
+  var bytes = copy name.bytes
+  bytes[at] = byte
+  if is_repaired { bytes.utf8_lossy().into_bytes() } else { bytes }
+}
+
+test "no byte that can't be in a name hides its street's exception" {
+  plan = Plan.compile(town)
+  for code in 0..256 {
+    byte = u8(code)
+    if byte is ' '..='~' | '\t'..='\r' { continue }
+
+    for is_repaired in [false, true] {
+      name = damaged("Mill Lane", code % 9, byte, is_repaired)
+      decision = decide(plan, "1 0 1 1 5", name, "1 7")
+      expect plan.bin_name(decision.bin) == "north" and decision.reread == :street
+
+      text = concat(["format 9\nroute 1 street \"", name, "\" to review"])
+      expect Plan.compile(text) fails Refusal { line: 2, .. }
+    }
+  }
+}
+
 test "a house number has up to 18 digits" {
   expect sorted_in_town("1 0 1 0 0", "", "9 ".repeat(18)) == "ann: carrier"
   expect sorted_in_town("1 0 1 0 0", "", "9 ".repeat(19)) == "review: no_valid_reading"

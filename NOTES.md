@@ -31,8 +31,9 @@
 - Street names match regardless of case, of the kind and number of spaces around their words, and of
   invisible characters such as soft hyphens. I, i, İ and ı are one letter. Bin names have to match
   exactly.
-- A street that the plan doesn't name is only covered by routes that name no street. A street that
-  isn't UTF-8 counts as unread.
+- A street that the plan doesn't name is only covered by routes that name no street.
+- A street that isn't UTF-8, or has U+FFFD or a control character other than spacing, counts as
+  unread on a piece, and is refused in a plan.
 - An overlap is refused even where an exception hides it. `review` and `nowhere` count as bins
   there. The refusal names the first line that has an overlap.
 - A backward range is refused, and so is a route with no house, such as `houses 4 odd`.

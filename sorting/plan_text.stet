@@ -167,6 +167,11 @@ fn Draft.bin_named(self, name: Str) -> Bin fails Mistake {
 }
 
 fn Draft.number_street(edit self, name: Str) -> Number fails Mistake {
+  // No piece could match such a name, so its routes would be missed.
+  if spelling.is_damaged(name) {
+    fail Mistake { message: "the street's name has a lost character or a control character" }
+  }
+
   key = spelling.street_key(name)
   if key.is_empty() { fail Mistake { message: "a street's name can't be blank" } }
   @streets.get_or_insert(key, @streets.size + 1)

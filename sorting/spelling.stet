@@ -150,6 +150,14 @@ fn with_one_kind_of_i(name: Str) -> Text {
   plain
 }
 
-// Returns an empty key for a street that wasn't read. A name in another encoding may be one of the
-// plan's, so it counts as unread and not as unknown.
-pub fn scanned_street_key(name: [u8]) -> Text { street_key(name.utf8() else return "") }
+// Whether the name has a control character, or the mark that a converter leaves for a lost one.
+pub fn is_damaged(name: Str) -> Bool {
+  name.chars.any(c => c == '\u{fffd}' or (unicode.category(c) == :control and not c.is_space()))
+}
+
+// Returns an empty key for a street that wasn't read. A name that's damaged or in another encoding
+// may be one of the plan's, so it counts as unread and not as unknown.
+pub fn scanned_street_key(name: [u8]) -> Text {
+  text = name.utf8() else return ""
+  if is_damaged(text) { "" } else { street_key(text) }
+}

@@ -65,3 +65,7 @@ test "a line has to be UTF-8" {
     message: "the line isn't UTF-8",
   }
 }
+
+test "a no-break space doesn't make a keyword part of a street's name" {
+  expect parse(heading + "route 100 street Elm\u{a0}odd to ann") fails BadLine { line: 4, .. }
+}

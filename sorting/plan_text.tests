@@ -69,3 +69,32 @@ test "a line has to be UTF-8" {
 test "a no-break space doesn't make a keyword part of a street's name" {
   expect parse(heading + "route 100 street Elm\u{a0}odd to ann") fails BadLine { line: 4, .. }
 }
+
+// Puts `other` in place of each `mark` in turn, and expects the same routes or a refusal.
+fn expect_same_or_refused(text: Str, mark: u8, other: Char) {
+  plain = parse(text)
+  for at, byte in text.bytes {
+    if byte != mark { continue }
+
+    changed = parse("{text[..at]}{other}{text[at + 1..]}") catch _ { continue }
+    expect changed.routes == plain.routes and changed.streets == plain.streets
+    expect changed.labels == plain.labels and changed.hierarchy == plain.hierarchy
+  }
+}
+
+const every_statement = """
+  format 999 # Three digits.
+  district north
+  carrier ann in north # A comment.
+  carrier bo in north
+  route 100 street Elm odd to ann # Another.
+  route 100 street "Oak Lane" houses 2-8 even priority 1 to north
+  """
+
+test "no kind of space changes what a plan means" {
+  for code in 0..=0x3000 {
+    if Char.of(u32(code)) is some(space) and space.is_space() and space != '\n' {
+      expect_same_or_refused(every_statement, ' ', space)
+    }
+  }
+}

@@ -20,7 +20,14 @@ pub fn Words.new(line: Str) -> Words fails Mistake {
       rest = after else fail Mistake { message: "a quote isn't closed" }
     } else {
       end = rest.find_in(word_end) else rest.size
-      words.push(rest[..end])
+      word = rest[..end]
+
+      // A no-break space could be meant as part of a name, or as the end of one.
+      if word.chars.any(c => c.is_space()) {
+        fail Mistake { message: "`{word}` has an unusual space, which is only allowed in quotes" }
+      }
+
+      words.push(word)
       rest = rest[end..]
     }
 

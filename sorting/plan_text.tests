@@ -98,3 +98,7 @@ test "no kind of space changes what a plan means" {
     }
   }
 }
+
+test "a comment doesn't hide the routes after a carriage return" {
+  expect parse(heading + "# Exceptions\rroute 100 to ann\r") fails BadLine { line: 4, .. }
+}

@@ -102,3 +102,9 @@ test "no kind of space changes what a plan means" {
 test "a comment doesn't hide the routes after a carriage return" {
   expect parse(heading + "# Exceptions\rroute 100 to ann\r") fails BadLine { line: 4, .. }
 }
+
+test "no kind of line break loses a statement" {
+  for line_break in "\r\u{b}\u{c}\u{85}\u{2028}\u{2029}".chars {
+    expect_same_or_refused(every_statement, '\n', line_break)
+  }
+}

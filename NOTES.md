@@ -38,7 +38,7 @@
   there. The refusal names the first line that has an overlap.
 - A backward range is refused, and so is a route with no house, such as `houses 4 odd`.
 - Spaces and tabs separate a plan's words. Any other space, such as a no-break one, is refused
-  outside quotes and comments.
+  outside quotes and comments. Lines end with LF or CR LF, and any other line break is refused.
 - A plan with a format and no routes is accepted, and sends everything to manual review.
 - The character to reread is the one that leaves the fewest levels of the hierarchy undecided, on
   average over its candidates that can be right. A tie goes to the earliest, with the code first.

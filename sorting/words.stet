@@ -11,6 +11,12 @@ const word_end = ascii_set(" \t\r\"#")
 // Double quotes make one word of several. Outside them, # begins a comment.
 pub fn Words.new(line: Str) -> Words fails Mistake {
   var words = List<Str>(), rest = line.trim_chars(blank)
+
+  // An editor would show what follows as another line, but a comment here would hide it.
+  if rest.chars.any(c => c is '\u{b}' | '\u{c}' | '\r' | '\u{85}' | '\u{2028}' | '\u{2029}') {
+    fail Mistake { message: "a line has to end with LF or CR LF" }
+  }
+
   while not rest.is_empty() and not rest.starts_with("#") {
     decreases rest.size
 

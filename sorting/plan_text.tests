@@ -70,13 +70,17 @@ test "a no-break space doesn't make a keyword part of a street's name" {
   expect parse(heading + "route 100 street Elm\u{a0}odd to ann") fails BadLine { line: 4, .. }
 }
 
-// Puts `other` in place of each `mark` in turn, and expects the same routes or a refusal.
+// Puts `other` in place of each `mark` in turn, and expects the same plan or that line's refusal.
 fn expect_same_or_refused(text: Str, mark: u8, other: Char) {
   plain = parse(text)
   for at, byte in text.bytes {
     if byte != mark { continue }
 
-    changed = parse("{text[..at]}{other}{text[at + 1..]}") catch _ { continue }
+    changed = parse("{text[..at]}{other}{text[at + 1..]}") catch bad {
+      expect bad.line == text[..at].split('\n').count()
+      continue
+    }
+
     expect changed.routes == plain.routes and changed.streets == plain.streets
     expect changed.labels == plain.labels and changed.hierarchy == plain.hierarchy
   }

@@ -5,10 +5,22 @@
   route for it, and that route doesn't say `nowhere`. So a plan that leaves out a real address
   makes its neighbors look more certain than they are.
 - **Do house numbers have suffixes?** Here they're digits only, and the caller leaves the A of 12A
-  out. A letter among a house number's candidates is taken for a misreading.
-- **Are all of a center's postal codes the same length?** Here they are.
+  out. A letter among a house number's candidates is taken for a misreading. So if the scanner isn't
+  sure of that A, as in `12[4A]` or `12?`, the piece goes to the carrier of the 120s, with nothing
+  to reread. The alternative is to count house 12 as a reading too.
+- **Are all of a center's postal codes the same length?** Here they are, so a ZIP+4 code goes to
+  manual review under a plan of five digits.
 - **Can a street be partly read?** SPEC.md only speaks of codes and house numbers, so here a street
   is either read in full or not at all.
+- **Is a near miss of a street's name another street?** Here it is. `MillLane`, `Mill Ln`,
+  `RUE EMILE` for Rue Émile and `O’Neil` for O'Neil all miss their street's routes, and go to the
+  code's usual bin with nothing to reread. The alternative is to count any street that the plan
+  doesn't name as unread, which is safer but sends more pieces to a district.
+- **Should a plan say where it ends?** Here it doesn't, so a file that's cut short between lines is
+  accepted without its last routes. The alternative is to require a closing line.
+- **How long may a call take?** Here there's no limit, and README.md gives the shapes of plan that
+  take minutes. The alternative is a limit on work, past which a plan is refused or a piece goes to
+  manual review, against rule 2.
 
 ## Rules that must always hold
 1. A piece goes to a bin only if every valid reading of its address belongs under that bin.
@@ -42,8 +54,9 @@
 - A plan with a format and no routes is accepted, and sends everything to manual review.
 - The character to reread is the one that leaves the fewest levels of the hierarchy undecided, on
   average over its candidates that can be right. A tie goes to the earliest, with the code first.
-- If no character helps by itself, the answer names one that helps together with others. If the
-  readings could still disagree with every character known, it names the unread street or house
-  number.
-- If both of those are unread, the house number is named only if it's needed on some street. The
-  street is named only if it's needed for some house number, or is enough by itself.
+- If no character helps by itself, each in turn is supposed to be its lowest candidate that leaves
+  the readings in disagreement. The first that has no such candidate is named. If they all have one,
+  the unread street or house number is named.
+- If both of those are unread, the choice only looks at the supposed code. There the house number is
+  named only if it's needed on some street, and the street only if it's needed for some house number
+  or is enough by itself.

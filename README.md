@@ -81,13 +81,20 @@ share a plan, and each should leave a call a little over 1 MB of stack. dist/c/s
 the rest, and NOTES.md has the finer rules.
 
 A plan of 500,000 routes compiles in about 1.5 s and 300 MB. A typical piece then takes 0.05 ms, and
-one that's hardly legible a few ms. The slowest piece found is a wholly unread address in a plan
-where 50,000 streets each cross 50,000 exceptions, which takes 4 s. Choosing between
-an unread street and house number can take 1 s, if a code has 100,000 streets that share no number.
+one that's hardly legible a few ms, or half a second if exceptions hide most of the plan. A call has
+no time limit, and these shapes of plan are much slower:
+- Many streets that each cross many exceptions, where the time grows with their product. With 40,000
+  routes for streets that each span 1,000 codes, and an exception for each code, a wholly unread
+  address can take 45 s.
+- Many wide and differing ranges of codes that overlap, and are only kept apart by their priorities
+  or house numbers. The time to compile grows with their square, and 100,000 take 6 minutes.
+- A code with 100,000 streets that share no house number, where choosing between an unread street
+  and house number takes 1 s.
 
 ## What's proved
 
-Of `Plan.sort`, for any candidates that a scanner offers:
+Of `Plan.sort`, for any candidates that a scanner offers. A street's name is taken as certain, so one
+that's misspelled is another street:
 - A piece goes to a bin only if every valid reading belongs under it, and no lower bin would do. Each
   choice of candidates that fits the format is a reading, as sorting/readings.stet spells out.
 - An address with no valid reading goes to manual review, and no other is said to have none.
@@ -103,7 +110,7 @@ Of `Plan.compile`, once the text has been parsed:
   refusal names two such lines, and the first of them is the first that has an overlap.
 - A mistake that the parser finds is refused with the parser's line.
 
-Of every call, whatever the plan or the scan:
+Of every call to the library, whatever the plan or the scan:
 - It ends, and doesn't panic, as long as it has enough memory and the stack that's asked for above.
   That doesn't limit how long it takes.
 
@@ -117,7 +124,7 @@ Of every call, whatever the plan or the scan:
 - That the character that's named is the most helpful one, and the finer rule in NOTES.md for
   choosing between an unread street and house number.
 - A refusal's wording, `Plan.bin_count` and `Plan.bin_name`.
-- The C interface, sorting on several threads, and the stack that a call needs.
+- The C interface, the small caller, sorting on several threads, and the stack that a call needs.
 
 tests/model.tests compares whole calls, from a plan's text to a decision, with a model that lists
 every reading. It draws the formats, hierarchies, routes and scans of small towns.

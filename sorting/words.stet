@@ -6,7 +6,7 @@ pub data Mistake { message: Text }
 pub type Words { words: List<Str>, taken: Size = 0 }
 
 const blank = ascii_set(" \t\r")
-const word_end = ascii_set(" \t\r\"#")
+const word_end = ascii_set(" \t\"#")
 
 // Double quotes make one word of several. Outside them, # begins a comment.
 pub fn Words.new(line: Str) -> Words fails Mistake {

@@ -40,7 +40,8 @@ route 10100-10199 to Ann
 route 10115 street "Mill Lane" houses 23 priority 1 to Bo
 END
 
-echo '10115|M?ll Lane|23' | dist/sorter dist/lane.plan | grep -F 'North (district), reread the street'
+echo '10115|M?ll Lane|23' | dist/sorter dist/lane.plan |
+  grep -qF 'North (district), reread the street'
 
 # Prints a piece of Bo's once for each of its characters, with a mark in that character's place.
 # In the mark, & stands for the character.
@@ -52,7 +53,7 @@ smudge() {
 { smudge '?'; smudge '[&7]'; smudge '[7&]'; } | dist/sorter dist/lane.plan > dist/smudged.txt
 test "$(grep -c -e ' Bo (carrier)$' -e ' North (district), reread' dist/smudged.txt)" = 48
 
-printf '10115|Mill Lane|2\0003\n' | dist/sorter dist/lane.plan | grep -F "isn't CODE|STREET|HOUSE"
+printf '10115|Mill Lane|2\0003\n' | dist/sorter dist/lane.plan | grep -qF "isn't CODE|STREET|HOUSE"
 
 # A control byte anywhere in a house number never leaves part of it to be sorted on.
 for byte in $(seq 0 9) $(seq 11 31) 127; do

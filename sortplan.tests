@@ -114,6 +114,48 @@ test "a Turkish street is the same in capitals" {
   expect plan.bin_name(decide(plan, "1 0 1 1 5", "IŞIK CADDESİ", "1 7").bin) == "ann"
 }
 
+const three_carriers = """
+  format 99999
+  district North
+  carrier Ann in North
+  carrier Bo in North
+  carrier Cy in North
+
+  """
+
+// Whatever is taken for another street goes to Ann.
+const lanes = three_carriers + """
+  route 10115 to Ann
+  route 10115 street "Mill Lane" houses 1-99 priority 1 to Bo
+  route 10115 street "Mill Lane" houses 100-199 priority 1 to Cy
+  route 10115 street "Rue Émile" priority 1 to Cy
+  route 10115 street "O'Neil Road" priority 1 to Cy
+  route 10115 street "Park Way" priority 1 to Bo
+  route 10115 street Parkway priority 1 to Cy
+  """
+
+fn bin_and_reread(text: Str, code: Str, street: Str, house: Str) -> (Text, Reread) {
+  plan = Plan.compile(text)
+  decision = decide(plan, code, street, house)
+  (plan.bin_name(decision.bin) else "no bin", decision.reread)
+}
+
+fn sorted_by_street(street: Str, house: Str) -> (Text, Reread) {
+  bin_and_reread(lanes, "1 0 1 1 5", street, house)
+}
+
+test sorted_by_street {
+  "MillLane", "1 2"    => ("Bo", :nothing)
+  "Mill-Lane.", "1 2"  => ("Bo", :nothing)
+  "RUE EMILE", "1 2"   => ("Cy", :nothing)
+  "O’Neil Road", "1 2" => ("Cy", :nothing)
+  "ONEIL ROAD", "1 2"  => ("Cy", :nothing)
+  "Mill Ln", "1 2"     => ("Ann", :nothing)
+  "PARK WAY", "1"      => ("Bo", :nothing)
+  "parkway", "1"       => ("Cy", :nothing)
+  "Park-Way", "1"      => ("North", :street)
+}
+
 test "a street that isn't UTF-8 counts as unread" {
   expect sorted_in_town("1 0 1 1 5", [0xff], "1 7") == "north: district"
 }

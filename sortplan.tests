@@ -1,3 +1,5 @@
+import unicode
+
 test "bins are numbered in the order of the plan" {
   plan = Plan.compile("format 9\ndistrict north\ncarrier ann in north")
   expect plan.bin_count() == 3
@@ -154,6 +156,34 @@ test sorted_by_street {
   "PARK WAY", "1"      => ("Bo", :nothing)
   "parkway", "1"       => ("Cy", :nothing)
   "Park-Way", "1"      => ("North", :street)
+}
+
+// Whether a piece with one name goes to the street that a plan names by the other.
+fn finds_street(on_piece: Str, in_plan: Str) -> Bool {
+  plan = Plan.compile("format 9\ncarrier Bo\nroute 1 street \"{in_plan}\" to Bo")
+  decide(plan, "1", on_piece, "1").outcome == :carrier
+}
+
+test "only spaces, full stops, hyphens and apostrophes can be added to a name or left out" {
+  for c in " \u{a0}.-\u{2010}\u{2011}'’!#$%&()*+,/:;<=>?@[\\]^_`|~07ez".chars {
+    is_optional = c.is_space() or c is '.' | '-' | '\u{2010}' | '\u{2011}' | '\'' | '’'
+    for name in ["{c}Elm", "E{c}lm", "El{c}{c}m", "Elm{c}"] {
+      expect finds_street(name, "Elm") == is_optional and finds_street("Elm", name) == is_optional
+    }
+  }
+}
+
+test "an accent can be left off any Latin letter, and off no other" {
+  for code in 0..=0x30ff {
+    letter = Char.of(u32(code)) else continue
+    [base, _, ..] = unicode.nfd("{letter}").char_list() else continue
+    if not unicode.is_letter(letter) { continue }
+
+    // The Latin letters on each side mustn't lend it their rule.
+    (accented, plain) = ("a{letter}b", "a{base}b")
+    is_latin = unicode.script(letter) == :latin
+    expect finds_street(accented, plain) == is_latin and finds_street(plain, accented) == is_latin
+  }
 }
 
 test "a street that isn't UTF-8 counts as unread" {

@@ -11,7 +11,11 @@ const letters = "ABCDEFGHIJKLMNOPQRSTUVWXYZ"
 const smudges: List<u8> = ['/', ':', '@', '[', '`', '{', ' ', '?', 0, 0x11, 0xb1, 0xc1, 0xff]
 
 // No route names the last street.
-const street_names: List<Text> = ["Elm", "Oak Lane", "Ash"]
+const street_names: List<Text> = ["Elm", "Oak Lane", "Oaklane", "Ash"]
+const unnamed_street = street_names.size - 1
+
+// Only pieces have these.
+const other_spellings: List<Text> = ["É'lm.", "Oak-Lane", "Oak Ln"]
 
 // Routes stay below this, so higher houses are all alike.
 const house_limit = 23
@@ -34,7 +38,7 @@ data Rule {
 }
 
 // What a scanner offers for each character. Whatever is empty wasn't read.
-data Piece { code: List<List<u8>>, street: Int?, house: List<List<u8>> }
+data Piece { code: List<List<u8>>, street: Text?, house: List<List<u8>> }
 
 // `characters` has the code's, and then the house number's if that was read.
 data Reading { characters: List<u8>, street: Int, house: Int, bin: Int }
@@ -62,8 +66,8 @@ fn in_any_case(text: Str, edit rng: Rng) -> Text {
   }
 }
 
-fn spelled_street(street: Int, edit rng: Rng) -> Text {
-  name = in_any_case(street_names[street], edit rng)
+fn spelled_street(street: Str, edit rng: Rng) -> Text {
+  name = in_any_case(street, edit rng)
   if rng.below(2) == 0 { name } else { " {name.replace(" ", " \t")} " }
 }
 
@@ -71,7 +75,10 @@ fn spelled_street(street: Int, edit rng: Rng) -> Text {
 fn Rule.line(self, edit rng: Rng) -> Text {
   var line = "route {in_any_case(@codes.0, edit rng)}"
   if @codes.0 != @codes.1 or rng.below(2) == 0 { line.add("-{in_any_case(@codes.1, edit rng)}") }
-  if @street is some(street) { line.add(" street \"{spelled_street(street, edit rng)}\"") }
+  if @street is some(street) {
+    line.add(" street \"{spelled_street(street_names[street], edit rng)}\"")
+  }
+
   if @houses is some((low, high)) {
     line.add(if low == high { " houses {low}" } else { " houses {low}-{high}" })
   }
@@ -114,7 +121,25 @@ fn Town.candidates(self, piece: Piece) -> List<List<u8>> {
   candidates
 }
 
+fn letters_of(name: Str) -> List<u8> {
+  name.replace("É", "E").lower_ascii().bytes.filter(c => c.is_letter())
+}
+
+// Returns none if the street counts as unread.
+fn Town.street_of(self, piece: Piece) -> Int? {
+  name = try piece.street
+  named = Set.of(@rules.filter_map(rule => rule.street)).keys()
+  if named.first_where(street => street_names[street] == name) is some(same) { return same }
+
+  match named.filter(street => letters_of(street_names[street]) == letters_of(name)) {
+    [] => unnamed_street
+    [only] => only
+    else => none
+  }
+}
+
 fn Town.valid_readings(self, piece: Piece) -> List<Reading> {
+  read_street = @street_of(piece)
   var choices: List<List<u8>> = [[]]
   for candidates in @candidates(piece) {
     choices = choices.flat_map(chosen => candidates.map(character => chosen + [character]))
@@ -130,7 +155,7 @@ fn Town.valid_readings(self, piece: Piece) -> List<Reading> {
     }
 
     for street in 0..street_names.size {
-      if piece.street is not none and piece.street != street { continue }
+      if read_street is not none and read_street != street { continue }
 
       for house in houses {
         bin = bin_for(for_code, street, house) else continue
@@ -213,7 +238,7 @@ fn Town.random_rule(self, edit rng: Rng) -> Rule {
   side: Int? = if rng.below(2) == 0 { none } else { rng.below(2) }
   Rule {
     codes: if rng.below(4) == 0 { (a, a) } else if a <= b { (a, b) } else { (b, a) },
-    street: if rng.below(2) == 0 { none } else { rng.below(2) },
+    street: if rng.below(2) == 0 { none } else { rng.below(unnamed_street) },
     houses: if rng.below(3) == 0 { none } else { random_houses(side, edit rng) },
     side,
     priority: rng.below(4),
@@ -260,13 +285,14 @@ fn Town.random_piece(self, edit rng: Rng) -> Piece {
       else => @format
     }
 
-    street: Int? = if rng.below(3) == 0 { none } else { rng.below(street_names.size) }
+    names = street_names + other_spellings
+    street: Text? = if rng.below(3) == 0 { none } else { rng.choice(names) }
     var piece = Piece { code: [], street, house: [] }
     for symbol in symbols.bytes { piece.code.push(random_offer(symbol, edit rng)) }
     house_size = rng.choice([0, 0, 1, 1, 2, 2, 3]) else never
     for _ in 0..house_size { piece.house.push(random_offer('9', edit rng)) }
 
-    var count = if street is none { street_names.size } else { 1 }
+    var count = if @street_of(piece) is none { street_names.size } else { 1 }
     if piece.house.is_empty() { count *= house_limit + 2 }
     for candidates in @candidates(piece) { count *= candidates.size }
     if count <= max_readings { return piece }
@@ -405,7 +431,7 @@ test "what's named for rereading is the most helpful, and always makes a differe
     }
 
     if reread == :street {
-      expect piece.street is none and street_makes_a_difference(readings)
+      expect town.street_of(piece) is none and street_makes_a_difference(readings)
     }
 
     if reread == :house_number {

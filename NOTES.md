@@ -12,10 +12,6 @@
   manual review under a plan of five digits.
 - **Can a street be partly read?** SPEC.md only speaks of codes and house numbers, so here a street
   is either read in full or not at all.
-- **Is a near miss of a street's name another street?** Here it is. `MillLane`, `Mill Ln`,
-  `RUE EMILE` for Rue Émile and `O’Neil` for O'Neil all miss their street's routes, and go to the
-  code's usual bin with nothing to reread. The alternative is to count any street that the plan
-  doesn't name as unread, which is safer but sends more pieces to a district.
 - **Should a plan say where it ends?** Here it doesn't, so a file that's cut short between lines is
   accepted without its last routes. The alternative is to require a closing line.
 - **How long may a call take?** Here there's no limit, and README.md gives the shapes of plan that
@@ -43,6 +39,8 @@
 - Street names match regardless of case, of the kind and number of spaces around their words, and of
   invisible characters such as soft hyphens. I, i, İ and ı are one letter. Bin names have to match
   exactly.
+- Where README.md has a street matched loosely, an accent is a mark that Unicode can separate from
+  its letter, so ø and ł stay as they are. U+2010 and U+2011 are hyphens too, and a dash isn't.
 - A street that the plan doesn't name is only covered by routes that name no street.
 - A street that isn't UTF-8, or has U+FFFD or a control character other than spacing, counts as
   unread on a piece, and is refused in a plan.

@@ -43,6 +43,21 @@ comment, and a name that has spaces goes in double quotes.
 - A reading is *valid* if a route covers it, and the one of highest priority doesn't say `nowhere`.
 - A plan is refused if two routes of equal priority send one address to different places.
 
+## An address
+
+A piece's street is the plan's street of the same name, in any case. If there's none, the names are
+compared again without spaces, accents on Latin letters, full stops, hyphens and apostrophes (`'`
+and `’`). If just one of the plan's streets then matches, it's that street, so `MillLane` is Mill
+Lane. If several do, the street counts as unread. If none does, it's a street that the plan doesn't
+name.
+
+## Limits
+
+- A street that the plan doesn't name doesn't count as unread. `Mill Ln` is another street than Mill
+  Lane, so it goes to the code's usual bin with nothing to reread.
+- A plan that names Park Way has to name Parkway too if both exist, or Parkway's mail goes where
+  Park Way's does. Within a plan, they're two streets.
+
 ## Calling it
 
 ```c
@@ -93,8 +108,9 @@ no time limit, and these shapes of plan are much slower:
 
 ## What's proved
 
-Of `Plan.sort`, for any candidates that a scanner offers. A street's name is taken as certain, so one
-that's misspelled is another street:
+Of `Plan.sort`, for any candidates that a scanner offers:
+- A piece's street is the plan's of the same name, or else the only one that matches it loosely. If
+  several match loosely, it counts as unread.
 - A piece goes to a bin only if every valid reading belongs under it, and no lower bin would do. Each
   choice of candidates that fits the format is a reading, as sorting/readings.stet spells out.
 - An address with no valid reading goes to manual review, and no other is said to have none.
@@ -119,8 +135,9 @@ Of every call to the library, whatever the plan or the scan:
 - That the parser reads each statement as this page describes it, and leaves none out. Only parts of
   that are proved: a format means what it says, a code that's accepted is the one that's written,
   and no two streets get one number.
-- Which spellings are the same street, and when a street counts as unread. The proofs take
-  `street_key` and `scanned_street_key` in sorting/spelling.stet as their definitions.
+- Which spellings are the same name, which match loosely, and which are too damaged to read. The
+  proofs take `street_key`, `loose_key` and `scanned_street_key` in sorting/spelling.stet as their
+  definitions.
 - That the character that's named is the most helpful one, and the finer rule in NOTES.md for
   choosing between an unread street and house number.
 - A refusal's wording, `Plan.bin_count` and `Plan.bin_name`.

@@ -9,21 +9,21 @@ must be proved
 
 import ./sorting/bins { Agreement, Bin }
 import ./sorting/index { Route }
-import ./sorting/numerals { Number }
 import ./sorting/plan_text { Draft, Label }
 import ./sorting/readings { Piece }
-import ./sorting/regions { Point, Span }
+import ./sorting/regions { Point }
 import ./sorting/reread { Reread }
 import ./sorting/routing { Clash, Routing }
 import ./sorting/scans { Scan }
 import ./sorting/search
 import ./sorting/spelling { Format }
+import ./sorting/streets { Streets }
 
 // The bin for manual review. A plan's own bins are numbered from 1, in the order it declares them.
 export const review_bin = bins.review
 
 // A compiled sort plan. Nothing changes one, so several threads may use it at once.
-pub type Plan { format: Format, streets: Map<Text, Number>, labels: List<Label>, routing: Routing }
+pub type Plan { format: Format, streets: Streets, labels: List<Label>, routing: Routing }
   claim plan_text.are_labels_of(@labels, @routing.hierarchy)
 
 // Why a plan was refused.
@@ -74,6 +74,10 @@ export fn Plan.compile(text: [u8]) -> Plan fails Refusal {
     plan_text.parse(text) returns draft and result.is_made_from(draft)
   }
 
+  claim if succeeds {
+    every key, street in result.streets.by_key { street.loose_key == spelling.loose_key(key) }
+  }
+
   // Rule 4.
   claim if plan_text.parse(text) returns draft {
     fails == any route in draft.routes { routing.has_clash(route, draft.routes) }
@@ -91,12 +95,17 @@ export fn Plan.compile(text: [u8]) -> Plan fails Refusal {
     fail refusal_for(clash, draft)
   }
 
-  Plan { format: draft.format, streets: draft.streets, labels: draft.labels, routing: checked }
+  Plan {
+    format: draft.format,
+    streets: Streets(draft.streets),
+    labels: draft.labels,
+    routing: checked,
+  }
 }
 
 spec fn Plan.is_made_from(self, draft: Draft) -> Bool {
   @format == draft.format
-    and identical(@streets, draft.streets)
+    and (every key: Text { @streets.by_key.get(key)?.number == draft.streets.get(key) })
     and @labels == draft.labels
     and @routing.hierarchy == draft.hierarchy
     and every route: Route { @routing.tree.holds(route) == draft.routes.has(route) }
@@ -134,7 +143,8 @@ fn refusal_for(clash: Clash, draft: Draft) -> Refusal {
 // Chooses the most precise bin that all the valid readings of the address belong under.
 export fn Plan.sort(self, address: Address) -> Decision {
   spec street_key = spelling.scanned_street_key(address.street)
-  spec piece = Piece { code: address.code, street_key, house: address.house }
+  spec loose_key = spelling.loose_key(street_key)
+  spec piece = Piece { code: address.code, street_key, loose_key, house: address.house }
   spec has_valid_reading = any point: Point, bin: Bin { @is_valid(piece, point, bin) }
 
   // Rule 1.
@@ -175,7 +185,7 @@ export fn Plan.sort(self, address: Address) -> Decision {
     :nothing => true
     :code_character(at) => at < scanned.code.size == @format.places.size
     :house_digit(at) => at < scanned.house.size == address.house.size
-    :street => street_key.is_empty()
+    :street => readings.is_street_unread(street_key, loose_key, @streets.by_key)
     :house_number => address.house.is_empty()
   }
 
@@ -193,7 +203,7 @@ export fn Plan.sort(self, address: Address) -> Decision {
 // Whether `point` is one of the addresses that the scanner's candidates allow.
 spec fn Plan.is_reading(self, piece: Piece, point: Point) -> Bool {
   readings.can_be_code(piece.code, @format.places, point.code)
-    and readings.can_be_street(piece.street_key, @streets, point.street)
+    and readings.can_be_street(piece.street_key, piece.loose_key, @streets.by_key, point.street)
     and readings.can_be_house(piece.house, point.house)
 }
 
@@ -248,20 +258,15 @@ proof fn Plan.split_is_above_carriers(self, scan: Scan, agreement: Agreement) {
 
 fn Plan.scan_of(self, address: Address) -> Scan {
   spec street_key = spelling.scanned_street_key(address.street)
-  spec piece = Piece { code: address.code, street_key, house: address.house }
+  spec loose_key = spelling.loose_key(street_key)
+  spec piece = Piece { code: address.code, street_key, loose_key, house: address.house }
   claim every point: Point { result.reads(point) == @is_reading(piece, point) }
 
   Scan {
     code: @format.code_candidates(address.code),
-    streets: @streets_named(address.street),
+    streets: @streets.named(spelling.scanned_street_key(address.street)),
     house: spelling.house_candidates(address.house),
   }
-}
-
-fn Plan.streets_named(self, name: [u8]) -> Span {
-  key = spelling.scanned_street_key(name)
-  if key.is_empty() { return regions.all_numbers }
-  Span.only(@streets.get(key) else plan_text.unnamed_street)
 }
 
 fn Plan.outcome_of(self, agreement: Agreement) -> Outcome {

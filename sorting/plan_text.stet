@@ -26,9 +26,6 @@ pub type Draft {
 
 pub data BadLine { line: Int, message: Text }
 
-// The number of every street that the plan doesn't name.
-pub const unnamed_street = 0
-
 // Whether each bin has a label, only the first is manual review, and nothing is under a carrier.
 pub spec fn are_labels_of(labels: [Label], hierarchy: Hierarchy) -> Bool {
   labels.size == hierarchy.parents.size

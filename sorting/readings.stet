@@ -1,13 +1,14 @@
 // What a scanner's candidates can mean, in the words of README.md and NOTES.md. The claims on
 // sorting rest on this file, so it must never call the code that reads candidates.
 
-import ./numerals { Digits, Number, Radix, digits_of }
+import ./numerals { Digits, Radix, digits_of }
+import ./streets { Street }
 
 const upper_case = "0123456789ABCDEFGHIJKLMNOPQRSTUVWXYZ"
 const lower_case = "0123456789abcdefghijklmnopqrstuvwxyz"
 
-// An address as it was scanned, with its street's name in the form that's used for matching.
-pub spec data Piece { code: [[u8]], street_key: Str, house: [[u8]] }
+// An address as it was scanned, with its street's name in the forms that are used for matching.
+pub spec data Piece { code: [[u8]], street_key: Str, loose_key: Str, house: [[u8]] }
 
 pub spec fn stands_for(byte: u8, digit: Int) -> Bool {
   0 <= digit < 36 and (byte == upper_case[digit] or byte == lower_case[digit])
@@ -48,9 +49,38 @@ pub spec fn can_be_code(characters: [[u8]], format: [Digits], code: Int) -> Bool
       or (characters.size == format.size and can_write(characters, 36, code)))
 }
 
+// Whether the plan has a street with this key, and with this loose key.
+pub spec fn is_near(streets: Map<Text, Street>, key: Text, loose_key: Str) -> Bool {
+  streets.get(key) is some(street) and street.loose_key == loose_key
+}
+
+pub spec fn has_near(streets: Map<Text, Street>, loose_key: Str) -> Bool {
+  any key: Text { is_near(streets, key, loose_key) }
+}
+
+pub spec fn has_several_near(streets: Map<Text, Street>, loose_key: Str) -> Bool {
+  any a: Text, b: Text {
+    is_near(streets, a, loose_key) and is_near(streets, b, loose_key) and a != b
+  }
+}
+
+pub spec fn is_street_unread(key: Str, loose_key: Str, streets: Map<Text, Street>) -> Bool {
+  key.is_empty() or (not streets.has(key) and has_several_near(streets, loose_key))
+}
+
 // The streets that the plan doesn't name all have the number 0.
-pub spec fn can_be_street(key: Str, streets: Map<Text, Number>, street: Int) -> Bool {
-  key.is_empty() or street == (streets.get(key) else 0)
+pub spec fn can_be_street(
+  key: Str,
+  loose_key: Str,
+  streets: Map<Text, Street>,
+  street: Int,
+) -> Bool {
+  if is_street_unread(key, loose_key, streets) { return true }
+  if streets.get(key) is some(same) { return street == same.number }
+  if not has_near(streets, loose_key) { return street == 0 }
+  any near: Text {
+    is_near(streets, near, loose_key) and streets.get(near)?.number == street
+  }
 }
 
 pub spec fn can_be_house(characters: [[u8]], house: Int) -> Bool {

@@ -15,7 +15,7 @@ pub type Reread =
   | nothing
   | code_character(Size)
   | house_digit(Size)
-  // These two are only named if they weren't read at all.
+  // These two are only named if they weren't read at all, or the street's name fits several.
   | street
   | house_number
 

@@ -150,6 +150,20 @@ fn with_one_kind_of_i(name: Str) -> Text {
   plain
 }
 
+// Returns a street's key without its spaces, full stops, hyphens and apostrophes, and without the
+// accents on its Latin letters. In other scripts, a mark often makes another letter or is a vowel.
+pub fn loose_key(key: Str) -> Text {
+  var loose = "", is_on_latin = false
+  for c in unicode.nfd(key).chars {
+    is_mark = unicode.category(c) == :nonspacing_mark
+    if not is_mark { is_on_latin = unicode.script(c) == :latin }
+    if is_mark and is_on_latin { continue }
+    if c is not ' ' | '.' | '-' | '\u{2010}' | '\u{2011}' | '\'' | '’' { loose.push_char(c) }
+  }
+
+  loose
+}
+
 // Whether the name has a control character, or the mark that a converter leaves for a lost one.
 pub fn is_damaged(name: Str) -> Bool {
   name.chars.any(c => c == '\u{fffd}' or (unicode.category(c) == :control and not c.is_space()))

@@ -220,6 +220,26 @@ test "no byte that can't be in a name hides its street's exception" {
   }
 }
 
+fn sorted_on_mill_lane(house: Str) -> (Text, Reread) {
+  bin_and_reread(lanes, "1 0 1 1 5", "Mill Lane", house)
+}
+
+test sorted_on_mill_lane {
+  "1 2 A"   => ("Bo", :nothing)
+  "1 2 ab"  => ("Bo", :nothing)
+  "1 8B"    => ("Bo", :nothing)
+  "1 2 34"  => ("Cy", :nothing)
+  "1 2 4A"  => ("North", :house_digit(2))
+  "1 2 ?"   => ("North", :house_digit(2))
+  "12 2 4A" => ("North", :house_digit(2))
+}
+
+test "a letter is a suffix only at the end of a longer house number" {
+  plan = Plan.compile(lanes)
+  expect decide(plan, "1 0 1 1 5", "Mill Lane", each("A", "1 A 2")).outcome == :no_valid_reading
+  expect sorted_by_street("Ash", "1 2 A") == ("Ann", :nothing)
+}
+
 test "a house number has up to 18 digits" {
   expect sorted_in_town("1 0 1 0 0", "", "9 ".repeat(18)) == "ann: carrier"
   expect sorted_in_town("1 0 1 0 0", "", "9 ".repeat(19)) == "review: no_valid_reading"

@@ -7,6 +7,9 @@ import ../sortplan { Address, Decision, Outcome, Plan }
 const digits = "0123456789"
 const letters = "ABCDEFGHIJKLMNOPQRSTUVWXYZ"
 
+// This stands for all the letters that can end a house number.
+const suffix = "A"
+
 // These are never right. Most are next to a digit or a letter in ASCII, or one bit away from one.
 const smudges: List<u8> = ['/', ':', '@', '[', '`', '{', ' ', '?', 0, 0x11, 0xb1, 0xc1, 0xff]
 
@@ -116,6 +119,11 @@ fn Town.candidates(self, piece: Piece) -> List<List<u8>> {
   for at, offered in code + piece.house {
     alphabet = alphabet_of(symbols[at])
     candidates.push(alphabet.bytes.filter(c => offered.is_empty() or offered.upper_ascii().has(c)))
+
+    can_be_letter = offered.is_empty() or offered.any(c => c.is_letter())
+    if piece.house.size >= 2 and at == symbols.size - 1 and can_be_letter {
+      candidates[at].extend(suffix)
+    }
   }
 
   candidates
@@ -151,7 +159,7 @@ fn Town.valid_readings(self, piece: Piece) -> List<Reading> {
     houses = if piece.house.is_empty() {
       List.filled_by(house_limit + 2, n => n)
     } else {
-      [number_of(characters[@format.size..])]
+      [number_of(characters[@format.size..].filter(c => c.is_digit()))]
     }
 
     for street in 0..street_names.size {
@@ -290,7 +298,10 @@ fn Town.random_piece(self, edit rng: Rng) -> Piece {
     var piece = Piece { code: [], street, house: [] }
     for symbol in symbols.bytes { piece.code.push(random_offer(symbol, edit rng)) }
     house_size = rng.choice([0, 0, 1, 1, 2, 2, 3]) else never
-    for _ in 0..house_size { piece.house.push(random_offer('9', edit rng)) }
+    for at in 1..=house_size {
+      symbol: u8 = if at == house_size and rng.below(3) == 0 { 'X' } else { '9' }
+      piece.house.push(random_offer(symbol, edit rng))
+    }
 
     var count = if @street_of(piece) is none { street_names.size } else { 1 }
     if piece.house.is_empty() { count *= house_limit + 2 }

@@ -4,10 +4,6 @@
 - **What makes a reading valid?** SPEC.md doesn't say. Here a reading is valid if the plan has a
   route for it, and that route doesn't say `nowhere`. So a plan that leaves out a real address
   makes its neighbors look more certain than they are.
-- **Do house numbers have suffixes?** Here they're digits only, and the caller leaves the A of 12A
-  out. A letter among a house number's candidates is taken for a misreading. So if the scanner isn't
-  sure of that A, as in `12[4A]` or `12?`, the piece goes to the carrier of the 120s, with nothing
-  to reread. The alternative is to count house 12 as a reading too.
 - **Are all of a center's postal codes the same length?** Here they are, so a ZIP+4 code goes to
   manual review under a plan of five digits.
 - **Can a street be partly read?** SPEC.md only speaks of codes and house numbers, so here a street
@@ -19,7 +15,8 @@
   manual review, against rule 2.
 
 ## Rules that must always hold
-1. A piece goes to a bin only if every valid reading of its address belongs under that bin.
+1. A piece goes to a bin only if every valid reading of its address belongs under that bin, the
+   readings with a suffix included.
 2. A piece goes to the most precise such bin, and to manual review only if there's none.
 3. An address with no valid reading goes to manual review.
 4. A plan is refused if two ranges of equal priority overlap and have different bins, and ranges
@@ -30,12 +27,13 @@
 
 ## Other rules
 - A candidate that can't be in its place, such as a letter O where the format has a digit, is
-  dropped. Letters in codes may be in either case, and sort after digits.
+  dropped. So is a letter in a house number, unless it's a suffix. Letters in codes may be in either
+  case, and sort after digits.
 - A code of the wrong length has no valid reading.
 - A house number has as many characters as the scanner gives, or any number if it gives none.
   Leading zeros don't count, so `?2` may be house 2.
-- House numbers and priorities have up to 18 digits. A longer one is refused in a plan, and a longer
-  house number on a piece has no valid reading.
+- House numbers and priorities have up to 18 digits, not counting a suffix. A longer one is refused
+  in a plan, and a longer house number on a piece has no valid reading.
 - Street names match regardless of case, of the kind and number of spaces around their words, and of
   invisible characters such as soft hyphens. I, i, İ and ı are one letter. Bin names have to match
   exactly.
@@ -52,6 +50,7 @@
 - A plan with a format and no routes is accepted, and sends everything to manual review.
 - The character to reread is the one that leaves the fewest levels of the hierarchy undecided, on
   average over its candidates that can be right. A tie goes to the earliest, with the code first.
+- In choosing what to reread, all the letters that a suffix may be are one candidate, after 9.
 - If no character helps by itself, each in turn is supposed to be its lowest candidate that leaves
   the readings in disagreement. The first that has no such candidate is named. If they all have one,
   the unread street or house number is named.

@@ -19,7 +19,8 @@ either in it counts as unread. It prints:
     10115|Mill Lane|[17]7      North (district), reread digit 1 of the house number
     10115||23                  Hills (district), reread the street
     10[12]00||                 review (no common bin), reread character 3 of the code
-    10115|Mill Lane|4?         review (no valid reading)
+    10115|Mill Lane|4?         Cy (carrier)
+    10115|Mill Lane|4[05]      review (no valid reading)
     10250||                    review (as planned)
 
 To ship the library, write `release` in place of `build`. test/hosts.sh runs the tests that are in C.
@@ -50,6 +51,10 @@ compared again without spaces, accents on Latin letters, full stops, hyphens and
 and `’`). If just one of the plan's streets then matches, it's that street, so `MillLane` is Mill
 Lane. If several do, the street counts as unread. If none does, it's a street that the plan doesn't
 name.
+
+In a house number of two or more characters, a letter from A to Z in the last place, in either case,
+is a suffix. 12A goes wherever house 12 goes, and plans don't name suffixes. So `12[4A]` and `12?`
+can each be house 12 as well as one of the 120s, and that last place can be named for rereading.
 
 ## Limits
 
@@ -112,7 +117,8 @@ Of `Plan.sort`, for any candidates that a scanner offers:
 - A piece's street is the plan's of the same name, or else the only one that matches it loosely. If
   several match loosely, it counts as unread.
 - A piece goes to a bin only if every valid reading belongs under it, and no lower bin would do. Each
-  choice of candidates that fits the format is a reading, as sorting/readings.stet spells out.
+  choice of candidates that fits the format is a reading, including those with a suffix, as
+  sorting/readings.stet spells out.
 - An address with no valid reading goes to manual review, and no other is said to have none.
 - The bin is one of the plan's, and the outcome says truly whether it's a carrier, a district or
   manual review, and for which reason.

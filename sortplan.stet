@@ -42,7 +42,7 @@ pub data Address {
   code: [[u8]],
   // The street's name in UTF-8. Leave it empty unless the scanner is sure of it.
   street: [u8],
-  // The candidates for each digit of the house number.
+  // The candidates for each character of the house number, including a suffix like the A of 12A.
   house: [[u8]],
 }
 
@@ -204,7 +204,7 @@ export fn Plan.sort(self, address: Address) -> Decision {
 spec fn Plan.is_reading(self, piece: Piece, point: Point) -> Bool {
   readings.can_be_code(piece.code, @format.places, point.code)
     and readings.can_be_street(piece.street_key, piece.loose_key, @streets.by_key, point.street)
-    and readings.can_be_house(piece.house, point.house)
+    and readings.can_be_house(piece.house, point.house, point.has_suffix)
 }
 
 // Whether `point` is one of the readings, and the plan sends it to `bin`.

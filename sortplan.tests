@@ -88,7 +88,8 @@ test sorted_in_town {
   // Readings that can't be right are left out.
   "17 0O 1I 0 5S", "", ""            => "ann: carrier"
   "1 0 1 1 5", "Mill Lane", "24 3"   => "bo: carrier"
-  "1 0 1 1 5", "Mill Lane", "4 ?"    => "review: no_valid_reading"
+  "1 0 1 1 5", "Mill Lane", "4 ?"    => "cy: carrier"
+  "1 0 1 1 5", "Mill Lane", "4 05"   => "review: no_valid_reading"
   "1 0 1 0 O", "", ""                => "review: no_valid_reading"
   "1 0 1 0 0", "", "1 *"             => "review: no_valid_reading"
   "9 ? ? ? ?", "", ""                => "review: no_valid_reading"
@@ -243,6 +244,8 @@ test "a letter is a suffix only at the end of a longer house number" {
 test "a house number has up to 18 digits" {
   expect sorted_in_town("1 0 1 0 0", "", "9 ".repeat(18)) == "ann: carrier"
   expect sorted_in_town("1 0 1 0 0", "", "9 ".repeat(19)) == "review: no_valid_reading"
+  expect sorted_in_town("1 0 1 0 0", "", "9 ".repeat(18) + each("A", "?")) == "ann: carrier"
+  expect sorted_in_town("1 0 1 0 0", "", "9 ".repeat(19) + "A") == "review: no_valid_reading"
 }
 
 test "a plan with no routes sends everything to review" {

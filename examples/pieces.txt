@@ -5,4 +5,5 @@
 10115||23
 10[12]00||
 10115|Mill Lane|4?
+10115|Mill Lane|4[05]
 10250||

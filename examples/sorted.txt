@@ -4,5 +4,6 @@
 10115|Mill Lane|[17]7      North (district), reread digit 1 of the house number
 10115||23                  Hills (district), reread the street
 10[12]00||                 review (no common bin), reread character 3 of the code
-10115|Mill Lane|4?         review (no valid reading)
+10115|Mill Lane|4?         Cy (carrier)
+10115|Mill Lane|4[05]      review (no valid reading)
 10250||                    review (as planned)

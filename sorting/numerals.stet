@@ -10,6 +10,9 @@ pub const max_code_size = 12
 pub const max_house_size = 18
 pub const max_number = 5_000_000_000_000_000_000
 
+// In the last place of a house number, this digit stands for all the letters.
+pub const suffix = 10
+
 pub type Radix = Int where 2 <= it <= 36
 pub type Digit = Int where 0 <= it < 36
 pub type Number = Int where 0 <= it <= max_number
@@ -115,6 +118,14 @@ pub proof fn spells_by_place(places: [Digits], radix: Radix, number: Int) {
   }
 }
 
+// Whether choosing one candidate for each place can give this house number, and then its suffix.
+pub spec fn spells_house(places: [Digits], house: Int, has_suffix: Bool) -> Bool {
+  if not has_suffix { return spells(places, house_radix, house) }
+  places.size >= 2
+    and places[places.size - 1].has(suffix)
+    and spells(places[..places.size - 1], house_radix, house)
+}
+
 pub proof fn certain_places_spell_one(places: [Digits], radix: Radix, a: Int, b: Int) {
   decreases places.size
   require every place in places { place.is_certain() }
@@ -139,7 +150,7 @@ pub fn first_reading(
   high: Number,
   endings: Digits = all_digits,
 ) -> Number? {
-  require places.size <= max_house_size
+  require places.size <= max_house_size + 1
   decreases places.size
   claim if result is some(found) {
     low <= found <= high

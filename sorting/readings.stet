@@ -83,9 +83,19 @@ pub spec fn can_be_street(
   }
 }
 
-pub spec fn can_be_house(characters: [[u8]], house: Int) -> Bool {
-  if characters.is_empty() { return 0 <= house < 10.power(18) }
-  characters.size <= 18 and can_write(characters, 10, house)
+pub spec fn offers_letter(candidates: [u8]) -> Bool {
+  any digit in 10..36 { offers(candidates, digit) }
+}
+
+// A house number that's wholly unread can be any house, so a suffix would add no bin to it.
+pub spec fn can_be_house(characters: [[u8]], house: Int, has_suffix: Bool) -> Bool {
+  if characters.is_empty() { return 0 <= house < 10.power(18) and not has_suffix }
+  if not has_suffix {
+    return characters.size <= 18 and can_write(characters, 10, house)
+  }
+
+  last = characters.size - 1
+  1 <= last <= 18 and can_write(characters[..last], 10, house) and offers_letter(characters[last])
 }
 
 // The standard library reads a number as this file does.

@@ -3,8 +3,9 @@
 
 import ./numerals { Number }
 
-// One whole address. The plan gives each street a number.
-pub data Point { code: Number, street: Number, house: Number }
+// One whole address. The plan gives each street a number. No region looks at the suffix, so 12A
+// goes wherever 12 does.
+pub data Point { code: Number, street: Number, house: Number, has_suffix: Bool = false }
 
 // The numbers from `low` to `high`, including both. It's empty if `low` is the greater.
 pub data Span { low: Number, high: Number }
@@ -52,7 +53,9 @@ pub fn Span.above(self, hole: Span) -> Span {
 }
 
 pub fn Region.only(point: Point) -> Region {
-  claim every other: Point { result.has(other) == (other == point) }
+  claim every other: Point {
+    result.has(other) == (Point { ..other, has_suffix: point.has_suffix } == point)
+  }
 
   Region {
     codes: Span.only(point.code),

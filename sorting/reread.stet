@@ -46,12 +46,13 @@ spec fn Reread.is_swap(self, scan: Scan, point: Point, other: Point, swapped: Po
     :nothing => swapped == point
     :code_character(at) => swapped.street == point.street
       and swapped.house == point.house
+      and swapped.has_suffix == point.has_suffix
       and is_digit_swap(scan.code_of(point), scan.code_of(other), scan.code_of(swapped), at)
     :house_digit(at) => swapped.code == point.code
       and swapped.street == point.street
       and is_digit_swap(scan.house_of(point), scan.house_of(other), scan.house_of(swapped), at)
     :street => swapped == Point { ..point, street: other.street }
-    :house_number => swapped == Point { ..point, house: other.house }
+    :house_number => swapped == Point { ..point, house: other.house, has_suffix: other.has_suffix }
   }
 }
 

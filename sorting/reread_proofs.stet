@@ -58,6 +58,7 @@ proof fn Doubt.swap_is_read(
   narrow.reads_by_place(point)
   narrow.reads_by_place(other)
   narrow.reads_by_place(swapped)
+  scan.reads_by_place(swapped)
 }
 
 // If a character is pointless, a bin that some reading has is also reached with any other's digit.
@@ -191,12 +192,19 @@ proof fn one_code_or_house(scan: Scan) {
       if scan.reads(a) and scan.reads(b) { a.house == b.house }
     } by {
       numerals.certain_places_spell_one(scan.house, numerals.house_radix, a.house, b.house)
+      numerals.certain_places_spell_one(
+        scan.house[..scan.house.size - 1],
+        numerals.house_radix,
+        a.house,
+        b.house,
+      )
     }
   }
 }
 
 proof fn shorter_houses_are_read(short: Scan, scan: Scan) {
   require short.code == scan.code and short.streets == scan.streets and scan.is_house_unread()
+  require short.house.size <= numerals.max_house_size
   require every place in short.house { place == numerals.decimal_digits }
   claim every point: Point {
     if short.reads(point) { scan.reads(point) }
@@ -241,4 +249,5 @@ proof fn pointless_street_or_house(routing: Routing, scan: Scan, narrow: Scan) {
 
   narrow.narrower_reads_less(scan)
   search.sends_to_one_bin(routing)
+  search.suffix_keeps_bin(routing)
 }

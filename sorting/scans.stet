@@ -1,15 +1,18 @@
 // All the readings of one address.
 
-import ./numerals { Digit, Digits, code_radix, digits_of, house_radix, spells }
+import ./numerals {
+  Digit, Digits, Number, code_radix, digits_of, house_radix, spells, spells_house, suffix,
+}
 import ./regions { Point, Region, Span }
 
+// A house number may have one more place than it has digits, for a suffix.
 pub data Scan { code: List<Digits>, streets: Span, house: List<Digits> }
-  where code.size <= numerals.max_code_size and 1 <= house.size <= numerals.max_house_size
+  where code.size <= numerals.max_code_size and 1 <= house.size <= numerals.max_house_size + 1
 
 pub spec fn Scan.reads(self, point: Point) -> Bool {
   spells(@code, code_radix, point.code)
     and @streets.has(point.street)
-    and spells(@house, house_radix, point.house)
+    and spells_house(@house, point.house, point.has_suffix)
 }
 
 pub spec fn Scan.code_of(self, point: Point) -> [Digit] {
@@ -17,20 +20,23 @@ pub spec fn Scan.code_of(self, point: Point) -> [Digit] {
 }
 
 pub spec fn Scan.house_of(self, point: Point) -> [Digit] {
-  digits_of(point.house, house_radix, @house.size)
+  if not point.has_suffix { return digits_of(point.house, house_radix, @house.size) }
+  digits_of(point.house, house_radix, @house.size - 1) + [suffix]
 }
 
 pub proof fn Scan.reads_by_place(self, point: Point) {
   claim @reads(point)
     == (@streets.has(point.street)
       and point.code < code_radix.power(@code.size)
-      and point.house < house_radix.power(@house.size)
+      and point.house < house_radix.power(@house.size - Int(point.has_suffix))
+      and (@house.size >= 2 or not point.has_suffix)
       and (every at, digit in @code_of(point) { @code[at].has(digit) })
       and every at, digit in @house_of(point) { @house[at].has(digit) })
 
   // The same fact gives the code and the house number.
   numerals.spells_by_place(@code, code_radix, point.code)
   numerals.spells_by_place(@house, house_radix, point.house)
+  numerals.spells_by_place(@house[..@house.size - 1], house_radix, point.house)
 }
 
 // Whether this is `other` with some of its candidates ruled out.
@@ -69,14 +75,21 @@ pub fn Scan.reading_in(self, region: Region) -> Point? {
   if streets.is_empty() { return none }
 
   code = try numerals.first_reading(@code, code_radix, region.codes.low, region.codes.high)
-  house = try numerals.first_reading(
-    @house,
-    house_radix,
-    region.houses.low,
-    region.houses.high,
-    endings_on(region.sides),
-  )
-  Point { code, street: streets.low, house }
+  if first_house(@house, region) is some(house) {
+    return Point { code, street: streets.low, house }
+  }
+
+  last = @house.size - 1
+  if last == 0 or not @house[last].has(suffix) { return none }
+  house = try first_house(@house[..last], region)
+  Point { code, street: streets.low, house, has_suffix: true }
+}
+
+fn first_house(places: [Digits], region: Region) -> Number? {
+  require places.size <= numerals.max_house_size + 1
+
+  Span { low, high } = region.houses
+  numerals.first_reading(places, house_radix, low, high, endings_on(region.sides))
 }
 
 // Returns the digits that end the house numbers on these sides of a street.

@@ -31,6 +31,15 @@ pub proof fn sends_to_one_bin(routing: Routing) {
   }
 }
 
+// 12A goes wherever 12 goes.
+pub proof fn suffix_keeps_bin(routing: Routing) {
+  claim every a: Point, b: Point, bin: Bin {
+    if a.code == b.code and a.street == b.street and a.house == b.house and sends(routing, a, bin) {
+      sends(routing, b, bin)
+    }
+  }
+}
+
 pub spec fn is_valid(routing: Routing, scan: Scan, point: Point, bin: Bin) -> Bool {
   scan.reads(point) and sends(routing, point, bin)
 }

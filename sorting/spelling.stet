@@ -3,6 +3,7 @@
 import unicode
 import ./numerals {
   Digit, Digits, Number, code_radix, house_radix, max_code_size, max_house_size, spells,
+  spells_house,
 }
 import ./readings
 
@@ -77,20 +78,39 @@ pub fn Format.code_candidates(self, characters: [[u8]]) -> List<Digits> {
 // Returns what each place of a scanned house number may be. Leading zeros don't count, so the
 // longest number with every digit unread stands for a number of any length.
 pub fn house_candidates(characters: [[u8]]) -> List<Digits> {
-  claim 1 <= result.size <= max_house_size
+  claim 1 <= result.size <= max_house_size + 1
   claim if characters.is_empty() {
     result.size == max_house_size and every place in result { place == numerals.decimal_digits }
   }
 
-  claim every house: Number {
-    spells(result, house_radix, house) == readings.can_be_house(characters, house)
+  claim every house: Number, has_suffix: Bool {
+    spells_house(result, house, has_suffix) == readings.can_be_house(characters, house, has_suffix)
   } by {
     numerals.spells_by_place(result, house_radix, house)
+    numerals.spells_by_place(result[..result.size - 1], house_radix, house)
   }
 
   if characters.is_empty() { return List.filled(max_house_size, numerals.decimal_digits) }
-  if characters.size > max_house_size { return [numerals.no_digits] }
-  List.filled_by(characters.size, at => candidates_of(characters[at], numerals.decimal_digits))
+  if characters.size > max_house_size + 1 { return [numerals.no_digits] }
+  List.filled_by(characters.size, at => house_place(characters[at], at, at == characters.size - 1))
+}
+
+// Only the last of several places can be a suffix, and nothing else can follow the longest number.
+fn house_place(bytes: [u8], at: Int, is_last: Bool) -> Digits {
+  claim every digit in 0..10 {
+    result.has(digit) == (at < max_house_size and readings.offers(bytes, digit))
+  }
+
+  claim result.has(numerals.suffix) == (is_last and at > 0 and readings.offers_letter(bytes))
+
+  allowed = if at < max_house_size { numerals.decimal_digits } else { numerals.no_digits }
+  digits = candidates_of(bytes, allowed)
+  has_letter = not candidates_of(bytes, numerals.letters).list().is_empty()
+  if is_last and at > 0 and has_letter {
+    digits.union(Digits.only(numerals.suffix))
+  } else {
+    digits
+  }
 }
 
 // Returns the allowed digits that are among the scanner's candidates, or all of them if it has

@@ -302,6 +302,17 @@ test "the street is named if it's needed, or is enough by itself" {
   expect reread_with_only_a_code(["street Elm odd to Ann", "street Oak even to Bo"]) == :street
 }
 
+test "the street and the house number are judged over every code that the piece can have" {
+  crossed = three_carriers + """
+    route 10115 street Elm houses 1-9 to Ann
+    route 10115 street Oak houses 10-19 to Bo
+    route 10116 street Elm houses 10-19 to Bo
+    route 10116 street Oak houses 1-9 to Ann
+    """
+  expect bin_and_reread(crossed, "1 0 1 1 56", "", "") == ("North", :house_number)
+  expect bin_and_reread(crossed, "1 0 1 1 5", "", "") == ("North", :street)
+}
+
 // Rule 6. A panic would end the C program.
 test "any scan gets a bin of the plan" (code: [[u8]], street: [u8], house: [[u8]]) {
   plan = Plan.compile(town)

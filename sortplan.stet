@@ -189,6 +189,15 @@ export fn Plan.sort(self, address: Address) -> Decision {
     :house_number => address.house.is_empty()
   }
 
+  // Of an unread street and house number, one that settles the bin is never passed over for one
+  // that doesn't.
+  spec is_settled_by_street = search.street_settles(@routing, scanned)
+  spec is_settled_by_house = search.house_settles(@routing, scanned)
+  claim if result.reread == :house_number { is_settled_by_house or not is_settled_by_street }
+  claim if result.reread == :street and address.house.is_empty() {
+    is_settled_by_street or not is_settled_by_house
+  }
+
   scan = @scan_of(address)
   agreement = search.agreement_of(@routing, scan)
   proof @agreement_is_tight(piece, scan, agreement)

@@ -50,6 +50,28 @@ pub spec fn disagree(routing: Routing, scan: Scan) -> Bool {
   }
 }
 
+// Whether the valid readings on any one street all go to one bin.
+pub spec fn street_settles(routing: Routing, scan: Scan) -> Bool {
+  every a: Point, a_bin: Bin, b: Point, b_bin: Bin {
+    if is_valid(routing, scan, a, a_bin)
+        and is_valid(routing, scan, b, b_bin)
+        and a.street == b.street {
+      a_bin == b_bin
+    }
+  }
+}
+
+// Whether the valid readings with any one house number all go to one bin.
+pub spec fn house_settles(routing: Routing, scan: Scan) -> Bool {
+  every a: Point, a_bin: Bin, b: Point, b_bin: Bin {
+    if is_valid(routing, scan, a, a_bin)
+        and is_valid(routing, scan, b, b_bin)
+        and a.house == b.house {
+      a_bin == b_bin
+    }
+  }
+}
+
 // Whether `agreement` is true of each reading that one of `part`'s routes sends to a bin.
 pub spec fn holds_in(routing: Routing, part: Index, scan: Scan, agreement: Agreement) -> Bool {
   every route: Route, point: Point {

@@ -3,6 +3,7 @@
 
 import random { Rng }
 import ../sortplan { Address, Decision, Outcome, Plan }
+import ../sorting/reread { Reread }
 
 const digits = "0123456789"
 const letters = "ABCDEFGHIJKLMNOPQRSTUVWXYZ"
@@ -413,6 +414,24 @@ fn street_makes_a_difference(readings: [Reading]) -> Bool {
   })
 }
 
+// Returns the street or the house number, if it would settle the bin and the other wouldn't.
+fn only_one_that_settles(readings: [Reading]) -> Reread? {
+  by_street = readings.group_by(each => each.street).all((_, group) => do_agree(group))
+  by_house = readings.group_by(each => each.house).all((_, group) => do_agree(group))
+  if by_street == by_house { none } else if by_street { :street } else { :house_number }
+}
+
+fn Town.expect_street_or_house(self, piece: Piece, readings: [Reading], reread: Reread) {
+  are_both_unread = @street_of(piece) is none and piece.house.is_empty()
+  if are_both_unread and only_one_that_settles(readings) is some(settling) {
+    expect reread == settling
+  } else if reread == :street {
+    expect @street_of(piece) is none and street_makes_a_difference(readings)
+  } else {
+    expect reread == :house_number and piece.house.is_empty() and needs_house_number(readings)
+  }
+}
+
 test "what's named for rereading is the most helpful, and always makes a difference" (seed: u64) {
   var rng = random.new(seed)
   town = random_town(edit rng)
@@ -439,30 +458,24 @@ test "what's named for rereading is the most helpful, and always makes a differe
     if named is some(place) {
       expect town.makes_a_difference(piece, readings, place)
       expect readings.any(each => each.characters[place] != readings[0].characters[place])
-    }
-
-    if reread == :street {
-      expect town.street_of(piece) is none and street_makes_a_difference(readings)
-    }
-
-    if reread == :house_number {
-      expect piece.house.is_empty() and needs_house_number(readings)
+    } else {
+      town.expect_street_or_house(piece, readings, reread)
     }
   }
 }
 
+const two_carriers: List<Bin> = [
+  Bin { path: [0], is_carrier: false },
+  Bin { path: [0, 1], is_carrier: true },
+  Bin { path: [0, 2], is_carrier: true },
+]
+
 // Random towns seldom leave just this choice, so here's every town of three streets with two
 // houses.
 test "an unread street or house number is only named if it makes a difference" {
-  bins: List<Bin> = [
-    Bin { path: [0], is_carrier: false },
-    Bin { path: [0, 1], is_carrier: true },
-    Bin { path: [0, 2], is_carrier: true },
-  ]
-
   var rng = random.new(0)
   for choices in 0..3.pow(6) {
-    var town = Town { format: "9", bins, rules: [] }
+    var town = Town { format: "9", bins: two_carriers, rules: [] }
     for at in 0..6 {
       (street, house, bin) = (at / 2, at % 2 + 1, choices / 3.pow(at) % 3)
       is_named = street < 2
@@ -481,10 +494,37 @@ test "an unread street or house number is only named if it makes a difference" {
     reread = decide(Plan.compile(town.text(edit rng)), piece, edit rng).reread
     if do_agree(readings) {
       expect reread == :nothing
-    } else if reread == :street {
-      expect street_makes_a_difference(readings)
     } else {
-      expect reread == :house_number and needs_house_number(readings)
+      town.expect_street_or_house(piece, readings, reread)
+    }
+  }
+}
+
+// Here's every town of two codes that have two streets of two houses. The houses are neighbors, or
+// only differ in their tens.
+test "of an unread street and house number, the one that settles the bin is named" {
+  var rng = random.new(0)
+  houses = each([1, 2], [10, 20])
+  for choices in 0..3.pow(8) {
+    var town = Town { format: "9", bins: two_carriers, rules: [] }
+    for at in 0..8 {
+      (code, house, bin) = ("{at / 4}", houses[at % 2], choices / 3.pow(at) % 3)
+      if bin == 0 { continue }
+
+      town.rules.push(Rule {
+        codes: (code, code),
+        street: at / 2 % 2,
+        houses: (house, house),
+        side: none,
+        priority: 0,
+        bin,
+      })
+    }
+
+    piece = Piece { code: [['0', '1']], street: none, house: [] }
+    reread = decide(Plan.compile(town.text(edit rng)), piece, edit rng).reread
+    if reread is :street | :house_number {
+      town.expect_street_or_house(piece, town.valid_readings(piece), reread)
     }
   }
 }

@@ -54,6 +54,7 @@
 - If no character helps by itself, each in turn is supposed to be its lowest candidate that leaves
   the readings in disagreement. The first that has no such candidate is named. If they all have one,
   the unread street or house number is named.
-- If both of those are unread, the choice only looks at the supposed code. There the house number is
-  named only if it's needed on some street, and the street only if it's needed for some house number
-  or is enough by itself.
+- If both of those are unread, and just one would settle the bin by itself over all the valid
+  readings, whatever their code, that one is named. Otherwise the house number is named if the
+  supposed code needs it on some street, and the street if not. If that code needs both, either may
+  be named.

@@ -125,6 +125,8 @@ Of `Plan.sort`, for any candidates that a scanner offers:
 - Something is named for rereading exactly when the valid readings don't all go to one bin.
 - What's named makes a difference: swapping it between some two valid readings sends one of them
   elsewhere, or makes it invalid. A street or a whole house number is only named if it was unread.
+- If both were unread, neither is named where it wouldn't settle the bin by itself and the other
+  would. That's judged over all the valid readings, whatever their code.
 
 Of `Plan.compile`, once the text has been parsed:
 - The plan has the format, bins, streets and routes that were parsed, and no others.
@@ -144,8 +146,8 @@ Of every call to the library, whatever the plan or the scan:
 - Which spellings are the same name, which match loosely, and which are too damaged to read. The
   proofs take `street_key`, `loose_key` and `scanned_street_key` in sorting/spelling.stet as their
   definitions.
-- That the character that's named is the most helpful one, and the finer rule in NOTES.md for
-  choosing between an unread street and house number.
+- That the character that's named is the most helpful one, and the rule in NOTES.md for choosing
+  between an unread street and house number if both would settle the bin, or neither would.
 - A refusal's wording, `Plan.bin_count` and `Plan.bin_name`.
 - The C interface, the small caller, sorting on several threads, and the stack that a call needs.
 

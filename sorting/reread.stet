@@ -7,7 +7,7 @@ import ./numerals { Digit, Digits }
 import ./regions { Point, Span }
 import ./routing { Routing }
 import ./scans { Scan }
-import ./search { agreement_of, disagree, is_tightest, is_valid }
+import ./search { agreement_of, disagree, house_settles, is_tightest, is_valid, street_settles }
 
 // What's worth reading again. Positions count from 0.
 pub type Reread =
@@ -70,6 +70,10 @@ pub fn advice(routing: Routing, scan: Scan, agreement: Agreement, is_house_read:
   claim if result is :house_digit(at) { is_house_read and at < scan.house.size }
   claim if result == :house_number { not is_house_read }
   claim if result != :nothing { not result.is_pointless(routing, scan) }
+  claim if result == :house_number { not street_settles(routing, scan) }
+  claim if result == :street and not is_house_read {
+    street_settles(routing, scan) or not house_settles(routing, scan)
+  }
 
   proof search.split_if_readings_disagree(routing, scan, agreement)
   if agreement is not :split_under(_) { return :nothing }
@@ -81,9 +85,9 @@ pub fn advice(routing: Routing, scan: Scan, agreement: Agreement, is_house_read:
   match suppose(routing, scan, doubts) {
     :settled_by(doubt) => doubt.reread()
     :still_split(supposed) => {
-      proof pointless_street_or_house(routing, scan, supposed)
       proof one_code_or_house(supposed)
-      if is_house_read { :street } else { street_or_house(routing, supposed) }
+      proof pointless_street_or_house(routing, scan, supposed)
+      if is_house_read { :street } else { street_or_house(routing, scan, supposed) }
     }
   }
 }
@@ -101,7 +105,8 @@ fn code_doubts(scan: Scan) -> List<Doubt> {
 }
 
 fn house_doubts(scan: Scan) -> List<Doubt> {
-  claim every doubt in result { doubt.is_in(scan) }
+  claim result.size <= scan.house.size
+  claim every doubt in result { doubt is :in_house(_) and doubt.is_in(scan) }
   claim every at, place in scan.house { place.is_certain() or result.has(:in_house(at)) }
 
   var doubts = List<Doubt>()
@@ -222,27 +227,43 @@ fn splitting_digit(routing: Routing, scan: Scan, doubt: Doubt) -> Digit? {
   none
 }
 
-// Chooses for readings that have one code and an unread house number, and still disagree. It names
-// the house number only if that's needed, and the street if that's needed or is enough by itself.
-fn street_or_house(routing: Routing, scan: Scan) -> Reread {
-  proved require has_one_code(scan) and scan.is_house_unread() and disagree(routing, scan)
+// Chooses for a piece with an unread house number, whose readings still disagree when its code is
+// supposed. If just one of the two settles the bin for all of the piece's codes, that one is named.
+// Otherwise it's the house number only if the supposed code needs that.
+fn street_or_house(routing: Routing, scan: Scan, supposed: Scan) -> Reread {
+  proved require scan.is_house_unread() and supposed.is_house_unread() and supposed.narrows(scan)
+  proved require disagree(routing, supposed)
   claim result is :street | :house_number
-  claim if result == :house_number { needs_house_number(routing, scan) }
-  claim if result == :street {
-    needs_street(routing, scan) or not needs_house_number(routing, scan)
+  claim if result == :house_number {
+    not street_settles(routing, supposed) or house_settles(routing, scan)
   }
 
+  claim if result == :house_number { not street_settles(routing, scan) }
+  claim if result == :street {
+    street_settles(routing, supposed) or not house_settles(routing, supposed)
+  }
+
+  claim if result == :street {
+    street_settles(routing, scan) or not house_settles(routing, scan)
+  }
+
+  proof supposed.narrower_reads_less(scan)
+
   // This is the street that was read, or else all of those that the plan doesn't name.
-  if is_split(routing, scan.on(Span.only(scan.streets.low))) { return :house_number }
-  if finds_split_house(routing, scan) { return :street }
+  if is_split(routing, supposed.on(Span.only(supposed.streets.low))) { return :house_number }
+  if finds_split_house(routing, supposed) { return :street }
+  if has_split_street(routing, supposed) { return :house_number }
+
+  // The street settles this code, but it may not settle the others along with it.
+  if supposed == scan or has_split_house(routing, scan) { return :street }
   if has_split_street(routing, scan) { :house_number } else { :street }
 }
 
-// Looks for a house number that has different bins on two streets. It only tries the shortest
-// numbers that disagree, so it's quick but may miss one.
+// Looks for a house number whose readings disagree. It only tries the shortest numbers that
+// disagree, so it's quick but may miss one.
 fn finds_split_house(routing: Routing, scan: Scan) -> Bool {
-  proved require has_one_code(scan) and scan.is_house_unread()
-  claim if result { needs_street(routing, scan) }
+  proved require scan.is_house_unread()
+  claim if result { not house_settles(routing, scan) }
 
   var short = scan
   for size in 1..=numerals.max_house_size {
@@ -259,11 +280,45 @@ fn finds_split_house(routing: Routing, scan: Scan) -> Bool {
   false
 }
 
+// Whether the readings with any one house number disagree.
+fn has_split_house(routing: Routing, scan: Scan) -> Bool {
+  proved require scan.is_house_unread()
+  claim result == not house_settles(routing, scan)
+
+  // The last digit goes first, or a street whose sides differ would be tried one house at a time.
+  side_first: List<Doubt> = [:in_house(scan.house.size - 1)]
+  has_split_choice(routing, scan, side_first + house_doubts(scan))
+}
+
+// Whether some choice of these digits, which fix the house number, leaves a disagreement.
+fn has_split_choice(routing: Routing, scan: Scan, doubts: [Doubt]) -> Bool {
+  require doubts.size <= numerals.max_house_size + 1
+  decreases doubts.size
+  proved require fix_the_house(doubts, scan)
+  claim result == not house_settles(routing, scan)
+
+  if not is_split(routing, scan) { return false }
+
+  doubt = doubts.first() else {
+    proof one_code_or_house(scan)
+    return true
+  }
+
+  proof doubt.readings_use_candidates(scan)
+  digits = doubt.candidates(scan).list()
+  for at, digit in digits {
+    invariant every tried in digits[..at] { doubt.house_settles_at(routing, scan, tried) }
+
+    if has_split_choice(routing, doubt.resolve(scan, digit), doubts[1..]) { return true }
+  }
+
+  false
+}
+
 // Whether the readings on any one street disagree.
 fn has_split_street(routing: Routing, scan: Scan) -> Bool {
   decreases scan.streets.high - scan.streets.low
-  proved require has_one_code(scan)
-  claim result == needs_house_number(routing, scan)
+  claim result == not street_settles(routing, scan)
 
   if not is_split(routing, scan) { return false }
 

@@ -214,40 +214,46 @@ proof fn shorter_houses_are_read(short: Scan, scan: Scan) {
   }
 }
 
-// Whether two valid readings that only differ in their streets go to different bins.
-spec fn needs_street(routing: Routing, scan: Scan) -> Bool {
-  any a: Point, a_bin: Bin, b: Point, b_bin: Bin {
-    is_valid(routing, scan, a, a_bin)
-      and is_valid(routing, scan, b, b_bin)
-      and a_bin != b_bin
-      and a.code == b.code
-      and a.house == b.house
-  }
+// Whether these are digits of the house number, and it has no other doubt and no suffix.
+spec fn fix_the_house(doubts: [Doubt], scan: Scan) -> Bool {
+  (every doubt in doubts { doubt is :in_house(_) and doubt.is_in(scan) })
+    and (every at, place in scan.house { place.is_certain() or doubts.has(:in_house(at)) })
+    and not scan.house[scan.house.size - 1].has(numerals.suffix)
 }
 
-// Whether two valid readings that only differ in their house numbers go to different bins.
-spec fn needs_house_number(routing: Routing, scan: Scan) -> Bool {
-  any a: Point, a_bin: Bin, b: Point, b_bin: Bin {
-    is_valid(routing, scan, a, a_bin)
-      and is_valid(routing, scan, b, b_bin)
-      and a_bin != b_bin
-      and a.code == b.code
-      and a.street == b.street
+// Whether the house number settles the bin, among the valid readings that have this digit.
+spec fn Doubt.house_settles_at(self, routing: Routing, scan: Scan, digit: Digit) -> Bool {
+  every a: Point, a_bin: Bin, b: Point, b_bin: Bin {
+    if is_valid(routing, scan, a, a_bin)
+        and is_valid(routing, scan, b, b_bin)
+        and a.house == b.house
+        and @digit_in(scan, a) == digit
+        and @digit_in(scan, b) == digit {
+      a_bin == b_bin
+    }
   }
 }
 
 proof fn pointless_street_or_house(routing: Routing, scan: Scan, narrow: Scan) {
-  require narrow.narrows(scan) and disagree(routing, narrow)
+  require narrow.narrows(scan) and has_one_code(narrow) and disagree(routing, narrow)
   claim if Reread.house_number.is_pointless(routing, scan) {
-    not needs_house_number(routing, narrow)
+    street_settles(routing, narrow) and not house_settles(routing, scan)
   }
 
-  claim if Reread.street.is_pointless(routing, scan) { not needs_street(routing, narrow) }
-  claim if Reread.street.is_pointless(routing, scan) and has_one_code(narrow) {
-    needs_house_number(routing, narrow)
+  claim if Reread.street.is_pointless(routing, scan) {
+    house_settles(routing, narrow) and not street_settles(routing, narrow)
   }
 
   narrow.narrower_reads_less(scan)
   search.sends_to_one_bin(routing)
   search.suffix_keeps_bin(routing)
+
+  // If the street is pointless, two readings that disagree can be moved to one street.
+  prove every a: Point, a_bin: Bin, b: Point, b_bin: Bin {
+    if Reread.street.is_pointless(routing, scan)
+        and is_valid(routing, narrow, a, a_bin)
+        and is_valid(routing, narrow, b, b_bin) {
+      is_valid(routing, narrow, Point { ..a, street: b.street }, a_bin)
+    }
+  }
 }

@@ -108,8 +108,8 @@ no time limit, and these shapes of plan are much slower:
   address can take 45 s.
 - Many wide and differing ranges of codes that overlap, and are only kept apart by their priorities
   or house numbers. The time to compile grows with their square, and 100,000 take 6 minutes.
-- A code with 100,000 streets that share no house number, where choosing between an unread street
-  and house number takes 1 s.
+- Many streets that share no house number. Choosing between an unread street and house number then
+  takes about 1 s for 100,000 routes, and 8 s for 500,000.
 
 ## What's proved
 

@@ -22,6 +22,9 @@ pub data Group { summary: Summary, route_count: Size, parts: List<Index> }
 // Where a route has to lead for a search to want it.
 pub type Leading = anywhere | other_than(Bin?)
 
+// What one level of the tree sorts its routes by.
+pub type Order = by_code | by_street | by_house
+
 const group_size = 8
 
 const empty_summary = Summary {
@@ -61,7 +64,7 @@ pub spec fn Index.is_sound(self, hierarchy: Hierarchy) -> Bool {
 pub fn Index.build(
   take routes: List<Route>,
   hierarchy: Hierarchy,
-  by_street: Bool = false,
+  order: Order = :by_code,
 ) -> Index {
   decreases routes.size
   proved require every route in routes { route.is_for(hierarchy) }
@@ -70,8 +73,12 @@ pub fn Index.build(
 
   if routes.size == 1 { return :one(routes[0]) }
 
-  // Levels take turns, so that a search is quick if it knows either the code or the street.
-  sorted = if by_street { routes.sorted_by(street_order) } else { routes.sorted_by(code_order) }
+  sorted = match order {
+    :by_code => routes.sorted_by(code_order)
+    :by_street => routes.sorted_by(street_order)
+    :by_house => routes.sorted_by(house_order)
+  }
+
   part_size = sorted.size.ceil_div(group_size)
 
   var parts = List<Index>(), summary = empty_summary, done = 0
@@ -82,13 +89,20 @@ pub fn Index.build(
     }
 
     end = min(done + part_size, sorted.size)
-    part = Index.build(copy sorted[done..end], hierarchy, not by_street)
+    part = Index.build(copy sorted[done..end], hierarchy, order.next())
     summary = summary.merge(part.summary(), hierarchy)
     parts.push(part)
     done = end
   }
 
   :group(Group { summary, route_count: sorted.size, parts })
+}
+
+// Codes and streets take turns, so that a search is quick if it knows either.
+table Order.next(self) -> Order {
+  :by_code   => :by_street
+  :by_street => :by_code
+  :by_house  => :by_house
 }
 
 fn code_order(route: Route) -> (Int, Int, Int, Int) {
@@ -99,6 +113,11 @@ fn code_order(route: Route) -> (Int, Int, Int, Int) {
 fn street_order(route: Route) -> (Int, Int, Int, Int, Int) {
   region = route.region
   (region.streets.high, region.sides.low, region.codes.low, region.codes.high, region.houses.low)
+}
+
+fn house_order(route: Route) -> (Int, Int, Int, Int) {
+  region = route.region
+  (region.sides.low, region.sides.high, region.houses.low, region.houses.high)
 }
 
 pub fn Index.summary(self) -> Summary {

@@ -3,6 +3,7 @@
 part reread_proofs
 
 import ./bins { Agreement, Bin }
+import ./index { Index }
 import ./numerals { Digit, Digits }
 import ./regions { Point, Span }
 import ./routing { Routing }
@@ -285,19 +286,28 @@ fn has_split_house(routing: Routing, scan: Scan) -> Bool {
   proved require scan.is_house_unread()
   claim result == not house_settles(routing, scan)
 
+  if finds_split_house(routing, scan) { return true }
+
   // The last digit goes first, or a street whose sides differ would be tried one house at a time.
   side_first: List<Doubt> = [:in_house(scan.house.size - 1)]
-  has_split_choice(routing, scan, side_first + house_doubts(scan))
+  has_split_choice(
+    routing,
+    search.index_by_house(routing, scan),
+    scan,
+    side_first + house_doubts(scan),
+  )
 }
 
 // Whether some choice of these digits, which fix the house number, leaves a disagreement.
-fn has_split_choice(routing: Routing, scan: Scan, doubts: [Doubt]) -> Bool {
+fn has_split_choice(routing: Routing, by_house: Index, scan: Scan, doubts: [Doubt]) -> Bool {
   require doubts.size <= numerals.max_house_size + 1
   decreases doubts.size
-  proved require fix_the_house(doubts, scan)
+  proved require fix_the_house(doubts, scan) and search.serves(routing, by_house, scan)
   claim result == not house_settles(routing, scan)
 
-  if not is_split(routing, scan) { return false }
+  agreement = search.agreement_in(routing, by_house, scan)
+  proof search.split_if_readings_disagree(routing, scan, agreement)
+  if agreement is not :split_under(_) { return false }
 
   doubt = doubts.first() else {
     proof one_code_or_house(scan)
@@ -309,7 +319,7 @@ fn has_split_choice(routing: Routing, scan: Scan, doubts: [Doubt]) -> Bool {
   for at, digit in digits {
     invariant every tried in digits[..at] { doubt.house_settles_at(routing, scan, tried) }
 
-    if has_split_choice(routing, doubt.resolve(scan, digit), doubts[1..]) { return true }
+    if has_split_choice(routing, by_house, doubt.resolve(scan, digit), doubts[1..]) { return true }
   }
 
   false

@@ -1,6 +1,6 @@
 // Finds what all the valid readings of an address agree on.
 
-import ./bins { Agreement, Bin }
+import ./bins { Agreement, Bin, Hierarchy }
 import ./index { Index, Route }
 import ./numerals { Number }
 import ./regions { Point, Region, Span }
@@ -98,6 +98,56 @@ pub fn agreement_of(routing: Routing, scan: Scan) -> Agreement {
   claim is_tightest(routing, scan, result)
 
   widen(routing, routing.tree, scan, :no_reading)
+}
+
+// Whether `part` has only the plan's routes, and has all of those that cover one of the readings.
+pub spec fn serves(routing: Routing, part: Index, scan: Scan) -> Bool {
+  part.is_sound(routing.hierarchy)
+    and (every route: Route {
+      if part.holds(route) { routing.tree.holds(route) }
+    })
+    and every route: Route, point: Point {
+      if routing.tree.holds(route) and scan.reads(point) and route.region.has(point) {
+        part.holds(route)
+      }
+    }
+}
+
+pub fn agreement_in(routing: Routing, part: Index, scan: Scan) -> Agreement {
+  proved require serves(routing, part, scan)
+  claim is_tightest(routing, scan, result)
+
+  widen(routing, part, scan, :no_reading)
+}
+
+// Returns an index for searches that know the house number, which the plan's own is no help with.
+pub fn index_by_house(routing: Routing, scan: Scan) -> Index {
+  claim serves(routing, result, scan)
+
+  var routes = List<Route>()
+  add_routes_for(scan, routing.tree, edit routes)
+  Index.build(routes, routing.hierarchy, :by_house)
+}
+
+fn add_routes_for(scan: Scan, part: Index, edit routes: List<Route>) {
+  decreases part.route_count()
+  claim every route in routes { (old routes).has(route) or part.holds(route) }
+  claim every route in old routes { routes.has(route) }
+  claim every hierarchy: Hierarchy, route: Route, point: Point {
+    if part.is_sound(hierarchy)
+        and part.holds(route)
+        and scan.reads(point)
+        and route.region.has(point) {
+      routes.has(route)
+    }
+  }
+
+  if scan.reading_in(part.summary().region) is none { return }
+
+  match part {
+    :one(route) => routes.push(route)
+    :group(group) => for inner in group.parts { add_routes_for(scan, inner, edit routes) }
+  }
 }
 
 // Restates an agreement in terms of valid readings.

@@ -177,10 +177,29 @@ static void write_separate_streets(FILE *out) {
   fprintf(out, "route 10500 street s%d houses 0 to a\n", AWKWARD_ROUTES - 1);
 }
 
+// Each street settles either code, but not both together. No two routes share a house number, and
+// the numbers are in no order, so only a search of them all shows that the house number settles it.
+static void write_crossed_streets(FILE *out) {
+  fputs(two_carriers, out);
+  for (int i = 0; i < AWKWARD_ROUTES; i++) {
+    fprintf(out, "route %d street s%d houses %d to %c\n", 10500 + i % 2, i / 2,
+            i * 7919 % AWKWARD_ROUTES, "abba"[i % 4]);
+  }
+}
+
 static void test_shape(const char *title, void (*write_plan)(FILE *), int64_t bin_if_unread) {
   sortplan_Plan plan = compile(title, write_plan);
   time_piece(&plan, "10500", "s1", "2", BIN_B);
   time_piece(&plan, "", "", "", bin_if_unread);
+  sortplan_drop_Plan(&plan);
+}
+
+static void test_crossed_streets(void) {
+  sortplan_Plan plan = compile("Crossed streets", write_crossed_streets);
+  double start = seconds();
+  sortplan_Decision decision = sortplan_Plan_sort(&plan, &(sortplan_Address){0});
+  printf("  ||: %.3f ms\n", (seconds() - start) * 1e3);
+  EXPECT(decision.bin == BIN_D && decision.reread.kind == sortplan_Reread_house_number);
   sortplan_drop_Plan(&plan);
 }
 
@@ -191,6 +210,7 @@ static void *test_all(void *unused) {
   test_shape("A hidden route", write_hidden, BIN_B);
   test_shape("Hidden streets", write_hidden_streets, BIN_B);
   test_shape("Separate streets", write_separate_streets, BIN_D);
+  test_crossed_streets();
   return unused;
 }
 

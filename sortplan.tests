@@ -11,6 +11,21 @@ test "a mistake is refused with its line" {
   expect Plan.compile("format 9\nroute 1 to ann") fails Refusal { line: 2, other_line: none, .. }
 }
 
+test "a # in a name doesn't cut the line short" {
+  line = each("carrier Walk#1 in North", "route 10115 to Ann#old")
+  expect Plan.compile(three_carriers + line) fails Refusal { line: 6, other_line: none, .. }
+}
+
+test "a name in quotes may have a #" {
+  walks = three_carriers + """
+    carrier "Walk#1" in North # new
+    route 10115 odd to Ann
+    route 10115 even to "Walk#1"
+    """
+  expect bin_and_reread(walks, "1 0 1 1 5", "", "2") == ("Walk#1", :nothing)
+  expect bin_and_reread(walks, "1 0 1 1 5", "", "12") == ("North", :house_digit(0))
+}
+
 fn overlap_of(first: Str, second: Str) -> Text {
   text = "format A99\ncarrier ann\ncarrier bo\nroute {first} to ann\nroute {second} to bo"
   _ = Plan.compile(text) catch refusal {

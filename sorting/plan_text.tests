@@ -112,3 +112,22 @@ test "no kind of line break loses a statement" {
     expect_same_or_refused(every_statement, '\n', line_break)
   }
 }
+
+test "a # that's added anywhere in a word is kept in it, or its line is refused" {
+  plain = parse(every_statement)
+  for at in 1..=every_statement.size {
+    (before, after) = (every_statement[..at], every_statement[at..])
+    if not before[at - 1].is_letter() and not before[at - 1].is_digit() { continue }
+
+    changed = parse("{before}#{after}") catch bad {
+      expect bad.line == before.split('\n').count()
+      continue
+    }
+
+    // It's in quotes, or in a comment that had already begun.
+    is_in_comment = before.cut_last('\n').1.map(line => line.has('#')) else before.has('#')
+    expect is_in_comment or changed.streets.any((key, _) => key.has('#'))
+    expect changed.routes == plain.routes and changed.labels == plain.labels
+    expect changed.hierarchy == plain.hierarchy
+  }
+}

@@ -35,6 +35,13 @@ pub fn Words.new(line: Str) -> Words fails Mistake {
 
       words.push(word)
       rest = rest[end..]
+
+      // This could be meant as part of the name, and a comment would hide the rest of the line.
+      if rest.starts_with("#") {
+        fail Mistake {
+          message: "a # touches `{word}`, so put the name in quotes or a space before the comment",
+        }
+      }
     }
 
     rest = rest.trim_chars(blank)

@@ -1,8 +1,12 @@
 test "quotes join words, and a comment ends the line" {
-  expect Words.new("  street \"Pier #4\"\tto O'Neil# it's \"new").words
+  expect Words.new("  street \"Pier #4\"\tto O'Neil # it's \"new").words
     == ["street", "Pier #4", "to", "O'Neil"]
+  expect Words.new("to \"Ann\"# old").words == ["to", "Ann"]
   expect Words.new(" # nothing").is_done()
   expect Words.new("street \"Mill Lane") fails Mistake { message: "a quote isn't closed" }
+  expect Words.new("to O'Neil# it's") fails Mistake {
+    message: "a # touches `O'Neil`, so put the name in quotes or a space before the comment",
+  }
 }
 
 test "words are taken in order" {

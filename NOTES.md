@@ -1,18 +1,9 @@
 # Notes
 
 ## Open questions
-- **What makes a reading valid?** SPEC.md doesn't say. Here a reading is valid if the plan has a
-  route for it, and that route doesn't say `nowhere`. So a plan that leaves out a real address
-  makes its neighbors look more certain than they are.
-- **Are all of a center's postal codes the same length?** Here they are, so a ZIP+4 code goes to
-  manual review under a plan of five digits.
-- **Can a street be partly read?** SPEC.md only speaks of codes and house numbers, so here a street
-  is either read in full or not at all.
-- **Should a plan say where it ends?** Here it doesn't, so a file that's cut short between lines is
-  accepted without its last routes. The alternative is to require a closing line.
-- **How long may a call take?** Here there's no limit, and README.md gives the shapes of plan that
-  take minutes. The alternative is a limit on work, past which a plan is refused or a piece goes to
-  manual review, against rule 2.
+- **Is a stroke through a letter an accent?** Here an accent is a mark that Unicode can separate
+  from its letter, so `LODZKA` doesn't match Łódzka, nor `MOLLEVEJ` Møllevej, and each is taken for
+  a street that the plan doesn't name. The alternative is a list of such letters, as ł for l.
 
 ## Rules that must always hold
 1. A piece goes to a bin only if every valid reading of its address belongs under that bin, the
@@ -29,7 +20,6 @@
 - A candidate that can't be in its place, such as a letter O where the format has a digit, is
   dropped. So is a letter in a house number, unless it's a suffix. Letters in codes may be in either
   case, and sort after digits.
-- A code of the wrong length has no valid reading.
 - A house number has as many characters as the scanner gives, or any number if it gives none.
   Leading zeros don't count, so `?2` may be house 2.
 - House numbers and priorities have up to 18 digits, not counting a suffix. A longer one is refused
@@ -37,8 +27,8 @@
 - Street names match regardless of case, of the kind and number of spaces around their words, and of
   invisible characters such as soft hyphens. I, i, İ and ı are one letter. Bin names have to match
   exactly.
-- Where README.md has a street matched loosely, an accent is a mark that Unicode can separate from
-  its letter, so ø and ł stay as they are. U+2010 and U+2011 are hyphens too, and a dash isn't.
+- When a street's name is compared again without its hyphens, those include U+2010 and U+2011, but
+  no dash.
 - A street that the plan doesn't name is only covered by routes that name no street.
 - A street that isn't UTF-8, or has U+FFFD or a control character other than spacing, counts as
   unread on a piece, and is refused in a plan.

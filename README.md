@@ -68,8 +68,8 @@ can each be house 12 as well as one of the 120s, and that last place can be name
 - A call has no time limit. The shapes of plan that are slow are given below.
 - The library takes a street as read in full or not at all. Leave it empty if any of it is in doubt.
 - A street that the plan doesn't name doesn't count as unread. `Mill Ln` is another street than Mill
-  Lane, so it goes to the code's usual bin with nothing to reread. So is `LODZKA` for Łódzka,
-  since a stroke through a letter doesn't count as an accent.
+  Lane, so it goes to the code's usual bin with nothing to reread. `LODZKA` is likewise another
+  street than Łódzka, since a stroke through a letter doesn't count as an accent.
 - A plan that names Park Way has to name Parkway too if both exist, or Parkway's mail goes where
   Park Way's does. Within a plan, they're two streets.
 
@@ -111,8 +111,8 @@ share a plan, and each should leave a call a little over 1 MB of stack. dist/c/s
 the rest, and NOTES.md has the finer rules.
 
 A plan of 500,000 routes compiles in about 1.5 s and 300 MB. A typical piece then takes 0.05 ms, and
-one that's hardly legible a few ms, or half a second if exceptions hide most of the plan. These shapes
-of plan are much slower:
+one that's hardly legible a few ms, or half a second if exceptions hide most of the plan. These
+shapes of plan are much slower:
 - Many streets that each cross many exceptions, where the time grows with their product. With 40,000
   routes for streets that each span 1,000 codes, and an exception for each code, a wholly unread
   address can take 45 s.

@@ -1,9 +1,10 @@
 # Notes
 
 ## Open questions
-- **Is a stroke through a letter an accent?** Here an accent is a mark that Unicode can separate
-  from its letter, so `LODZKA` doesn't match Łódzka, nor `MOLLEVEJ` Møllevej, and each is taken for
-  a street that the plan doesn't name. The alternative is a list of such letters, as ł for l.
+- **Do streets that the piece can't be on tell a place's candidates apart?** Candidates "that leave
+  the same streets count as one". Here that compares all the plan's streets that they leave, even
+  one that has no route for the piece's code or house. The alternative is to compare only streets
+  with a valid reading. It can change which character is named, but never the bin.
 
 ## Rules that must always hold
 1. A piece goes to a bin only if every valid reading of its address belongs under that bin, the
@@ -15,6 +16,8 @@
 5. When the readings disagree, the answer names something to reread, and never a character, a street
    or a house number that makes no difference.
 6. Nothing that a scanner reads, and no mistake in a plan, stops the sorting program.
+7. A piece with a partly read street goes to just the bin that its spellings have in common when each
+   is sorted as a whole name, leaving out those with no valid reading.
 
 ## Other rules
 - A candidate that can't be in its place, such as a letter O where the format has a digit, is
@@ -28,7 +31,14 @@
   invisible characters such as soft hyphens. I, i, İ and ı are one letter. Bin names have to match
   exactly.
 - When a street's name is compared again without its hyphens, those include U+2010 and U+2011, but
-  no dash.
+  no dash. ł, ø, đ, ħ and ŧ then match l, o, d, h and t, and no other letter with a stroke does.
+- A name that matches several streets loosely stands for just those.
+- A place of a street has candidates, or is one unread character, or is a gap. An empty list of
+  candidates is an unread character, as it is in a code. If a piece has places, its whole name is
+  ignored.
+- An unread character may be an invisible one, an accent by itself, or one like ß that stands for
+  several letters. So `Mill? Lane` can be Mill Lane, and `Stra?e` can be Strasse.
+- If any spelling of a street is blank or damaged, the whole street counts as unread.
 - A street that the plan doesn't name is only covered by routes that name no street.
 - A street that isn't UTF-8, or has U+FFFD or a control character other than spacing, counts as
   unread on a piece, and is refused in a plan.
@@ -39,11 +49,17 @@
   outside quotes and comments. Lines end with LF or CR LF, and any other line break is refused.
 - A plan with a format and no routes is accepted, and sends everything to manual review.
 - The character to reread is the one that leaves the fewest levels of the hierarchy undecided, on
-  average over its candidates that can be right. A tie goes to the earliest, with the code first.
+  average over its candidates that can be right. A tie goes to the code, then the street, then the
+  house number, and to the earliest place in each.
+- A street's places are counted as they were given, spaces included. Its candidates that leave the
+  same streets are one candidate, and all the streets that the plan doesn't name are one street.
+- A place in the street is only named if it helps by itself, and never in a street that has a gap or
+  counts as unread.
 - In choosing what to reread, all the letters that a suffix may be are one candidate, after 9.
-- If no character helps by itself, each in turn is supposed to be its lowest candidate that leaves
-  the readings in disagreement. The first that has no such candidate is named. If they all have one,
-  the unread street or house number is named.
+- If no character helps by itself, each of the code's and the house number's in turn is supposed to
+  be its lowest candidate that leaves the readings in disagreement. The first that has no such
+  candidate is named. If they all have one, the unread street or house number is named. Here and
+  below, a street that can be several counts as unread, over just those streets.
 - If both of those are unread, and just one would settle the bin by itself over all the valid
   readings, whatever their code, that one is named. Otherwise the house number is named if the
   supposed code needs it on some street, and the street if not. If that code needs both, either may

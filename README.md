@@ -49,9 +49,9 @@ touches the end of an unquoted word.
 
 A piece's street is the plan's street of the same name, in any case. If there's none, the names are
 compared again without spaces, accents on Latin letters, full stops, hyphens and apostrophes (`'`
-and `’`). If just one of the plan's streets then matches, it's that street, so `MillLane` is Mill
-Lane. If several do, the street counts as unread. If none does, it's a street that the plan doesn't
-name.
+and `’`), and with ł, ø, đ, ħ and ŧ as l, o, d, h and t. If just one of the plan's streets then
+matches, it's that street, so `MillLane` is Mill Lane. If several do, the street counts as unread.
+If none does, it's a street that the plan doesn't name.
 
 In a house number of two or more characters, a letter from A to Z in the last place, in either case,
 is a suffix. 12A goes wherever house 12 goes, and plans don't name suffixes. So `12[4A]` and `12?`
@@ -68,8 +68,7 @@ can each be house 12 as well as one of the 120s, and that last place can be name
 - A call has no time limit. The shapes of plan that are slow are given below.
 - The library takes a street as read in full or not at all. Leave it empty if any of it is in doubt.
 - A street that the plan doesn't name doesn't count as unread. `Mill Ln` is another street than Mill
-  Lane, so it goes to the code's usual bin with nothing to reread. `LODZKA` is likewise another
-  street than Łódzka, since a stroke through a letter doesn't count as an accent.
+  Lane, so it goes to the code's usual bin with nothing to reread.
 - A plan that names Park Way has to name Parkway too if both exist, or Parkway's mail goes where
   Park Way's does. Within a plan, they're two streets.
 

@@ -202,6 +202,14 @@ test "an accent can be left off any Latin letter, and off no other" {
   }
 }
 
+test "five letters with a stroke match plain ones, and no others do" {
+  expect finds_street("LODZKA", "Łódzka") and finds_street("Møllevej", "MOLLEVEJ")
+  expect finds_street("łøđħŧ ŁØĐĦŦ ǿ", "lodht lodht o")
+
+  (stroked, plain) = each(("ƀ", "b"), ("ð", "d"), ("ǥ", "g"), ("ɨ", "i"), ("ƚ", "l"), ("ƶ", "z"))
+  expect not finds_street(stroked, plain)
+}
+
 test "a street that isn't UTF-8 counts as unread" {
   expect sorted_in_town("1 0 1 1 5", [0xff], "1 7") == "north: district"
 }

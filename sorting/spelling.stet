@@ -178,10 +178,22 @@ pub fn loose_key(key: Str) -> Text {
     is_mark = unicode.category(c) == :nonspacing_mark
     if not is_mark { is_on_latin = unicode.script(c) == :latin }
     if is_mark and is_on_latin { continue }
-    if c is not ' ' | '.' | '-' | '\u{2010}' | '\u{2011}' | '\'' | '’' { loose.push_char(c) }
+    if c is not ' ' | '.' | '-' | '\u{2010}' | '\u{2011}' | '\'' | '’' {
+      loose.push_char(without_stroke(c))
+    }
   }
 
   loose
+}
+
+// Unicode doesn't separate a stroke from its letter, as it does an accent.
+table without_stroke(letter: Char) -> Char {
+  'ł'  => 'l'
+  'ø'  => 'o'
+  'đ'  => 'd'
+  'ħ'  => 'h'
+  'ŧ'  => 't'
+  else => letter
 }
 
 // Whether the name has a control character, or the mark that a converter leaves for a lost one.

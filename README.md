@@ -50,7 +50,7 @@ touches the end of an unquoted word.
 A piece's street is the plan's street of the same name, in any case. If there's none, the names are
 compared again without spaces, accents on Latin letters, full stops, hyphens and apostrophes (`'`
 and `’`), and with ł, ø, đ, ħ and ŧ as l, o, d, h and t. If just one of the plan's streets then
-matches, it's that street, so `MillLane` is Mill Lane. If several do, the street counts as unread.
+matches, it's that street, so `MillLane` is Mill Lane. If several do, it can be any of those.
 If none does, it's a street that the plan doesn't name.
 
 In a house number of two or more characters, a letter from A to Z in the last place, in either case,
@@ -123,8 +123,7 @@ shapes of plan are much slower:
 ## What's proved
 
 Of `Plan.sort`, for any candidates that a scanner offers:
-- A piece's street is the plan's of the same name, or else the only one that matches it loosely. If
-  several match loosely, it counts as unread.
+- A piece's street is the plan's of the same name, or else any of those that match it loosely.
 - A piece goes to a bin only if every valid reading belongs under it, and no lower bin would do. Each
   choice of candidates that fits the format is a reading, including those with a suffix, as
   sorting/readings.stet spells out.
@@ -133,7 +132,8 @@ Of `Plan.sort`, for any candidates that a scanner offers:
   manual review, and for which reason.
 - Something is named for rereading exactly when the valid readings don't all go to one bin.
 - What's named makes a difference: swapping it between some two valid readings sends one of them
-  elsewhere, or makes it invalid. A street or a whole house number is only named if it was unread.
+  elsewhere, or makes it invalid. A street is only named if it can be several, and a whole house
+  number if it was unread.
 - If both were unread, neither is named where it wouldn't settle the bin by itself and the other
   would. That's judged over all the valid readings, whatever their code.
 

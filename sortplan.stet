@@ -185,7 +185,9 @@ export fn Plan.sort(self, address: Address) -> Decision {
     :nothing => true
     :code_character(at) => at < scanned.code.size == @format.places.size
     :house_digit(at) => at < scanned.house.size == address.house.size
-    :street => readings.is_street_unread(street_key, loose_key, @streets.by_key)
+    :street => any a: Point, b: Point {
+      @is_reading(piece, a) and @is_reading(piece, b) and a.street != b.street
+    }
     :house_number => address.house.is_empty()
   }
 

@@ -174,6 +174,11 @@ test sorted_by_street {
   "Park-Way", "1"      => ("North", :street)
 }
 
+test "a name that matches several streets loosely stands for just those" {
+  same_carrier = lanes.replace("Parkway priority 1 to Cy", "Parkway priority 1 to Bo")
+  expect bin_and_reread(same_carrier, "1 0 1 1 5", "Park-Way", each("1", "")) == ("Bo", :nothing)
+}
+
 // Whether a piece with one name goes to the street that a plan names by the other.
 fn finds_street(on_piece: Str, in_plan: Str) -> Bool {
   plan = Plan.compile("format 9\ncarrier Bo\nroute 1 street \"{in_plan}\" to Bo")

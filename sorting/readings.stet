@@ -58,16 +58,6 @@ pub spec fn has_near(streets: Map<Text, Street>, loose_key: Str) -> Bool {
   any key: Text { is_near(streets, key, loose_key) }
 }
 
-pub spec fn has_several_near(streets: Map<Text, Street>, loose_key: Str) -> Bool {
-  any a: Text, b: Text {
-    is_near(streets, a, loose_key) and is_near(streets, b, loose_key) and a != b
-  }
-}
-
-pub spec fn is_street_unread(key: Str, loose_key: Str, streets: Map<Text, Street>) -> Bool {
-  key.is_empty() or (not streets.has(key) and has_several_near(streets, loose_key))
-}
-
 // The streets that the plan doesn't name all have the number 0.
 pub spec fn can_be_street(
   key: Str,
@@ -75,7 +65,7 @@ pub spec fn can_be_street(
   streets: Map<Text, Street>,
   street: Int,
 ) -> Bool {
-  if is_street_unread(key, loose_key, streets) { return true }
+  if key.is_empty() { return true }
   if streets.get(key) is some(same) { return street == same.number }
   if not has_near(streets, loose_key) { return street == 0 }
   any near: Text {

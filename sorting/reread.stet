@@ -9,6 +9,7 @@ import ./regions { Point, Span }
 import ./routing { Routing }
 import ./scans { Scan }
 import ./search { agreement_of, disagree, house_settles, is_tightest, is_valid, street_settles }
+import ./street_sets
 
 // What's worth reading again. Positions count from 0.
 pub type Reread =
@@ -16,7 +17,7 @@ pub type Reread =
   | nothing
   | code_character(Size)
   | house_digit(Size)
-  // These two are only named if they weren't read at all, or the street's name fits several.
+  // These two are only named if they weren't read at all, or the street can be several.
   | street
   | house_number
 
@@ -251,7 +252,9 @@ fn street_or_house(routing: Routing, scan: Scan, supposed: Scan) -> Reread {
   proof supposed.narrower_reads_less(scan)
 
   // This is the street that was read, or else all of those that the plan doesn't name.
-  if is_split(routing, supposed.on(Span.only(supposed.streets.low))) { return :house_number }
+  Span { low, high } = supposed.streets.span
+  street = if low == high { low } else { street_sets.unnamed_street }
+  if is_split(routing, supposed.on(Span.only(street))) { return :house_number }
   if finds_split_house(routing, supposed) { return :street }
   if has_split_street(routing, supposed) { return :house_number }
 
@@ -327,12 +330,12 @@ fn has_split_choice(routing: Routing, by_house: Index, scan: Scan, doubts: [Doub
 
 // Whether the readings on any one street disagree.
 fn has_split_street(routing: Routing, scan: Scan) -> Bool {
-  decreases scan.streets.high - scan.streets.low
+  decreases scan.streets.span.high - scan.streets.span.low
   claim result == not street_settles(routing, scan)
 
   if not is_split(routing, scan) { return false }
 
-  Span { low, high } = scan.streets
+  Span { low, high } = scan.streets.span
   if low >= high { return true }
 
   middle = low + (high - low) / 2

@@ -4,9 +4,10 @@ import ./numerals {
   Digit, Digits, Number, code_radix, digits_of, house_radix, spells, spells_house, suffix,
 }
 import ./regions { Point, Region, Span }
+import ./street_sets { StreetSet }
 
 // A house number may have one more place than it has digits, for a suffix.
-pub data Scan { code: List<Digits>, streets: Span, house: List<Digits> }
+pub data Scan { code: List<Digits>, streets: StreetSet, house: List<Digits> }
   where code.size <= numerals.max_code_size and 1 <= house.size <= numerals.max_house_size + 1
 
 pub spec fn Scan.reads(self, point: Point) -> Bool {
@@ -62,7 +63,7 @@ pub spec fn Scan.is_house_unread(self) -> Bool {
     and every place in @house { place == numerals.decimal_digits }
 }
 
-pub fn Scan.on(self, streets: Span) -> Scan { Scan { ..self, streets } }
+pub fn Scan.on(self, streets: Span) -> Scan { Scan { ..self, streets: @streets.within(streets) } }
 
 // Returns one of the readings that are in the region, if there are any.
 pub fn Scan.reading_in(self, region: Region) -> Point? {
@@ -71,18 +72,14 @@ pub fn Scan.reading_in(self, region: Region) -> Point? {
     every point: Point { not (@reads(point) and region.has(point)) }
   }
 
-  streets = @streets.meet(region.streets)
-  if streets.is_empty() { return none }
-
+  street = try @streets.first_in(region.streets)
   code = try numerals.first_reading(@code, code_radix, region.codes.low, region.codes.high)
-  if first_house(@house, region) is some(house) {
-    return Point { code, street: streets.low, house }
-  }
+  if first_house(@house, region) is some(house) { return Point { code, street, house } }
 
   last = @house.size - 1
   if last == 0 or not @house[last].has(suffix) { return none }
   house = try first_house(@house[..last], region)
-  Point { code, street: streets.low, house, has_suffix: true }
+  Point { code, street, house, has_suffix: true }
 }
 
 fn first_house(places: [Digits], region: Region) -> Number? {

@@ -1,5 +1,6 @@
 import ./bins { Bin, Hierarchy }
 import ./numerals { Digit, Digits }
+import ./street_sets { StreetSet }
 
 const district = 1
 const ann = 2
@@ -32,7 +33,7 @@ fn search_for(routes: [Route], tens: [Digit], ones: [Digit]) -> Agreement {
   for digit in tens { house[0] = house[0].union(Digits.only(digit)) }
   for digit in ones { house[1] = house[1].union(Digits.only(digit)) }
 
-  scan = Scan { code: [Digits.only(7)], streets: Span.only(1), house }
+  scan = Scan { code: [Digits.only(7)], streets: StreetSet.only(1), house }
   agreement_of(Routing.new(hierarchy, routes), scan)
 }
 

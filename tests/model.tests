@@ -134,21 +134,18 @@ fn letters_of(name: Str) -> List<u8> {
   name.replace("É", "E").lower_ascii().bytes.filter(c => c.is_letter())
 }
 
-// Returns none if the street counts as unread.
-fn Town.street_of(self, piece: Piece) -> Int? {
-  name = try piece.street
+// Returns the streets that the piece can be for.
+fn Town.streets_of(self, piece: Piece) -> List<Int> {
+  name = piece.street else return List.filled_by(street_names.size, street => street)
   named = Set.of(@rules.filter_map(rule => rule.street)).keys()
-  if named.first_where(street => street_names[street] == name) is some(same) { return same }
+  if named.first_where(street => street_names[street] == name) is some(same) { return [same] }
 
-  match named.filter(street => letters_of(street_names[street]) == letters_of(name)) {
-    [] => unnamed_street
-    [only] => only
-    else => none
-  }
+  near = named.filter(street => letters_of(street_names[street]) == letters_of(name))
+  if near.is_empty() { [unnamed_street] } else { near }
 }
 
 fn Town.valid_readings(self, piece: Piece) -> List<Reading> {
-  read_street = @street_of(piece)
+  streets = @streets_of(piece)
   var choices: List<List<u8>> = [[]]
   for candidates in @candidates(piece) {
     choices = choices.flat_map(chosen => candidates.map(character => chosen + [character]))
@@ -163,9 +160,7 @@ fn Town.valid_readings(self, piece: Piece) -> List<Reading> {
       [number_of(characters[@format.size..].filter(c => c.is_digit()))]
     }
 
-    for street in 0..street_names.size {
-      if read_street is not none and read_street != street { continue }
-
+    for street in streets {
       for house in houses {
         bin = bin_for(for_code, street, house) else continue
         readings.push(Reading { characters, street, house, bin })
@@ -304,7 +299,7 @@ fn Town.random_piece(self, edit rng: Rng) -> Piece {
       piece.house.push(random_offer(symbol, edit rng))
     }
 
-    var count = if @street_of(piece) is none { street_names.size } else { 1 }
+    var count = @streets_of(piece).size
     if piece.house.is_empty() { count *= house_limit + 2 }
     for candidates in @candidates(piece) { count *= candidates.size }
     if count <= max_readings { return piece }
@@ -422,11 +417,11 @@ fn only_one_that_settles(readings: [Reading]) -> Reread? {
 }
 
 fn Town.expect_street_or_house(self, piece: Piece, readings: [Reading], reread: Reread) {
-  are_both_unread = @street_of(piece) is none and piece.house.is_empty()
+  are_both_unread = @streets_of(piece).size > 1 and piece.house.is_empty()
   if are_both_unread and only_one_that_settles(readings) is some(settling) {
     expect reread == settling
   } else if reread == :street {
-    expect @street_of(piece) is none and street_makes_a_difference(readings)
+    expect @streets_of(piece).size > 1 and street_makes_a_difference(readings)
   } else {
     expect reread == :house_number and piece.house.is_empty() and needs_house_number(readings)
   }

@@ -32,6 +32,9 @@
   exactly.
 - When a street's name is compared again without its hyphens, those include U+2010 and U+2011, but
   no dash. ł, ø, đ, ħ and ŧ then match l, o, d, h and t, and no other letter with a stroke does.
+- Two marks on one letter match in either order if Unicode says that they do. In a loose match that
+  holds even if a space or a full stop came between them, and a mark from another script doesn't
+  keep a Latin letter's accents from being left out.
 - A name that matches several streets loosely stands for just those.
 - A place of a street has candidates, or is one unread character, or is a gap. An empty list of
   candidates is an unread character, as it is in a code. If a piece has places, its whole name is

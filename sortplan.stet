@@ -74,10 +74,6 @@ export fn Plan.compile(text: [u8]) -> Plan fails Refusal {
     plan_text.parse(text) returns draft and result.is_made_from(draft)
   }
 
-  claim if succeeds {
-    every key, street in result.streets.by_key { street.loose_key == spelling.loose_key(key) }
-  }
-
   // Rule 4.
   claim if plan_text.parse(text) returns draft {
     fails == any route in draft.routes { routing.has_clash(route, draft.routes) }
@@ -105,7 +101,7 @@ export fn Plan.compile(text: [u8]) -> Plan fails Refusal {
 
 spec fn Plan.is_made_from(self, draft: Draft) -> Bool {
   @format == draft.format
-    and (every key: Text { @streets.by_key.get(key)?.number == draft.streets.get(key) })
+    and @streets.by_name == draft.streets
     and @labels == draft.labels
     and @routing.hierarchy == draft.hierarchy
     and every route: Route { @routing.tree.holds(route) == draft.routes.has(route) }
@@ -125,7 +121,7 @@ spec fn is_first_clash(routes: [Route], line: Int, other_line: Int?) -> Bool {
 fn refusal_for(clash: Clash, draft: Draft) -> Refusal {
   var address = "code {draft.format.code_text(clash.point.code)}"
   for name, street in draft.streets {
-    if street == clash.point.street { address.add(", {name}") }
+    if street == clash.point.street { address.add(", {name.text()}") }
   }
 
   shared = clash.first.region.meet(clash.second.region)
@@ -142,9 +138,8 @@ fn refusal_for(clash: Clash, draft: Draft) -> Refusal {
 
 // Chooses the most precise bin that all the valid readings of the address belong under.
 export fn Plan.sort(self, address: Address) -> Decision {
-  spec street_key = spelling.scanned_street_key(address.street)
-  spec loose_key = spelling.loose_key(street_key)
-  spec piece = Piece { code: address.code, street_key, loose_key, house: address.house }
+  spec street = decoded(address.street)
+  spec piece = Piece { code: address.code, street, house: address.house }
   spec has_valid_reading = any point: Point, bin: Bin { @is_valid(piece, point, bin) }
 
   // Rule 1.
@@ -214,7 +209,7 @@ export fn Plan.sort(self, address: Address) -> Decision {
 // Whether `point` is one of the addresses that the scanner's candidates allow.
 spec fn Plan.is_reading(self, piece: Piece, point: Point) -> Bool {
   readings.can_be_code(piece.code, @format.places, point.code)
-    and readings.can_be_street(piece.street_key, piece.loose_key, @streets.by_key, point.street)
+    and readings.means(piece.street, @streets.by_name, point.street)
     and readings.can_be_house(piece.house, point.house, point.has_suffix)
 }
 
@@ -268,17 +263,19 @@ proof fn Plan.split_is_above_carriers(self, scan: Scan, agreement: Agreement) {
 }
 
 fn Plan.scan_of(self, address: Address) -> Scan {
-  spec street_key = spelling.scanned_street_key(address.street)
-  spec loose_key = spelling.loose_key(street_key)
-  spec piece = Piece { code: address.code, street_key, loose_key, house: address.house }
+  spec street = decoded(address.street)
+  spec piece = Piece { code: address.code, street, house: address.house }
   claim every point: Point { result.reads(point) == @is_reading(piece, point) }
 
   Scan {
     code: @format.code_candidates(address.code),
-    streets: @streets.named(spelling.scanned_street_key(address.street)),
+    streets: @streets.named(decoded(address.street)),
     house: spelling.house_candidates(address.house),
   }
 }
+
+// Bytes that aren't UTF-8 become U+FFFD, which makes a name damaged.
+fn decoded(text: [u8]) -> List<Char> { text.utf8_lossy().char_list() }
 
 fn Plan.outcome_of(self, agreement: Agreement) -> Outcome {
   proved require @routing.hierarchy.knows(agreement)

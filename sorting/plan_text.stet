@@ -2,6 +2,8 @@
 
 import ./bins { Bin, Hierarchy }
 import ./index { Route }
+import ./letters
+import ./names { Name }
 import ./numerals { Number }
 import ./regions { Region, Span }
 import ./spelling { Format }
@@ -16,7 +18,7 @@ pub type Draft {
   pub readonly hierarchy: Hierarchy,
   pub readonly labels: List<Label>,  // One for each bin.
   bins_by_name: Map<Text, Bin>,
-  pub readonly streets: Map<Text, Number>,  // By their keys, and numbered from 1.
+  pub readonly streets: Map<Name, Number>,  // Numbered from 1.
   pub readonly routes: List<Route>,
 }
   claim are_labels_of(@labels, @hierarchy)
@@ -165,13 +167,13 @@ fn Draft.bin_named(self, name: Str) -> Bin fails Mistake {
 
 fn Draft.number_street(edit self, name: Str) -> Number fails Mistake {
   // No piece could match such a name, so its routes would be missed.
-  if spelling.is_damaged(name) {
+  chars = name.char_list()
+  if chars.any(letters.is_damaged) {
     fail Mistake { message: "the street's name has a lost character or a control character" }
   }
 
-  key = spelling.street_key(name)
-  if key.is_empty() { fail Mistake { message: "a street's name can't be blank" } }
-  @streets.get_or_insert(key, @streets.size + 1)
+  if chars.all(letters.is_blank) { fail Mistake { message: "a street's name can't be blank" } }
+  @streets.get_or_insert(Name.of(chars), @streets.size + 1)
 }
 
 // Reads LOW-HIGH, or one number by itself.

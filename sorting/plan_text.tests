@@ -126,7 +126,7 @@ test "a # that's added anywhere in a word is kept in it, or its line is refused"
 
     // It's in quotes, or in a comment that had already begun.
     is_in_comment = before.cut_last('\n').1.map(line => line.has('#')) else before.has('#')
-    expect is_in_comment or changed.streets.any((key, _) => key.has('#'))
+    expect is_in_comment or changed.streets.any((name, _) => name.key.has('#'))
     expect changed.routes == plain.routes and changed.labels == plain.labels
     expect changed.hierarchy == plain.hierarchy
   }

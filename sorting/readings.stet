@@ -1,14 +1,15 @@
 // What a scanner's candidates can mean, in the words of README.md and NOTES.md. The claims on
 // sorting rest on this file, so it must never call the code that reads candidates.
 
-import ./numerals { Digits, Radix, digits_of }
-import ./streets { Street }
+import ./letters
+import ./names { Name, key_of, loose_key_of }
+import ./numerals { Digits, Number, Radix, digits_of }
 
 const upper_case = "0123456789ABCDEFGHIJKLMNOPQRSTUVWXYZ"
 const lower_case = "0123456789abcdefghijklmnopqrstuvwxyz"
 
-// An address as it was scanned, with its street's name in the forms that are used for matching.
-pub spec data Piece { code: [[u8]], street_key: Str, loose_key: Str, house: [[u8]] }
+// An address as it was scanned, with its street's characters decoded.
+pub spec data Piece { code: [[u8]], street: [Char], house: [[u8]] }
 
 pub spec fn stands_for(byte: u8, digit: Int) -> Bool {
   0 <= digit < 36 and (byte == upper_case[digit] or byte == lower_case[digit])
@@ -49,28 +50,31 @@ pub spec fn can_be_code(characters: [[u8]], format: [Digits], code: Int) -> Bool
       or (characters.size == format.size and can_write(characters, 36, code)))
 }
 
-// Whether the plan has a street with this key, and with this loose key.
-pub spec fn is_near(streets: Map<Text, Street>, key: Text, loose_key: Str) -> Bool {
-  streets.get(key) is some(street) and street.loose_key == loose_key
+pub spec fn is_unread(spelling: [Char]) -> Bool {
+  (every c in spelling { letters.is_blank(c) }) or any c in spelling { letters.is_damaged(c) }
 }
 
-pub spec fn has_near(streets: Map<Text, Street>, loose_key: Str) -> Bool {
-  any key: Text { is_near(streets, key, loose_key) }
+pub spec fn is_near(name: Name, spelling: [Char]) -> Bool {
+  name.loose_key == loose_key_of(spelling)
 }
 
-// The streets that the plan doesn't name all have the number 0.
-pub spec fn can_be_street(
-  key: Str,
-  loose_key: Str,
-  streets: Map<Text, Street>,
-  street: Int,
-) -> Bool {
-  if key.is_empty() { return true }
-  if streets.get(key) is some(same) { return street == same.number }
-  if not has_near(streets, loose_key) { return street == 0 }
-  any near: Text {
-    is_near(streets, near, loose_key) and streets.get(near)?.number == street
+pub spec fn is_same(name: Name, spelling: [Char]) -> Bool {
+  is_near(name, spelling) and name.key == key_of(spelling)
+}
+
+// Whether a name that's read in full stands for this street. The streets that the plan doesn't name
+// all have the number 0.
+pub spec fn means(spelling: [Char], streets: Map<Name, Number>, street: Int) -> Bool {
+  if is_unread(spelling) { return true }
+  if any name, _ in streets { is_same(name, spelling) } {
+    return any name, number in streets { is_same(name, spelling) and number == street }
   }
+
+  if any name, _ in streets { is_near(name, spelling) } {
+    return any name, number in streets { is_near(name, spelling) and number == street }
+  }
+
+  street == 0
 }
 
 pub spec fn offers_letter(candidates: [u8]) -> Bool {

@@ -1,13 +1,10 @@
-// How postal codes, house numbers and street names are written, in a plan and on a piece alike.
+// How postal codes and house numbers are written, in a plan and on a piece alike.
 
-import unicode
 import ./numerals {
   Digit, Digits, Number, code_radix, house_radix, max_code_size, max_house_size, spells,
   spells_house,
 }
 import ./readings
-
-const dot_above: Char = '\u{307}'
 
 // The characters that each place of a postal code may have.
 pub type Format { pub readonly places: List<Digits> } where places.size <= max_code_size
@@ -143,67 +140,4 @@ fn digit_of(byte: u8) -> Digit? {
     'a'..='z' => byte - 'a' + 10
     else => none
   }
-}
-
-// Two spellings name the same street if they only differ in case, in how wide their spaces are, or
-// in characters that can't be seen.
-pub fn street_key(name: Str) -> Text {
-  var visible = ""
-  for c in name.chars {
-    if not unicode.is_default_ignorable(c) { visible.push_char(c) }
-  }
-
-  unicode.name_key(with_one_kind_of_i(unicode.words(visible).join(" ")))
-}
-
-// Turkish pairs I with ı and İ with i, and other languages pair I with i, so all four have to
-// match.
-fn with_one_kind_of_i(name: Str) -> Text {
-  var plain = "", is_on_i = false
-  for c in unicode.nfd(name).chars {
-    // Other accents may come between an i and its dot.
-    if unicode.category(c) != :nonspacing_mark { is_on_i = c is 'I' | 'i' | 'ı' }
-    if is_on_i and c == dot_above { continue }
-    plain.push_char(if c == 'ı' { 'i' } else { c })
-  }
-
-  plain
-}
-
-// Returns a street's key without its spaces, full stops, hyphens and apostrophes, and without the
-// accents on its Latin letters. In other scripts, a mark often makes another letter or is a vowel.
-pub fn loose_key(key: Str) -> Text {
-  var loose = "", is_on_latin = false
-  for c in unicode.nfd(key).chars {
-    is_mark = unicode.category(c) == :nonspacing_mark
-    if not is_mark { is_on_latin = unicode.script(c) == :latin }
-    if is_mark and is_on_latin { continue }
-    if c is not ' ' | '.' | '-' | '\u{2010}' | '\u{2011}' | '\'' | '’' {
-      loose.push_char(without_stroke(c))
-    }
-  }
-
-  loose
-}
-
-// Unicode doesn't separate a stroke from its letter, as it does an accent.
-table without_stroke(letter: Char) -> Char {
-  'ł'  => 'l'
-  'ø'  => 'o'
-  'đ'  => 'd'
-  'ħ'  => 'h'
-  'ŧ'  => 't'
-  else => letter
-}
-
-// Whether the name has a control character, or the mark that a converter leaves for a lost one.
-pub fn is_damaged(name: Str) -> Bool {
-  name.chars.any(c => c == '\u{fffd}' or (unicode.category(c) == :control and not c.is_space()))
-}
-
-// Returns an empty key for a street that wasn't read. A name that's damaged or in another encoding
-// may be one of the plan's, so it counts as unread and not as unknown.
-pub fn scanned_street_key(name: [u8]) -> Text {
-  text = name.utf8() else return ""
-  if is_damaged(text) { "" } else { street_key(text) }
 }

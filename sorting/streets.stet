@@ -1,48 +1,57 @@
 // Finds which of a plan's streets a piece names.
 
+import ./names { Name }
 import ./numerals { Number }
-import ./readings { is_near }
-import ./spelling
+import ./readings
 import ./street_sets { StreetSet, unnamed_street }
 
-pub data Street { number: Number, loose_key: Text }
+pub type Streets {
+  pub readonly by_name: Map<Name, Number>,
+  by_loose_key: Map<List<Char>, List<Size>>,  // Positions in `by_name`.
+}
+  claim is_grouped(@by_name, @by_loose_key, @by_name.size)
 
-pub type Streets { pub readonly by_key: Map<Text, Street>, by_loose_key: Map<Text, List<Number>> }
-  claim every loose_key: Text { is_true_of(@by_loose_key.get(loose_key), loose_key, @by_key) }
-
-spec fn is_true_of(near: read List<Number>?, loose_key: Text, streets: Map<Text, Street>) -> Bool {
-  numbers = near else return not readings.has_near(streets, loose_key)
-  readings.has_near(streets, loose_key) and every number: Number {
-    numbers.has(number) == any key: Text {
-      is_near(streets, key, loose_key) and streets.get(key)?.number == number
+// Whether the groups have just the first `count` streets, each under its loose key.
+spec fn is_grouped(
+  streets: Map<Name, Number>,
+  groups: Map<List<Char>, List<Size>>,
+  count: Int,
+) -> Bool {
+  count <= streets.size
+    and (every loose_key, group in groups {
+      not group.is_empty() and every at in group {
+        at < count and streets.entry_list()[at].key.loose_key == loose_key
+      }
+    })
+    and every at in 0..count {
+      groups.get(streets.entry_list()[at].key.loose_key) is some(group) and group.has(at)
     }
-  }
 }
 
-pub fn Streets.new(numbers: Map<Text, Number>) -> Streets {
-  claim every key: Text { result.by_key.get(key)?.number == numbers.get(key) }
-  claim every key, street in result.by_key { street.loose_key == spelling.loose_key(key) }
+pub fn Streets.new(take by_name: Map<Name, Number>) -> Streets {
+  claim result.by_name == old by_name
 
-  var by_key = Map<Text, Street>(), by_loose_key = Map<Text, List<Number>>()
-  for key, number in numbers {
-    loose_key = spelling.loose_key(key)
-    by_loose_key.get_or_insert(loose_key, []).push(number)
-    by_key[key] = Street { number, loose_key }
+  var by_loose_key = Map<List<Char>, List<Size>>()
+  for at in 0..by_name.size {
+    invariant is_grouped(by_name, by_loose_key, at)
+
+    by_loose_key.get_or_insert(by_name.key_at(at).loose_key, []).push(at)
   }
 
-  Streets { by_key, by_loose_key }
+  Streets { by_name, by_loose_key }
 }
 
-// Returns the streets that a piece with this key can be for.
-pub fn Streets.named(self, key: Str) -> StreetSet {
-  spec loose_key = spelling.loose_key(key)
+// Returns the streets that a name which was read in full stands for.
+pub fn Streets.named(self, spelling: [Char]) -> StreetSet {
   claim every street: Number {
-    result.has(street) == readings.can_be_street(key, loose_key, @by_key, street)
+    result.has(street) == readings.means(spelling, @by_name, street)
   }
 
-  if key.is_empty() { return StreetSet.all() }
-  if @by_key.get(key) is some(street) { return StreetSet.only(street.number) }
+  if names.is_unread(spelling) { return StreetSet.all() }
 
-  near = @by_loose_key.get(spelling.loose_key(key)) else return StreetSet.only(unnamed_street)
-  StreetSet.of(near)
+  name = Name.of(spelling)
+  if @by_name.get(name) is some(street) { return StreetSet.only(street) }
+
+  near = @by_loose_key.get(name.loose_key) else return StreetSet.only(unnamed_street)
+  StreetSet.of(near.map(at => @by_name.value_at(at)))
 }

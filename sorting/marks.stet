@@ -1,0 +1,93 @@
+// The order of the marks on a letter. Marks of different kinds, such as one above the letter and
+// one below it, mean the same in either order, so a street's keys have them in Unicode's order.
+
+import unicode
+
+// The iota under a Greek letter comes after all its other marks, and is then a letter of its own.
+pub const iota_below: Char = '\u{345}'
+pub const iota: Char = 'ι'
+
+const ranks: Map<Char, Size> = list_ranks() else panic("Unicode lists its marks")
+
+// The library doesn't give Unicode's combining classes, but it does sort by them.
+fn list_ranks() -> Map<Char, Size>? {
+  movable = (try characters_with("M")).filter(c => c == iota_below or are_swapped(iota_below, c))
+  var found = Map<Char, Size>(), previous: Char? = none, rank: Size = 1
+  for c in unicode.nfd(Text.from_chars(movable)).chars {
+    if previous is some(lower) and are_swapped(c, lower) { rank = try Size.of(rank + 1) }
+    found[c] = rank
+    previous = c
+  }
+
+  found
+}
+
+fn are_swapped(a: Char, b: Char) -> Bool { unicode.nfd("{a}{b}") == "{b}{a}" }
+
+// Lists the characters that have one of Unicode's properties.
+pub fn characters_with(property: Str) -> List<Char>? {
+  var found = List<Char>()
+  for range in (try unicode.property_ranges(property)).chunks(2) {
+    [first, last] = range else return none
+    for code in first..=last { found.push(try character(code)) }
+  }
+
+  found
+}
+
+pub fn character(code: Int) -> Char? { Char.of(try u32.of(code)) }
+
+// Marks are sorted by this. It's 0 for a letter, and for any mark that has to stay where it is.
+pub fn rank_of(c: Char) -> Size {
+  if c < '\u{300}' { 0 } else { ranks.get(c) else 0 }
+}
+
+// Whether `mark` belongs after `next`.
+fn passes(mark: Char, next: Char) -> Bool { 0 < rank_of(next) < rank_of(mark) }
+
+pub fn settled(c: Char) -> Char {
+  if c == iota_below { iota } else { c }
+}
+
+// Puts a character in front of a key, and moves it past the marks that belong before it.
+pub spec fn put(c: Char, key: [Char]) -> [Char] {
+  decreases key.size
+  claim result.size == key.size + 1
+
+  if key.size > 0 and passes(c, key[0]) { [key[0]] + put(c, key[1..]) } else { [settled(c)] + key }
+}
+
+pub spec fn arranged(letters: [Char]) -> [Char] {
+  decreases letters.size
+  claim result.size == letters.size
+
+  if letters.is_empty() { [] } else { put(letters[0], arranged(letters[1..])) }
+}
+
+pub fn arrange(take letters: List<Char>) -> List<Char> {
+  claim result == arranged(old letters)
+
+  for at in reverse 0..letters.size {
+    invariant letters == (old letters)[..at] + arranged((old letters)[at..])
+
+    put_first(edit letters[at..])
+  }
+
+  letters
+}
+
+fn put_first(edit letters: [Char]) {
+  require not letters.is_empty()
+  claim letters == put((old letters)[0], (old letters)[1..])
+
+  first = letters[0]
+  var at = 0
+  while at + 1 < letters.size and passes(first, letters[at + 1]) {
+    invariant letters[..at] + put(first, letters[at + 1..]) == put(first, (old letters)[1..])
+
+    letters[at] = letters[at + 1]
+    at += 1
+  }
+
+  letters[at] = settled(first)
+}

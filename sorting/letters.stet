@@ -108,6 +108,8 @@ fn ExactStep.add(edit self, part: Char, is_first: Bool) {
 
 pub data LooseStep { letters: List<Char>, is_on_latin: Bool }
 
+pub fn LooseStep.first(self) -> Char? { @letters.first() }
+
 // A loose key also has no spaces, full stops, hyphens or apostrophes, and no accents on its Latin
 // letters. In other scripts, a mark often makes another letter or is a vowel.
 pub fn loose_step(is_on_latin: Bool, c: Char) -> LooseStep {

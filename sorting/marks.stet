@@ -91,3 +91,27 @@ fn put_first(edit letters: [Char]) {
 
   letters[at] = settled(first)
 }
+
+// Returns the key that `c` would have to be put in front of to give this one.
+pub fn without_first(key: [Char], c: Char) -> List<Char>? {
+  at = try key.find_where(other => not passes(c, other))
+  if key[at] != settled(c) or (key.get(at + 1) is some(next) and passes(c, next)) { return none }
+  key[..at] + key[at + 1..]
+}
+
+// Returns the characters that can have been written first, of those that make up this key.
+pub fn first_letters(key: [Char]) -> List<Char> {
+  var found = List<Char>()
+  for c in key {
+    found.push_unique(c)
+    if c == iota { found.push_unique(iota_below) }
+    if rank_of(c) == 0 { break }
+  }
+
+  found
+}
+
+// Whether nothing that's put in front of this key can end up inside it.
+pub fn is_glyph_start(key: [Char]) -> Bool {
+  key.is_empty() or (rank_of(key[0]) == 0 and key[0] != iota)
+}

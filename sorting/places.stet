@@ -1,0 +1,71 @@
+// A street's name that was read place by place, and the characters that each place may be.
+
+import ./letters { LooseStep, loose_step, unusual }
+
+pub type Candidates = List<Char> where not it.is_empty()
+
+pub type Place =
+  | one_of(Candidates)
+  | unread  // Any one character that isn't damaged.
+  | gap     // Any run of those, or none.
+
+// Whether some spelling is blank or damaged.
+pub fn can_be_unread(places: [Place]) -> Bool {
+  places.all(place => place is not :one_of(candidates) or candidates.any(letters.is_blank))
+    or places.any(place => place is :one_of(candidates) and candidates.any(letters.is_damaged))
+}
+
+// Returns the steps that this place's characters can take which begin with the letter `first`, or
+// which add no letter if that's none.
+pub fn Place.steps(self, is_on_latin: Bool, first: Char?) -> List<LooseStep> {
+  if self is :one_of(candidates) {
+    return candidates.map(c => loose_step(is_on_latin, c)).filter(step => step.first() == first)
+  }
+
+  var steps = if steps_by_start.get((is_on_latin, first)) is some(listed) {
+    listed.keys()
+  } else {
+    []
+  }
+
+  if first is some(c) and is_usual(c) { steps.push(loose_step(is_on_latin, c)) }
+  steps
+}
+
+// Returns this place's characters that take this step.
+pub fn Place.characters(self, is_on_latin: Bool, step: LooseStep) -> List<Char> {
+  if self is :one_of(candidates) {
+    return candidates.filter(c => loose_step(is_on_latin, c) == step)
+  }
+
+  var found = List<Char>()
+  if step.first() is some(c) and is_usual(c) and loose_step(is_on_latin, c) == step {
+    found.push(c)
+  }
+
+  if steps_by_start.get((is_on_latin, step.first())) is some(steps)
+      and steps.get(step) is some(listed) {
+    found.extend(listed)
+  }
+
+  found
+}
+
+fn is_usual(c: Char) -> Bool { not unusual.has(c) and not letters.is_damaged(c) }
+
+// An unread place has a million candidates, so the unusual ones are looked up by how they begin.
+const steps_by_start = list_steps()
+
+fn list_steps() -> Map<(Bool, Char?), Map<LooseStep, List<Char>>> {
+  var found = Map<(Bool, Char?), Map<LooseStep, List<Char>>>()
+  for c, _ in unusual {
+    if letters.is_damaged(c) { continue }
+
+    for is_on_latin in [false, true] {
+      step = loose_step(is_on_latin, c)
+      found.get_or_insert((is_on_latin, step.first()), Map()).get_or_insert(step, []).push(c)
+    }
+  }
+
+  found
+}

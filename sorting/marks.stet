@@ -99,6 +99,13 @@ pub fn without_first(key: [Char], c: Char) -> List<Char>? {
   key[..at] + key[at + 1..]
 }
 
+// Returns the key that these letters would have to be put in front of to give this one.
+pub fn without_start(key: [Char], letters: [Char]) -> List<Char>? {
+  var rest = copy key
+  for c in letters { rest = try without_first(rest, c) }
+  rest
+}
+
 // Returns the characters that can have been written first, of those that make up this key.
 pub fn first_letters(key: [Char]) -> List<Char> {
   var found = List<Char>()

@@ -1,6 +1,7 @@
 // A street's name that was read place by place, and the characters that each place may be.
 
 import ./letters { LooseStep, loose_step, unusual }
+import ./marks
 
 pub type Candidates = List<Char> where not it.is_empty()
 
@@ -13,6 +14,23 @@ pub type Place =
 pub fn can_be_unread(places: [Place]) -> Bool {
   places.all(place => place is not :one_of(candidates) or candidates.any(letters.is_blank))
     or places.any(place => place is :one_of(candidates) and candidates.any(letters.is_damaged))
+}
+
+// Returns one of the place's characters.
+pub fn Place.sample(self) -> Char {
+  if self is :one_of(candidates) { candidates[0] } else { '0' }
+}
+
+// Each of the place's characters is `nth(n)` for some n below this.
+pub fn Place.count(self) -> Int {
+  if self is :one_of(candidates) { candidates.size } else { 0x110000 }
+}
+
+pub fn Place.nth(self, n: Int) -> Char? {
+  if self is :one_of(candidates) { return candidates.get(n) }
+
+  c = try marks.character(n)
+  if letters.is_damaged(c) { none } else { c }
 }
 
 // Returns the steps that this place's characters can take which begin with the letter `first`, or

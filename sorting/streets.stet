@@ -1,13 +1,18 @@
 // Finds which of a plan's streets a piece names.
 
+import ./lexicon { Lexicon }
 import ./names { Name }
 import ./numerals { Number }
+import ./places { Place, can_be_unread }
 import ./readings
 import ./street_sets { StreetSet, unnamed_street }
+import ./twins { Twin }
+import ./unnamed
 
 pub type Streets {
   pub readonly by_name: Map<Name, Number>,
   by_loose_key: Map<List<Char>, List<Size>>,  // Positions in `by_name`.
+  lexicon: Lexicon,                           // The same loose keys, in the same order.
 }
   claim is_grouped(@by_name, @by_loose_key, @by_name.size)
 
@@ -38,7 +43,9 @@ pub fn Streets.new(take by_name: Map<Name, Number>) -> Streets {
     by_loose_key.get_or_insert(by_name.key_at(at).loose_key, []).push(at)
   }
 
-  Streets { by_name, by_loose_key }
+  var lexicon = Lexicon.new()
+  for loose_key, _ in by_loose_key { lexicon.add(loose_key) }
+  Streets { by_name, by_loose_key, lexicon }
 }
 
 // Returns the streets that a name which was read in full stands for.
@@ -54,4 +61,33 @@ pub fn Streets.named(self, spelling: [Char]) -> StreetSet {
 
   near = @by_loose_key.get(name.loose_key) else return StreetSet.only(unnamed_street)
   StreetSet.of(near.map(at => @by_name.value_at(at)))
+}
+
+// Returns the streets that any of the spellings stands for.
+pub fn Streets.spelled(self, places: [Place]) -> StreetSet {
+  if can_be_unread(places) { return StreetSet.all() }
+
+  @spelled_among(places, List.filled_by(@by_loose_key.size, at => at))
+}
+
+// `among` has the position of each loose key that some spelling has, and maybe of others.
+fn Streets.spelled_among(self, places: [Place], among: [Size]) -> StreetSet {
+  // A gap can make a name longer than any of the plan's, with or without changing its loose key.
+  has_gap = places.has(:gap)
+  var found = List<Number>()
+  if has_gap or unnamed.can_miss(places, @by_loose_key) { found.push(unnamed_street) }
+
+  for near in @lexicon.matches(places, among) {
+    group = @by_loose_key.value_at(near)
+    if has_gap or group.size == 1 {
+      for at in group { found.push(@by_name.value_at(at)) }
+    } else {
+      all = group.map(at => Twin { position: at, rest: @by_name.key_at(at).key })
+      for at in twins.meant_by(places, @by_loose_key.key_at(near), all) {
+        found.push(@by_name.value_at(at))
+      }
+    }
+  }
+
+  StreetSet.of(found)
 }

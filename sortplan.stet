@@ -9,6 +9,7 @@ must be proved
 
 import ./sorting/bins { Agreement, Bin }
 import ./sorting/index { Route }
+import ./sorting/places { Place }
 import ./sorting/plan_text { Draft, Label }
 import ./sorting/readings { Piece }
 import ./sorting/regions { Point }
@@ -36,6 +37,15 @@ pub data Refusal {
   message: Text,
 }
 
+// What a scanner made of one place in a street's name.
+pub type StreetPlace =
+  // Any one character, a space included.
+  | unread
+  // The candidates in UTF-8, such as "öa" for an ö or an a. With none, the place is unread.
+  | one_of([u8])
+  // Any run of characters, or none, as under a smudge.
+  | gap
+
 // What a scanner made of one piece. Whatever is empty wasn't read, and so could be anything.
 pub data Address {
   // The candidates for each character of the postal code, such as "17" for a 1 or a 7.
@@ -44,6 +54,8 @@ pub data Address {
   street: [u8],
   // The candidates for each character of the house number, including a suffix like the A of 12A.
   house: [[u8]],
+  // The street's name place by place, spaces included. If there are any, `street` is ignored.
+  street_places: [StreetPlace] = [],
 }
 
 // The kind of bin that a piece goes to. The last three are the reasons for manual review.
@@ -138,8 +150,9 @@ fn refusal_for(clash: Clash, draft: Draft) -> Refusal {
 
 // Chooses the most precise bin that all the valid readings of the address belong under.
 export fn Plan.sort(self, address: Address) -> Decision {
-  spec street = decoded(address.street)
-  spec piece = Piece { code: address.code, street, house: address.house }
+  spec name = decoded(address.street)
+  spec places = address.places()
+  spec piece = Piece { code: address.code, name, places, house: address.house }
   spec has_valid_reading = any point: Point, bin: Bin { @is_valid(piece, point, bin) }
 
   // Rule 1.
@@ -209,7 +222,7 @@ export fn Plan.sort(self, address: Address) -> Decision {
 // Whether `point` is one of the addresses that the scanner's candidates allow.
 spec fn Plan.is_reading(self, piece: Piece, point: Point) -> Bool {
   readings.can_be_code(piece.code, @format.places, point.code)
-    and readings.means(piece.street, @streets.by_name, point.street)
+    and readings.can_be_street(piece, @streets.by_name, point.street)
     and readings.can_be_house(piece.house, point.house, point.has_suffix)
 }
 
@@ -263,14 +276,34 @@ proof fn Plan.split_is_above_carriers(self, scan: Scan, agreement: Agreement) {
 }
 
 fn Plan.scan_of(self, address: Address) -> Scan {
-  spec street = decoded(address.street)
-  spec piece = Piece { code: address.code, street, house: address.house }
+  spec name = decoded(address.street)
+  spec places = address.places()
+  spec piece = Piece { code: address.code, name, places, house: address.house }
   claim every point: Point { result.reads(point) == @is_reading(piece, point) }
+
+  streets = if address.street_places.is_empty() {
+    @streets.named(decoded(address.street))
+  } else {
+    @streets.spelled(address.places())
+  }
 
   Scan {
     code: @format.code_candidates(address.code),
-    streets: @streets.named(decoded(address.street)),
+    streets,
     house: spelling.house_candidates(address.house),
+  }
+}
+
+fn Address.places(self) -> List<Place> { @street_places.map(place => place.decode()) }
+
+fn StreetPlace.decode(self) -> Place {
+  match self {
+    :unread => :unread
+    :one_of(text) => {
+      candidates = decoded(text)
+      if candidates.is_empty() { :unread } else { :one_of(candidates) }
+    }
+    :gap => :gap
   }
 }
 

@@ -4,12 +4,15 @@
 import ./letters
 import ./names { Name, key_of, loose_key_of }
 import ./numerals { Digits, Number, Radix, digits_of }
+import ./places { Place }
 
 const upper_case = "0123456789ABCDEFGHIJKLMNOPQRSTUVWXYZ"
 const lower_case = "0123456789abcdefghijklmnopqrstuvwxyz"
 
 // An address as it was scanned, with its street's characters decoded.
-pub spec data Piece { code: [[u8]], street: [Char], house: [[u8]] }
+pub spec data Piece { code: [[u8]], name: [Char], places: [Place], house: [[u8]] }
+
+pub spec data Spelling { chars: [Char] }
 
 pub spec fn stands_for(byte: u8, digit: Int) -> Bool {
   0 <= digit < 36 and (byte == upper_case[digit] or byte == lower_case[digit])
@@ -75,6 +78,33 @@ pub spec fn means(spelling: [Char], streets: Map<Name, Number>, street: Int) -> 
   }
 
   street == 0
+}
+
+pub spec fn can_hold(place: Place, c: Char) -> Bool {
+  if place is :one_of(candidates) { candidates.has(c) } else { not letters.is_damaged(c) }
+}
+
+// Whether filling the places can give these characters. A gap takes any number of them.
+pub spec fn spells(places: [Place], chars: [Char]) -> Bool {
+  decreases places.size + chars.size
+
+  if places.is_empty() { return chars.is_empty() }
+  if places[0] == :gap and spells(places[1..], chars) { return true }
+  not chars.is_empty()
+    and can_hold(places[0], chars[0])
+    and spells(if places[0] == :gap { places } else { places[1..] }, chars[1..])
+}
+
+pub spec fn can_mean(places: [Place], streets: Map<Name, Number>, street: Int) -> Bool {
+  any spelling: Spelling {
+    spells(places, spelling.chars) and means(spelling.chars, streets, street)
+  }
+}
+
+// Rule 7. One blank or damaged spelling stands for every street, so then they all do together.
+pub spec fn can_be_street(piece: Piece, streets: Map<Name, Number>, street: Int) -> Bool {
+  if piece.places.is_empty() { return means(piece.name, streets, street) }
+  can_mean(piece.places, streets, street)
 }
 
 pub spec fn offers_letter(candidates: [u8]) -> Bool {

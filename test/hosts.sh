@@ -12,6 +12,12 @@ build() {
 build interface_test
 dist/interface_test
 
+# README.md's example gives a whole name, as programs did before a street could have places.
+sed -n '/^```c$/,/^```$/p' README.md | grep -v '^```' > dist/example.c
+cc -O2 -Wall -Wextra -Werror -iquote dist/c dist/example.c dist/c/libsortplan.a -pthread \
+  -o dist/example
+test "$(dist/example)" = "$(printf 'bin 1\nreread house[1]')"
+
 build sorter
 dist/sorter examples/town.plan < examples/pieces.txt > dist/sorted.txt
 diff examples/sorted.txt dist/sorted.txt
@@ -28,6 +34,7 @@ expect_failure() {
 expect_failure dist/overlap.plan '' 'dist/overlap.plan:13: line 23 has the same priority'
 expect_failure dist/missing.plan '' 'dist/missing.plan: '
 expect_failure examples/town.plan '101[15||' "isn't CODE|STREET|HOUSE"
+expect_failure examples/town.plan '10115|Mi[l Lane|12' "isn't CODE|STREET|HOUSE"
 expect_failure examples/town.plan '10115' "isn't CODE|STREET|HOUSE"
 
 # In this plan, whatever is taken for another street or house goes to Ann.
@@ -38,10 +45,21 @@ carrier Ann in North
 carrier Bo in North
 route 10100-10199 to Ann
 route 10115 street "Mill Lane" houses 23 priority 1 to Bo
+route 10200 street Königstraße to Bo
+route 10200 street Elm to Ann
 END
 
-echo '10115|M?ll Lane|23' | dist/sorter dist/lane.plan |
-  grep -qF 'North (district), reread the street'
+expect_answer() {
+  answer=$(printf "$1\n" | dist/sorter dist/lane.plan)
+  test "${answer%" $2"}" != "$answer"
+}
+
+expect_answer '10115|M?ll Lane|23' 'North (district), reread the street'
+expect_answer '10115|M*|23' 'North (district), reread the street'
+expect_answer '10200|K[öa]nigstraß?|1' 'Bo (carrier)'
+expect_answer '10200|Kö*|1' 'Bo (carrier)'
+expect_answer '10200|K[ö\377]nigstraße|1' 'North (district), reread the street'
+expect_answer '10200|K?\200nigstraße|1' 'North (district), reread the street'
 
 # Prints a piece of Bo's once for each of its characters, with a mark in that character's place.
 # In the mark, & stands for the character.

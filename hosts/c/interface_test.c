@@ -63,6 +63,21 @@ static void test_sorting(const sortplan_Plan *plan) {
   EXPECT(sortplan_Plan_sort(plan, &(sortplan_Address){0}).bin == 1);
 }
 
+static void test_street_places(const sortplan_Plan *plan) {
+  sortplan_Bytes house[] = {bytes("3")};
+  sortplan_StreetPlace places[] = {
+      {.kind = sortplan_StreetPlace_one_of, .one_of = bytes("FÉ")},
+      {.kind = sortplan_StreetPlace_unread},
+      {.kind = sortplan_StreetPlace_gap},
+  };
+  sortplan_Address address = {
+      .street = bytes("Oak"), .house = {house, 1}, .street_places = {places, 3}};
+  EXPECT(sortplan_Plan_sort(plan, &address).bin == 2);
+
+  address.street_places.size = 2;
+  EXPECT(sortplan_Plan_sort(plan, &address).outcome == sortplan_Outcome_no_valid_reading);
+}
+
 int main(void) {
   // The text is freed at once, to show that the plan doesn't need it.
   char *text = strdup(plan_text);
@@ -74,6 +89,7 @@ int main(void) {
 
   test_bin_names(&compiled.ok);
   test_sorting(&compiled.ok);
+  test_street_places(&compiled.ok);
   test_refusals();
   sortplan_drop_Plan(&compiled.ok);
 }

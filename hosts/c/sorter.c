@@ -3,7 +3,7 @@
 //     sorter PLAN < PIECES
 //
 // Each line is CODE|STREET|HOUSE. In a field, [17] is a character that's either a 1 or a 7, and ?
-// is one that wasn't read. An empty field wasn't read at all.
+// is one that wasn't read. In a street, * is a gap of any length. An empty field wasn't read at all.
 #include <stdio.h>
 #include <stdlib.h>
 #include <string.h>
@@ -56,20 +56,47 @@ static bool read_characters(const char *field, sortplan_Bytes *characters, size_
   return true;
 }
 
-// The address points into `line`, and into `characters`, which needs an item for each of its bytes.
-static bool read_address(char *line, sortplan_Bytes *characters, sortplan_Address *address) {
+// The same for a street, whose characters may each take several bytes.
+static bool read_places(const char *field, sortplan_StreetPlace *places, size_t *count) {
+  for (*count = 0; *field;) {
+    sortplan_StreetPlace place = {.kind = sortplan_StreetPlace_one_of};
+    const char *end = field + 1;
+    if (*field == '?') {
+      place.kind = sortplan_StreetPlace_unread;
+    } else if (*field == '*') {
+      place.kind = sortplan_StreetPlace_gap;
+    } else if (*field == '[') {
+      end = strchr(field, ']');
+      if (!end) return false;
+      place.one_of = (sortplan_Bytes){(const uint8_t *)field + 1, (size_t)(end - field - 1)};
+      end++;
+    } else {
+      while ((*end & 0xc0) == 0x80) end++;
+      place.one_of = (sortplan_Bytes){(const uint8_t *)field, (size_t)(end - field)};
+    }
+    places[(*count)++] = place;
+    field = end;
+  }
+  return true;
+}
+
+// The address points into `line`, and into `characters` and `places`, which each need an item for
+// each of its bytes.
+static bool read_address(char *line, sortplan_Bytes *characters, sortplan_StreetPlace *places,
+                         sortplan_Address *address) {
   char *code = strsep(&line, "|"), *street = strsep(&line, "|"), *house = strsep(&line, "|");
-  size_t code_size, house_size;
+  size_t code_size, house_size, place_count = 0;
   if (!house || line || !read_characters(code, characters, &code_size)) return false;
   if (!read_characters(house, characters + code_size, &house_size)) return false;
 
-  // The library takes a street as certain, so one with any doubt in it is passed as unread.
-  size_t street_size = strpbrk(street, "?[") ? 0 : strlen(street);
+  // A street with no doubt in it is quicker to look up as a whole name.
+  if (strpbrk(street, "?*[") && !read_places(street, places, &place_count)) return false;
 
   *address = (sortplan_Address){
       .code = {characters, code_size},
-      .street = {(const uint8_t *)street, street_size},
+      .street = {(const uint8_t *)street, strlen(street)},
       .house = {characters + code_size, house_size},
+      .street_places = {places, place_count},
   };
   return true;
 }
@@ -121,13 +148,15 @@ int main(int argc, char **argv) {
     printf("%-26s ", line);
 
     sortplan_Bytes *characters = need(calloc(strlen(line) + 1, sizeof *characters));
+    sortplan_StreetPlace *places = need(calloc(strlen(line) + 1, sizeof *places));
     sortplan_Address address;
-    if (is_whole && read_address(line, characters, &address)) {
+    if (is_whole && read_address(line, characters, places, &address)) {
       print_decision(&plan, sortplan_Plan_sort(&plan, &address));
     } else {
       puts("isn't CODE|STREET|HOUSE");
       status = 1;
     }
+    free(places);
     free(characters);
   }
 

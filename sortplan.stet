@@ -197,6 +197,7 @@ export fn Plan.sort(self, address: Address) -> Decision {
       @is_reading(piece, a) and @is_reading(piece, b) and a.street != b.street
     }
     :house_number => address.house.is_empty()
+    :street_character(at) => at < places.size
   }
 
   // Of an unread street and house number, one that settles the bin is never passed over for one
@@ -212,10 +213,11 @@ export fn Plan.sort(self, address: Address) -> Decision {
   agreement = search.agreement_of(@routing, scan)
   proof @agreement_is_tight(piece, scan, agreement)
   proof @split_is_above_carriers(scan, agreement)
+  street_doubts = if agreement is :split_under(_) { @streets.doubts(address.places()) } else { [] }
   Decision {
     bin: agreement.bin() else review_bin,
     outcome: @outcome_of(agreement),
-    reread: reread.advice(@routing, scan, agreement, not address.house.is_empty()),
+    reread: reread.advice(@routing, scan, agreement, street_doubts, not address.house.is_empty()),
   }
 }
 

@@ -4,7 +4,10 @@
 import unicode
 import ./marks { character, characters_with, rank_of }
 
-const dot_above: Char = '\u{307}'
+pub const dot_above: Char = '\u{307}'
+
+// A loose key leaves these out.
+pub const separators: List<Char> = [' ', '.', '-', '\u{2010}', '\u{2011}', '\'', '’']
 
 // No character stands for more letters and marks than this.
 type Parts = List<Char> where it.size <= 4
@@ -26,7 +29,7 @@ pub const unusual: Map<Char, Parts> = list_unusual() else panic("Unicode's table
 
 fn list_unusual() -> Map<Char, Parts>? {
   var found = Map<Char, Parts>()
-  for c in " '-.\u{2010}\u{2011}’łøđħŧ".chars { found[c] = [c] }
+  for c in separators + "łøđħŧ".char_list() { found[c] = [c] }
   for c in (try characters_with("M")).filter(is_mark) { found[c] = [c] }
   for c in try characters_with("Changes_When_Casefolded") { found[c] = try parts_of(c) }
   for (first, last) in composed_ranges {
@@ -118,9 +121,7 @@ pub fn loose_step(is_on_latin: Bool, c: Char) -> LooseStep {
   for part in parts {
     if not is_mark(part) { step.is_on_latin = is_latin(part) }
     if step.is_on_latin and is_accent(part) { continue }
-    if part is not ' ' | '.' | '-' | '\u{2010}' | '\u{2011}' | '\'' | '’' {
-      step.letters.push(without_stroke(part))
-    }
+    if not separators.has(part) { step.letters.push(without_stroke(part)) }
   }
 
   step
@@ -128,7 +129,7 @@ pub fn loose_step(is_on_latin: Bool, c: Char) -> LooseStep {
 
 fn is_latin(c: Char) -> Bool { unicode.script(c) == :latin }
 
-fn is_accent(c: Char) -> Bool {
+pub fn is_accent(c: Char) -> Bool {
   unicode.category(c) == :nonspacing_mark and c != marks.iota_below
 }
 

@@ -9,7 +9,8 @@ import ./regions { Point, Span }
 import ./routing { Routing }
 import ./scans { Scan }
 import ./search { agreement_of, disagree, house_settles, is_tightest, is_valid, street_settles }
-import ./street_sets
+import ./street_sets { StreetSet }
+import ./streets { StreetDoubt }
 
 // What's worth reading again. Positions count from 0.
 pub type Reread =
@@ -20,6 +21,8 @@ pub type Reread =
   // These two are only named if they weren't read at all, or the street can be several.
   | street
   | house_number
+  // One of the address's `street_places`.
+  | street_character(Size)
 
 // A character that has several candidates.
 type Doubt = in_code(Size) | in_house(Size)
@@ -28,7 +31,7 @@ type Doubt = in_code(Size) | in_house(Size)
 type Supposing = settled_by(Doubt) | still_split(Scan)
 
 // The levels of the hierarchy that would still be undecided, summed over a character's candidates.
-data Prospect { levels: Int, candidates: Int }
+data Prospect { reread: Reread, levels: Int, candidates: Int }
 
 // Whether reading this again would make no difference: each valid reading stays valid, and keeps
 // its bin, if this part of it is swapped for that of any other.
@@ -53,7 +56,7 @@ spec fn Reread.is_swap(self, scan: Scan, point: Point, other: Point, swapped: Po
     :house_digit(at) => swapped.code == point.code
       and swapped.street == point.street
       and is_digit_swap(scan.house_of(point), scan.house_of(other), scan.house_of(swapped), at)
-    :street => swapped == Point { ..point, street: other.street }
+    :street | :street_character(_) => swapped == Point { ..point, street: other.street }
     :house_number => swapped == Point { ..point, house: other.house, has_suffix: other.has_suffix }
   }
 }
@@ -63,7 +66,13 @@ spec fn is_digit_swap(digits: [Digit], other: [Digit], swapped: [Digit], at: Siz
 }
 
 // `agreement` is what the scan's readings agree on now.
-pub fn advice(routing: Routing, scan: Scan, agreement: Agreement, is_house_read: Bool) -> Reread {
+pub fn advice(
+  routing: Routing,
+  scan: Scan,
+  agreement: Agreement,
+  street_doubts: [StreetDoubt],
+  is_house_read: Bool,
+) -> Reread {
   proved require is_tightest(routing, scan, agreement) and (is_house_read or scan.is_house_unread())
 
   // Rule 5.
@@ -80,11 +89,14 @@ pub fn advice(routing: Routing, scan: Scan, agreement: Agreement, is_house_read:
   proof search.split_if_readings_disagree(routing, scan, agreement)
   if agreement is not :split_under(_) { return :nothing }
 
-  var doubts = code_doubts(scan)
-  if is_house_read { doubts.append(house_doubts(scan)) }
-  if most_helpful(routing, scan, agreement, doubts) is some(doubt) { return doubt.reread() }
+  in_code = code_doubts(scan)
+  in_house = if is_house_read { house_doubts(scan) } else { [] }
+  prospects = in_code.map(doubt => prospect_of(routing, scan, doubt))
+    + street_doubts.map(doubt => street_prospect(routing, scan, doubt))
+    + in_house.map(doubt => prospect_of(routing, scan, doubt))
+  if most_helpful(prospects, levels_left(routing, agreement)) is some(best) { return best.reread }
 
-  match suppose(routing, scan, doubts) {
+  match suppose(routing, scan, in_code + in_house) {
     :settled_by(doubt) => doubt.reread()
     :still_split(supposed) => {
       proof one_code_or_house(supposed)
@@ -121,46 +133,55 @@ fn house_doubts(scan: Scan) -> List<Doubt> {
 
 // Returns the first of the characters that leave the fewest levels undecided, on average over the
 // candidates that can be right. Returns none if no character helps by itself.
-fn most_helpful(routing: Routing, scan: Scan, now: Agreement, doubts: [Doubt]) -> Doubt? {
-  proved require is_tightest(routing, scan, now) and every doubt in doubts { doubt.is_in(scan) }
-  claim if result is some(doubt) {
-    doubts.has(doubt) and not doubt.reread().is_pointless(routing, scan)
+fn most_helpful(prospects: [Prospect], levels_now: Size) -> Prospect? {
+  proved require every prospect in prospects { prospect.is_possible() }
+  claim if result is some(best) {
+    prospects.has(best) and best.levels < levels_now * best.candidates
   }
 
-  var best: Doubt? = none
-  var best_prospect = Prospect { levels: levels_left(routing, now), candidates: 1 }
-  for doubt in doubts {
+  var best = Prospect { reread: :nothing, levels: levels_now, candidates: 1 }
+  for prospect in prospects {
     // The best so far is no worse than rereading nothing, so a pointless character can't beat it.
-    invariant best_prospect.levels <= levels_left(routing, now) * best_prospect.candidates
+    invariant best.levels <= levels_now * best.candidates
 
-    prospect = prospect_of(routing, scan, doubt)
-    if prospect.beats(best_prospect) {
-      proof prospect.beats_the_present(best_prospect, levels_left(routing, now))
-      (best, best_prospect) = (doubt, prospect)
+    if prospect.beats(best) {
+      proof prospect.beats_the_present(best, levels_now)
+      best = prospect
     }
   }
 
-  best
+  if best.reread == :nothing { none } else { best }
 }
 
 fn prospect_of(routing: Routing, scan: Scan, doubt: Doubt) -> Prospect {
   proved require doubt.is_in(scan)
-  claim result.levels >= 0
-    and result.candidates >= 0
-    and (result.candidates > 0 or result.levels == 0)
+  claim result.reread == doubt.reread() and result.is_possible()
   claim every now: Agreement {
     if is_tightest(routing, scan, now) and doubt.reread().is_pointless(routing, scan) {
       result.levels == levels_left(routing, now) * result.candidates
     }
   }
 
-  var prospect = Prospect { levels: 0, candidates: 0 }
+  var prospect = Prospect { reread: doubt.reread(), levels: 0, candidates: 0 }
   for digit in doubt.candidates(scan).list() {
     resolved = doubt.resolve(scan, digit)
     agreement = agreement_of(routing, resolved)
     if agreement == :no_reading { continue }
 
     proof doubt.pointless_keeps_agreement(routing, scan, resolved, digit, agreement)
+    prospect.levels += levels_left(routing, agreement)
+    prospect.candidates += 1
+  }
+
+  prospect
+}
+
+fn street_prospect(routing: Routing, scan: Scan, doubt: StreetDoubt) -> Prospect {
+  var prospect = Prospect { reread: :street_character(doubt.at), levels: 0, candidates: 0 }
+  for streets in doubt.outcomes {
+    agreement = agreement_of(routing, Scan { ..copy scan, streets })
+    if agreement == :no_reading { continue }
+
     prospect.levels += levels_left(routing, agreement)
     prospect.candidates += 1
   }

@@ -149,6 +149,10 @@ proof fn Doubt.pointless_keeps_agreement(
   }
 }
 
+spec fn Prospect.is_possible(self) -> Bool {
+  @levels >= 0 and @candidates >= 0 and (@candidates > 0 or @levels == 0)
+}
+
 proof fn Prospect.beats_the_present(self, best: Prospect, levels_now: Int) {
   require @beats(best) and @levels >= 0 and @candidates >= 0
   require best.candidates > 0 and best.levels <= levels_now * best.candidates

@@ -5,6 +5,7 @@ import ./names { Name }
 import ./numerals { Number }
 import ./places { Place, can_be_unread }
 import ./readings
+import ./samples
 import ./street_sets { StreetSet, unnamed_street }
 import ./twins { Twin }
 import ./unnamed
@@ -67,8 +68,10 @@ pub fn Streets.named(self, spelling: [Char]) -> StreetSet {
 pub fn Streets.spelled(self, places: [Place]) -> StreetSet {
   if can_be_unread(places) { return StreetSet.all() }
 
-  @spelled_among(places, List.filled_by(@by_loose_key.size, at => at))
+  @spelled_among(places, @all_positions())
 }
+
+fn Streets.all_positions(self) -> List<Size> { List.filled_by(@by_loose_key.size, at => at) }
 
 // `among` has the position of each loose key that some spelling has, and maybe of others.
 fn Streets.spelled_among(self, places: [Place], among: [Size]) -> StreetSet {
@@ -90,4 +93,44 @@ fn Streets.spelled_among(self, places: [Place], among: [Size]) -> StreetSet {
   }
 
   StreetSet.of(found)
+}
+
+// A place in a street, and each of the sets of streets that its candidates would leave.
+pub data StreetDoubt { at: Size, outcomes: List<StreetSet> }
+
+// Returns the places that could be named for rereading, in order.
+pub fn Streets.doubts(self, places: [Place]) -> List<StreetDoubt> {
+  if places.has(:gap) or can_be_unread(places) { return [] }
+
+  near = @lexicon.matches(places, @all_positions())
+  unread = if places.has(:unread) { @samples_for(near) } else { [] }
+  var doubts = List<StreetDoubt>()
+  for at, place in places {
+    candidates = if place is :one_of(listed) { listed[..] } else { unread[..] }
+    if candidates.size < 2 { continue }
+
+    var outcomes = List<StreetSet>()
+    for c in candidates {
+      var resolved = copy places
+      resolved[at] = :one_of([c])
+      outcomes.push_unique(@spelled_among(resolved, near))
+    }
+
+    doubts.push(StreetDoubt { at, outcomes })
+  }
+
+  doubts
+}
+
+fn Streets.samples_for(self, near: [Size]) -> List<Char> {
+  var loose = Set<Char>(), exact = Set<Char>()
+  for position in near {
+    loose.extend(@by_loose_key.key_at(position))
+    group = @by_loose_key.value_at(position)
+    if group.size > 1 {
+      for at in group { exact.extend(@by_name.key_at(at).key) }
+    }
+  }
+
+  samples.for_unread_place(loose, exact)
 }

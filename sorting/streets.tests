@@ -124,3 +124,30 @@ test "a gap stands for the same streets as a long run of unread places" (seed: u
   expect streets.numbers_in(streets.spelled(with_gap))
     == streets.numbers_in(streets.spelled(with_run))
 }
+
+test "a place's outcomes are the sets of streets that its characters leave" (seed: u64) {
+  var rng = random.new(seed)
+  alphabet = random_alphabet(edit rng)
+  streets = random_streets(alphabet, edit rng)
+  var street = random_places(alphabet, 3, edit rng)
+  for _ in 0..rng.between(1, 2) { street.insert(rng.below(street.size + 1), :unread) }
+
+  doubts = streets.doubts(street)
+  if can_be_unread(street) {
+    expect doubts.is_empty()
+    return
+  }
+
+  for at, place in street {
+    left = fillings_of(place, unread_characters).map(filling => {
+      streets.numbers_in(streets.spelled(street[..at] + [Place.one_of(filling)] + street[at + 1..]))
+    })
+
+    if doubts.first_where(doubt => doubt.at == at) is some(doubt) {
+      expect doubt.outcomes.map(set => streets.numbers_in(set)).sorted()
+        == Set.of(left).keys().sorted()
+    } else {
+      expect Set.of(left).size == 1
+    }
+  }
+}

@@ -54,7 +54,7 @@ expect_answer() {
   test "${answer%" $2"}" != "$answer"
 }
 
-expect_answer '10115|M?ll Lane|23' 'North (district), reread the street'
+expect_answer '10115|M?ll Lane|23' 'North (district), reread character 2 of the street'
 expect_answer '10115|M*|23' 'North (district), reread the street'
 expect_answer '10200|K[öa]nigstraß?|1' 'Bo (carrier)'
 expect_answer '10200|Kö*|1' 'Bo (carrier)'

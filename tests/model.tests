@@ -2,7 +2,7 @@
 // The model is written from SPEC.md, and calls none of the library's code.
 
 import random { Rng }
-import ../sortplan { Address, Decision, Outcome, Plan }
+import ../sortplan { Address, Decision, Outcome, Plan, StreetPlace }
 import ../sorting/reread { Reread }
 
 const digits = "0123456789"
@@ -42,7 +42,9 @@ data Rule {
 }
 
 // What a scanner offers for each character. Whatever is empty wasn't read.
-data Piece { code: List<List<u8>>, street: Text?, house: List<List<u8>> }
+data Piece { code: List<List<u8>>, street: Text?, house: List<List<u8>>, places: List<Place> = [] }
+
+type Place = one_of(Text) | unread | gap
 
 // `characters` has the code's, and then the house number's if that was read.
 data Reading { characters: List<u8>, street: Int, house: Int, bin: Int }
@@ -134,14 +136,56 @@ fn letters_of(name: Str) -> List<u8> {
   name.replace("É", "E").lower_ascii().bytes.filter(c => c.is_letter())
 }
 
-// Returns the streets that the piece can be for.
-fn Town.streets_of(self, piece: Piece) -> List<Int> {
-  name = piece.street else return List.filled_by(street_names.size, street => street)
+// Returns the streets that a whole name stands for.
+fn Town.streets_named(self, name: Str) -> List<Int> {
+  if name.is_blank() { return List.filled_by(street_names.size, street => street) }
+
   named = Set.of(@rules.filter_map(rule => rule.street)).keys()
-  if named.first_where(street => street_names[street] == name) is some(same) { return [same] }
+  plain = name.lower_ascii().words().list().join(" ")
+  if named.first_where(street => street_names[street].lower_ascii() == plain) is some(same) {
+    return [same]
+  }
 
   near = named.filter(street => letters_of(street_names[street]) == letters_of(name))
   if near.is_empty() { [unnamed_street] } else { near }
+}
+
+// Lists what a place may hold, as far as this town's names can tell. A ^ stands for an accent, and
+// an empty text for an invisible character.
+fn fillings_of(place: Place) -> List<Text> {
+  match place {
+    :one_of(candidates) => candidates.chars.map(c => "{c}")
+    :unread => "aeklmno".char_list().flat_map(c => ["{c}", "{c}^"]) + ["", " ", ".", "z"]
+    :gap => street_names.flat_map(name => parts_of(name).flat_map(part => [part, "{part}.", "zz"]))
+  }
+}
+
+fn parts_of(name: Str) -> List<Text> {
+  var parts: List<Text> = [""]
+  for start in 0..name.size {
+    for end in start + 1..=name.size { parts.push(name[start..end]) }
+  }
+
+  parts
+}
+
+fn spellings_of(fillings: [List<Text>]) -> List<Text> {
+  var spellings: List<Text> = [""]
+  for place in fillings {
+    spellings = spellings.flat_map(start => place.map(more => start + more))
+  }
+
+  spellings
+}
+
+fn Town.streets_spelled(self, fillings: [List<Text>]) -> List<Int> {
+  Set.of(spellings_of(fillings).flat_map(name => @streets_named(name))).keys().sorted()
+}
+
+// Returns the streets that the piece can be for.
+fn Town.streets_of(self, piece: Piece) -> List<Int> {
+  if piece.places.is_empty() { return @streets_named(piece.street else "") }
+  @streets_spelled(piece.places.map(fillings_of))
 }
 
 fn Town.valid_readings(self, piece: Piece) -> List<Reading> {
@@ -280,6 +324,24 @@ fn random_offer(symbol: u8, edit rng: Rng) -> List<u8> {
   offered
 }
 
+// Smudges a few characters of a name. Some may now be wrong, or blank.
+fn random_places(name: Str, edit rng: Rng) -> List<Place> {
+  var places = name.chars.map(c => Place.one_of("{c}"))
+  for _ in 0..rng.between(1, 3) {
+    at = rng.below(places.size)
+    :one_of(right) = places[at] else continue
+    other = rng.choice("AEOelmz -".char_list()) else never
+    places[at] = match rng.below(8) {
+      0 if not places.has(:gap) => :gap
+      1 | 2 if not places.has(:unread) => :unread
+      3 => :one_of("{other}z")
+      else => :one_of("{other}{right}")
+    }
+  }
+
+  places
+}
+
 fn Town.random_piece(self, edit rng: Rng) -> Piece {
   loop {
     symbols = match rng.below(24) {
@@ -292,6 +354,10 @@ fn Town.random_piece(self, edit rng: Rng) -> Piece {
     names = street_names + other_spellings
     street: Text? = if rng.below(3) == 0 { none } else { rng.choice(names) }
     var piece = Piece { code: [], street, house: [] }
+    if rng.below(2) == 0 {
+      piece.places = random_places(rng.choice(names + ["E"]) else never, edit rng)
+    }
+
     for symbol in symbols.bytes { piece.code.push(random_offer(symbol, edit rng)) }
     house_size = rng.choice([0, 0, 1, 1, 2, 2, 3]) else never
     for at in 1..=house_size {
@@ -331,7 +397,16 @@ fn decide(plan: Plan, piece: Piece, edit rng: Rng) -> Decision {
     rng.choice(unread) else never
   }
 
-  plan.sort(Address { code, street, house })
+  var street_places = List<StreetPlace>()
+  for place in piece.places {
+    street_places.push(match place {
+      :one_of(candidates) => :one_of(candidates)
+      :unread => :unread
+      :gap => :gap
+    })
+  }
+
+  plan.sort(Address { code, street, house, street_places })
 }
 
 test "a plan is refused just when two of its routes clash" (seed: u64) {
@@ -376,6 +451,40 @@ fn Town.levels_after_reread(self, readings: [Reading], place: Int) -> F64 {
   levels =
     readings.group_by(reading => reading.characters[place]).map((_, kept) => @levels_left(kept))
   F64(levels.sum()) / F64(levels.size)
+}
+
+// The same for a place in the street, whose candidates that leave the same streets count as one.
+fn Town.levels_after_street(self, piece: Piece, readings: [Reading], at: Int) -> F64 {
+  var fillings = piece.places.map(fillings_of), outcomes = Set<List<Int>>()
+  for filling in fillings_of(piece.places[at]) {
+    fillings[at] = [filling]
+    outcomes.add(@streets_spelled(fillings))
+  }
+
+  left = outcomes.map(streets => readings.filter(reading => streets.has(reading.street)))
+  levels = left.filter(kept => not kept.is_empty()).map(kept => @levels_left(kept))
+  F64(levels.sum()) / F64(levels.size)
+}
+
+// Lists what can be named for helping by itself, in the order that breaks a tie.
+fn Town.prospects(self, piece: Piece, readings: [Reading]) -> List<(Reread, F64)> {
+  var prospects = List<(Reread, F64)>()
+  for at in 0..@format.size {
+    prospects.push((:code_character(at), @levels_after_reread(readings, at)))
+  }
+
+  can_be_blank = spellings_of(piece.places.map(fillings_of)).any(name => name.is_blank())
+  if not can_be_blank and not piece.places.has(:gap) {
+    for at in 0..piece.places.size {
+      prospects.push((:street_character(at), @levels_after_street(piece, readings, at)))
+    }
+  }
+
+  for at in 0..piece.house.size {
+    prospects.push((:house_digit(at), @levels_after_reread(readings, @format.size + at)))
+  }
+
+  prospects
 }
 
 // Whether changing just this character ever changes where a reading goes, or whether it's valid.
@@ -438,18 +547,21 @@ test "what's named for rereading is the most helpful, and always makes a differe
     expect (reread == :nothing) == do_agree(readings)
     if reread == :nothing { continue }
 
-    prospects = List.filled_by(
-      readings[0].characters.size,
-      place => town.levels_after_reread(readings, place),
-    )
-    best = prospects.find_min_by(levels => levels) else panic("a code has a character")
+    (best, levels) = town.prospects(piece, readings).min_by(prospect => prospect.1)
+      else panic("a code has a character")
+    helps = levels < F64(town.levels_left(readings))
+    if helps { expect reread == best }
+    if reread is :street_character(_) {
+      expect helps
+      continue
+    }
+
     named: Int? = match reread {
       :code_character(at) => at
       :house_digit(at) => at + town.format.size
-      :nothing | :street | :house_number => none
+      :nothing | :street | :house_number | :street_character(_) => none
     }
 
-    if prospects[best] < F64(town.levels_left(readings)) { expect named == best }
     if named is some(place) {
       expect town.makes_a_difference(piece, readings, place)
       expect readings.any(each => each.characters[place] != readings[0].characters[place])

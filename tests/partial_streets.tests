@@ -93,6 +93,13 @@ test sorted_in_town {
   "10115|Mi[l1]l Lane|12?"    => ("North", :house_digit(2))
   "10115|Mi[l1]l Lane|"       => ("North", :house_number)
 
+  "10115|[MH]ill Lane|12"     => ("North", :street_character(0))
+  "10115|?ill Lane|12"        => ("North", :street_character(0))
+  "10115|R[uv]e Émil?e|12"    => ("North", :street_character(8))
+  "10116|Mi[l1]l Lane|12"     => ("North", :street_character(2))
+  "1011[56]|[MH]ill Lane|12"  => ("North", :street_character(0))
+  "10115|[MH]ill Lane|[01]12" => ("North", :street_character(0))
+
   // These are unread.
   "10115||12"                 => ("North", :street)
   "10115|???|12"              => ("North", :street)

@@ -117,6 +117,9 @@ static void print_decision(const sortplan_Plan *plan, sortplan_Decision decision
     case sortplan_Reread_code_character:
       printf(", reread character %d of the code", (int)decision.reread.code_character + 1);
       break;
+    case sortplan_Reread_street_character:
+      printf(", reread character %d of the street", (int)decision.reread.street_character + 1);
+      break;
     case sortplan_Reread_house_digit:
       printf(", reread digit %d of the house number", (int)decision.reread.house_digit + 1);
       break;

@@ -187,7 +187,7 @@ export fn Plan.sort(self, address: Address) -> Decision {
     if @is_valid(piece, point, bin) { bin == result.bin }
   }
 
-  spec scanned = @scan_of(address)
+  spec scanned = @scan_of(address, @streets.near(places))
   claim if result.reread != :nothing { not result.reread.is_pointless(@routing, scanned) }
   claim match result.reread {
     :nothing => true
@@ -209,11 +209,18 @@ export fn Plan.sort(self, address: Address) -> Decision {
     is_settled_by_street or not is_settled_by_house
   }
 
-  scan = @scan_of(address)
+  street_places = address.places()
+  near = @streets.near(street_places)
+  scan = @scan_of(address, near)
   agreement = search.agreement_of(@routing, scan)
   proof @agreement_is_tight(piece, scan, agreement)
   proof @split_is_above_carriers(scan, agreement)
-  street_doubts = if agreement is :split_under(_) { @streets.doubts(address.places()) } else { [] }
+  street_doubts = if agreement is :split_under(_) {
+    @streets.doubts(street_places, near)
+  } else {
+    []
+  }
+
   Decision {
     bin: agreement.bin() else review_bin,
     outcome: @outcome_of(agreement),
@@ -277,7 +284,7 @@ proof fn Plan.split_is_above_carriers(self, scan: Scan, agreement: Agreement) {
   }
 }
 
-fn Plan.scan_of(self, address: Address) -> Scan {
+fn Plan.scan_of(self, address: Address, near: [Size]) -> Scan {
   spec name = decoded(address.street)
   spec places = address.places()
   spec piece = Piece { code: address.code, name, places, house: address.house }
@@ -286,7 +293,7 @@ fn Plan.scan_of(self, address: Address) -> Scan {
   streets = if address.street_places.is_empty() {
     @streets.named(decoded(address.street))
   } else {
-    @streets.spelled(address.places())
+    @streets.spelled(address.places(), near)
   }
 
   Scan {

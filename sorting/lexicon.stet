@@ -4,7 +4,7 @@ import ./cursors { Cursor }
 import ./marks
 import ./places { Place }
 
-// A glyph is a letter with its marks. A word is a key, written as the numbers of its glyphs.
+// A word is a key, written as the numbers of its glyphs.
 pub type Lexicon { glyphs: Set<List<Char>> = Set(), words: List<List<u32>> = [] }
 
 pub fn Lexicon.new() -> Lexicon { Lexicon {} }
@@ -13,7 +13,7 @@ pub fn Lexicon.add(edit self, key: [Char]) {
   var word = List<u32>(), start = 0
   word.reserve(key.size)
   for end in 1..=key.size {
-    if not marks.is_glyph_start(key[end..]) { continue }
+    if end < key.size and not marks.starts_glyph(key[end]) { continue }
 
     glyph = key[start..end]
     word.push(u32(@glyphs.position(glyph) else @glyphs.size))
@@ -57,17 +57,14 @@ fn Automaton.state_of(
   if @numbers.get(reached) is some(known) { return known }
 
   @numbers[reached] = @states.size
-  @states.push(State {
-    can_end: cursors.can_end(places, reached),
-    cursors: reached,
-    next: List.filled(glyphs.size, Move.unknown),
-  })
-
+  all = cursors.with_silent_moves(places, reached)
+  can_end = cursors.can_end(places, all)
+  @states.push(State { cursors: all, can_end, next: List.filled(glyphs.size, Move.unknown) })
   @states.size - 1
 }
 
 fn Automaton.accepts(edit self, places: [Place], glyphs: Set<List<Char>>, word: [u32]) -> Bool {
-  var state = 0
+  var state: u32 = 0
   for glyph in word {
     if @states[state].next[glyph] == :unknown { @learn(places, glyphs, state, glyph) }
     :to(next) = @states[state].next[glyph] else return false

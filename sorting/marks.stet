@@ -118,7 +118,5 @@ pub fn first_letters(key: [Char]) -> List<Char> {
   found
 }
 
-// Whether nothing that's put in front of this key can end up inside it.
-pub fn is_glyph_start(key: [Char]) -> Bool {
-  key.is_empty() or (rank_of(key[0]) == 0 and key[0] != iota)
-}
+// A glyph is a letter with its marks. No mark is ever moved from one to another.
+pub fn starts_glyph(c: Char) -> Bool { rank_of(c) == 0 and c != iota }

@@ -33,21 +33,36 @@ pub fn Place.nth(self, n: Int) -> Char? {
   if letters.is_damaged(c) { none } else { c }
 }
 
-// Returns the steps that this place's characters can take which begin with the letter `first`, or
-// which add no letter if that's none.
-pub fn Place.steps(self, is_on_latin: Bool, first: Char?) -> List<LooseStep> {
+// Returns the wanted steps that this place's characters can take which begin with the letter
+// `first`, or which add no letter if that's none.
+pub fn Place.steps(
+  self,
+  is_on_latin: Bool,
+  first: Char?,
+  is_wanted: pure fn(LooseStep) -> Bool,
+) -> List<LooseStep> {
+  var found = List<LooseStep>()
   if self is :one_of(candidates) {
-    return candidates.map(c => loose_step(is_on_latin, c)).filter(step => step.first() == first)
+    for c in candidates {
+      step = loose_step(is_on_latin, c)
+      if step.first() == first and is_wanted(step) { found.push(step) }
+    }
+
+    return found
   }
 
-  var steps = if steps_by_start.get((is_on_latin, first)) is some(listed) {
-    listed.keys()
-  } else {
-    []
+  if steps_by_start.get((is_on_latin, first)) is some(listed) {
+    for step, _ in listed {
+      if is_wanted(step) { found.push(step) }
+    }
   }
 
-  if first is some(c) and is_usual(c) { steps.push(loose_step(is_on_latin, c)) }
-  steps
+  if first is some(c) and is_usual(c) {
+    step = loose_step(is_on_latin, c)
+    if is_wanted(step) { found.push(step) }
+  }
+
+  found
 }
 
 // Returns this place's characters that take this step.

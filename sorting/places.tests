@@ -32,7 +32,8 @@ test "an unread place has every character that isn't damaged" {
     c = marks.character(code) else never
     for is_on_latin in [false, true] {
       step = loose_step(is_on_latin, c)
-      expect Place.unread.steps(is_on_latin, step.first()).has(step) != letters.is_damaged(c)
+      expect Place.unread.steps(is_on_latin, step.first(), _ => true).has(step)
+        != letters.is_damaged(c)
       expect Place.unread.characters(is_on_latin, step).has(c) != letters.is_damaged(c)
     }
   }

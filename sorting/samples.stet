@@ -17,11 +17,8 @@ pub fn for_unread_place(loose: Set<Char>, exact: Set<Char>) -> List<Char> {
   tried.extend(strangers(known))
   for letter in known {
     for is_on_latin in [false, true] {
-      for step in Place.unread.steps(is_on_latin, letter) {
-        if step.letters.all(each => known.has(each)) {
-          tried.extend(Place.unread.characters(is_on_latin, step))
-        }
-      }
+      steps = Place.unread.steps(is_on_latin, letter, step => step.letters.all(c => known.has(c)))
+      for step in steps { tried.extend(Place.unread.characters(is_on_latin, step)) }
     }
   }
 

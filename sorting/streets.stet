@@ -64,29 +64,30 @@ pub fn Streets.named(self, spelling: [Char]) -> StreetSet {
   StreetSet.of(near.map(at => @by_name.value_at(at)))
 }
 
-// Returns the streets that any of the spellings stands for.
-pub fn Streets.spelled(self, places: [Place]) -> StreetSet {
-  if can_be_unread(places) { return StreetSet.all() }
+// Returns the positions of the plan's loose keys that some spelling has, unless the street is
+// unread.
+pub fn Streets.near(self, places: [Place]) -> List<Size> {
+  if can_be_unread(places) { return [] }
 
-  @spelled_among(places, @all_positions())
+  @lexicon.matches(places, List.filled_by(@by_loose_key.size, at => at))
 }
 
-fn Streets.all_positions(self) -> List<Size> { List.filled_by(@by_loose_key.size, at => at) }
+// Returns the streets that any of the spellings stands for.
+pub fn Streets.spelled(self, places: [Place], near: [Size]) -> StreetSet {
+  if can_be_unread(places) { return StreetSet.all() }
 
-// `among` has the position of each loose key that some spelling has, and maybe of others.
-fn Streets.spelled_among(self, places: [Place], among: [Size]) -> StreetSet {
   // A gap can make a name longer than any of the plan's, with or without changing its loose key.
   has_gap = places.has(:gap)
   var found = List<Number>()
   if has_gap or unnamed.can_miss(places, @by_loose_key) { found.push(unnamed_street) }
 
-  for near in @lexicon.matches(places, among) {
-    group = @by_loose_key.value_at(near)
+  for position in near {
+    group = @by_loose_key.value_at(position)
     if has_gap or group.size == 1 {
       for at in group { found.push(@by_name.value_at(at)) }
     } else {
       all = group.map(at => Twin { position: at, rest: @by_name.key_at(at).key })
-      for at in twins.meant_by(places, @by_loose_key.key_at(near), all) {
+      for at in twins.meant_by(places, @by_loose_key.key_at(position), all) {
         found.push(@by_name.value_at(at))
       }
     }
@@ -99,10 +100,9 @@ fn Streets.spelled_among(self, places: [Place], among: [Size]) -> StreetSet {
 pub data StreetDoubt { at: Size, outcomes: List<StreetSet> }
 
 // Returns the places that could be named for rereading, in order.
-pub fn Streets.doubts(self, places: [Place]) -> List<StreetDoubt> {
+pub fn Streets.doubts(self, places: [Place], near: [Size]) -> List<StreetDoubt> {
   if places.has(:gap) or can_be_unread(places) { return [] }
 
-  near = @lexicon.matches(places, @all_positions())
   unread = if places.has(:unread) { @samples_for(near) } else { [] }
   var doubts = List<StreetDoubt>()
   for at, place in places {
@@ -113,7 +113,7 @@ pub fn Streets.doubts(self, places: [Place]) -> List<StreetDoubt> {
     for c in candidates {
       var resolved = copy places
       resolved[at] = :one_of([c])
-      outcomes.push_unique(@spelled_among(resolved, near))
+      outcomes.push_unique(@spelled(resolved, @lexicon.matches(resolved, near)))
     }
 
     doubts.push(StreetDoubt { at, outcomes })

@@ -17,9 +17,13 @@ fn Streets.numbers_in(self, set: StreetSet) -> List<Int> {
   List.filled_by(@by_name.size + 2, n => n).filter(n => set.first_in(Span.only(n)) is not none)
 }
 
+fn Streets.numbers_spelled(self, street: [Place]) -> List<Int> {
+  @numbers_in(@spelled(street, @near(street)))
+}
+
 fn spelled_in_park(street: Str) -> List<Int> {
   streets = streets_of(["Park Way", "Parkway", "Q 1", "Q1", "Elm"])
-  streets.numbers_in(streets.spelled(places_of(street)))
+  streets.numbers_spelled(places_of(street))
 }
 
 test spelled_in_park {
@@ -83,7 +87,7 @@ test "candidates stand for just the streets that their spellings do" (seed: u64)
   streets = random_streets(alphabet, edit rng)
   for _ in 0..20 {
     street = random_places(alphabet, 6, edit rng)
-    expect streets.numbers_in(streets.spelled(street))
+    expect streets.numbers_spelled(street)
       == streets.by_listing(street.map(place => fillings_of(place, [])))
   }
 }
@@ -107,7 +111,7 @@ test "an unread place stands for just the streets that its characters do" (seed:
   for _ in 0..3 {
     var street = random_places(alphabet, 3, edit rng)
     street.insert(rng.below(street.size + 1), :unread)
-    expect streets.numbers_in(streets.spelled(street))
+    expect streets.numbers_spelled(street)
       == streets.by_listing(street.map(place => fillings_of(place, unread_characters)))
   }
 }
@@ -121,8 +125,7 @@ test "a gap stands for the same streets as a long run of unread places" (seed: u
   at = rng.below(street.size + 1)
   with_gap = street[..at] + [Place.gap] + street[at..]
   with_run = street[..at] + List.filled(18, Place.unread) + street[at..]
-  expect streets.numbers_in(streets.spelled(with_gap))
-    == streets.numbers_in(streets.spelled(with_run))
+  expect streets.numbers_spelled(with_gap) == streets.numbers_spelled(with_run)
 }
 
 test "a place's outcomes are the sets of streets that its characters leave" (seed: u64) {
@@ -132,7 +135,7 @@ test "a place's outcomes are the sets of streets that its characters leave" (see
   var street = random_places(alphabet, 3, edit rng)
   for _ in 0..rng.between(1, 2) { street.insert(rng.below(street.size + 1), :unread) }
 
-  doubts = streets.doubts(street)
+  doubts = streets.doubts(street, streets.near(street))
   if can_be_unread(street) {
     expect doubts.is_empty()
     return
@@ -140,7 +143,7 @@ test "a place's outcomes are the sets of streets that its characters leave" (see
 
   for at, place in street {
     left = fillings_of(place, unread_characters).map(filling => {
-      streets.numbers_in(streets.spelled(street[..at] + [Place.one_of(filling)] + street[at + 1..]))
+      streets.numbers_spelled(street[..at] + [Place.one_of(filling)] + street[at + 1..])
     })
 
     if doubts.first_where(doubt => doubt.at == at) is some(doubt) {

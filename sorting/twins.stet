@@ -41,8 +41,11 @@ pub fn meant_by(places: [Place], loose_key: [Char], twins: [Twin]) -> List<Size>
 }
 
 fn Progress.after_place(self, place: Place) -> List<Progress> {
-  var steps = place.steps(@is_on_latin, none)
-  for letter in marks.first_letters(@loose_rest) { steps.append(place.steps(@is_on_latin, letter)) }
+  var steps = place.steps(@is_on_latin, none, _ => true)
+  for letter in marks.first_letters(@loose_rest) {
+    steps.append(place.steps(@is_on_latin, letter, _ => true))
+  }
+
   steps.flat_map(step => @after_step(place, step))
 }
 

@@ -62,6 +62,8 @@ fn parts_of(c: Char) -> Parts? {
   Parts.of(parts.char_list())
 }
 
+pub fn is_usual(c: Char) -> Bool { c is 'a'..='z' | '0'..='9' or not unusual.has(c) }
+
 // Whether it's a control character, or the mark that a converter leaves for a lost one.
 pub fn is_damaged(c: Char) -> Bool {
   c == '\u{fffd}' or (unicode.category(c) == :control and not c.is_space())
@@ -85,7 +87,7 @@ pub data ExactStep { letters: List<Char>, context: Context }
 // characters that can't be seen.
 pub fn exact_step(context: Context, c: Char) -> ExactStep {
   var step = ExactStep { letters: [], context }
-  if unusual.get(c) is some(parts) {
+  if not is_usual(c) and unusual.get(c) is some(parts) {
     for at, part in parts { step.add(part, at == 0) }
   } else {
     step.add(c, true)
@@ -94,7 +96,7 @@ pub fn exact_step(context: Context, c: Char) -> ExactStep {
   step
 }
 
-fn ExactStep.add(edit self, part: Char, is_first: Bool) {
+pub fn ExactStep.add(edit self, part: Char, is_first: Bool) {
   // Other accents may come between an i and its dot.
   if not is_mark(part) { @context.is_on_i = part == 'i' and is_first }
   if @context.is_on_i and part == dot_above { return }
@@ -116,9 +118,10 @@ pub fn LooseStep.first(self) -> Char? { @letters.first() }
 // A loose key also has no spaces, full stops, hyphens or apostrophes, and no accents on its Latin
 // letters. In other scripts, a mark often makes another letter or is a vowel.
 pub fn loose_step(is_on_latin: Bool, c: Char) -> LooseStep {
-  parts = unusual.get(c) else return LooseStep { letters: [c], is_on_latin: is_latin(c) }
+  if is_usual(c) { return LooseStep { letters: [c], is_on_latin: is_latin(c) } }
+
   var step = LooseStep { letters: [], is_on_latin }
-  for part in parts {
+  for part in unusual.get(c) else never {
     if not is_mark(part) { step.is_on_latin = is_latin(part) }
     if step.is_on_latin and is_accent(part) { continue }
     if not separators.has(part) { step.letters.push(without_stroke(part)) }
@@ -127,7 +130,7 @@ pub fn loose_step(is_on_latin: Bool, c: Char) -> LooseStep {
   step
 }
 
-fn is_latin(c: Char) -> Bool { unicode.script(c) == :latin }
+pub fn is_latin(c: Char) -> Bool { unicode.script(c) == :latin }
 
 pub fn is_accent(c: Char) -> Bool {
   unicode.category(c) == :nonspacing_mark and c != marks.iota_below

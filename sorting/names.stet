@@ -1,7 +1,7 @@
 // The keys that a street's name is matched by, in a plan and on a piece alike.
 
 import unicode
-import ./letters { Context, exact_step, first_context, loose_step }
+import ./letters { Context, ExactStep, exact_step, first_context, loose_step }
 import ./marks { arrange, arranged }
 
 // Two names are the same if they have the same keys, and match loosely if they have one loose key.
@@ -30,20 +30,26 @@ pub spec fn loose_key_of(chars: [Char]) -> [Char] { arranged(loose_letters(false
 pub fn Name.of(chars: [Char]) -> Name {
   claim result.key == key_of(chars) and result.loose_key == loose_key_of(chars)
 
-  var key = List<Char>(), context = first_context
-  key.reserve(chars.size)
+  var exact = ExactStep { letters: [], context: first_context }
+  exact.letters.reserve(chars.size)
   for at, c in chars {
-    invariant key + exact_letters(context, chars[at..]) == exact_letters(first_context, chars)
+    invariant exact.letters + exact_letters(exact.context, chars[at..])
+      == exact_letters(first_context, chars)
 
-    step = exact_step(context, c)
-    key.extend(step.letters)
-    context = step.context
+    // Most characters are usual, and it's quicker not to make a step for those.
+    if letters.is_usual(c) {
+      exact.add(c, true)
+    } else {
+      step = exact_step(exact.context, c)
+      exact.letters.extend(step.letters)
+      exact.context = step.context
+    }
   }
 
   var loose = LooseDraft {}
   loose.letters.reserve(chars.size)
   loose.add(chars)
-  Name { key: arrange(key), loose_key: arrange(loose.letters) }
+  Name { key: arrange(exact.letters), loose_key: arrange(loose.letters) }
 }
 
 // The name in lower case, for a message.
@@ -63,9 +69,14 @@ pub fn LooseDraft.add(edit self, chars: [Char]) {
   for at, c in chars {
     invariant @then(chars[at..]) == (old self).then(chars)
 
-    step = loose_step(@is_on_latin, c)
-    @letters.extend(step.letters)
-    @is_on_latin = step.is_on_latin
+    if letters.is_usual(c) {
+      @letters.push(c)
+      @is_on_latin = letters.is_latin(c)
+    } else {
+      step = loose_step(@is_on_latin, c)
+      @letters.extend(step.letters)
+      @is_on_latin = step.is_on_latin
+    }
   }
 }
 

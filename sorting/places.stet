@@ -84,7 +84,7 @@ pub fn Place.characters(self, is_on_latin: Bool, step: LooseStep) -> List<Char> 
   found
 }
 
-fn is_usual(c: Char) -> Bool { not unusual.has(c) and not letters.is_damaged(c) }
+fn is_usual(c: Char) -> Bool { letters.is_usual(c) and not letters.is_damaged(c) }
 
 // An unread place has a million candidates, so the unusual ones are looked up by how they begin.
 const steps_by_start = list_steps()

@@ -39,7 +39,7 @@ fn strangers(known: Set<Char>) -> List<Char> {
       if not known.has(c)
           and not letters.is_blank(c)
           and letters.is_accent(c) == is_accent
-          and (is_accent or not unusual.has(c)) {
+          and (is_accent or letters.is_usual(c)) {
         found.push(c)
         break
       }

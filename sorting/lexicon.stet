@@ -1,34 +1,115 @@
 // Finds which of a plan's loose keys a partly read name can have.
 
-import ./cursors { Cursor }
-import ./marks
+import ./cursors { Cursor, any_gives, are_alike, is_closed, leads }
+import ./marks { Chars, is_boundary }
+import ./names { loose_key_of }
 import ./places { Place }
+import ./readings { spells }
+
+type Glyphs = Set<List<Char>>
 
 // A word is a key, written as the numbers of its glyphs.
-pub type Lexicon { glyphs: Set<List<Char>> = Set(), words: List<List<u32>> = [] }
+pub type Lexicon {
+  glyphs: Glyphs = Set(),
+  words: List<List<u32>> = [],
+  pub readonly keys: ProofOnly<List<List<Char>>> = proof_only([]),
+}
+  claim @words.size == @keys.size
+  claim every at, word in @words { is_word(@glyphs.keys(), word, @keys[at]) }
 
-pub fn Lexicon.new() -> Lexicon { Lexicon {} }
+spec fn is_word(glyphs: [List<Char>], word: [u32], key: [Char]) -> Bool {
+  decreases word.size
+
+  if word.is_empty() { return key.is_empty() }
+  glyphs.get(word[0]) is some(glyph)
+    and not glyph.is_empty()
+    and glyph.is_prefix_of(key)
+    and is_boundary(key[glyph.size..])
+    and is_word(glyphs, word[1..], key[glyph.size..])
+}
+
+proof fn word_outlasts_new_glyphs(
+  glyphs: [List<Char>],
+  more: [List<Char>],
+  word: [u32],
+  key: [Char],
+) {
+  decreases word.size
+  require glyphs.is_prefix_of(more) and is_word(glyphs, word, key)
+  claim is_word(more, word, key)
+
+  if not word.is_empty() {
+    word_outlasts_new_glyphs(glyphs, more, word[1..], key[glyphs[word[0]].size..])
+  }
+}
+
+pub fn Lexicon.new() -> Lexicon {
+  claim result.keys.is_empty()
+
+  Lexicon {}
+}
 
 pub fn Lexicon.add(edit self, key: [Char]) {
-  var word = List<u32>(), start = 0
-  word.reserve(key.size)
-  for end in 1..=key.size {
-    if end < key.size and not marks.starts_glyph(key[end]) { continue }
+  claim @keys == old @keys + [key]
 
-    glyph = key[start..end]
-    word.push(u32(@glyphs.position(glyph) else @glyphs.size))
-    @glyphs.add(glyph)
-    start = end
+  word = word_for(edit @glyphs, key)
+  prove every at, earlier in @words { is_word(@glyphs.keys(), earlier, @keys[at]) } by {
+    word_outlasts_new_glyphs(old @glyphs.keys(), @glyphs.keys(), earlier, @keys[at])
   }
 
   @words.push(word)
+  @keys = proof_only(@keys + [key])
+}
+
+// Numbers any of the key's glyphs that are new.
+fn word_for(edit glyphs: Glyphs, key: [Char]) -> List<u32> {
+  claim (old glyphs.keys()).is_prefix_of(glyphs.keys()) and is_word(glyphs.keys(), result, key)
+
+  var backward = List<u32>(), end = key.size
+  backward.reserve(key.size)
+  for start in reverse 0..key.size {
+    invariant (old glyphs.keys()).is_prefix_of(glyphs.keys()) and start <= end <= key.size
+    invariant if start == 0 { end == 0 } else { is_boundary(key[end..]) }
+    invariant is_word(glyphs.keys(), backward.reversed(), key[end..])
+
+    if start > 0 and not marks.starts_glyph(key[start]) { continue }
+
+    spec before = glyphs.keys()
+    spec word = backward.reversed()
+    glyph = key[start..end]
+    number = glyphs.position(glyph) else glyphs.size
+    if number == glyphs.size { glyphs.add(glyph) }
+    proof word_outlasts_new_glyphs(before, glyphs.keys(), word, key[end..])
+    backward.push(u32(number))
+    prove backward.reversed()[1..] == word and key[start..][glyph.size..] == key[end..]
+    end = start
+  }
+
+  backward.reverse()
+  backward
+}
+
+pub spec fn can_have(places: [Place], loose_key: [Char]) -> Bool {
+  any spelling: Chars {
+    spells(places, spelling.chars) and loose_key_of(spelling.chars) == loose_key
+  }
 }
 
 // Returns the positions of the keys that some spelling has. It only tries those in `among`.
 pub fn Lexicon.matches(self, places: [Place], among: [Size]) -> List<Size> {
+  proved require every at in among { at < @keys.size }
+  claim every at: Size {
+    result.has(at) == (among.has(at) and can_have(places, @keys[at]))
+  }
+
   var found = List<Size>(), automaton = Automaton.new(places, @glyphs)
-  for at in among {
-    if automaton.accepts(places, @glyphs, @words[at]) { found.push(at) }
+  for done, at in among {
+    invariant automaton.is_sound(places, @glyphs.keys())
+    invariant every other: Size {
+      found.has(other) == (among[..done].has(other) and can_have(places, @keys[other]))
+    }
+
+    if automaton.accepts(places, @glyphs, @words[at], proof_only(@keys[at])) { found.push(at) }
   }
 
   found
@@ -36,51 +117,146 @@ pub fn Lexicon.matches(self, places: [Place], among: [Size]) -> List<Size> {
 
 // Remembers where each glyph leads from each set of cursors, so that most cost just one lookup. It
 // starts at its first state.
-type Automaton { states: List<State>, numbers: Map<List<Cursor>, Size> }
+data Automaton { states: List<State>, numbers: Set<List<Cursor>> }
 
 data State { cursors: List<Cursor>, can_end: Bool, next: List<Move> }
 
 type Move = unknown | dead_end | to(u32)
 
-fn Automaton.new(places: [Place], glyphs: Set<List<Char>>) -> Automaton {
-  var automaton = Automaton { states: [], numbers: Map() }
-  _ = automaton.state_of(places, glyphs, [Cursor {}])
-  automaton
+spec fn Automaton.is_sound(self, places: [Place], glyphs: [List<Char>]) -> Bool {
+  @states.size == @numbers.size > 0
+    and @numbers.keys()[0] == [Cursor {}]
+    and every at, state in @states { state.is_sound(places, glyphs, @numbers.keys(), at) }
 }
 
-fn Automaton.state_of(
+// `starts` has the cursors that each state was made from.
+spec fn State.is_sound(
+  self,
+  places: [Place],
+  glyphs: [List<Char>],
+  starts: [List<Cursor>],
+  at: Int,
+) -> Bool {
+  0 <= at < starts.size
+    and is_closed(places, @cursors)
+    and are_alike(places, starts[at], @cursors)
+    and @can_end == any_gives(places, @cursors, [])
+    and @next.size == glyphs.size
+    and every glyph, move in @next {
+      match move {
+        :unknown => true
+        :dead_end => leads(places, @cursors, glyphs[glyph], [])
+        :to(next) => next < starts.size and leads(places, @cursors, glyphs[glyph], starts[next])
+      }
+    }
+}
+
+fn Automaton.new(places: [Place], glyphs: Glyphs) -> Automaton {
+  claim result.is_sound(places, glyphs.keys())
+
+  start: List<Cursor> = [Cursor {}]
+  var numbers = Set<List<Cursor>>()
+  numbers.add(start)
+  Automaton { states: [State.new(places, glyphs, start)], numbers }
+}
+
+fn State.new(places: [Place], glyphs: Glyphs, start: [Cursor]) -> State {
+  claim is_closed(places, result.cursors) and are_alike(places, start, result.cursors)
+  claim result.can_end == any_gives(places, result.cursors, [])
+  claim result.next.size == glyphs.size and every move in result.next { move == :unknown }
+
+  all = cursors.with_silent_moves(places, start)
+  can_end = cursors.can_end(places, all)
+  State { cursors: all, can_end, next: List.filled(glyphs.size, Move.unknown) }
+}
+
+fn Automaton.accepts(
   edit self,
   places: [Place],
-  glyphs: Set<List<Char>>,
-  take reached: List<Cursor>,
-) -> Size {
-  if @numbers.get(reached) is some(known) { return known }
+  glyphs: Glyphs,
+  word: [u32],
+  key: ProofOnly<[Char]>,
+) -> Bool {
+  proved require @is_sound(places, glyphs.keys()) and is_word(glyphs.keys(), word, key)
+  claim @is_sound(places, glyphs.keys()) and result == can_have(places, key)
 
-  @numbers[reached] = @states.size
-  all = cursors.with_silent_moves(places, reached)
-  can_end = cursors.can_end(places, all)
-  @states.push(State { cursors: all, can_end, next: List.filled(glyphs.size, Move.unknown) })
-  @states.size - 1
-}
-
-fn Automaton.accepts(edit self, places: [Place], glyphs: Set<List<Char>>, word: [u32]) -> Bool {
+  proof start_gives_spellings(places, key)
   var state: u32 = 0
-  for glyph in word {
+  spec var rest = key
+  for at, glyph in word {
+    invariant @is_sound(places, glyphs.keys()) and state < @states.size
+    invariant is_word(glyphs.keys(), word[at..], rest)
+    invariant any_gives(places, @numbers.keys()[state], rest) == can_have(places, key)
+
+    spec tail = rest[glyphs.keys()[glyph].size..]
+    prove word[at..][1..] == word[at + 1..] and rest == glyphs.keys()[glyph] + tail
     if @states[state].next[glyph] == :unknown { @learn(places, glyphs, state, glyph) }
+    proof @move_is_right(places, glyphs.keys(), state, glyph, tail)
     :to(next) = @states[state].next[glyph] else return false
     state = next
+    spec rest = tail
   }
 
+  proof cursors.alike_at(places, @numbers.keys()[state], @states[state].cursors, [])
   @states[state].can_end
 }
 
-fn Automaton.learn(edit self, places: [Place], glyphs: Set<List<Char>>, state: Size, glyph: u32) {
+fn Automaton.learn(edit self, places: [Place], glyphs: Glyphs, state: u32, glyph: u32) {
+  proved require @is_sound(places, glyphs.keys()) and state < @states.size
+  proved require glyph < glyphs.size and not glyphs.keys()[glyph].is_empty()
+  claim @is_sound(places, glyphs.keys()) and (old @numbers.keys()).is_prefix_of(@numbers.keys())
+  claim @states[state].next[glyph] != :unknown
+
   reached = cursors.after_glyph(places, @states[state].cursors, glyphs.key_at(glyph))
-  move: Move = if reached.is_empty() {
-    :dead_end
-  } else {
-    :to(u32(@state_of(places, glyphs, reached)))
+  move: Move = if reached.is_empty() { :dead_end } else { :to(@state_for(places, glyphs, reached)) }
+  @states[state].next[glyph] = move
+}
+
+fn Automaton.state_for(edit self, places: [Place], glyphs: Glyphs, start: [Cursor]) -> u32 {
+  proved require @is_sound(places, glyphs.keys())
+  claim @is_sound(places, glyphs.keys()) and (old @numbers.keys()).is_prefix_of(@numbers.keys())
+  claim (old @states).is_prefix_of(@states)
+  claim result < @numbers.size and @numbers.keys()[result] == start
+
+  if @numbers.position(start) is some(known) { return u32(known) }
+
+  @numbers.add(start)
+  @states.push(State.new(places, glyphs, start))
+  u32(@numbers.size - 1)
+}
+
+proof fn start_gives_spellings(places: [Place], key: [Char]) {
+  claim any_gives(places, [Cursor {}], key) == can_have(places, key)
+
+  prove every spelling: Chars {
+    Cursor {}.gives(places, spelling.chars, key)
+      == (spells(places, spelling.chars) and loose_key_of(spelling.chars) == key)
+  }
+}
+
+proof fn Automaton.move_is_right(
+  self,
+  places: [Place],
+  glyphs: [List<Char>],
+  state: Int,
+  glyph: Int,
+  tail: [Char],
+) {
+  require @is_sound(places, glyphs)
+    and 0 <= state < @states.size
+    and 0 <= glyph < glyphs.size
+    and is_boundary(tail)
+  claim match @states[state].next[glyph] {
+    :unknown => true
+    :dead_end => not any_gives(places, @numbers.keys()[state], glyphs[glyph] + tail)
+    :to(next) => next < @states.size
+      and any_gives(places, @numbers.keys()[state], glyphs[glyph] + tail)
+        == any_gives(places, @numbers.keys()[next], tail)
   }
 
-  @states[state].next[glyph] = move
+  here = @states[state]
+  prove here.is_sound(places, glyphs, @numbers.keys(), state)
+  cursors.alike_at(places, @numbers.keys()[state], here.cursors, glyphs[glyph] + tail)
+  wrapped = Chars { chars: tail }
+  prove is_boundary(wrapped.chars)
 }

@@ -1,6 +1,8 @@
 // The order of the marks on a letter. Marks of different kinds, such as one above the letter and
 // one below it, mean the same in either order, so a street's keys have them in Unicode's order.
 
+part marks_proofs
+
 import unicode
 
 // The iota under a Greek letter comes after all its other marks, and is then a letter of its own.
@@ -39,7 +41,7 @@ pub fn character(code: Int) -> Char? { Char.of(try u32.of(code)) }
 
 // Marks are sorted by this. It's 0 for a letter, and for any mark that has to stay where it is.
 pub fn rank_of(c: Char) -> Size {
-  if c < '\u{300}' { 0 } else { ranks.get(c) else 0 }
+  if c < '\u{300}' or c == iota { 0 } else { ranks.get(c) else 0 }
 }
 
 // Whether `mark` belongs after `next`.
@@ -48,6 +50,9 @@ fn passes(mark: Char, next: Char) -> Bool { 0 < rank_of(next) < rank_of(mark) }
 pub fn settled(c: Char) -> Char {
   if c == iota_below { iota } else { c }
 }
+
+// Any characters at all, for claims to range over.
+pub spec data Chars { chars: [Char] }
 
 // Puts a character in front of a key, and moves it past the marks that belong before it.
 pub spec fn put(c: Char, key: [Char]) -> [Char] {
@@ -92,24 +97,58 @@ fn put_first(edit letters: [Char]) {
   letters[at] = settled(first)
 }
 
-// Returns the key that `c` would have to be put in front of to give this one.
+// The key that `c` would have to be put in front of to give this one.
+pub spec fn taken(key: [Char], c: Char) -> [Char]? {
+  decreases key.size
+  claim if result is some(rest) { rest.size == key.size - 1 and key.has(settled(c)) }
+
+  if key.is_empty() { return none }
+  if passes(c, key[0]) { return [key[0]] + try taken(key[1..], c) }
+  if key[0] != settled(c) or (key.size > 1 and passes(c, key[1])) { none } else { key[1..] }
+}
+
+// The same for several letters.
+pub spec fn remainder(key: [Char], letters: [Char]) -> [Char]? {
+  decreases letters.size
+
+  if letters.is_empty() { key } else { remainder(try taken(key, letters[0]), letters[1..]) }
+}
+
 pub fn without_first(key: [Char], c: Char) -> List<Char>? {
-  at = try key.find_where(other => not passes(c, other))
-  if key[at] != settled(c) or (key.get(at + 1) is some(next) and passes(c, next)) { return none }
+  claim result == taken(key, c)
+
+  at = key.find_where(other => not passes(c, other)) else key.size
+  proof taken_past(key, c, at)
+  if key.get(at) != settled(c) or (key.get(at + 1) is some(next) and passes(c, next)) {
+    return none
+  }
+
   key[..at] + key[at + 1..]
 }
 
-// Returns the key that these letters would have to be put in front of to give this one.
 pub fn without_start(key: [Char], letters: [Char]) -> List<Char>? {
+  claim result == remainder(key, letters)
+
   var rest = copy key
-  for c in letters { rest = try without_first(rest, c) }
+  for at, c in letters {
+    invariant remainder(rest, letters[at..]) == remainder(key, letters)
+
+    rest = try without_first(rest, c)
+  }
+
   rest
 }
 
 // Returns the characters that can have been written first, of those that make up this key.
 pub fn first_letters(key: [Char]) -> List<Char> {
+  claim every c: Char { taken(key, c) is none or result.has(c) }
+
   var found = List<Char>()
-  for c in key {
+  for at, c in key {
+    invariant every other: Char {
+      taken(key, other) is none or taken(key[at..], other) is not none or found.has(other)
+    }
+
     found.push_unique(c)
     if c == iota { found.push_unique(iota_below) }
     if rank_of(c) == 0 { break }
@@ -120,3 +159,5 @@ pub fn first_letters(key: [Char]) -> List<Char> {
 
 // A glyph is a letter with its marks. No mark is ever moved from one to another.
 pub fn starts_glyph(c: Char) -> Bool { rank_of(c) == 0 and c != iota }
+
+pub spec fn is_boundary(key: [Char]) -> Bool { key.is_empty() or starts_glyph(key[0]) }

@@ -2,6 +2,7 @@
 // sorting rest on this file, so it must never call the code that reads candidates.
 
 import ./letters
+import ./marks { Chars }
 import ./names { Name, key_of, loose_key_of }
 import ./numerals { Digits, Number, Radix, digits_of }
 import ./places { Place }
@@ -11,8 +12,6 @@ const lower_case = "0123456789abcdefghijklmnopqrstuvwxyz"
 
 // An address as it was scanned, with its street's characters decoded.
 pub spec data Piece { code: [[u8]], name: [Char], places: [Place], house: [[u8]] }
-
-pub spec data Spelling { chars: [Char] }
 
 pub spec fn stands_for(byte: u8, digit: Int) -> Bool {
   0 <= digit < 36 and (byte == upper_case[digit] or byte == lower_case[digit])
@@ -96,7 +95,7 @@ pub spec fn spells(places: [Place], chars: [Char]) -> Bool {
 }
 
 pub spec fn can_mean(places: [Place], streets: Map<Name, Number>, street: Int) -> Bool {
-  any spelling: Spelling {
+  any spelling: Chars {
     spells(places, spelling.chars) and means(spelling.chars, streets, street)
   }
 }

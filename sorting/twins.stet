@@ -1,9 +1,13 @@
 // Tells apart streets that have one loose key, such as Park Way and Parkway. A spelling that's the
 // same name as one of them stands for just that one, and any other match stands for them all.
 
-import ./letters { Context, LooseStep, exact_step }
-import ./marks
+part twins_proofs
+
+import ./letters { Context, LooseStep, exact_step, loose_step }
+import ./marks { Chars, arranged, remainder }
+import ./names { exact_letters, key_of, loose_key_of, loose_letters }
 import ./places { Place }
+import ./readings { can_hold, spells }
 
 // One of the streets, and what a spelling still has to give of its key.
 pub data Twin { position: Size, rest: List<Char> }
@@ -12,8 +16,24 @@ pub data Twin { position: Size, rest: List<Char> }
 // as.
 data Progress { loose_rest: List<Char>, is_on_latin: Bool, twins: List<Twin>, context: Context }
 
-// Returns the positions of the twins that some spelling stands for. The places have no gap.
+// Whether a name with this key, and with the twins' loose key, stands for the one at `position`.
+pub spec fn picks(key: [Char], twins: [Twin], position: Int) -> Bool {
+  (any twin in twins { twin.rest == key and twin.position == position })
+    or every twin in twins { twin.rest != key }
+}
+
+// Returns the positions of the twins that some spelling stands for.
 pub fn meant_by(places: [Place], loose_key: [Char], twins: [Twin]) -> List<Size> {
+  proved require not places.has(:gap)
+  claim every position: Size {
+    result.has(position)
+      == ((any twin in twins { twin.position == position }) and any spelling: Chars {
+        spells(places, spelling.chars)
+          and loose_key_of(spelling.chars) == loose_key
+          and picks(key_of(spelling.chars), twins, position)
+      })
+  }
+
   start = Progress {
     loose_rest: loose_key,
     is_on_latin: false,
@@ -21,44 +41,85 @@ pub fn meant_by(places: [Place], loose_key: [Char], twins: [Twin]) -> List<Size>
     context: letters.first_context,
   }
 
-  var reached = Set.of([start])
-  for place in places {
-    var next = Set<Progress>()
-    for progress in reached { next.extend(progress.after_place(place)) }
+  var reached: List<Progress> = [copy start]
+  for at, place in places {
+    invariant every position: Size {
+      any_finds(reached, places[at..], position) == start.finds(places, position)
+    }
+
+    next = Set.of(reached.flat_map(progress => progress.after_place(place))).into_list()
+    proof next_finds_the_same(reached, places[at..], next)
+    prove places[at..][1..] == places[at + 1..]
     reached = next
   }
 
-  var found = List<Size>()
-  for progress in reached {
-    if not progress.loose_rest.is_empty() { continue }
+  proof finds_at_the_end()
+  positions = twins.map(twin => twin.position)
+  positions.filter(position => reached.any(progress => progress.ends_as(position)))
+}
 
-    same = progress.twins.filter(twin => twin.rest.is_empty())
-    if same.is_empty() { return twins.map(twin => twin.position) }
-    found.extend(same.map(twin => twin.position))
+fn Progress.ends_as(self, position: Size) -> Bool {
+  claim result == (@loose_rest.is_empty() and picks([], @twins, position))
+
+  @loose_rest.is_empty()
+    and (@twins.any(twin => twin.rest.is_empty() and twin.position == position)
+      or @twins.all(twin => not twin.rest.is_empty()))
+}
+
+fn Progress.after_place(self, place: Place) -> List<Progress> {
+  claim every next in result { @can_reach(place, next) }
+  claim every c: Char {
+    if can_hold(place, c) { @is_covered(c, result) }
+  }
+
+  firsts = marks.first_letters(@loose_rest)
+  steps = place.steps(@is_on_latin, none, _ => true)
+    + firsts.flat_map(letter => place.steps(@is_on_latin, letter, _ => true))
+  prove every c: Char {
+    if can_hold(place, c)
+        and remainder(@loose_rest, loose_step(@is_on_latin, c).letters) is not none {
+      steps.has(loose_step(@is_on_latin, c))
+    }
+  } by {
+    step = loose_step(@is_on_latin, c)
+    prove place.can_take(@is_on_latin, step)
+    if step.first() is some(letter) { prove firsts.has(letter) }
+  }
+
+  var found = List<Progress>()
+  for at, step in steps {
+    invariant every next in found { @can_reach(place, next) }
+    invariant every c: Char {
+      if can_hold(place, c) and steps[..at].has(loose_step(@is_on_latin, c)) {
+        @is_covered(c, found)
+      }
+    }
+
+    found.append(@after_step(place, step))
   }
 
   found
 }
 
-fn Progress.after_place(self, place: Place) -> List<Progress> {
-  var steps = place.steps(@is_on_latin, none, _ => true)
-  for letter in marks.first_letters(@loose_rest) {
-    steps.append(place.steps(@is_on_latin, letter, _ => true))
+fn Progress.after_step(self, place: Place, step: LooseStep) -> List<Progress> {
+  claim every next in result { @can_reach(place, next) }
+  claim every c: Char {
+    if can_hold(place, c) and loose_step(@is_on_latin, c) == step { @is_covered(c, result) }
   }
 
-  steps.flat_map(step => @after_step(place, step))
-}
-
-fn Progress.after_step(self, place: Place, step: LooseStep) -> List<Progress> {
   loose_rest = marks.without_start(@loose_rest, step.letters) else return []
+  characters = place.characters(@is_on_latin, step)
   var found = List<Progress>()
-  for c in place.characters(@is_on_latin, step) {
-    exact = exact_step(@context, c)
-    twins = @twins.filter_map(twin => {
-      Twin { position: twin.position, rest: try marks.without_start(twin.rest, exact.letters) }
-    })
+  for at, c in characters {
+    invariant every next in found { @can_reach(place, next) }
+    invariant every done in characters[..at] {
+      any next in found { @is_next(done, next) }
+    }
 
+    exact = exact_step(@context, c)
+    twins = twins_after(@twins, exact.letters)
     next = Progress { loose_rest, is_on_latin: step.is_on_latin, twins, context: exact.context }
+    prove can_hold(place, c) and @is_next(c, next)
 
     // If this spelling matches at all it stands for every twin, so the others would add nothing.
     if twins.is_empty() { return [next] }
@@ -66,4 +127,18 @@ fn Progress.after_step(self, place: Place, step: LooseStep) -> List<Progress> {
   }
 
   found
+}
+
+fn twins_after(twins: [Twin], letters: [Char]) -> List<Twin> {
+  claim are_left(twins, letters, result)
+
+  var left = List<Twin>()
+  for at, twin in twins {
+    invariant are_left(twins[..at], letters, left)
+
+    rest = marks.without_start(twin.rest, letters) else continue
+    left.push(Twin { position: twin.position, rest })
+  }
+
+  left
 }

@@ -1,0 +1,49 @@
+// Why a key can be matched one letter at a time, whatever order its marks were written in.
+
+part of marks
+
+proof fn taken_past(key: [Char], c: Char, count: Int) {
+  decreases count
+  require 0 <= count <= key.size and every other in key[..count] { passes(c, other) }
+  claim if taken(key[count..], c) is some(rest) {
+    taken(key, c) == key[..count] + rest
+  } else {
+    taken(key, c) is none
+  }
+
+  if count > 0 { taken_past(key[1..], c, count - 1) }
+}
+
+pub proof fn taken_undoes_put(c: Char, rest: [Char], key: [Char]) {
+  decreases key.size
+  claim (put(c, rest) == key) == (taken(key, c) == rest)
+
+  if not key.is_empty() and not rest.is_empty() { taken_undoes_put(c, rest[1..], key[1..]) }
+}
+
+pub proof fn remainder_is_the_rest(start: [Char], letters: [Char], key: [Char]) {
+  decreases start.size
+  claim (arranged(start + letters) == key) == (remainder(key, start) == arranged(letters))
+
+  if not start.is_empty() {
+    prove (start + letters)[1..] == start[1..] + letters
+    taken_undoes_put(start[0], arranged(start[1..] + letters), key)
+    if taken(key, start[0]) is some(rest) { remainder_is_the_rest(start[1..], letters, rest) }
+  }
+}
+
+// What follows a glyph makes no difference to which of its letters can come first.
+pub proof fn taken_from_glyph(glyph: [Char], tail: [Char], c: Char) {
+  decreases glyph.size
+  require is_boundary(tail) and (not glyph.is_empty() or not starts_glyph(c))
+  claim if taken(glyph, c) is some(rest) {
+    taken(glyph + tail, c) == rest + tail
+  } else {
+    taken(glyph + tail, c) is none
+  }
+
+  if not glyph.is_empty() and passes(c, glyph[0]) {
+    prove (glyph + tail)[1..] == glyph[1..] + tail
+    taken_from_glyph(glyph[1..], tail, c)
+  }
+}

@@ -1,0 +1,171 @@
+// Why following the twins' keys finds just those that some spelling stands for.
+
+part of twins
+
+// Whether ending with these characters makes a spelling that stands for the twin at `position`.
+spec fn Progress.finds_by(self, chars: [Char], position: Int) -> Bool {
+  arranged(loose_letters(@is_on_latin, chars)) == @loose_rest
+    and picks(arranged(exact_letters(@context, chars)), @twins, position)
+}
+
+spec fn Progress.finds(self, places: [Place], position: Int) -> Bool {
+  any ending: Chars {
+    spells(places, ending.chars) and @finds_by(ending.chars, position)
+  }
+}
+
+spec fn any_finds(reached: [Progress], places: [Place], position: Int) -> Bool {
+  any progress in reached { progress.finds(places, position) }
+}
+
+spec fn is_left_of(twin: Twin, letters: [Char], shorter: Twin) -> Bool {
+  shorter.position == twin.position and remainder(twin.rest, letters) == shorter.rest
+}
+
+spec fn are_left(twins: [Twin], letters: [Char], left: [Twin]) -> Bool {
+  (every shorter in left {
+    any twin in twins { is_left_of(twin, letters, shorter) }
+  })
+    and every twin in twins {
+      remainder(twin.rest, letters) is none
+        or any shorter in left { is_left_of(twin, letters, shorter) }
+    }
+}
+
+spec fn Progress.is_loosely_next(self, c: Char, next: Progress) -> Bool {
+  step = loose_step(@is_on_latin, c)
+  remainder(@loose_rest, step.letters) == next.loose_rest and next.is_on_latin == step.is_on_latin
+}
+
+spec fn Progress.is_next(self, c: Char, next: Progress) -> Bool {
+  step = exact_step(@context, c)
+  @is_loosely_next(c, next)
+    and next.context == step.context
+    and are_left(@twins, step.letters, next.twins)
+}
+
+spec fn Progress.can_reach(self, place: Place, next: Progress) -> Bool {
+  any c: Char { can_hold(place, c) and @is_next(c, next) }
+}
+
+spec fn Progress.covers(self, c: Char, next: Progress) -> Bool {
+  @is_next(c, next) or (@is_loosely_next(c, next) and next.twins.is_empty())
+}
+
+// Whether `found` has all that this character can lead to.
+spec fn Progress.is_covered(self, c: Char, found: [Progress]) -> Bool {
+  remainder(@loose_rest, loose_step(@is_on_latin, c).letters) is none
+    or any next in found { @covers(c, next) }
+}
+
+proof fn left_twins_pick_the_same(
+  twins: [Twin],
+  start: [Char],
+  left: [Twin],
+  letters: [Char],
+  position: Int,
+) {
+  require are_left(twins, start, left)
+  claim picks(arranged(start + letters), twins, position)
+    == picks(arranged(letters), left, position)
+
+  prove every twin in twins {
+    (arranged(start + letters) == twin.rest) == (remainder(twin.rest, start) == arranged(letters))
+  } by {
+    marks.remainder_is_the_rest(start, letters, twin.rest)
+  }
+}
+
+proof fn Progress.next_finds_by(self, c: Char, next: Progress, chars: [Char], position: Int) {
+  require not chars.is_empty() and chars[0] == c
+  claim if @is_next(c, next) {
+    @finds_by(chars, position) == next.finds_by(chars[1..], position)
+  }
+
+  claim if @covers(c, next) and @finds_by(chars, position) { next.finds_by(chars[1..], position) }
+  claim if @finds_by(chars, position) {
+    remainder(@loose_rest, loose_step(@is_on_latin, c).letters) is not none
+  }
+
+  loose = loose_step(@is_on_latin, c)
+  marks.remainder_is_the_rest(
+    loose.letters,
+    loose_letters(loose.is_on_latin, chars[1..]),
+    @loose_rest,
+  )
+  exact = exact_step(@context, c)
+  if @is_next(c, next) {
+    left_twins_pick_the_same(
+      @twins,
+      exact.letters,
+      next.twins,
+      exact_letters(exact.context, chars[1..]),
+      position,
+    )
+  }
+}
+
+proof fn Progress.finds_with(self, places: [Place], chars: [Char], position: Int) {
+  require spells(places, chars) and @finds_by(chars, position)
+  claim @finds(places, position)
+
+  ending = Chars { chars }
+  prove spells(places, ending.chars) and @finds_by(ending.chars, position)
+}
+
+proof fn next_finds_the_same(reached: [Progress], places: [Place], next: [Progress]) {
+  require not places.is_empty() and places[0] != :gap
+  require every later in next {
+    any progress in reached { progress.can_reach(places[0], later) }
+  }
+
+  require every progress in reached {
+    every c: Char {
+      if can_hold(places[0], c) { progress.is_covered(c, next) }
+    }
+  }
+
+  claim every position: Size {
+    any_finds(next, places[1..], position) == any_finds(reached, places, position)
+  } by {
+    prove every progress: Progress, c: Char, later: Progress, ending: Chars {
+      if can_hold(places[0], c)
+          and progress.is_next(c, later)
+          and spells(places[1..], ending.chars)
+          and later.finds_by(ending.chars, position) {
+        progress.finds(places, position)
+      }
+    } by {
+      prove ([c] + ending.chars)[1..] == ending.chars
+      progress.next_finds_by(c, later, [c] + ending.chars, position)
+      progress.finds_with(places, [c] + ending.chars, position)
+    }
+
+    prove every progress: Progress, ending: Chars {
+      if reached.has(progress)
+          and spells(places, ending.chars)
+          and progress.finds_by(ending.chars, position) {
+        any_finds(next, places[1..], position)
+      }
+    } by {
+      c = ending.chars[0]
+      progress.next_finds_by(c, progress, ending.chars, position)
+      prove progress.is_covered(c, next)
+      prove every later in next {
+        if progress.covers(c, later) { later.finds(places[1..], position) }
+      } by {
+        progress.next_finds_by(c, later, ending.chars, position)
+        later.finds_with(places[1..], ending.chars[1..], position)
+      }
+    }
+  }
+}
+
+proof fn finds_at_the_end() {
+  claim every progress: Progress, position: Size {
+    progress.finds([], position)
+      == (progress.loose_rest.is_empty() and picks([], progress.twins, position))
+  } by {
+    if progress.finds_by([], position) { progress.finds_with([], [], position) }
+  }
+}

@@ -9,6 +9,8 @@ must be proved
 
 import ./sorting/bins { Agreement, Bin }
 import ./sorting/index { Route }
+import ./sorting/marks { Chars }
+import ./sorting/numerals { Number }
 import ./sorting/places { Place }
 import ./sorting/plan_text { Draft, Label }
 import ./sorting/readings { Piece }
@@ -18,7 +20,8 @@ import ./sorting/routing { Clash, Routing }
 import ./sorting/scans { Scan }
 import ./sorting/search
 import ./sorting/spelling { Format }
-import ./sorting/streets { Streets }
+import ./sorting/street_sets { StreetSet }
+import ./sorting/streets { StreetDoubt, Streets }
 
 // The bin for manual review. A plan's own bins are numbered from 1, in the order it declares them.
 export const review_bin = bins.review
@@ -187,7 +190,7 @@ export fn Plan.sort(self, address: Address) -> Decision {
     if @is_valid(piece, point, bin) { bin == result.bin }
   }
 
-  spec scanned = @scan_of(address, @streets.near(places))
+  spec scanned = @scan_of(address, name, places, @streets.near(places))
   claim if result.reread != :nothing { not result.reread.is_pointless(@routing, scanned) }
   claim match result.reread {
     :nothing => true
@@ -197,7 +200,10 @@ export fn Plan.sort(self, address: Address) -> Decision {
       @is_reading(piece, a) and @is_reading(piece, b) and a.street != b.street
     }
     :house_number => address.house.is_empty()
-    :street_character(at) => at < places.size
+    :street_character(at) => at < places.size == address.street_places.size
+      and not places.has(:gap)
+      and not readings.has_unread_spelling(places)
+      and not @is_place_pointless(piece, at)
   }
 
   // Of an unread street and house number, one that settles the bin is never passed over for one
@@ -211,7 +217,7 @@ export fn Plan.sort(self, address: Address) -> Decision {
 
   street_places = address.places()
   near = @streets.near(street_places)
-  scan = @scan_of(address, near)
+  scan = @scan_of(address, decoded(address.street), street_places, near)
   agreement = search.agreement_of(@routing, scan)
   proof @agreement_is_tight(piece, scan, agreement)
   proof @split_is_above_carriers(scan, agreement)
@@ -221,6 +227,7 @@ export fn Plan.sort(self, address: Address) -> Decision {
     []
   }
 
+  proof @doubts_are_of_places(piece, scan, street_doubts)
   Decision {
     bin: agreement.bin() else review_bin,
     outcome: @outcome_of(agreement),
@@ -243,6 +250,108 @@ spec fn Plan.is_valid(self, piece: Piece, point: Point, bin: Bin) -> Bool {
 spec fn Plan.all_under(self, piece: Piece, ancestor: Int) -> Bool {
   every point: Point, bin: Bin {
     if @is_valid(piece, point, bin) { @routing.hierarchy.is_under(bin, ancestor) }
+  }
+}
+
+// Whether `point` is a valid reading in which the street's places are filled in this way.
+spec fn Plan.is_valid_as(self, piece: Piece, spelling: [Char], point: Point, bin: Bin) -> Bool {
+  @is_valid(piece, point, bin)
+    and readings.spells(piece.places, spelling)
+    and readings.means(spelling, @streets.by_name, point.street)
+}
+
+// Whether reading this place again would make no difference: if its character is swapped between
+// any two valid readings, the new spelling still stands for a street that has the same bin.
+spec fn Plan.is_place_pointless(self, piece: Piece, at: Size) -> Bool {
+  every a: Chars, point: Point, bin: Bin, b: Chars, other: Point, other_bin: Bin {
+    if @is_valid_as(piece, a.chars, point, bin)
+        and @is_valid_as(piece, b.chars, other, other_bin)
+        and at < a.chars.size
+        and at < b.chars.size {
+      any street: Number {
+        @is_valid_as(piece, a.chars.with_item_at(at, b.chars[at]), Point { ..point, street }, bin)
+      }
+    }
+  }
+}
+
+// Restates what's claimed of a street's doubts, in terms of spellings.
+proof fn Plan.doubts_are_of_places(self, piece: Piece, scan: Scan, doubts: [StreetDoubt]) {
+  require every point: Point { scan.reads(point) == @is_reading(piece, point) }
+  require doubts.is_empty() or not piece.places.has(:gap)
+  require every street: Number {
+    scan.streets.has(street) == readings.can_be_street(piece, @streets.by_name, street)
+  }
+
+  require every doubt in doubts {
+    doubt.at < piece.places.size
+      and every set in doubt.outcomes { @streets.is_outcome(piece.places, doubt.at, set) }
+  }
+
+  claim every doubt in doubts { reread.is_doubt_of(scan, doubt) }
+  claim every doubt in doubts {
+    if @is_place_pointless(piece, doubt.at) { reread.keeps_every_bin(@routing, scan, doubt) }
+  } by {
+    prove every set: StreetSet, c: Char {
+      if @streets.is_left_by(piece.places, doubt.at, c, set) {
+        reread.keeps_bins(@routing, scan, Scan { ..scan, streets: set })
+      }
+    } by {
+      @pointless_place_keeps_bins(piece, scan, doubt.at, c, set)
+    }
+  }
+}
+
+proof fn Plan.pointless_place_keeps_bins(
+  self,
+  piece: Piece,
+  scan: Scan,
+  at: Size,
+  c: Char,
+  set: StreetSet,
+) {
+  require every point: Point { scan.reads(point) == @is_reading(piece, point) }
+  require every street: Number {
+    scan.streets.has(street) == readings.can_be_street(piece, @streets.by_name, street)
+  }
+
+  require at < piece.places.size and not piece.places.has(:gap)
+  require @is_place_pointless(piece, at) and @streets.is_left_by(piece.places, at, c, set)
+
+  spec narrow = Scan { ..scan, streets: set }
+  claim reread.keeps_bins(@routing, scan, narrow)
+
+  prove every a: Chars, point: Point, bin: Bin, b: Chars, other: Point, other_bin: Bin {
+    if @is_valid_as(piece, a.chars, point, bin)
+        and @is_valid_as(piece, b.chars, other, other_bin)
+        and b.chars.get(at) == c {
+      any moved: Point { search.is_valid(@routing, narrow, moved, bin) }
+    }
+  } by {
+    streets.spells_by_place(piece.places, a.chars)
+    swapped = Chars { chars: a.chars.with_item_at(at, b.chars[at]) }
+    prove swapped.chars.get(at) == c
+    prove every street: Number {
+      if @is_valid_as(piece, swapped.chars, Point { ..point, street }, bin) {
+        search.is_valid(@routing, narrow, Point { ..point, street }, bin)
+      }
+    }
+  }
+
+  prove every point: Point, bin: Bin {
+    if search.is_valid(@routing, scan, point, bin) {
+      any a: Chars { @is_valid_as(piece, a.chars, point, bin) }
+    }
+  }
+
+  prove every other: Point, bin: Bin {
+    if search.is_valid(@routing, narrow, other, bin) {
+      any b: Chars {
+        @is_valid_as(piece, b.chars, other, bin) and b.chars.get(at) == c
+      }
+    }
+  } by {
+    prove scan.reads(other)
   }
 }
 
@@ -284,21 +393,18 @@ proof fn Plan.split_is_above_carriers(self, scan: Scan, agreement: Agreement) {
   }
 }
 
-fn Plan.scan_of(self, address: Address, near: [Size]) -> Scan {
-  spec name = decoded(address.street)
-  spec places = address.places()
+// `name` and `places` are the address's street, decoded.
+fn Plan.scan_of(self, address: Address, name: [Char], places: [Place], near: [Size]) -> Scan {
+  proved require @streets.are_near(places, near)
   spec piece = Piece { code: address.code, name, places, house: address.house }
   claim every point: Point { result.reads(point) == @is_reading(piece, point) }
-
-  streets = if address.street_places.is_empty() {
-    @streets.named(decoded(address.street))
-  } else {
-    @streets.spelled(address.places(), near)
+  claim every street: Number {
+    result.streets.has(street) == readings.can_be_street(piece, @streets.by_name, street)
   }
 
   Scan {
     code: @format.code_candidates(address.code),
-    streets,
+    streets: if places.is_empty() { @streets.named(name) } else { @streets.spelled(places, near) },
     house: spelling.house_candidates(address.house),
   }
 }

@@ -62,11 +62,19 @@ fn parts_of(c: Char) -> Parts? {
   Parts.of(parts.char_list())
 }
 
-pub fn is_usual(c: Char) -> Bool { c is 'a'..='z' | '0'..='9' or not unusual.has(c) }
+pub fn is_usual(c: Char) -> Bool {
+  c is 'a'..='z' | '0'..='9' or not (unusual.has(c) or is_padding(c))
+}
+
+pub fn unusual_characters() -> List<Char> {
+  claim every c: Char { is_usual(c) or result.has(c) }
+
+  unusual.keys() + [padding(true), padding(false)]
+}
 
 // Whether it's a control character, or the mark that a converter leaves for a lost one.
 pub fn is_damaged(c: Char) -> Bool {
-  c == '\u{fffd}' or (unicode.category(c) == :control and not c.is_space())
+  c == '\u{fffd}' or (c is '\0'..='\u{1f}' | '\u{7f}'..='\u{9f}' and not c.is_space())
 }
 
 // Whether it's a space, or can't be seen.
@@ -87,10 +95,10 @@ pub data ExactStep { letters: List<Char>, context: Context }
 // characters that can't be seen.
 pub fn exact_step(context: Context, c: Char) -> ExactStep {
   var step = ExactStep { letters: [], context }
-  if not is_usual(c) and unusual.get(c) is some(parts) {
-    for at, part in parts { step.add(part, at == 0) }
-  } else {
+  if is_usual(c) or is_padding(c) {
     step.add(c, true)
+  } else {
+    for at, part in unusual.get(c) else never { step.add(part, at == 0) }
   }
 
   step
@@ -118,10 +126,11 @@ pub fn LooseStep.first(self) -> Char? { @letters.first() }
 // A loose key also has no spaces, full stops, hyphens or apostrophes, and no accents on its Latin
 // letters. In other scripts, a mark often makes another letter or is a vowel.
 pub fn loose_step(is_on_latin: Bool, c: Char) -> LooseStep {
+  if c == padding(is_on_latin) { return LooseStep { letters: [], is_on_latin } }
   if is_usual(c) { return LooseStep { letters: [c], is_on_latin: is_latin(c) } }
 
   var step = LooseStep { letters: [], is_on_latin }
-  for part in unusual.get(c) else never {
+  for part in unusual.get(c) else [c] {
     if not is_mark(part) { step.is_on_latin = is_latin(part) }
     if step.is_on_latin and is_accent(part) { continue }
     if not separators.has(part) { step.letters.push(without_stroke(part)) }
@@ -144,4 +153,18 @@ table without_stroke(letter: Char) -> Char {
   'ħ'  => 'h'
   'ŧ'  => 't'
   else => letter
+}
+
+// This makes any key longer, but leaves a loose key as it was. The proofs on gaps need that, and
+// can't read Unicode's tables, so both steps spell out what they'd do with it anyway.
+pub fn padding(is_on_latin: Bool) -> Char {
+  if is_on_latin { '\u{301}' } else { '.' }
+}
+
+fn is_padding(c: Char) -> Bool { c == padding(true) or c == padding(false) }
+
+pub proof fn padding_is_loose(is_on_latin: Bool, context: Context) {
+  spec c = padding(is_on_latin)
+  claim not is_damaged(c) and not exact_step(context, c).letters.is_empty()
+  claim loose_step(is_on_latin, c) == LooseStep { letters: [], is_on_latin }
 }

@@ -2,9 +2,9 @@
 
 part places_proofs
 
-import ./letters { LooseStep, loose_step, unusual }
+import ./letters { LooseStep, loose_step }
 import ./marks { Chars }
-import ./readings { can_hold, is_unread, spells }
+import ./readings { can_hold, spells }
 
 pub type Candidates = List<Char> where not it.is_empty()
 
@@ -15,8 +15,7 @@ pub type Place =
 
 // Whether some spelling is blank or damaged.
 pub fn can_be_unread(places: [Place]) -> Bool {
-  claim result
-    == any spelling: Chars { spells(places, spelling.chars) and is_unread(spelling.chars) }
+  claim result == readings.has_unread_spelling(places)
 
   proof blank_spelling(places)
   proof damaged_spelling(places)
@@ -126,8 +125,8 @@ type StepsByStart = Map<(Bool, Char?), Map<LooseStep, List<Char>>>
 
 type StepIndex { by_start: StepsByStart }
   claim is_true(@by_start)
-  claim every c, _ in unusual {
-    is_listed(@by_start, false, c) and is_listed(@by_start, true, c)
+  claim every c: Char {
+    letters.is_usual(c) or (is_listed(@by_start, false, c) and is_listed(@by_start, true, c))
   }
 
 spec fn is_true(by_start: StepsByStart) -> Bool {
@@ -150,7 +149,7 @@ spec fn is_listed(by_start: StepsByStart, is_on_latin: Bool, c: Char) -> Bool {
 
 fn StepIndex.new() -> StepIndex {
   var by_start = StepsByStart()
-  all = unusual.keys()
+  all = letters.unusual_characters()
   for at, c in all {
     invariant is_true(by_start)
     invariant every done in all[..at] {

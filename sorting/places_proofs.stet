@@ -2,16 +2,6 @@
 
 part of places
 
-// A spelling of the first place and then of the others, for when the first isn't an empty gap.
-pub proof fn spells_one_more(places: [Place], c: Char, chars: [Char]) {
-  require not places.is_empty() and can_hold(places[0], c)
-  claim if spells(places[1..], chars) or (places[0] == :gap and spells(places, chars)) {
-    spells(places, [c] + chars)
-  }
-
-  prove ([c] + chars)[1..] == chars
-}
-
 pub proof fn count_is_enough(place: Place) {
   claim every c: Char {
     if can_hold(place, c) {

@@ -94,6 +94,10 @@ pub spec fn spells(places: [Place], chars: [Char]) -> Bool {
     and spells(if places[0] == :gap { places } else { places[1..] }, chars[1..])
 }
 
+pub spec fn has_unread_spelling(places: [Place]) -> Bool {
+  any spelling: Chars { spells(places, spelling.chars) and is_unread(spelling.chars) }
+}
+
 pub spec fn can_mean(places: [Place], streets: Map<Name, Number>, street: Int) -> Bool {
   any spelling: Chars {
     spells(places, spelling.chars) and means(spelling.chars, streets, street)

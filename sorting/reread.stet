@@ -4,7 +4,7 @@ part reread_proofs
 
 import ./bins { Agreement, Bin }
 import ./index { Index }
-import ./numerals { Digit, Digits }
+import ./numerals { Digit, Digits, Number }
 import ./regions { Point, Span }
 import ./routing { Routing }
 import ./scans { Scan }
@@ -31,7 +31,7 @@ type Doubt = in_code(Size) | in_house(Size)
 type Supposing = settled_by(Doubt) | still_split(Scan)
 
 // The levels of the hierarchy that would still be undecided, summed over a character's candidates.
-data Prospect { reread: Reread, levels: Int, candidates: Int }
+data Prospect { reread: Reread, levels: i128, candidates: Int }
 
 // Whether reading this again would make no difference: each valid reading stays valid, and keeps
 // its bin, if this part of it is swapped for that of any other.
@@ -65,6 +65,28 @@ spec fn is_digit_swap(digits: [Digit], other: [Digit], swapped: [Digit], at: Siz
   at < digits.size and at < other.size and swapped == digits.with_item_at(at, other[at])
 }
 
+// Whether each of the place's candidates that can be right leaves all the bins that there are now.
+pub spec fn keeps_every_bin(routing: Routing, scan: Scan, doubt: StreetDoubt) -> Bool {
+  every streets in doubt.outcomes { keeps_bins(routing, scan, Scan { ..scan, streets }) }
+}
+
+pub spec fn keeps_bins(routing: Routing, scan: Scan, narrow: Scan) -> Bool {
+  every point: Point, bin: Bin, other: Point, other_bin: Bin {
+    if is_valid(routing, scan, point, bin) and is_valid(routing, narrow, other, other_bin) {
+      any moved: Point { is_valid(routing, narrow, moved, bin) }
+    }
+  }
+}
+
+// Whether the place's candidates only leave streets that the scan has.
+pub spec fn is_doubt_of(scan: Scan, doubt: StreetDoubt) -> Bool {
+  every streets in doubt.outcomes {
+    every street: Number {
+      if streets.has(street) { scan.streets.has(street) }
+    }
+  }
+}
+
 // `agreement` is what the scan's readings agree on now.
 pub fn advice(
   routing: Routing,
@@ -74,11 +96,16 @@ pub fn advice(
   is_house_read: Bool,
 ) -> Reread {
   proved require is_tightest(routing, scan, agreement) and (is_house_read or scan.is_house_unread())
+  proved require every doubt in street_doubts { is_doubt_of(scan, doubt) }
 
   // Rule 5.
   claim (result == :nothing) == (agreement is not :split_under(_))
   claim if result is :code_character(at) { at < scan.code.size }
   claim if result is :house_digit(at) { is_house_read and at < scan.house.size }
+  claim if result is :street_character(at) {
+    any doubt in street_doubts { doubt.at == at and not keeps_every_bin(routing, scan, doubt) }
+  }
+
   claim if result == :house_number { not is_house_read }
   claim if result != :nothing { not result.is_pointless(routing, scan) }
   claim if result == :house_number { not street_settles(routing, scan) }
@@ -142,7 +169,7 @@ fn most_helpful(prospects: [Prospect], levels_now: Size) -> Prospect? {
   var best = Prospect { reread: :nothing, levels: levels_now, candidates: 1 }
   for prospect in prospects {
     // The best so far is no worse than rereading nothing, so a pointless character can't beat it.
-    invariant best.levels <= levels_now * best.candidates
+    invariant best.is_possible() and best.levels <= levels_now * best.candidates
 
     if prospect.beats(best) {
       proof prospect.beats_the_present(best, levels_now)
@@ -177,11 +204,26 @@ fn prospect_of(routing: Routing, scan: Scan, doubt: Doubt) -> Prospect {
 }
 
 fn street_prospect(routing: Routing, scan: Scan, doubt: StreetDoubt) -> Prospect {
+  proved require is_doubt_of(scan, doubt)
+  claim result.reread == :street_character(doubt.at) and result.is_possible()
+  claim if result.reread.is_pointless(routing, scan) { keeps_every_bin(routing, scan, doubt) }
+  claim every now: Agreement {
+    if is_tightest(routing, scan, now) and keeps_every_bin(routing, scan, doubt) {
+      result.levels == levels_left(routing, now) * result.candidates
+    }
+  }
+
+  proof pointless_street_keeps_bins(routing, scan, doubt)
   var prospect = Prospect { reread: :street_character(doubt.at), levels: 0, candidates: 0 }
-  for streets in doubt.outcomes {
-    agreement = agreement_of(routing, Scan { ..copy scan, streets })
+  for at in 0..doubt.outcomes.size {
+    invariant prospect.candidates <= at and prospect.is_possible()
+
+    streets = doubt.outcomes.key_at(at)
+    narrow = Scan { ..copy scan, streets }
+    agreement = agreement_of(routing, narrow)
     if agreement == :no_reading { continue }
 
+    proof same_bins_keep_agreement(routing, scan, narrow, agreement)
     prospect.levels += levels_left(routing, agreement)
     prospect.candidates += 1
   }
@@ -196,7 +238,9 @@ fn levels_left(routing: Routing, agreement: Agreement) -> Int {
 }
 
 fn Prospect.beats(self, other: Prospect) -> Bool {
-  i128(@levels) * other.candidates < i128(other.levels) * @candidates
+  proved require @is_possible() and other.is_possible()
+
+  @levels * other.candidates < other.levels * @candidates
 }
 
 // Finds something that matters when it takes more than one reread to get anywhere. It supposes a

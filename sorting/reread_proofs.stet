@@ -129,32 +129,76 @@ proof fn Doubt.pointless_keeps_agreement(
     if is_tightest(routing, scan, now) and @reread().is_pointless(routing, scan) {
       agreement == now
     }
-  } by {
-    search.split_if_readings_disagree(routing, resolved, agreement)
+  }
+
+  if @reread().is_pointless(routing, scan) {
     prove every point: Point, bin: Bin, other: Point, other_bin: Bin {
       if is_valid(routing, scan, point, bin) and is_valid(routing, resolved, other, other_bin) {
-        routing.hierarchy.fits(:exactly(bin), agreement)
+        any swapped: Point { is_valid(routing, resolved, swapped, bin) }
       }
     } by {
-      search.holds_of_valid_readings(routing, resolved, agreement)
       @bin_goes_with_any_digit(routing, scan, scan, point, bin, other, other_bin)
-      prove any swapped: Point { is_valid(routing, resolved, swapped, bin) }
+    }
+  }
+
+  same_bins_keep_agreement(routing, scan, resolved, agreement)
+}
+
+proof fn same_bins_keep_agreement(
+  routing: Routing,
+  scan: Scan,
+  narrow: Scan,
+  agreement: Agreement,
+) {
+  require is_tightest(routing, narrow, agreement) and agreement != :no_reading
+  require every point: Point {
+    if narrow.reads(point) { scan.reads(point) }
+  }
+
+  claim every now: Agreement {
+    if is_tightest(routing, scan, now) and keeps_bins(routing, scan, narrow) { agreement == now }
+  } by {
+    search.split_if_readings_disagree(routing, narrow, agreement)
+    search.holds_of_valid_readings(routing, narrow, agreement)
+    prove every point: Point, bin: Bin {
+      if is_valid(routing, scan, point, bin) { routing.hierarchy.fits(:exactly(bin), agreement) }
     }
 
     search.holds_of_valid_readings(routing, scan, agreement)
-    search.holds_of_valid_readings(routing, resolved, agreement)
     search.holds_of_valid_readings(routing, scan, now)
-    search.holds_of_valid_readings(routing, resolved, now)
+    search.holds_of_valid_readings(routing, narrow, now)
     prove routing.hierarchy.fits(agreement, now) and routing.hierarchy.fits(now, agreement)
   }
 }
 
+proof fn pointless_street_keeps_bins(routing: Routing, scan: Scan, doubt: StreetDoubt) {
+  require is_doubt_of(scan, doubt)
+  claim if Reread.street_character(doubt.at).is_pointless(routing, scan) {
+    keeps_every_bin(routing, scan, doubt)
+  }
+
+  if Reread.street_character(doubt.at).is_pointless(routing, scan) {
+    prove every streets in doubt.outcomes {
+      keeps_bins(routing, scan, Scan { ..scan, streets })
+    } by {
+      narrow = Scan { ..scan, streets }
+      prove every point: Point, bin: Bin, other: Point, other_bin: Bin {
+        if is_valid(routing, scan, point, bin) and is_valid(routing, narrow, other, other_bin) {
+          is_valid(routing, narrow, Point { ..point, street: other.street }, bin)
+        }
+      } by {
+        prove is_valid(routing, scan, other, other_bin)
+      }
+    }
+  }
+}
+
 spec fn Prospect.is_possible(self) -> Bool {
-  @levels >= 0 and @candidates >= 0 and (@candidates > 0 or @levels == 0)
+  0 <= @candidates <= 1 << 32 and 0 <= @levels <= @candidates * (1 << 56)
 }
 
 proof fn Prospect.beats_the_present(self, best: Prospect, levels_now: Int) {
-  require @beats(best) and @levels >= 0 and @candidates >= 0
+  require @is_possible() and best.is_possible() and @beats(best)
   require best.candidates > 0 and best.levels <= levels_now * best.candidates
   claim @candidates > 0 and @levels < levels_now * @candidates
 }

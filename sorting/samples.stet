@@ -10,6 +10,8 @@ data Likeness { loose: List<(List<Char?>, Bool)>, parts: List<Char?> }
 // Returns characters that between them leave every set of streets that any character would.
 // `loose` has the letters of those streets' loose keys, and `exact` has those of any twins' keys.
 pub fn for_unread_place(loose: Set<Char>, exact: Set<Char>) -> List<Char> {
+  claim every c in result { not letters.is_damaged(c) }
+
   var known = loose.union(exact)
   known.extend([' ', letters.dot_above, marks.iota_below])
 
@@ -22,10 +24,9 @@ pub fn for_unread_place(loose: Set<Char>, exact: Set<Char>) -> List<Char> {
     }
   }
 
-  var seen = Set<Likeness>()
-  tried.filter(
-    c => not letters.is_damaged(c) and seen.add(likeness(c, known, not exact.is_empty()))
-  )
+  var by_likeness = Map<Likeness, Char>()
+  for c in tried { by_likeness[likeness(c, known, not exact.is_empty())] = c }
+  by_likeness.values().filter(c => not letters.is_damaged(c))
 }
 
 const soft_hyphen: Char = '\u{ad}'

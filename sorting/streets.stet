@@ -1,28 +1,29 @@
 // Finds which of a plan's streets a piece names.
 
-import ./lexicon { Lexicon }
-import ./names { Name }
+part streets_proofs
+
+import ./letters { Context, exact_step, first_context, loose_step }
+import ./lexicon { Lexicon, can_have }
+import ./marks { Chars }
+import ./names { LooseDraft, Name, exact_letters, key_of, loose_key_of, loose_letters }
 import ./numerals { Number }
 import ./places { Place, can_be_unread }
-import ./readings
+import ./readings { can_hold, can_mean, is_unread, means, spells }
 import ./samples
 import ./street_sets { StreetSet, unnamed_street }
 import ./twins { Twin }
-import ./unnamed
+import ./unnamed { Groups }
 
 pub type Streets {
   pub readonly by_name: Map<Name, Number>,
-  by_loose_key: Map<List<Char>, List<Size>>,  // Positions in `by_name`.
-  lexicon: Lexicon,                           // The same loose keys, in the same order.
+  by_loose_key: Groups,  // Positions in `by_name`.
+  lexicon: Lexicon,      // The same loose keys, in the same order.
 }
   claim is_grouped(@by_name, @by_loose_key, @by_name.size)
+  claim @lexicon.keys == @by_loose_key.keys()
 
 // Whether the groups have just the first `count` streets, each under its loose key.
-spec fn is_grouped(
-  streets: Map<Name, Number>,
-  groups: Map<List<Char>, List<Size>>,
-  count: Int,
-) -> Bool {
+spec fn is_grouped(streets: Map<Name, Number>, groups: Groups, count: Int) -> Bool {
   count <= streets.size
     and (every loose_key, group in groups {
       not group.is_empty() and every at in group {
@@ -45,7 +46,12 @@ pub fn Streets.new(take by_name: Map<Name, Number>) -> Streets {
   }
 
   var lexicon = Lexicon.new()
-  for loose_key, _ in by_loose_key { lexicon.add(loose_key) }
+  for at in 0..by_loose_key.size {
+    invariant lexicon.keys == by_loose_key.keys()[..at]
+
+    lexicon.add(by_loose_key.key_at(at))
+  }
+
   Streets { by_name, by_loose_key, lexicon }
 }
 
@@ -64,9 +70,17 @@ pub fn Streets.named(self, spelling: [Char]) -> StreetSet {
   StreetSet.of(near.map(at => @by_name.value_at(at)))
 }
 
-// Returns the positions of the plan's loose keys that some spelling has, unless the street is
-// unread.
+// Whether these are the positions of just the plan's loose keys that some spelling has. It doesn't
+// matter what they are if the street is unread.
+pub spec fn Streets.are_near(self, places: [Place], near: [Size]) -> Bool {
+  readings.has_unread_spelling(places) or every at: Size {
+    near.has(at) == (at < @by_loose_key.size and can_have(places, @by_loose_key.keys()[at]))
+  }
+}
+
 pub fn Streets.near(self, places: [Place]) -> List<Size> {
+  claim @are_near(places, result)
+
   if can_be_unread(places) { return [] }
 
   @lexicon.matches(places, List.filled_by(@by_loose_key.size, at => at))
@@ -74,46 +88,120 @@ pub fn Streets.near(self, places: [Place]) -> List<Size> {
 
 // Returns the streets that any of the spellings stands for.
 pub fn Streets.spelled(self, places: [Place], near: [Size]) -> StreetSet {
+  proved require @are_near(places, near)
+
+  // Rule 7.
+  claim every street: Number { result.has(street) == can_mean(places, @by_name, street) }
+
   if can_be_unread(places) { return StreetSet.all() }
 
   // A gap can make a name longer than any of the plan's, with or without changing its loose key.
   has_gap = places.has(:gap)
+  proof if has_gap { gap_can_miss(places, @by_loose_key) }
   var found = List<Number>()
   if has_gap or unnamed.can_miss(places, @by_loose_key) { found.push(unnamed_street) }
 
-  for position in near {
-    group = @by_loose_key.value_at(position)
-    if has_gap or group.size == 1 {
-      for at in group { found.push(@by_name.value_at(at)) }
-    } else {
-      all = group.map(at => Twin { position: at, rest: @by_name.key_at(at).key })
-      for at in twins.meant_by(places, @by_loose_key.key_at(position), all) {
-        found.push(@by_name.value_at(at))
-      }
+  spec unnamed_only = found
+  for done, position in near {
+    invariant every street: Number {
+      found.has(street)
+        == (unnamed_only.has(street)
+          or any earlier in near[..done] { @can_mean_in(places, earlier, street) })
     }
+
+    @add_meant(places, has_gap, position, edit found)
   }
 
+  proof @meanings_by_group(places, near)
   StreetSet.of(found)
 }
 
+// Adds the streets with one loose key that some spelling stands for.
+fn Streets.add_meant(
+  self,
+  places: [Place],
+  has_gap: Bool,
+  position: Size,
+  edit found: List<Number>,
+) {
+  proved require position < @by_loose_key.size and can_have(places, @by_loose_key.keys()[position])
+  proved require has_gap == places.has(:gap)
+  claim every street: Number {
+    found.has(street) == ((old found).has(street) or @can_mean_in(places, position, street))
+  }
+
+  group = @by_loose_key.value_at(position)
+  if has_gap or group.size == 1 {
+    proof @whole_group_is_meant(places, position)
+    @add_numbers(group, edit found)
+  } else {
+    all = group.map(at => Twin { position: at, rest: @by_name.key_at(at).key })
+    proof @twins_are_the_group(position, all)
+    @add_numbers(twins.meant_by(places, @by_loose_key.key_at(position), all), edit found)
+  }
+}
+
+fn Streets.add_numbers(self, positions: [Size], edit found: List<Number>) {
+  proved require every at in positions { at < @by_name.size }
+  claim every street: Number {
+    found.has(street)
+      == ((old found).has(street) or any at in positions { @number_at(at) == street })
+  }
+
+  for done, at in positions {
+    invariant every street: Number {
+      found.has(street)
+        == ((old found).has(street)
+          or any earlier in positions[..done] { @number_at(earlier) == street })
+    }
+
+    found.push(@by_name.value_at(at))
+  }
+}
+
 // A place in a street, and each of the sets of streets that its candidates would leave.
-pub data StreetDoubt { at: Size, outcomes: List<StreetSet> }
+pub data StreetDoubt { at: Size, outcomes: Set<StreetSet> }
+
+// Whether the set has just the streets that the spellings with some one character there stand for.
+pub spec fn Streets.is_outcome(self, places: [Place], at: Int, set: StreetSet) -> Bool {
+  any c: Char { @is_left_by(places, at, c, set) }
+}
+
+pub spec fn Streets.is_left_by(self, places: [Place], at: Int, c: Char, set: StreetSet) -> Bool {
+  every street: Number {
+    set.has(street) == any spelling: Chars {
+      spells(places, spelling.chars)
+        and spelling.chars.get(at) == c
+        and means(spelling.chars, @by_name, street)
+    }
+  }
+}
 
 // Returns the places that could be named for rereading, in order.
 pub fn Streets.doubts(self, places: [Place], near: [Size]) -> List<StreetDoubt> {
+  proved require @are_near(places, near)
+  claim result.is_empty() or not (places.has(:gap) or readings.has_unread_spelling(places))
+  claim every doubt in result {
+    doubt.at < places.size and every set in doubt.outcomes { @is_outcome(places, doubt.at, set) }
+  }
+
   if places.has(:gap) or can_be_unread(places) { return [] }
 
   unread = if places.has(:unread) { @samples_for(near) } else { [] }
   var doubts = List<StreetDoubt>()
   for at, place in places {
+    invariant every doubt in doubts {
+      doubt.at < places.size and every set in doubt.outcomes { @is_outcome(places, doubt.at, set) }
+    }
+
     candidates = if place is :one_of(listed) { listed[..] } else { unread[..] }
     if candidates.size < 2 { continue }
 
-    var outcomes = List<StreetSet>()
+    var outcomes = Set<StreetSet>()
     for c in candidates {
-      var resolved = copy places
-      resolved[at] = :one_of([c])
-      outcomes.push_unique(@spelled(resolved, @lexicon.matches(resolved, near)))
+      invariant every set in outcomes { @is_outcome(places, at, set) }
+
+      outcomes.put(@left_by(places, near, at, c))
     }
 
     doubts.push(StreetDoubt { at, outcomes })
@@ -122,7 +210,22 @@ pub fn Streets.doubts(self, places: [Place], near: [Size]) -> List<StreetDoubt> 
   doubts
 }
 
+// Returns the streets that would be left if the place at `at` were reread as `c`.
+fn Streets.left_by(self, places: [Place], near: [Size], at: Size, c: Char) -> StreetSet {
+  proved require @are_near(places, near) and not readings.has_unread_spelling(places)
+  proved require not places.has(:gap) and at < places.size and can_hold(places[at], c)
+  claim @is_left_by(places, at, c, result)
+
+  var resolved = copy places
+  resolved[at] = :one_of([c])
+  proof resolved_spells_less(places, at, c, resolved)
+  @spelled(resolved, @lexicon.matches(resolved, near))
+}
+
 fn Streets.samples_for(self, near: [Size]) -> List<Char> {
+  proved require every position in near { position < @by_loose_key.size }
+  claim every c in result { not letters.is_damaged(c) }
+
   var loose = Set<Char>(), exact = Set<Char>()
   for position in near {
     loose.extend(@by_loose_key.key_at(position))

@@ -1,0 +1,277 @@
+// Why the streets of a partly read name are just those that its spellings stand for.
+
+part of streets
+
+spec fn Streets.number_at(self, at: Int) -> Number? { @by_name.entry_list().get(at)?.value }
+
+spec fn Streets.has_key_at(self, at: Int, key: [Char]) -> Bool {
+  @by_name.entry_list().get(at) is some(entry) and entry.key.key == key
+}
+
+// Whether a name with this key, and with the group's loose key, stands for the street at `at`.
+spec fn Streets.picks(self, group: [Size], key: [Char], at: Int) -> Bool {
+  @has_key_at(at, key) or every other in group { not @has_key_at(other, key) }
+}
+
+spec fn Streets.means_in(self, chars: [Char], position: Int, street: Number) -> Bool {
+  @by_loose_key.entry_list().get(position) is some(entry)
+    and loose_key_of(chars) == entry.key
+    and any at in entry.value {
+      @number_at(at) == street and @picks(entry.value, key_of(chars), at)
+    }
+}
+
+spec fn Streets.can_mean_in(self, places: [Place], position: Int, street: Number) -> Bool {
+  any spelling: Chars {
+    spells(places, spelling.chars) and @means_in(spelling.chars, position, street)
+  }
+}
+
+proof fn Streets.meaning_in_group(self, chars: [Char], position: Int, street: Number) {
+  require not is_unread(chars) and 0 <= position < @by_loose_key.size
+  require loose_key_of(chars) == @by_loose_key.keys()[position]
+  claim means(chars, @by_name, street) == @means_in(chars, position, street)
+
+  group = @by_loose_key.entry_list()[position].value
+  prove every at, entry in @by_name.entry_list() {
+    readings.is_near(entry.key, chars) == group.has(at)
+  }
+
+  prove every at, entry in @by_name.entry_list() {
+    readings.is_same(entry.key, chars) == (group.has(at) and @has_key_at(at, key_of(chars)))
+  }
+
+  prove readings.is_near(@by_name.entry_list()[group[0]].key, chars)
+}
+
+proof fn Streets.meaning_by_group(self, chars: [Char], street: Number) {
+  require not is_unread(chars)
+  claim means(chars, @by_name, street)
+    == if unnamed.is_missing(@by_loose_key, LooseDraft {}, chars) {
+      street == unnamed_street
+    } else {
+      any position in 0..@by_loose_key.size { @means_in(chars, position, street) }
+    }
+
+  prove LooseDraft {}.then(chars) == loose_letters(false, chars)
+  prove every position, key in @by_loose_key.keys() {
+    if key == loose_key_of(chars) {
+      means(chars, @by_name, street) == @means_in(chars, position, street)
+    }
+  } by {
+    @meaning_in_group(chars, position, street)
+  }
+
+  if unnamed.is_missing(@by_loose_key, LooseDraft {}, chars) {
+    prove every entry in @by_name.entry_list() { not readings.is_near(entry.key, chars) }
+  }
+}
+
+proof fn Streets.meanings_by_group(self, places: [Place], near: [Size]) {
+  require @are_near(places, near) and not readings.has_unread_spelling(places)
+  claim every street: Number {
+    can_mean(places, @by_name, street)
+      == ((street == unnamed_street and unnamed.could_miss(places, @by_loose_key, LooseDraft {}))
+        or any position in near { @can_mean_in(places, position, street) })
+  } by {
+    prove every spelling: Chars {
+      if spells(places, spelling.chars) {
+        means(spelling.chars, @by_name, street)
+          == ((street == unnamed_street
+              and unnamed.is_missing(@by_loose_key, LooseDraft {}, spelling.chars))
+            or any position in near { @means_in(spelling.chars, position, street) })
+      }
+    } by {
+      @meaning_by_group(spelling.chars, street)
+      prove LooseDraft {}.then(spelling.chars) == loose_letters(false, spelling.chars)
+      prove every position in 0..@by_loose_key.size {
+        if @means_in(spelling.chars, position, street) { near.has(position) }
+      }
+    }
+  }
+}
+
+proof fn Streets.twins_are_the_group(self, position: Int, all: [Twin]) {
+  require 0 <= position < @by_loose_key.size
+
+  spec group = @by_loose_key.entry_list()[position].value
+
+  require all.size == group.size
+  require every n, twin in all {
+    twin.position == group[n] and @has_key_at(group[n], twin.rest)
+  }
+
+  claim every spelling: Chars, at: Size {
+    if group.has(at) {
+      twins.picks(key_of(spelling.chars), all, at) == @picks(group, key_of(spelling.chars), at)
+    }
+  }
+
+  claim every at: Size {
+    group.has(at) == any twin in all { twin.position == at }
+  }
+}
+
+proof fn Streets.whole_group_is_meant(self, places: [Place], position: Int) {
+  require 0 <= position < @by_loose_key.size and can_have(places, @by_loose_key.keys()[position])
+
+  spec group = @by_loose_key.entry_list()[position].value
+
+  require places.has(:gap) or group.size == 1
+
+  claim every street: Number {
+    @can_mean_in(places, position, street) == any at in group { @number_at(at) == street }
+  }
+
+  prove every spelling: Chars, at: Size, street: Number {
+    if spells(places, spelling.chars)
+        and loose_key_of(spelling.chars) == @by_loose_key.keys()[position]
+        and group.has(at)
+        and @number_at(at) == street {
+      @can_mean_in(places, position, street)
+    }
+  } by {
+    if places.has(:gap) {
+      padded = Chars { chars: lengthened(places, spelling.chars, false) }
+      lengthened_is_near(places, spelling.chars, false, first_context)
+      prove every other in group { not @has_key_at(other, key_of(padded.chars)) }
+      prove @means_in(padded.chars, position, street)
+    } else {
+      prove @means_in(spelling.chars, position, street)
+    }
+  }
+}
+
+// No key has this many letters.
+spec fn too_many() -> Int { Size.max_items() + 1 }
+
+spec fn run_before(c: Char, count: Int, chars: [Char]) -> [Char] {
+  decreases count
+
+  if count <= 0 { chars } else { [c] + run_before(c, count - 1, chars) }
+}
+
+// Pads a spelling in its first gap.
+spec fn lengthened(places: [Place], chars: [Char], is_on_latin: Bool) -> [Char] {
+  decreases places.size
+
+  if places.is_empty() { return chars }
+  if places[0] == :gap {
+    return run_before(letters.padding(is_on_latin), too_many(), chars)
+  }
+
+  if chars.is_empty() { return chars }
+  [chars[0]] + lengthened(places[1..], chars[1..], loose_step(is_on_latin, chars[0]).is_on_latin)
+}
+
+proof fn padding_is_near(
+  places: [Place],
+  chars: [Char],
+  is_on_latin: Bool,
+  context: Context,
+  count: Int,
+) {
+  decreases count
+  require not places.is_empty() and places[0] == :gap and spells(places, chars)
+
+  spec padded = run_before(letters.padding(is_on_latin), count, chars)
+  claim spells(places, padded) and exact_letters(context, padded).size >= count
+  claim loose_letters(is_on_latin, padded) == loose_letters(is_on_latin, chars)
+
+  if count > 0 {
+    c = letters.padding(is_on_latin)
+    letters.padding_is_loose(is_on_latin, context)
+    padding_is_near(places, chars, is_on_latin, exact_step(context, c).context, count - 1)
+    prove padded[1..] == run_before(c, count - 1, chars)
+  }
+}
+
+proof fn lengthened_is_near(places: [Place], chars: [Char], is_on_latin: Bool, context: Context) {
+  decreases places.size
+  require places.has(:gap) and spells(places, chars)
+
+  spec padded = lengthened(places, chars, is_on_latin)
+  claim spells(places, padded) and exact_letters(context, padded).size >= too_many()
+  claim loose_letters(is_on_latin, padded) == loose_letters(is_on_latin, chars)
+
+  if places[0] == :gap {
+    padding_is_near(places, chars, is_on_latin, context, too_many())
+  } else {
+    later = loose_step(is_on_latin, chars[0]).is_on_latin
+    lengthened_is_near(places[1..], chars[1..], later, exact_step(context, chars[0]).context)
+    prove padded[1..] == lengthened(places[1..], chars[1..], later)
+  }
+}
+
+// A spelling with a long run of letters in each gap.
+spec fn with_long_gaps(places: [Place]) -> [Char] {
+  decreases places.size
+
+  if places.is_empty() { return [] }
+  if places[0] == :gap {
+    run_before('0', too_many(), with_long_gaps(places[1..]))
+  } else {
+    [places[0].sample()] + with_long_gaps(places[1..])
+  }
+}
+
+proof fn run_gives_letters(places: [Place], chars: [Char], is_on_latin: Bool, count: Int) {
+  decreases count
+  require not places.is_empty() and places[0] == :gap and spells(places[1..], chars)
+
+  spec padded = run_before('0', count, chars)
+  claim spells(places, padded) and loose_letters(is_on_latin, padded).size >= count
+
+  if count > 0 {
+    run_gives_letters(places, chars, loose_step(is_on_latin, '0').is_on_latin, count - 1)
+    prove padded[1..] == run_before('0', count - 1, chars)
+  }
+}
+
+proof fn long_gaps_give_too_many(places: [Place], is_on_latin: Bool) {
+  decreases places.size
+  claim spells(places, with_long_gaps(places))
+  claim if places.has(:gap) {
+    loose_letters(is_on_latin, with_long_gaps(places)).size >= too_many()
+  }
+
+  if not places.is_empty() {
+    long_gaps_give_too_many(places[1..], loose_step(is_on_latin, places[0].sample()).is_on_latin)
+    if places[0] == :gap {
+      run_gives_letters(places, with_long_gaps(places[1..]), is_on_latin, too_many())
+    } else {
+      prove with_long_gaps(places)[1..] == with_long_gaps(places[1..])
+    }
+  }
+}
+
+proof fn gap_can_miss(places: [Place], known: Groups) {
+  require places.has(:gap)
+  claim unnamed.could_miss(places, known, LooseDraft {})
+
+  long = Chars { chars: with_long_gaps(places) }
+  long_gaps_give_too_many(places, false)
+  prove unnamed.is_missing(known, LooseDraft {}, long.chars)
+}
+
+// With no gap, a spelling is a character for each place.
+pub proof fn spells_by_place(places: [Place], chars: [Char]) {
+  decreases places.size
+  require not places.has(:gap)
+  claim spells(places, chars)
+    == (chars.size == places.size and every at, c in chars { can_hold(places[at], c) })
+
+  if not places.is_empty() and not chars.is_empty() { spells_by_place(places[1..], chars[1..]) }
+}
+
+proof fn resolved_spells_less(places: [Place], at: Size, c: Char, resolved: [Place]) {
+  require not places.has(:gap) and at < places.size and can_hold(places[at], c)
+  require resolved == places.with_item_at(at, :one_of([c]))
+  claim every spelling: Chars {
+    spells(resolved, spelling.chars)
+      == (spells(places, spelling.chars) and spelling.chars.get(at) == c)
+  } by {
+    spells_by_place(places, spelling.chars)
+    spells_by_place(resolved, spelling.chars)
+  }
+}

@@ -203,6 +203,63 @@ static void test_crossed_streets(void) {
   sortplan_drop_Plan(&plan);
 }
 
+// Each street has a different name, such as "kqzam Lane", and they're in no order.
+static const char *long_name(int street) {
+  static const char *const endings[] = {"Lane", "Road", "Way"};
+  static char name[32];
+  int64_t letters = (int64_t)street * 104729 % (26 * 26 * 26 * 26 * 26);
+  for (int i = 0; i < 5; i++, letters /= 26) name[i] = (char)('a' + letters % 26);
+  sprintf(name + 5, " %s", endings[street % 3]);
+  return name;
+}
+
+static void write_many_streets(FILE *out) {
+  fputs(two_carriers, out);
+  for (int i = 0; i < AWKWARD_ROUTES; i++) {
+    fprintf(out, "route %d street \"%s\" to %c\n", 10000 + i / 250, long_name(i), "ab"[i % 2]);
+  }
+  fprintf(out, "route 20000 street %s to a\n", "aaaaaaaaaaaaaaaaaaaaaaaaaaaaaaaaaaaaaaaa");
+}
+
+// In the street, ? is unread, * is a gap, and # is any of a to e.
+static void time_places(const sortplan_Plan *plan, const char *code, const char *street,
+                        int64_t bin) {
+  sortplan_StreetPlace places[40];
+  size_t size = strlen(street);
+  for (size_t i = 0; i < size; i++) {
+    places[i].kind = street[i] == '?'   ? sortplan_StreetPlace_unread
+                     : street[i] == '*' ? sortplan_StreetPlace_gap
+                                        : sortplan_StreetPlace_one_of;
+    places[i].one_of = street[i] == '#' ? (sortplan_Bytes){(const uint8_t *)"abcde", 5}
+                                        : (sortplan_Bytes){(const uint8_t *)street + i, 1};
+  }
+
+  sortplan_Bytes code_room[18];
+  sortplan_Address address = {.code = characters(code, code_room), .street_places = {places, size}};
+  double start = seconds();
+  EXPECT(sortplan_Plan_sort(plan, &address).bin == bin);
+  printf("  %s|%s|: %.3f ms\n", code, street, (seconds() - start) * 1e3);
+}
+
+// The first street is Aaaaa Lane.
+static void *sort_partial_streets(void *plan) {
+  time_places(plan, "10000", "a#a?a L?ne", BIN_A);
+  time_places(plan, "10000", "*aaa Lane", BIN_A);
+  time_places(plan, "10000", "a*", BIN_D);
+  time_places(plan, "", "* Road", BIN_D);
+  time_places(plan, "", "???aa Lane", BIN_D);
+  time_places(plan, "20000", "########################################", BIN_A);
+  return NULL;
+}
+
+static void test_partial_streets(void) {
+  sortplan_Plan plan = compile("100,000 streets", write_many_streets);
+  pthread_t other = start_thread(sort_partial_streets, &plan);
+  sort_partial_streets(&plan);
+  EXPECT(!pthread_join(other, NULL));
+  sortplan_drop_Plan(&plan);
+}
+
 static void *test_all(void *unused) {
   test_region();
   test_shape("A grid", write_grid, BIN_D);
@@ -211,6 +268,7 @@ static void *test_all(void *unused) {
   test_shape("Hidden streets", write_hidden_streets, BIN_B);
   test_shape("Separate streets", write_separate_streets, BIN_D);
   test_crossed_streets();
+  test_partial_streets();
   return unused;
 }
 

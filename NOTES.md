@@ -16,8 +16,8 @@
 5. When the readings disagree, the answer names something to reread, and never a character, a street
    or a house number that makes no difference.
 6. Nothing that a scanner reads, and no mistake in a plan, stops the sorting program.
-7. A piece with a partly read street goes to just the bin that its spellings have in common when each
-   is sorted as a whole name, leaving out those with no valid reading.
+7. A piece with a partly read street goes to just the bin that its spellings have in common when
+   each is sorted as a whole name, leaving out those with no valid reading.
 
 ## Other rules
 - A candidate that can't be in its place, such as a letter O where the format has a digit, is

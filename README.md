@@ -10,14 +10,18 @@ a carrier's, a district's or manual review. If they disagree, it names the chara
     cc -O2 -iquote dist/c hosts/c/sorter.c dist/c/libsortplan.a -pthread -o dist/sorter
     dist/sorter examples/town.plan < examples/pieces.txt
 
-In this small caller, `[38]` is a 3 or an 8, and `?` is a character that wasn't read. A street with
-either in it counts as unread. It prints:
+In this small caller, `[38]` is a 3 or an 8, and `?` is a character that wasn't read. In a street,
+`*` is a gap of any length. It prints:
 
     10115|Mill Lane|23         Bo (carrier)
     [17]0115|Mill Lane|?3      Bo (carrier)
     10115|Mill Lane|2[38]      Hills (district), reread digit 2 of the house number
     10115|Mill Lane|[17]7      North (district), reread digit 1 of the house number
     10115||23                  Hills (district), reread the street
+    10115|Mi[l1][l1] L?ne|23   Bo (carrier)
+    10115|*ry Road|23          Cy (carrier)
+    10115|[MQ]*|23             Hills (district), reread the street
+    10115|[MQ]??????????|23    Hills (district), reread character 1 of the street
     10[12]00||                 review (no common bin), reread character 3 of the code
     10115|Mill Lane|4?         Cy (carrier)
     10115|Mill Lane|4[05]      review (no valid reading)
@@ -53,6 +57,13 @@ and `’`), and with ł, ø, đ, ħ and ŧ as l, o, d, h and t. If just one of t
 matches, it's that street, so `MillLane` is Mill Lane. If several do, it can be any of those.
 If none does, it's a street that the plan doesn't name.
 
+A street may be given place by place instead. Each place is one or more candidates, an unread
+character, which may be a space, or a gap, which may be any run of characters or none. Each way of
+filling them spells a name, which stands for what it would if it were read in full, and the piece
+has the readings of them all. If any spelling is blank or damaged, as with `???` or `*`, the street
+counts as unread. A place can be named for rereading, unless the street has a gap or counts as
+unread.
+
 In a house number of two or more characters, a letter from A to Z in the last place, in either case,
 is a suffix. 12A goes wherever house 12 goes, and plans don't name suffixes. So `12[4A]` and `12?`
 can each be house 12 as well as one of the 120s, and that last place can be named for rereading.
@@ -66,7 +77,10 @@ can each be house 12 as well as one of the 120s, and that last place can be name
 - A plan needs no closing line, so a file that's cut short between lines is accepted without its
   last routes.
 - A call has no time limit. The shapes of plan that are slow are given below.
-- The library takes a street as read in full or not at all. Leave it empty if any of it is in doubt.
+- A spelling that matches none of the plan's streets is a street that the plan doesn't name, which
+  is valid wherever a route that names no street covers it. So in a code with such a route, a piece
+  with a partly read street will often get only a district: `Mi[l1]l Lane` may be Mi1l Lane. Listing
+  the code's streets in place of that route avoids it.
 - A street that the plan doesn't name doesn't count as unread. `Mill Ln` is another street than Mill
   Lane, so it goes to the code's usual bin with nothing to reread.
 - A plan that names Park Way has to name Parkway too if both exist, or Parkway's mail goes where
@@ -105,6 +119,17 @@ int main(void) {
 }
 ```
 
+To give a street place by place, set `street_places`, and `street` is then ignored. This is
+`[MH]?l*`:
+
+    sortplan_StreetPlace places[] = {
+        {.kind = sortplan_StreetPlace_one_of, .one_of = BYTES("MH")},
+        {.kind = sortplan_StreetPlace_unread},
+        {.kind = sortplan_StreetPlace_one_of, .one_of = BYTES("l")},
+        {.kind = sortplan_StreetPlace_gap},
+    };
+    address.street_places = (sortplan_StreetPlaceSlice){places, 4};
+
 Bin 0 is manual review, and the plan's bins follow in the order that it declares them. Threads can
 share a plan, and each should leave a call a little over 1 MB of stack. dist/c/sortplan.h documents
 the rest, and NOTES.md has the finer rules.
@@ -120,12 +145,24 @@ shapes of plan are much slower:
 - Many streets that share no house number. Choosing between an unread street and house number then
   takes about 1 s for 100,000 routes, and 8 s for 500,000.
 
+A partly read street is compared with each of the plan's, however many spellings it has. With
+100,000 streets, a few doubts take 0.5 to 5 ms, and a gap up to 5 ms. These are slower:
+- Many unread places that fit thousands of streets, if the readings disagree, since each place is
+  judged for rereading. One letter and 9 unread places take 0.4 s, and with 19 it's 7 s. The time
+  grows with the square of their number, so hundreds take minutes. Give a long smudge as a gap.
+- A gap that fits tens of thousands of one code's streets, which can take 15 to 60 ms.
+- A few doubts that fit a thousand pairs of streets like Park Way and Parkway, which take 70 ms.
+- Korean names, where a gap or three unread places at the start take 20 ms.
+- Thousands of accents on one letter, in any name. Putting 20,000 in order can take 1 s.
+
 ## What's proved
 
 Of `Plan.sort`, for any candidates that a scanner offers:
 - A piece's street is the plan's of the same name, or else any of those that match it loosely.
-- A piece goes to a bin only if every valid reading belongs under it, and no lower bin would do. Each
-  choice of candidates that fits the format is a reading, including those with a suffix, as
+- A street that's given place by place can be just the streets that its spellings stand for as whole
+  names. All that follows holds of those readings together.
+- A piece goes to a bin only if every valid reading belongs under it, and no lower bin would do.
+  Each choice of candidates that fits the format is a reading, including those with a suffix, as
   sorting/readings.stet spells out.
 - An address with no valid reading goes to manual review, and no other is said to have none.
 - The bin is one of the plan's, and the outcome says truly whether it's a carrier, a district or
@@ -133,9 +170,11 @@ Of `Plan.sort`, for any candidates that a scanner offers:
 - Something is named for rereading exactly when the valid readings don't all go to one bin.
 - What's named makes a difference: swapping it between some two valid readings sends one of them
   elsewhere, or makes it invalid. A street is only named if it can be several, and a whole house
-  number if it was unread.
-- If both were unread, neither is named where it wouldn't settle the bin by itself and the other
-  would. That's judged over all the valid readings, whatever their code.
+  number if it was unread. A place in the street is never named if there's a gap, or if the street
+  counts as unread.
+- If the house number was unread, neither it nor the street is named whole where that wouldn't
+  settle the bin by itself and the other would. That's judged over all the valid readings, whatever
+  their code.
 
 Of `Plan.compile`, once the text has been parsed:
 - The plan has the format, bins, streets and routes that were parsed, and no others.
@@ -152,16 +191,18 @@ Of every call to the library, whatever the plan or the scan:
 - That the parser reads each statement as this page describes it, and leaves none out. Only parts of
   that are proved: a format means what it says, a code that's accepted is the one that's written,
   and no two streets get one number.
-- Which spellings are the same name, which match loosely, and which are too damaged to read. The
-  proofs take `street_key`, `loose_key` and `scanned_street_key` in sorting/spelling.stet as their
-  definitions.
-- That the character that's named is the most helpful one, and the rule in NOTES.md for choosing
-  between an unread street and house number if both would settle the bin, or neither would.
+- Which spellings are the same name, which match loosely, and which are blank or damaged. The proofs
+  take sorting/letters.stet and the order of marks in sorting/marks.stet as their definitions, and
+  likewise how sortplan.stet decodes a street's UTF-8 and its places.
+- That the character that's named is the most helpful one, that a place in the street is only named
+  if it helps by itself, and the rule in NOTES.md for choosing between the street and an unread
+  house number if both would settle the bin, or neither would.
 - A refusal's wording, `Plan.bin_count` and `Plan.bin_name`.
 - The C interface, the small caller, sorting on several threads, and the stack that a call needs.
 
 tests/model.tests compares whole calls, from a plan's text to a decision, with a model that lists
 every reading. It draws the formats, hierarchies, routes and scans of small towns.
+sorting/streets.tests does the same for names whose characters fold, combine or vanish.
 
 Running out of memory ends the C program, unless the call is inside `sortplan_TRY`. Nothing checks
 that the pointers which C passes are good.

@@ -3,7 +3,8 @@
 //     sorter PLAN < PIECES
 //
 // Each line is CODE|STREET|HOUSE. In a field, [17] is a character that's either a 1 or a 7, and ?
-// is one that wasn't read. In a street, * is a gap of any length. An empty field wasn't read at all.
+// is one that wasn't read. In a street, * is a gap of any length. An empty field wasn't read at
+// all.
 #include <stdio.h>
 #include <stdlib.h>
 #include <string.h>

@@ -330,7 +330,6 @@ proof fn Plan.pointless_place_keeps_bins(
   } by {
     streets.spells_by_place(piece.places, a.chars)
     swapped = Chars { chars: a.chars.with_item_at(at, b.chars[at]) }
-    prove swapped.chars.get(at) == c
     prove every street: Number {
       if @is_valid_as(piece, swapped.chars, Point { ..point, street }, bin) {
         search.is_valid(@routing, narrow, Point { ..point, street }, bin)
@@ -350,8 +349,6 @@ proof fn Plan.pointless_place_keeps_bins(
         @is_valid_as(piece, b.chars, other, bin) and b.chars.get(at) == c
       }
     }
-  } by {
-    prove scan.reads(other)
   }
 }
 

@@ -146,7 +146,6 @@ fn after_next_letter(places: [Place], by_rest: ByRest, left: Int) -> ByRest {
 
   var next = Map<List<Char>, List<Cursor>>()
   for rest, reached in by_rest {
-    invariant every shorter, _ in next { shorter.size == left - 1 }
     invariant every tail: Chars {
       if is_boundary(tail.chars) {
         any_filed(places, next, tail.chars) == any done, cursors in by_rest {
@@ -156,7 +155,6 @@ fn after_next_letter(places: [Place], by_rest: ByRest, left: Int) -> ByRest {
     }
 
     closed = with_silent_moves(places, reached)
-    proof alike_after(places, reached, closed, rest)
     add_next_letter(places, closed, rest, edit next)
   }
 
@@ -179,10 +177,6 @@ fn add_next_letter(places: [Place], cursors: [Cursor], rest: [Char], edit by_res
 
   firsts = marks.first_letters(rest)
   for at, letter in firsts {
-    invariant every shorter, _ in by_rest {
-      (old by_rest).has(shorter) or shorter.size == rest.size - 1
-    }
-
     invariant every tail: Chars {
       any_filed(places, by_rest, tail.chars)
         == (any_filed(places, old by_rest, tail.chars)
@@ -211,13 +205,7 @@ fn after_letter(places: [Place], cursors: [Cursor], letter: Char, rest: [Char]) 
   }
 
   var found = List<Cursor>()
-  for at, cursor in cursors {
-    invariant every next: Cursor {
-      found.has(next) == is_reached(places, cursors[..at], letter, rest, next)
-    }
-
-    found.append(letter_moves(places, cursor, letter, rest))
-  }
+  for cursor in cursors { found.append(letter_moves(places, cursor, letter, rest)) }
 
   found
 }

@@ -73,26 +73,6 @@ spec fn adds_nothing(places: [Place], cursors: [Cursor], other: Cursor) -> Bool 
 pub proof fn Cursor.can_give_by(self, places: [Place], chars: [Char], key: [Char]) {
   require @gives(places, chars, key)
   claim @can_give(places, key)
-
-  ending = Chars { chars }
-  prove @gives(places, ending.chars, key)
-}
-
-pub proof fn alike_at(places: [Place], a: [Cursor], b: [Cursor], key: [Char]) {
-  require are_alike(places, a, b)
-  claim any_gives(places, a, key) == any_gives(places, b, key)
-
-  wrapped = Chars { chars: key }
-  prove any_gives(places, a, wrapped.chars) == any_gives(places, b, wrapped.chars)
-}
-
-proof fn alike_after(places: [Place], a: [Cursor], b: [Cursor], rest: [Char]) {
-  require are_alike(places, a, b)
-  claim every tail: Chars {
-    any_gives(places, a, rest + tail.chars) == any_gives(places, b, rest + tail.chars)
-  } by {
-    alike_at(places, a, b, rest + tail.chars)
-  }
 }
 
 proof fn step_is_spelled(
@@ -107,9 +87,6 @@ proof fn step_is_spelled(
   claim spells(places[cursor.at..], [c] + chars)
   claim cursor.pending + loose_letters(cursor.is_on_latin, [c] + chars)
     == letters + (next.pending + loose_letters(next.is_on_latin, chars))
-
-  prove ([c] + chars)[1..] == chars
-  prove places[cursor.at..][1..] == places[cursor.at + 1..]
 }
 
 proof fn silent_move_is_spelled(
@@ -126,12 +103,6 @@ proof fn silent_move_is_spelled(
     if is_step(places, cursor, c, [], next) { cursor.can_give(places, key) }
   } by {
     step_is_spelled(places, cursor, c, [], next, chars)
-    cursor.can_give_by(places, [c] + chars, key)
-  }
-
-  if not any c: Char { is_step(places, cursor, c, [], next) } {
-    prove places[cursor.at..][1..] == places[cursor.at + 1..]
-    cursor.can_give_by(places, chars, key)
   }
 }
 
@@ -161,19 +132,10 @@ proof fn letter_move_is_spelled(
   require is_letter_move(places, cursor, letter, next) and next.gives(places, chars, key)
   claim cursor.can_give(places, put(letter, key))
 
-  later = next.pending + loose_letters(next.is_on_latin, chars)
-  prove ([letter] + later)[1..] == later
-  prove arranged([letter] + later) == put(letter, key)
   prove every c: Char {
     if is_step(places, cursor, c, [letter], next) { cursor.can_give(places, put(letter, key)) }
   } by {
     step_is_spelled(places, cursor, c, [letter], next, chars)
-    cursor.can_give_by(places, [c] + chars, put(letter, key))
-  }
-
-  if not any c: Char { is_step(places, cursor, c, [letter], next) } {
-    prove cursor.pending + loose_letters(cursor.is_on_latin, chars) == [letter] + later
-    cursor.can_give_by(places, chars, put(letter, key))
   }
 }
 
@@ -244,14 +206,6 @@ proof fn ends_give_nothing(places: [Place], cursors: [Cursor]) {
     }
   } by {
     closed_cursors_are_ready(places, cursors, cursor, ending.chars)
-    letters = cursor.pending + loose_letters(cursor.is_on_latin, ending.chars)
-    prove arranged(letters).size == 0 and letters == []
-  }
-
-  prove every cursor in cursors {
-    if cursor.at == places.size and cursor.pending.is_empty() { cursor.can_give(places, []) }
-  } by {
-    cursor.can_give_by(places, [], [])
   }
 }
 
@@ -282,13 +236,6 @@ proof fn ready_cursors_give_first(
   first_letter_follows(letters, rest, tail)
   if taken(rest, letters[0]) is some(shorter) {
     if letters.size > 1 { first_letter_follows(letters[1..], shorter, tail) }
-    prove every cursor: Cursor, next: Cursor {
-      if cursors.has(cursor)
-          and is_letter_move(places, cursor, letters[0], next)
-          and next.pending.is_prefix_of(letters[1..]) {
-        is_reached(places, cursors, letters[0], shorter, next)
-      }
-    }
   }
 }
 

@@ -81,7 +81,6 @@ fn word_for(edit glyphs: Glyphs, key: [Char]) -> List<u32> {
     if number == glyphs.size { glyphs.add(glyph) }
     proof word_outlasts_new_glyphs(before, glyphs.keys(), word, key[end..])
     backward.push(u32(number))
-    prove backward.reversed()[1..] == word and key[start..][glyph.size..] == key[end..]
     end = start
   }
 
@@ -103,12 +102,7 @@ pub fn Lexicon.matches(self, places: [Place], among: [Size]) -> List<Size> {
   }
 
   var found = List<Size>(), automaton = Automaton.new(places, @glyphs)
-  for done, at in among {
-    invariant automaton.is_sound(places, @glyphs.keys())
-    invariant every other: Size {
-      found.has(other) == (among[..done].has(other) and can_have(places, @keys[other]))
-    }
-
+  for at in among {
     if automaton.accepts(places, @glyphs, @words[at], proof_only(@keys[at])) { found.push(at) }
   }
 
@@ -180,11 +174,9 @@ fn Automaton.accepts(
   proved require @is_sound(places, glyphs.keys()) and is_word(glyphs.keys(), word, key)
   claim @is_sound(places, glyphs.keys()) and result == can_have(places, key)
 
-  proof start_gives_spellings(places, key)
   var state: u32 = 0
   spec var rest = key
   for at, glyph in word {
-    invariant @is_sound(places, glyphs.keys()) and state < @states.size
     invariant is_word(glyphs.keys(), word[at..], rest)
     invariant any_gives(places, @numbers.keys()[state], rest) == can_have(places, key)
 
@@ -197,7 +189,6 @@ fn Automaton.accepts(
     spec rest = tail
   }
 
-  proof cursors.alike_at(places, @numbers.keys()[state], @states[state].cursors, [])
   @states[state].can_end
 }
 
@@ -225,15 +216,6 @@ fn Automaton.state_for(edit self, places: [Place], glyphs: Glyphs, start: [Curso
   u32(@numbers.size - 1)
 }
 
-proof fn start_gives_spellings(places: [Place], key: [Char]) {
-  claim any_gives(places, [Cursor {}], key) == can_have(places, key)
-
-  prove every spelling: Chars {
-    Cursor {}.gives(places, spelling.chars, key)
-      == (spells(places, spelling.chars) and loose_key_of(spelling.chars) == key)
-  }
-}
-
 proof fn Automaton.move_is_right(
   self,
   places: [Place],
@@ -253,10 +235,4 @@ proof fn Automaton.move_is_right(
       and any_gives(places, @numbers.keys()[state], glyphs[glyph] + tail)
         == any_gives(places, @numbers.keys()[next], tail)
   }
-
-  here = @states[state]
-  prove here.is_sound(places, glyphs, @numbers.keys(), state)
-  cursors.alike_at(places, @numbers.keys()[state], here.cursors, glyphs[glyph] + tail)
-  wrapped = Chars { chars: tail }
-  prove is_boundary(wrapped.chars)
 }

@@ -26,7 +26,6 @@ pub proof fn remainder_is_the_rest(start: [Char], letters: [Char], key: [Char]) 
   claim (arranged(start + letters) == key) == (remainder(key, start) == arranged(letters))
 
   if not start.is_empty() {
-    prove (start + letters)[1..] == start[1..] + letters
     taken_undoes_put(start[0], arranged(start[1..] + letters), key)
     if taken(key, start[0]) is some(rest) { remainder_is_the_rest(start[1..], letters, rest) }
   }
@@ -42,8 +41,5 @@ pub proof fn taken_from_glyph(glyph: [Char], tail: [Char], c: Char) {
     taken(glyph + tail, c) is none
   }
 
-  if not glyph.is_empty() and passes(c, glyph[0]) {
-    prove (glyph + tail)[1..] == glyph[1..] + tail
-    taken_from_glyph(glyph[1..], tail, c)
-  }
+  if not glyph.is_empty() and passes(c, glyph[0]) { taken_from_glyph(glyph[1..], tail, c) }
 }

@@ -32,10 +32,7 @@ pub fn Name.of(chars: [Char]) -> Name {
 
   var exact = ExactStep { letters: [], context: first_context }
   exact.letters.reserve(chars.size)
-  for at, c in chars {
-    invariant exact.letters + exact_letters(exact.context, chars[at..])
-      == exact_letters(first_context, chars)
-
+  for c in chars {
     // Most characters are usual, and it's quicker not to make a step for those.
     if letters.is_usual(c) {
       exact.add(c, true)

@@ -77,7 +77,6 @@ pub fn Place.steps(
     }
   }
 
-  proof unusual_steps.has_unusual_steps(is_on_latin, first)
   prove every step: LooseStep {
     found.has(step)
       == (is_unusual_step(is_on_latin, step) and step.first() == first and is_wanted(step))
@@ -151,7 +150,6 @@ fn StepIndex.new() -> StepIndex {
   var by_start = StepsByStart()
   all = letters.unusual_characters()
   for at, c in all {
-    invariant is_true(by_start)
     invariant every done in all[..at] {
       is_listed(by_start, false, done) and is_listed(by_start, true, done)
     }

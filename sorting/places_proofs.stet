@@ -7,12 +7,6 @@ pub proof fn count_is_enough(place: Place) {
     if can_hold(place, c) {
       any n in 0..place.count() { place.nth(n) == c }
     }
-  } by {
-    if place is :one_of(candidates) {
-      prove candidates.find(c) is some(n) and place.nth(n) == c
-    } else {
-      prove place.nth(Int(c)) == c
-    }
   }
 }
 
@@ -96,7 +90,6 @@ proof fn blank_spelling(places: [Place]) {
   if every place in places { can_be_blank(place) } {
     spelling = Chars { chars: places.map(blank_of) }
     spells_in_turn(places, spelling.chars)
-    prove spells(places, spelling.chars) and is_blank(spelling.chars)
   }
 }
 
@@ -115,22 +108,11 @@ proof fn damaged_spelling(places: [Place]) {
 
   spelling = Chars { chars: places.map(damaged_of) }
   spells_in_turn(places, spelling.chars)
-  prove every at, place in places {
-    if can_be_damaged(place) { letters.is_damaged(spelling.chars[at]) }
-  }
 }
 
 // Whether the index has this step.
 spec fn is_unusual_step(is_on_latin: Bool, step: LooseStep) -> Bool {
   unusual_steps.by_start.get((is_on_latin, step.first())) is some(steps) and steps.has(step)
-}
-
-proof fn StepIndex.has_unusual_steps(self, is_on_latin: Bool, first: Char?) {
-  claim if @by_start.get((is_on_latin, first)) is some(steps) {
-    every step: LooseStep {
-      if steps.has(step) { step.first() == first }
-    }
-  }
 }
 
 proof fn unread_steps(place: Place, is_on_latin: Bool) {
@@ -143,16 +125,6 @@ proof fn unread_steps(place: Place, is_on_latin: Bool) {
     if unusual_steps.by_start.get((is_on_latin, step.first())) is some(steps)
         and steps.get(step) is some(listed) {
       prove can_hold(place, listed[0]) and loose_step(is_on_latin, listed[0]) == step
-    }
-
-    prove every c: Char {
-      if can_hold(place, c) and loose_step(is_on_latin, c) == step {
-        if is_usual(c) {
-          step.first() == c
-        } else {
-          is_listed(unusual_steps.by_start, is_on_latin, c)
-        }
-      }
     }
   }
 }

@@ -159,7 +159,6 @@ proof fn same_bins_keep_agreement(
     if is_tightest(routing, scan, now) and keeps_bins(routing, scan, narrow) { agreement == now }
   } by {
     search.split_if_readings_disagree(routing, narrow, agreement)
-    search.holds_of_valid_readings(routing, narrow, agreement)
     prove every point: Point, bin: Bin {
       if is_valid(routing, scan, point, bin) { routing.hierarchy.fits(:exactly(bin), agreement) }
     }
@@ -175,21 +174,6 @@ proof fn pointless_street_keeps_bins(routing: Routing, scan: Scan, doubt: Street
   require is_doubt_of(scan, doubt)
   claim if Reread.street_character(doubt.at).is_pointless(routing, scan) {
     keeps_every_bin(routing, scan, doubt)
-  }
-
-  if Reread.street_character(doubt.at).is_pointless(routing, scan) {
-    prove every streets in doubt.outcomes {
-      keeps_bins(routing, scan, Scan { ..scan, streets })
-    } by {
-      narrow = Scan { ..scan, streets }
-      prove every point: Point, bin: Bin, other: Point, other_bin: Bin {
-        if is_valid(routing, scan, point, bin) and is_valid(routing, narrow, other, other_bin) {
-          is_valid(routing, narrow, Point { ..point, street: other.street }, bin)
-        }
-      } by {
-        prove is_valid(routing, scan, other, other_bin)
-      }
-    }
   }
 }
 

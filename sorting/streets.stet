@@ -148,15 +148,7 @@ fn Streets.add_numbers(self, positions: [Size], edit found: List<Number>) {
       == ((old found).has(street) or any at in positions { @number_at(at) == street })
   }
 
-  for done, at in positions {
-    invariant every street: Number {
-      found.has(street)
-        == ((old found).has(street)
-          or any earlier in positions[..done] { @number_at(earlier) == street })
-    }
-
-    found.push(@by_name.value_at(at))
-  }
+  for at in positions { found.push(@by_name.value_at(at)) }
 }
 
 // A place in a street, and each of the sets of streets that its candidates would leave.
@@ -190,10 +182,6 @@ pub fn Streets.doubts(self, places: [Place], near: [Size]) -> List<StreetDoubt> 
   unread = if places.has(:unread) { @samples_for(near) } else { [] }
   var doubts = List<StreetDoubt>()
   for at, place in places {
-    invariant every doubt in doubts {
-      doubt.at < places.size and every set in doubt.outcomes { @is_outcome(places, doubt.at, set) }
-    }
-
     candidates = if place is :one_of(listed) { listed[..] } else { unread[..] }
     if candidates.size < 2 { continue }
 

@@ -53,17 +53,12 @@ proof fn Streets.meaning_by_group(self, chars: [Char], street: Number) {
       any position in 0..@by_loose_key.size { @means_in(chars, position, street) }
     }
 
-  prove LooseDraft {}.then(chars) == loose_letters(false, chars)
   prove every position, key in @by_loose_key.keys() {
     if key == loose_key_of(chars) {
       means(chars, @by_name, street) == @means_in(chars, position, street)
     }
   } by {
     @meaning_in_group(chars, position, street)
-  }
-
-  if unnamed.is_missing(@by_loose_key, LooseDraft {}, chars) {
-    prove every entry in @by_name.entry_list() { not readings.is_near(entry.key, chars) }
   }
 }
 
@@ -83,7 +78,6 @@ proof fn Streets.meanings_by_group(self, places: [Place], near: [Size]) {
       }
     } by {
       @meaning_by_group(spelling.chars, street)
-      prove LooseDraft {}.then(spelling.chars) == loose_letters(false, spelling.chars)
       prove every position in 0..@by_loose_key.size {
         if @means_in(spelling.chars, position, street) { near.has(position) }
       }
@@ -135,9 +129,6 @@ proof fn Streets.whole_group_is_meant(self, places: [Place], position: Int) {
       padded = Chars { chars: lengthened(places, spelling.chars, false) }
       lengthened_is_near(places, spelling.chars, false, first_context)
       prove every other in group { not @has_key_at(other, key_of(padded.chars)) }
-      prove @means_in(padded.chars, position, street)
-    } else {
-      prove @means_in(spelling.chars, position, street)
     }
   }
 }
@@ -180,9 +171,10 @@ proof fn padding_is_near(
 
   if count > 0 {
     c = letters.padding(is_on_latin)
+
+    // Each one lengthens the key, and leaves the loose key as it was.
     letters.padding_is_loose(is_on_latin, context)
     padding_is_near(places, chars, is_on_latin, exact_step(context, c).context, count - 1)
-    prove padded[1..] == run_before(c, count - 1, chars)
   }
 }
 
@@ -199,7 +191,6 @@ proof fn lengthened_is_near(places: [Place], chars: [Char], is_on_latin: Bool, c
   } else {
     later = loose_step(is_on_latin, chars[0]).is_on_latin
     lengthened_is_near(places[1..], chars[1..], later, exact_step(context, chars[0]).context)
-    prove padded[1..] == lengthened(places[1..], chars[1..], later)
   }
 }
 
@@ -224,7 +215,6 @@ proof fn run_gives_letters(places: [Place], chars: [Char], is_on_latin: Bool, co
 
   if count > 0 {
     run_gives_letters(places, chars, loose_step(is_on_latin, '0').is_on_latin, count - 1)
-    prove padded[1..] == run_before('0', count - 1, chars)
   }
 }
 
@@ -239,8 +229,6 @@ proof fn long_gaps_give_too_many(places: [Place], is_on_latin: Bool) {
     long_gaps_give_too_many(places[1..], loose_step(is_on_latin, places[0].sample()).is_on_latin)
     if places[0] == :gap {
       run_gives_letters(places, with_long_gaps(places[1..]), is_on_latin, too_many())
-    } else {
-      prove with_long_gaps(places)[1..] == with_long_gaps(places[1..])
     }
   }
 }
@@ -249,9 +237,7 @@ proof fn gap_can_miss(places: [Place], known: Groups) {
   require places.has(:gap)
   claim unnamed.could_miss(places, known, LooseDraft {})
 
-  long = Chars { chars: with_long_gaps(places) }
   long_gaps_give_too_many(places, false)
-  prove unnamed.is_missing(known, LooseDraft {}, long.chars)
 }
 
 // With no gap, a spelling is a character for each place.
@@ -271,7 +257,6 @@ proof fn resolved_spells_less(places: [Place], at: Size, c: Char, resolved: [Pla
     spells(resolved, spelling.chars)
       == (spells(places, spelling.chars) and spelling.chars.get(at) == c)
   } by {
-    spells_by_place(places, spelling.chars)
     spells_by_place(resolved, spelling.chars)
   }
 }

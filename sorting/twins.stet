@@ -49,7 +49,6 @@ pub fn meant_by(places: [Place], loose_key: [Char], twins: [Twin]) -> List<Size>
 
     next = Set.of(reached.flat_map(progress => progress.after_place(place))).into_list()
     proof next_finds_the_same(reached, places[at..], next)
-    prove places[at..][1..] == places[at + 1..]
     reached = next
   }
 
@@ -111,7 +110,6 @@ fn Progress.after_step(self, place: Place, step: LooseStep) -> List<Progress> {
   characters = place.characters(@is_on_latin, step)
   var found = List<Progress>()
   for at, c in characters {
-    invariant every next in found { @can_reach(place, next) }
     invariant every done in characters[..at] {
       any next in found { @is_next(done, next) }
     }
@@ -119,7 +117,6 @@ fn Progress.after_step(self, place: Place, step: LooseStep) -> List<Progress> {
     exact = exact_step(@context, c)
     twins = twins_after(@twins, exact.letters)
     next = Progress { loose_rest, is_on_latin: step.is_on_latin, twins, context: exact.context }
-    prove can_hold(place, c) and @is_next(c, next)
 
     // If this spelling matches at all it stands for every twin, so the others would add nothing.
     if twins.is_empty() { return [next] }
@@ -133,9 +130,7 @@ fn twins_after(twins: [Twin], letters: [Char]) -> List<Twin> {
   claim are_left(twins, letters, result)
 
   var left = List<Twin>()
-  for at, twin in twins {
-    invariant are_left(twins[..at], letters, left)
-
+  for twin in twins {
     rest = marks.without_start(twin.rest, letters) else continue
     left.push(Twin { position: twin.position, rest })
   }

@@ -105,14 +105,6 @@ proof fn Progress.next_finds_by(self, c: Char, next: Progress, chars: [Char], po
   }
 }
 
-proof fn Progress.finds_with(self, places: [Place], chars: [Char], position: Int) {
-  require spells(places, chars) and @finds_by(chars, position)
-  claim @finds(places, position)
-
-  ending = Chars { chars }
-  prove spells(places, ending.chars) and @finds_by(ending.chars, position)
-}
-
 proof fn next_finds_the_same(reached: [Progress], places: [Place], next: [Progress]) {
   require not places.is_empty() and places[0] != :gap
   require every later in next {
@@ -136,9 +128,7 @@ proof fn next_finds_the_same(reached: [Progress], places: [Place], next: [Progre
         progress.finds(places, position)
       }
     } by {
-      prove ([c] + ending.chars)[1..] == ending.chars
       progress.next_finds_by(c, later, [c] + ending.chars, position)
-      progress.finds_with(places, [c] + ending.chars, position)
     }
 
     prove every progress: Progress, ending: Chars {
@@ -150,12 +140,10 @@ proof fn next_finds_the_same(reached: [Progress], places: [Place], next: [Progre
     } by {
       c = ending.chars[0]
       progress.next_finds_by(c, progress, ending.chars, position)
-      prove progress.is_covered(c, next)
       prove every later in next {
         if progress.covers(c, later) { later.finds(places[1..], position) }
       } by {
         progress.next_finds_by(c, later, ending.chars, position)
-        later.finds_with(places[1..], ending.chars[1..], position)
       }
     }
   }
@@ -165,7 +153,5 @@ proof fn finds_at_the_end() {
   claim every progress: Progress, position: Size {
     progress.finds([], position)
       == (progress.loose_rest.is_empty() and picks([], progress.twins, position))
-  } by {
-    if progress.finds_by([], position) { progress.finds_with([], [], position) }
   }
 }

@@ -61,11 +61,6 @@ fn after_first_place(
   place = places[0]
   var next = Set<LooseDraft>()
   for n in 0..place.count() {
-    invariant every longer in next { is_made_from(drafts, place, longer) }
-    invariant every tried in 0..n {
-      if place.nth(tried) is some(c) { has_each(drafts.keys(), c, next) }
-    }
-
     c = place.nth(n) else continue
     for at in 0..drafts.size {
       invariant every longer in next { is_made_from(drafts, place, longer) }
@@ -86,6 +81,7 @@ fn after_first_place(
     }
   }
 
+  // The loop has tried every character that the place can hold.
   proof count_is_enough(place)
   proof next_misses_the_same(places, known, drafts, next)
   next
@@ -126,9 +122,6 @@ spec fn has_each(drafts: [LooseDraft], c: Char, next: Set<LooseDraft>) -> Bool {
 proof fn misses_with(places: [Place], known: Groups, draft: LooseDraft, chars: [Char]) {
   require spells(places, chars) and is_missing(known, draft, chars)
   claim could_miss(places, known, draft)
-
-  ending = Chars { chars }
-  prove spells(places, ending.chars) and is_missing(known, draft, ending.chars)
 }
 
 proof fn longer_misses(
@@ -146,10 +139,7 @@ proof fn longer_misses(
   require spells(places[1..], ending) and is_missing(known, longer, ending)
   claim could_miss(places, known, draft)
 
-  prove ([c] + ending)[1..] == ending
   prove draft.then([c] + ending) == longer.then(ending)
-
-  misses_with(places, known, draft, [c] + ending)
 }
 
 proof fn next_misses_the_same(
@@ -185,12 +175,8 @@ proof fn next_misses_the_same(
     }
   } by {
     c = ending.chars[0]
-    prove has_each(drafts.keys(), c, next)
     prove every longer in next {
       if is_longer(draft, c, longer) { could_miss(places[1..], known, longer) }
-    } by {
-      prove draft.then(ending.chars) == longer.then(ending.chars[1..])
-      misses_with(places[1..], known, longer, ending.chars[1..])
     }
   }
 }

@@ -45,7 +45,9 @@ pub fn rank_of(c: Char) -> Size {
 }
 
 // Whether `mark` belongs after `next`.
-fn passes(mark: Char, next: Char) -> Bool { 0 < rank_of(next) < rank_of(mark) }
+fn passes(mark: Char, next: Char) -> Bool {
+  0 < rank_of(next) < rank_of(mark) and next != iota_below
+}
 
 pub fn settled(c: Char) -> Char {
   if c == iota_below { iota } else { c }
@@ -95,6 +97,25 @@ fn put_first(edit letters: [Char]) {
   }
 
   letters[at] = settled(first)
+}
+
+// Whether these starts of a name give the same key, whatever follows them.
+pub spec fn start_alike(a: [Char], b: [Char]) -> Bool {
+  every tail: Chars { arranged(a + tail.chars) == arranged(b + tail.chars) }
+}
+
+// Adds letters to the start of a name, so that it doesn't matter what order the marks came in.
+pub fn extend_in_order(edit start: List<Char>, letters: [Char]) {
+  claim start_alike(start, old start + letters)
+
+  for done, c in letters {
+    invariant start_alike(start, old start + letters[..done])
+
+    at = (start.find_last_where(mark => not passes(mark, c)) else -1) + 1
+    proof inserting_is_alike(start, at, c, old start + letters[..done])
+    prove old start + letters[..done] + [c] == old start + letters[..done + 1]
+    start.insert(at, c)
+  }
 }
 
 // The key that `c` would have to be put in front of to give this one.

@@ -43,3 +43,59 @@ pub proof fn taken_from_glyph(glyph: [Char], tail: [Char], c: Char) {
 
   if not glyph.is_empty() and passes(c, glyph[0]) { taken_from_glyph(glyph[1..], tail, c) }
 }
+
+proof fn marks_commute(a: Char, b: Char, key: [Char]) {
+  decreases key.size
+  require passes(a, b)
+  claim put(a, put(b, key)) == put(b, put(a, key))
+
+  if not key.is_empty() { marks_commute(a, b, key[1..]) }
+}
+
+// A mark can be written earlier, before any that belong after it.
+proof fn mark_moves_back(start: [Char], at: Int, c: Char, tail: [Char]) {
+  decreases start.size
+  require 0 <= at <= start.size and every mark in start[at..] { passes(mark, c) }
+  claim arranged(start[..at] + [c] + start[at..] + tail) == arranged(start + [c] + tail)
+
+  if not start.is_empty() {
+    mark_moves_back(start[1..], max(at - 1, 0), c, tail)
+    prove (start + [c] + tail)[1..] == start[1..] + [c] + tail
+    if at > 0 {
+      prove (start[..at] + [c] + start[at..] + tail)[1..]
+        == start[1..][..at - 1] + [c] + start[1..][at - 1..] + tail
+    } else {
+      prove arranged([c] + start + tail) == put(c, put(start[0], arranged(start[1..] + tail))) by {
+        prove ([c] + start + tail)[1..] == start + tail and (start + tail)[1..] == start[1..] + tail
+      }
+
+      prove arranged([c] + start[1..] + tail) == put(c, arranged(start[1..] + tail)) by {
+        prove ([c] + start[1..] + tail)[1..] == start[1..] + tail
+      }
+
+      marks_commute(start[0], c, arranged(start[1..] + tail))
+    }
+  }
+}
+
+pub proof fn alike_with(a: [Char], b: [Char], tail: [Char]) {
+  require start_alike(a, b)
+  claim arranged(a + tail) == arranged(b + tail)
+
+  wrapped = Chars { chars: tail }
+  prove arranged(a + wrapped.chars) == arranged(b + wrapped.chars)
+}
+
+proof fn inserting_is_alike(start: [Char], at: Int, c: Char, other: [Char]) {
+  require start_alike(start, other)
+    and 0 <= at <= start.size
+    and every mark in start[at..] { passes(mark, c) }
+  claim every tail: Chars {
+    arranged(start[..at] + [c] + start[at..] + tail.chars) == arranged(other + [c] + tail.chars)
+  } by {
+    mark_moves_back(start, at, c, tail.chars)
+    alike_with(start, other, [c] + tail.chars)
+    prove start + [c] + tail.chars == start + ([c] + tail.chars)
+    prove other + [c] + tail.chars == other + ([c] + tail.chars)
+  }
+}

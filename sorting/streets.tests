@@ -154,3 +154,10 @@ test "a place's outcomes are the sets of streets that its characters leave" (see
     }
   }
 }
+
+test "the orders of a letter's marks aren't tried one by one" {
+  streets =
+    streets_of(List.filled_by(41, n => "α" + "\u{301}".repeat(n) + "\u{323}".repeat(40 - n)))
+  expect streets.numbers_spelled(places_of("α" + "[\u{301}\u{323}]".repeat(40)))
+    == List.filled_by(41, n => n + 1)
+}

@@ -91,7 +91,9 @@ fn followed_by(draft: LooseDraft, c: Char) -> LooseDraft {
   claim is_longer(draft, c, result)
 
   step = loose_step(draft.is_on_latin, c)
-  LooseDraft { letters: draft.letters + step.letters, is_on_latin: step.is_on_latin }
+  var longer = LooseDraft { letters: copy draft.letters, is_on_latin: step.is_on_latin }
+  marks.extend_in_order(edit longer.letters, step.letters)
+  longer
 }
 
 fn misses(draft: LooseDraft, ending: [Char], known: Groups) -> Bool {
@@ -104,7 +106,8 @@ fn misses(draft: LooseDraft, ending: [Char], known: Groups) -> Bool {
 
 spec fn is_longer(draft: LooseDraft, c: Char, longer: LooseDraft) -> Bool {
   step = loose_step(draft.is_on_latin, c)
-  longer.letters == draft.letters + step.letters and longer.is_on_latin == step.is_on_latin
+  marks.start_alike(longer.letters, draft.letters + step.letters)
+    and longer.is_on_latin == step.is_on_latin
 }
 
 spec fn is_made_from(drafts: Set<LooseDraft>, place: Place, longer: LooseDraft) -> Bool {
@@ -124,6 +127,16 @@ proof fn misses_with(places: [Place], known: Groups, draft: LooseDraft, chars: [
   claim could_miss(places, known, draft)
 }
 
+proof fn longer_gives_the_same(draft: LooseDraft, longer: LooseDraft, chars: [Char]) {
+  require not chars.is_empty() and is_longer(draft, chars[0], longer)
+  claim arranged(draft.then(chars)) == arranged(longer.then(chars[1..]))
+
+  step = loose_step(draft.is_on_latin, chars[0])
+  tail = names.loose_letters(step.is_on_latin, chars[1..])
+  prove draft.then(chars) == draft.letters + step.letters + tail
+  marks.alike_with(longer.letters, draft.letters + step.letters, tail)
+}
+
 proof fn longer_misses(
   places: [Place],
   known: Groups,
@@ -139,7 +152,10 @@ proof fn longer_misses(
   require spells(places[1..], ending) and is_missing(known, longer, ending)
   claim could_miss(places, known, draft)
 
-  prove draft.then([c] + ending) == longer.then(ending)
+  prove ([c] + ending)[1..] == ending
+
+  longer_gives_the_same(draft, longer, [c] + ending)
+  misses_with(places, known, draft, [c] + ending)
 }
 
 proof fn next_misses_the_same(
@@ -177,6 +193,9 @@ proof fn next_misses_the_same(
     c = ending.chars[0]
     prove every longer in next {
       if is_longer(draft, c, longer) { could_miss(places[1..], known, longer) }
+    } by {
+      longer_gives_the_same(draft, longer, ending.chars)
+      misses_with(places[1..], known, longer, ending.chars[1..])
     }
   }
 }

@@ -109,11 +109,8 @@ pub fn extend_in_order(edit start: List<Char>, letters: [Char]) {
   claim start_alike(start, old start + letters)
 
   for done, c in letters {
-    invariant start_alike(start, old start + letters[..done])
-
     at = (start.find_last_where(mark => not passes(mark, c)) else -1) + 1
     proof inserting_is_alike(start, at, c, old start + letters[..done])
-    prove old start + letters[..done] + [c] == old start + letters[..done + 1]
     start.insert(at, c)
   }
 }

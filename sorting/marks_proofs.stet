@@ -60,21 +60,7 @@ proof fn mark_moves_back(start: [Char], at: Int, c: Char, tail: [Char]) {
 
   if not start.is_empty() {
     mark_moves_back(start[1..], max(at - 1, 0), c, tail)
-    prove (start + [c] + tail)[1..] == start[1..] + [c] + tail
-    if at > 0 {
-      prove (start[..at] + [c] + start[at..] + tail)[1..]
-        == start[1..][..at - 1] + [c] + start[1..][at - 1..] + tail
-    } else {
-      prove arranged([c] + start + tail) == put(c, put(start[0], arranged(start[1..] + tail))) by {
-        prove ([c] + start + tail)[1..] == start + tail and (start + tail)[1..] == start[1..] + tail
-      }
-
-      prove arranged([c] + start[1..] + tail) == put(c, arranged(start[1..] + tail)) by {
-        prove ([c] + start[1..] + tail)[1..] == start[1..] + tail
-      }
-
-      marks_commute(start[0], c, arranged(start[1..] + tail))
-    }
+    if at == 0 { marks_commute(start[0], c, arranged(start[1..] + tail)) }
   }
 }
 
@@ -95,7 +81,5 @@ proof fn inserting_is_alike(start: [Char], at: Int, c: Char, other: [Char]) {
   } by {
     mark_moves_back(start, at, c, tail.chars)
     alike_with(start, other, [c] + tail.chars)
-    prove start + [c] + tail.chars == start + ([c] + tail.chars)
-    prove other + [c] + tail.chars == other + ([c] + tail.chars)
   }
 }

@@ -133,7 +133,6 @@ proof fn longer_gives_the_same(draft: LooseDraft, longer: LooseDraft, chars: [Ch
 
   step = loose_step(draft.is_on_latin, chars[0])
   tail = names.loose_letters(step.is_on_latin, chars[1..])
-  prove draft.then(chars) == draft.letters + step.letters + tail
   marks.alike_with(longer.letters, draft.letters + step.letters, tail)
 }
 
@@ -152,10 +151,7 @@ proof fn longer_misses(
   require spells(places[1..], ending) and is_missing(known, longer, ending)
   claim could_miss(places, known, draft)
 
-  prove ([c] + ending)[1..] == ending
-
   longer_gives_the_same(draft, longer, [c] + ending)
-  misses_with(places, known, draft, [c] + ending)
 }
 
 proof fn next_misses_the_same(
@@ -195,7 +191,6 @@ proof fn next_misses_the_same(
       if is_longer(draft, c, longer) { could_miss(places[1..], known, longer) }
     } by {
       longer_gives_the_same(draft, longer, ending.chars)
-      misses_with(places[1..], known, longer, ending.chars[1..])
     }
   }
 }

@@ -75,7 +75,8 @@ test "every character gives the keys that the model does" {
     if unicode.category(c) is :private_use | :unassigned { continue }
 
     expect_plain_keys("{c}i{c}α{c}\u{316}\u{301}")
-    expect is_unread([c]) == (plain_key("{c}").is_empty() or letters.is_damaged(c))
+    is_damaged = c == '\u{fffd}' or (unicode.category(c) == :control and not c.is_space())
+    expect is_unread([c]) == (plain_key("{c}").is_empty() or is_damaged)
   }
 }
 

@@ -245,7 +245,8 @@ static void time_places(const sortplan_Plan *plan, const char *code, const char 
 static void *sort_partial_streets(void *plan) {
   time_places(plan, "10000", "a#a?a L?ne", BIN_A);
   time_places(plan, "10000", "*aaa Lane", BIN_A);
-  time_places(plan, "10000", "a*", BIN_D);
+  time_places(plan, "10000", "a*", BIN_A);  // Every 26th street begins with a, and they're all even.
+  time_places(plan, "10000", "#*", BIN_D);
   time_places(plan, "", "* Road", BIN_D);
   time_places(plan, "", "???aa Lane", BIN_D);
   time_places(plan, "20000", "########################################", BIN_A);

@@ -1,10 +1,7 @@
 # Notes
 
 ## Open questions
-- **Do streets that the piece can't be on tell a place's candidates apart?** Candidates "that leave
-  the same streets count as one". Here that compares all the plan's streets that they leave, even
-  one that has no route for the piece's code or house. The alternative is to compare only streets
-  with a valid reading. It can change which character is named, but never the bin.
+None.
 
 ## Rules that must always hold
 1. A piece goes to a bin only if every valid reading of its address belongs under that bin, the
@@ -18,6 +15,9 @@
 6. Nothing that a scanner reads, and no mistake in a plan, stops the sorting program.
 7. A piece with a partly read street goes to just the bin that its spellings have in common when
    each is sorted as a whole name, leaving out those with no valid reading.
+8. A piece gets the same answer whichever of its street's names it has, when that name is read in
+   full.
+9. A plan with no aliases gives every answer that it did before there were any.
 
 ## Other rules
 - A candidate that can't be in its place, such as a letter O where the format has a digit, is
@@ -35,7 +35,13 @@
 - Two marks on one letter match in either order if Unicode says that they do. In a loose match that
   holds even if a space or a full stop came between them, and a mark from another script doesn't
   keep a Latin letter's accents from being left out.
-- A name that matches several streets loosely stands for just those.
+- A name that matches several streets loosely stands for just those. Several names of one street
+  are one match.
+- Some route has to use an alias's second name itself. Routes that use its aliases don't count, and
+  nor does a name that only matches it loosely.
+- An alias for its own name is refused, since its second name is then an alias.
+- A plan with several faults is refused for its first line that can't be read, or else its first
+  alias at fault, or else its first overlap.
 - A place of a street has candidates, or is one unread character, or is a gap. An empty list of
   candidates is an unread character, as it is in a code. If a piece has places, its whole name is
   ignored.
@@ -46,7 +52,8 @@
 - A street that isn't UTF-8, or has U+FFFD or a control character other than spacing, counts as
   unread on a piece, and is refused in a plan.
 - An overlap is refused even where an exception hides it. `review` and `nowhere` count as bins
-  there. The refusal names the first line that has an overlap.
+  there. The refusal names the first line that has an overlap. Routes can overlap under different
+  names of one street, and the refusal then gives the name that isn't an alias.
 - A backward range is refused, and so is a route with no house, such as `houses 4 odd`.
 - Spaces and tabs separate a plan's words. Any other space, such as a no-break one, is refused
   outside quotes and comments. Lines end with LF or CR LF, and any other line break is refused.
@@ -56,6 +63,8 @@
   house number, and to the earliest place in each.
 - A street's places are counted as they were given, spaces included. Its candidates that leave the
   same streets are one candidate, and all the streets that the plan doesn't name are one street.
+  All the plan's streets count there, even those with no valid reading, and it makes no difference
+  which of a street's names a candidate leaves.
 - A place in the street is only named if it helps by itself, and never in a street that has a gap or
   counts as unread.
 - In choosing what to reread, all the letters that a suffix may be are one candidate, after 9.

@@ -1,5 +1,6 @@
 // Reads the text of a sort plan. README.md describes it.
 
+import ./aliases { Alias }
 import ./bins { Bin, Hierarchy }
 import ./index { Route }
 import ./letters
@@ -18,12 +19,16 @@ pub type Draft {
   pub readonly hierarchy: Hierarchy,
   pub readonly labels: List<Label>,  // One for each bin.
   bins_by_name: Map<Text, Bin>,
-  pub readonly streets: Map<Name, Number>,  // Numbered from 1.
+  pub readonly streets: Map<Name, Number>,  // Numbered from 1. An alias has its street's number.
+  pub readonly aliases: List<Alias>,
   pub readonly routes: List<Route>,
 }
   claim are_labels_of(@labels, @hierarchy)
   claim every name, bin in @bins_by_name { bin < @labels.size and @labels[bin].name == name }
-  claim every at, street in @streets.entry_list() { street.value == at + 1 }
+  claim every at, street in @streets.entry_list() {
+    street.value == at + 1 or any alias in @aliases { alias.name == street.key }
+  }
+
   claim every route in @routes { route.is_for(@hierarchy) }
 
 pub data BadLine { line: Int, message: Text }
@@ -69,7 +74,15 @@ pub fn parse(text: [u8]) -> Draft fails BadLine {
     }
   }
 
-  draft else fail BadLine { line: 1, message: "the plan is empty" }
+  var whole = draft else fail BadLine { line: 1, message: "the plan is empty" }
+
+  // An alias may come before or after the routes that use either of its names.
+  aliases.check(whole.aliases, whole.streets) catch bad {
+    fail BadLine { line: bad.line, message: bad.message }
+  }
+
+  aliases.join(whole.aliases, edit whole.streets, edit whole.routes)
+  whole
 }
 
 fn Draft.begin(edit input: Words) -> Draft fails Mistake {
@@ -84,6 +97,7 @@ fn Draft.begin(edit input: Words) -> Draft fails Mistake {
     labels: [Label { name: "review", kind: :manual_review }],
     bins_by_name: Map.of_pairs([("review", bins.review)]),
     streets: Map(),
+    aliases: [],
     routes: [],
   }
 }
@@ -96,8 +110,9 @@ fn Draft.add(edit self, edit input: Words, line: Int) fails Mistake {
     "district" => @add_bin(edit input, :district)
     "carrier" => @add_bin(edit input, :carrier)
     "route" => @add_route(edit input, line)
+    "alias" => @add_alias(edit input, line)
     other => fail Mistake {
-      message: "expected `district`, `carrier` or `route`, but found `{other}`",
+      message: "expected `district`, `carrier`, `route` or `alias`, but found `{other}`",
     }
   }
 }
@@ -129,7 +144,7 @@ fn Draft.add_route(edit self, edit input: Words, line: Int) fails Mistake {
     word => @format.parse_code(word),
   )
   streets = if input.accept("street") {
-    Span.only(@number_street(input.next("a street")))
+    Span.only(@streets.get_or_insert(parse_street(input.next("a street")), @streets.size + 1))
   } else {
     regions.all_numbers
   }
@@ -161,11 +176,18 @@ fn Draft.add_route(edit self, edit input: Words, line: Int) fails Mistake {
   @routes.push(Route { region, priority, bin, line })
 }
 
+fn Draft.add_alias(edit self, edit input: Words, line: Int) fails Mistake {
+  name = parse_street(input.next("an alias"))
+  input.demand("for")
+  street = parse_street(input.next("a street"))
+  @aliases.push(Alias { name, street, line })
+}
+
 fn Draft.bin_named(self, name: Str) -> Bin fails Mistake {
   @bins_by_name.get(name) else fail Mistake { message: "no bin named `{name}` is declared above" }
 }
 
-fn Draft.number_street(edit self, name: Str) -> Number fails Mistake {
+fn parse_street(name: Str) -> Name fails Mistake {
   // No piece could match such a name, so its routes would be missed.
   chars = name.char_list()
   if chars.any(letters.is_damaged) {
@@ -173,7 +195,7 @@ fn Draft.number_street(edit self, name: Str) -> Number fails Mistake {
   }
 
   if chars.all(letters.is_blank) { fail Mistake { message: "a street's name can't be blank" } }
-  @streets.get_or_insert(Name.of(chars), @streets.size + 1)
+  Name.of(chars)
 }
 
 // Reads LOW-HIGH, or one number by itself.

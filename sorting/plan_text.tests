@@ -33,7 +33,7 @@ fn mistake_in(line: Str) -> Text {
 }
 
 test mistake_in {
-  "format 99"                                   => "4: expected `district`, `carrier` or `route`, but found `format`"
+  "format 99"                                   => "4: expected `district`, `carrier`, `route` or `alias`, but found `format`"
   "carrier ann"                                 => "4: the name `ann` is taken"
   "carrier review"                              => "4: the name `review` is taken"
   "district nowhere"                            => "4: the name `nowhere` is taken"

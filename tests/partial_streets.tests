@@ -3,7 +3,7 @@
 import ../sortplan { Address, Plan, StreetPlace }
 import ../sorting/reread { Reread }
 
-const three_carriers = """
+pub const three_carriers = """
   format 99999
   district North
   carrier Ann in North
@@ -60,13 +60,23 @@ fn answer(text: Str, address: Address) -> (Text, Reread) {
   (if decision.outcome == :no_valid_reading { "invalid" } else { name }, decision.reread)
 }
 
-fn sorted_by(text: Str, piece: Str) -> (Text, Reread) {
+pub fn sorted_by(text: Str, piece: Str) -> (Text, Reread) {
   [code, street, house] = piece.split('|').map(split_places) else panic("a piece has three fields")
   answer(text, Address {
     code: code.map(candidates_of),
     street: "",
     house: house.map(candidates_of),
     street_places: street.map(street_place),
+  })
+}
+
+// The same for a piece whose street is given as a whole name.
+pub fn sorted_by_name(text: Str, piece: Str) -> (Text, Reread) {
+  [code, street, house] = piece.split('|').list() else panic("a piece has three fields")
+  answer(text, Address {
+    code: split_places(code).map(candidates_of),
+    street,
+    house: split_places(house).map(candidates_of),
   })
 }
 

@@ -1,0 +1,102 @@
+// Sorts pieces by plans whose streets have several names.
+
+import ../sortplan { Plan, Refusal }
+import ../sorting/reread { Reread }
+import ./partial_streets { sorted_by, sorted_by_name, three_carriers }
+
+// This has 13 lines.
+const town = three_carriers + """
+  alias "Mill Ln" for "Mill Lane"
+  route 10115 to Ann
+  route 10115 street "Mill Lane" houses 1-99 priority 1 to Bo
+  route 10116 street "Mill Ln" houses 100-199 to Cy
+  route 10116 street "Hill Lane" to Ann
+  route 10116 street "King Street" to Bo
+  alias "Station Road" for "King Street"
+  alias "King St" for "King Street"
+
+  """
+
+// The answer has to be the same if an alias is repeated, and if a street with no doubt in it is
+// given as a whole name.
+fn sorted_in_town(piece: Str) -> (Text, Reread) {
+  found = sorted_by(town, piece)
+  is_whole = not (piece.split('|').get(1) else never).chars.any(c => c is '[' | '?' | '*')
+  for text in [town, town + `alias "KING ST" for "king street"`] {
+    expect sorted_by(text, piece) == found
+    if is_whole { expect sorted_by_name(text, piece) == found }
+  }
+
+  found
+}
+
+test sorted_in_town {
+  "10115|Mill Ln|12"     => ("Bo", :nothing)
+  "10115|MILL LN.|12"    => ("Bo", :nothing)
+  "10115|Mill Ln|120"    => ("Ann", :nothing)
+  "10116|Hill Ln|12"     => ("invalid", :nothing)
+
+  "10116|Mill Lane|120"  => ("Cy", :nothing)
+  "10116|Station Road|5" => ("Bo", :nothing)
+  "10116|King St|5"      => ("Bo", :nothing)
+
+  "10116|Mi[l1]l L?|120" => ("Cy", :nothing)
+  "10116|King S*|5"      => ("Bo", :nothing)
+  "10116|*tion Road|5"   => ("Bo", :nothing)
+
+  "10115|Mill L[nm]|12"  => ("North", :street_character(6))
+  "1011[56]|Mill Ln|120" => ("North", :code_character(4))
+  "10116|[MH]ill L*|120" => ("North", :street)
+}
+
+fn refusal_of(added: Str) -> Text {
+  _ = Plan.compile(town + added) catch refusal { return "{refusal.line}: {refusal.message}" }
+  "accepted"
+}
+
+test refusal_of {
+  `alias "Oak Rd" for "Oak Road"`        => "14: no route uses the name `oak road`"
+  `alias "Mill L" for "Mill Ln"`         => "14: `mill ln` is itself an alias, on line 6"
+  `alias "King St" for "Mill Lane"`      => "14: line 13 gives the alias `king st` to another street"
+  `alias " " for "Mill Lane"`            => "14: a street's name can't be blank"
+  `alias "Mill La" "Mill Lane"`          => "14: expected `for`, but found `Mill Lane`"
+
+  // Both names are checked as a route's street is, and compared exactly.
+  `alias Mill for ""`                    => "14: a street's name can't be blank"
+  "alias M\u{fffd}ll for \"Mill Lane\""  => "14: the street's name has a lost character or a control character"
+  `alias Mill for MillLane`              => "14: no route uses the name `milllane`"
+  `alias "King St." for "Mill Lane"`     => "accepted"
+  `alias Mill for`                       => "14: expected a street at the end of the line"
+  `alias Mill for Mill Lane`             => "14: expected the end of the line, but found `Lane`"
+
+  // The second name can be an alias further down, or on the same line.
+  `alias "Mill Lane" for "Hill Lane"`    => "6: `mill lane` is itself an alias, on line 14"
+  `alias "Hill Lane" for "HILL LANE"`    => "14: `hill lane` is itself an alias, on line 14"
+
+  // A route that uses the alias doesn't use the second name.
+  `alias "Hill Lane" for "Hill Road"`    => "14: no route uses the name `hill road`"
+
+  // A line that can't be read comes first, then an alias at fault, and then an overlap.
+  "alias Oak for Elm\nroute 1 to Bo"     => "15: `1` isn't a postal code in the plan's format"
+  "route 10115 to Bo\nalias Oak for Elm" => "15: no route uses the name `elm`"
+}
+
+test "an alias can't come before the format" {
+  expect Plan.compile("alias Oak for Elm\nformat 9\nroute 1 street Elm to review") fails Refusal {
+    line: 1,
+    ..,
+  }
+}
+
+test "a name that matches several of one street's names loosely is that street" {
+  text = town + `alias MillLane for "Mill Lane"`
+  expect sorted_by_name(text, "10115|Mill-Lane|12") == ("Bo", :nothing)
+  expect sorted_by(text, "10115|Mill[ -]Lane|12") == ("Bo", :nothing)
+}
+
+test "an alias is told from another street that it matches loosely" {
+  text = town + `alias HillLane for "King Street"`
+  expect sorted_by_name(text, "10116|HillLane|5") == ("Bo", :nothing)
+  expect sorted_by_name(text, "10116|Hill Lane|5") == ("Ann", :nothing)
+  expect sorted_by_name(text, "10116|Hill-Lane|5") == ("North", :street)
+}

@@ -135,8 +135,10 @@ spec fn is_first_clash(routes: [Route], line: Int, other_line: Int?) -> Bool {
 
 fn refusal_for(clash: Clash, draft: Draft) -> Refusal {
   var address = "code {draft.format.code_text(clash.point.code)}"
-  for name, street in draft.streets {
-    if street == clash.point.street { address.add(", {name.text()}") }
+
+  // A street's number is the position of the name that isn't an alias, counting from 1.
+  if 1 <= clash.point.street <= draft.streets.size {
+    address.add(", {draft.streets.key_at(clash.point.street - 1).text()}")
   }
 
   shared = clash.first.region.meet(clash.second.region)

@@ -100,3 +100,14 @@ test "an alias is told from another street that it matches loosely" {
   expect sorted_by_name(text, "10116|Hill Lane|5") == ("Ann", :nothing)
   expect sorted_by_name(text, "10116|Hill-Lane|5") == ("North", :street)
 }
+
+test "routes overlap whichever of a street's names they use" {
+  name = each(`"Mill Lane"`, `"Mill Ln"`)
+  expect refusal_of("route 10116 street {name} houses 150 to Bo")
+    == "9: line 14 has the same priority and a different bin for code 10116, mill lane, house 150"
+}
+
+test "an alias makes routes above it overlap" {
+  expect refusal_of(`alias "Hill Lane" for "King Street"`)
+    == "10: line 11 has the same priority and a different bin for code 10116, king street"
+}

@@ -111,3 +111,18 @@ test "an alias makes routes above it overlap" {
   expect refusal_of(`alias "Hill Lane" for "King Street"`)
     == "10: line 11 has the same priority and a different bin for code 10116, king street"
 }
+
+// The first place settles the bin with one candidate of two. So does the second if a and b leave
+// the same streets, and otherwise with two of three.
+test "candidates are one if they leave the same streets, by any name and valid or not" {
+  text = three_carriers + """
+    route 10115 street ya to Ann
+    route 10115 street yc to Bo
+    alias xb for ya
+    alias xc for ya
+
+    """
+  piece = "10115|[xy][abc]|1"
+  expect sorted_by(text, piece) == ("North", :street_character(0))
+  expect sorted_by(text + "route 10116 street yb to Cy", piece) == ("North", :street_character(1))
+}

@@ -18,8 +18,11 @@ const smudges: List<u8> = ['/', ':', '@', '[', '`', '{', ' ', '?', 0, 0x11, 0xb1
 const street_names: List<Text> = ["Elm", "Oak Lane", "Oaklane", "Ash"]
 const unnamed_street = street_names.size - 1
 
+// A town may give each of these to any of its streets.
+const alias_names: List<Text> = ["Oak Ln", "Oak.Lane", "Elm.", "Alm"]
+
 // Only pieces have these.
-const other_spellings: List<Text> = ["É'lm.", "Oak-Lane", "Oak Ln"]
+const other_spellings: List<Text> = ["É'lm.", "Oak-Lane"]
 
 // Routes stay below this, so higher houses are all alike.
 const house_limit = 23
@@ -30,7 +33,7 @@ const max_readings = 8000
 // `path` lists the bins from manual review, which is 0, down to this one.
 data Bin { path: List<Int>, is_carrier: Bool }
 
-data Town { format: Text, bins: List<Bin>, rules: List<Rule> }
+data Town { format: Text, bins: List<Bin>, rules: List<Rule>, aliases: List<(Text, Int)> = [] }
 
 data Rule {
   codes: (Text, Text),  // In upper case, so that they sort as text does.
@@ -77,13 +80,12 @@ fn spelled_street(street: Str, edit rng: Rng) -> Text {
   if rng.below(2) == 0 { name } else { " {name.replace(" ", " \t")} " }
 }
 
-// Writes the rule in one of the ways that README.md allows.
-fn Rule.line(self, edit rng: Rng) -> Text {
+// Writes the rule in one of the ways that README.md allows. `names` are those that its street may
+// have.
+fn Rule.line(self, names: [Text], edit rng: Rng) -> Text {
   var line = "route {in_any_case(@codes.0, edit rng)}"
   if @codes.0 != @codes.1 or rng.below(2) == 0 { line.add("-{in_any_case(@codes.1, edit rng)}") }
-  if @street is some(street) {
-    line.add(" street \"{spelled_street(street_names[street], edit rng)}\"")
-  }
+  if rng.choice(names) is some(name) { line.add(" street \"{spelled_street(name, edit rng)}\"") }
 
   if @houses is some((low, high)) {
     line.add(if low == high { " houses {low}" } else { " houses {low}-{high}" })
@@ -136,17 +138,23 @@ fn letters_of(name: Str) -> List<u8> {
   name.replace("É", "E").lower_ascii().bytes.filter(c => c.is_letter())
 }
 
+fn Town.used_streets(self) -> List<Int> { Set.of(@rules.filter_map(rule => rule.street)).keys() }
+
+fn Town.names_of(self, street: Int) -> List<Text> {
+  [street_names[street]] + @aliases.filter(alias => alias.1 == street).map(alias => alias.0)
+}
+
 // Returns the streets that a whole name stands for.
 fn Town.streets_named(self, name: Str) -> List<Int> {
   if name.is_blank() { return List.filled_by(street_names.size, street => street) }
 
-  named = Set.of(@rules.filter_map(rule => rule.street)).keys()
+  used = @used_streets()
   plain = name.lower_ascii().words().list().join(" ")
-  if named.first_where(street => street_names[street].lower_ascii() == plain) is some(same) {
-    return [same]
-  }
+  same = used.filter(street => @names_of(street).any(known => known.lower_ascii() == plain))
+  if not same.is_empty() { return same }
 
-  near = named.filter(street => letters_of(street_names[street]) == letters_of(name))
+  near =
+    used.filter(street => @names_of(street).any(known => letters_of(known) == letters_of(name)))
   if near.is_empty() { [unnamed_street] } else { near }
 }
 
@@ -155,8 +163,11 @@ fn Town.streets_named(self, name: Str) -> List<Int> {
 fn fillings_of(place: Place) -> List<Text> {
   match place {
     :one_of(candidates) => candidates.chars.map(c => "{c}")
-    :unread => "aeklmno".char_list().flat_map(c => ["{c}", "{c}^"]) + ["", " ", ".", "z"]
-    :gap => street_names.flat_map(name => parts_of(name).flat_map(part => [part, "{part}.", "zz"]))
+    :unread => "aeklmno".char_list().flat_map(c => ["{c}", "{c}^"]) + ["", " ", ".", "-", "z"]
+    :gap => {
+      parts = Set.of((street_names + alias_names).flat_map(parts_of)).keys()
+      parts.flat_map(part => [part, "{part}-"]) + ["zz"]
+    }
   }
 }
 
@@ -304,6 +315,13 @@ fn random_town(edit rng: Rng) -> Town {
     if not town.rules.any(earlier => do_clash(earlier, rule)) { town.rules.push(rule) }
   }
 
+  if rng.below(3) == 0 { return town }
+
+  for name in alias_names {
+    street = rng.choice(town.used_streets()) else break
+    if rng.below(2) == 0 { town.aliases.push((name, street)) }
+  }
+
   town
 }
 
@@ -351,7 +369,7 @@ fn Town.random_piece(self, edit rng: Rng) -> Piece {
       else => @format
     }
 
-    names = street_names + other_spellings
+    names = street_names + alias_names + other_spellings
     street: Text? = if rng.below(3) == 0 { none } else { rng.choice(names) }
     var piece = Piece { code: [], street, house: [] }
     if rng.below(2) == 0 {
@@ -372,17 +390,38 @@ fn Town.random_piece(self, edit rng: Rng) -> Piece {
   }
 }
 
-// Each bin but review has a line, after the one for the format.
+// The routes are in order, and an alias may be anywhere after the format, once or twice.
 fn Town.text(self, edit rng: Rng) -> Text {
-  var text = "format {@format}\n"
+  var lines = List<Text>()
   for bin in @bins[1..] {
     [.., parent, number] = bin.path else panic("only review has no parent")
-    text.add("{if bin.is_carrier { "carrier" } else { "district" }} {name_of(number)}")
-    text.add(if parent == 0 { "\n" } else { " in {name_of(parent)}\n" })
+    ending = if parent == 0 { "\n" } else { " in {name_of(parent)}\n" }
+    lines.push("{if bin.is_carrier { "carrier" } else { "district" }} {name_of(number)}{ending}")
   }
 
-  for rule in @rules { text.add(rule.line(edit rng)) }
-  text
+  for at, rule in @rules {
+    // Some route has to use the street's own name, so its last one does.
+    names = rule.street.map(street => @names_of(street)) else []
+    is_last = @rules[at + 1..].all(later => later.street != rule.street)
+    lines.push(rule.line(if is_last { names.first_items(1) } else { names[..] }, edit rng))
+  }
+
+  for (name, street) in @aliases {
+    for _ in 0..rng.between(1, 2) {
+      first = spelled_street(name, edit rng)
+      second = spelled_street(street_names[street], edit rng)
+      lines.insert(rng.below(lines.size + 1), "alias \"{first}\" for \"{second}\"\n")
+    }
+  }
+
+  "format {@format}\n" + lines.join("")
+}
+
+// Returns the position among the town's rules of the one on this line.
+fn rule_on(line: Int, text: Str) -> Int {
+  lines = text.lines()
+  expect lines[line - 1].starts_with("route")
+  lines[..line - 1].count(above => above.starts_with("route"))
 }
 
 fn decide(plan: Plan, piece: Piece, edit rng: Rng) -> Decision {
@@ -415,11 +454,11 @@ test "a plan is refused just when two of its routes clash" (seed: u64) {
   town.rules.insert(rng.below(town.rules.size + 1), extra)
   first_clash = town.rules.find_where(rule => town.rules.any(other => do_clash(rule, other)))
 
-  _ = Plan.compile(town.text(edit rng)) catch refusal {
-    first_line = town.bins.size + 1
+  text = town.text(edit rng)
+  _ = Plan.compile(text) catch refusal {
     other_line = refusal.other_line else panic("{refusal.message}")
-    expect refusal.line - first_line == first_clash and refusal.line < other_line
-    expect do_clash(town.rules[refusal.line - first_line], town.rules[other_line - first_line])
+    expect rule_on(refusal.line, text) == first_clash and refusal.line < other_line
+    expect do_clash(town.rules[rule_on(refusal.line, text)], town.rules[rule_on(other_line, text)])
     return
   }
 
@@ -437,6 +476,20 @@ test "a piece goes where all of its valid readings do" (seed: u64) {
     expect decision.bin == town.shared_bin(readings)
     expect plan.bin_name(decision.bin) == name_of(decision.bin)
     expect decision.outcome == town.expected_outcome(readings)
+  }
+}
+
+// Rule 8. The plan is written twice, so its aliases' places and its routes' names differ too.
+test "a piece gets the same answer whichever of its street's names it has" (seed: u64) {
+  var rng = random.new(seed)
+  town = random_town(edit rng)
+  plan = Plan.compile(town.text(edit rng))
+  rewritten = Plan.compile(town.text(edit rng))
+  for (name, street) in town.aliases {
+    piece = Piece { ..town.random_piece(edit rng), street: street_names[street], places: [] }
+    decision = decide(plan, piece, edit rng)
+    expect decide(plan, Piece { ..piece, street: name }, edit rng) == decision
+    expect decide(rewritten, Piece { ..piece, street: name }, edit rng) == decision
   }
 }
 

@@ -261,6 +261,54 @@ static void test_partial_streets(void) {
   sortplan_drop_Plan(&plan);
 }
 
+// Each street has an alias, such as "kqzam Ln", and one of its two routes uses that.
+static void write_aliased_streets(FILE *out) {
+  static const char *const endings[] = {"Ln", "Rd", "Wy"};
+  write_many_streets(out);
+  for (int i = 0; i < AWKWARD_ROUTES; i++) {
+    const char *name = long_name(i), *ending = endings[i % 3];
+    fprintf(out, "alias \"%.5s %s\" for \"%s\"\n", name, ending, name);
+    fprintf(out, "route %d street \"%.5s %s\" to %c\n", 30000 + i / 250, name, ending, "ab"[i % 2]);
+  }
+}
+
+static void test_aliases(void) {
+  sortplan_Plan plan = compile("100,000 streets with an alias each", write_aliased_streets);
+  time_piece(&plan, "10000", "Aaaaa Ln", "1", BIN_A);
+  time_piece(&plan, "30000", long_name(1), "1", BIN_B);
+  time_places(&plan, "10000", "a#a?a Ln", BIN_A);
+  sort_partial_streets(&plan);
+  sortplan_drop_Plan(&plan);
+}
+
+// Each alias only differs from its street by a space, so the two match loosely.
+static void write_close_aliases(FILE *out) {
+  write_many_streets(out);
+  for (int i = 0; i < AWKWARD_ROUTES; i++) {
+    const char *name = long_name(i);
+    fprintf(out, "alias %.5s%s for \"%s\"\n", name, name + 6, name);
+  }
+}
+
+static void test_close_aliases(void) {
+  sortplan_Plan plan = compile("100,000 streets with a close alias each", write_close_aliases);
+  sort_partial_streets(&plan);
+  sortplan_drop_Plan(&plan);
+}
+
+static void write_one_street(FILE *out) {
+  fputs(two_carriers, out);
+  fputs("route 10000 street Elm to a\nroute 10000 street Oak to b\n", out);
+  for (int i = 0; i < AWKWARD_ROUTES; i++) fprintf(out, "alias \"%s\" for Elm\n", long_name(i));
+}
+
+static void test_one_street(void) {
+  sortplan_Plan plan = compile("A street with 100,000 aliases", write_one_street);
+  time_piece(&plan, "10000", "Aaaaa Lane", "1", BIN_A);
+  time_places(&plan, "10000", "* Road", BIN_A);
+  sortplan_drop_Plan(&plan);
+}
+
 static void *test_all(void *unused) {
   test_region();
   test_shape("A grid", write_grid, BIN_D);
@@ -270,6 +318,9 @@ static void *test_all(void *unused) {
   test_shape("Separate streets", write_separate_streets, BIN_D);
   test_crossed_streets();
   test_partial_streets();
+  test_aliases();
+  test_close_aliases();
+  test_one_street();
   return unused;
 }
 

@@ -131,7 +131,7 @@ fn Streets.add_meant(
   }
 
   group = @by_loose_key.value_at(position)
-  if has_gap or group.size == 1 {
+  if has_gap or @is_one_street(group) {
     proof @whole_group_is_meant(places, position)
     @add_numbers(group, edit found)
   } else {
@@ -139,6 +139,13 @@ fn Streets.add_meant(
     proof @twins_are_the_group(position, all)
     @add_numbers(twins.meant_by(places, @by_loose_key.key_at(position), all), edit found)
   }
+}
+
+// Whether these names are all one street's, so that there's no need to tell them apart.
+fn Streets.is_one_street(self, positions: [Size]) -> Bool {
+  proved require every at in positions { at < @by_name.size }
+
+  positions.all(at => @by_name.value_at(at) == @by_name.value_at(positions[0]))
 }
 
 fn Streets.add_numbers(self, positions: [Size], edit found: List<Number>) {
@@ -218,7 +225,7 @@ fn Streets.samples_for(self, near: [Size]) -> List<Char> {
   for position in near {
     loose.extend(@by_loose_key.key_at(position))
     group = @by_loose_key.value_at(position)
-    if group.size > 1 {
+    if not @is_one_street(group) {
       for at in group { exact.extend(@by_name.key_at(at).key) }
     }
   }

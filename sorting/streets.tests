@@ -58,7 +58,14 @@ fn random_chars(alphabet: [Char], most: Int, edit rng: Rng) -> List<Char> {
 
 fn random_streets(alphabet: [Char], edit rng: Rng) -> Streets {
   drawn = List.filled_by(rng.below(40), _ => random_chars(alphabet, 4, edit rng))
-  streets_of(drawn.filter(chars => not names.is_unread(chars)).map(chars => Text.from_chars(chars)))
+  has_aliases = rng.below(2) == 0
+  var by_name = Map<Name, Number>()
+  for chars in drawn.filter(chars => not names.is_unread(chars)) {
+    number = if has_aliases { min(rng.between(1, 4), by_name.size + 1) } else { by_name.size + 1 }
+    _ = by_name.get_or_insert(Name.of(chars), number)
+  }
+
+  Streets(by_name)
 }
 
 fn random_places(alphabet: [Char], most: Int, edit rng: Rng) -> List<Place> {

@@ -111,7 +111,7 @@ proof fn Streets.whole_group_is_meant(self, places: [Place], position: Int) {
 
   spec group = @by_loose_key.entry_list()[position].value
 
-  require places.has(:gap) or group.size == 1
+  require places.has(:gap) or every at in group { @number_at(at) == @number_at(group[0]) }
 
   claim every street: Number {
     @can_mean_in(places, position, street) == any at in group { @number_at(at) == street }

@@ -26,7 +26,7 @@ pub type Draft {
   claim are_labels_of(@labels, @hierarchy)
   claim every name, bin in @bins_by_name { bin < @labels.size and @labels[bin].name == name }
   claim every at, street in @streets.entry_list() {
-    street.value == at + 1 or any alias in @aliases { alias.name == street.key }
+    street.value == at + 1 or aliases.is_alias(street.key, @aliases)
   }
 
   claim every route in @routes { route.is_for(@hierarchy) }
@@ -50,12 +50,55 @@ pub spec fn is_in_order(routes: [Route]) -> Bool {
 
 pub fn parse(text: [u8]) -> Draft fails BadLine {
   claim if succeeds { is_in_order(result.routes) }
+  claim if parse_lines(text) fails bad { fails BadLine { line, .. } and line == bad.line }
+  claim if parse_lines(text) returns written {
+    fails == aliases.has_fault(written.aliases, written.streets)
+  }
+
+  claim if parse_lines(text) returns written and fails BadLine { line, .. } {
+    aliases.is_first_fault(written.aliases, line, written.streets)
+  }
+
+  claim if succeeds {
+    parse_lines(text) returns written and result.is_joined_from(written)
+  }
+
+  var draft = parse_lines(text)
+
+  // An alias may come before or after the routes that use either of its names.
+  aliases.check(draft.aliases, draft.streets) catch bad {
+    fail BadLine { line: bad.line, message: bad.message }
+  }
+
+  aliases.join(draft.aliases, edit draft.streets, edit draft.routes)
+  draft
+}
+
+// Whether this is `written`, with each alias and its street made one.
+spec fn Draft.is_joined_from(self, written: Draft) -> Bool {
+  @format == written.format
+    and @hierarchy == written.hierarchy
+    and @labels == written.labels
+    and @aliases == written.aliases
+    and aliases.are_joined(@aliases, written.streets, @streets)
+    and @routes.size == written.routes.size
+    and every at, route in @routes {
+      aliases.is_moved(written.routes[at], written.streets, route, @streets)
+    }
+}
+
+// In the result, each name that a route uses is still a street of its own.
+fn parse_lines(text: [u8]) -> Draft fails BadLine {
+  claim if succeeds { is_in_order(result.routes) }
+  claim if succeeds { aliases.are_as_written(result.streets, result.routes) }
 
   var draft: Draft? = none, line = 0
   for bytes in (text.strip_prefix("\u{feff}") else text).split('\n') {
     invariant if draft is some(begun) {
       is_in_order(begun.routes) and every route in begun.routes { route.line <= line }
     }
+
+    invariant if draft is some(begun) { aliases.are_as_written(begun.streets, begun.routes) }
 
     line += 1
     {
@@ -74,15 +117,7 @@ pub fn parse(text: [u8]) -> Draft fails BadLine {
     }
   }
 
-  var whole = draft else fail BadLine { line: 1, message: "the plan is empty" }
-
-  // An alias may come before or after the routes that use either of its names.
-  aliases.check(whole.aliases, whole.streets) catch bad {
-    fail BadLine { line: bad.line, message: bad.message }
-  }
-
-  aliases.join(whole.aliases, edit whole.streets, edit whole.routes)
-  whole
+  draft else fail BadLine { line: 1, message: "the plan is empty" }
 }
 
 fn Draft.begin(edit input: Words) -> Draft fails Mistake {
@@ -105,6 +140,9 @@ fn Draft.begin(edit input: Words) -> Draft fails Mistake {
 fn Draft.add(edit self, edit input: Words, line: Int) fails Mistake {
   claim @routes == old @routes
     or (@routes.last() is some(route) and route.line == line and @routes == old @routes + [route])
+  claim if aliases.are_as_written(old @streets, old @routes) {
+    aliases.are_as_written(@streets, @routes)
+  }
 
   match input.next("a statement") {
     "district" => @add_bin(edit input, :district)

@@ -10,6 +10,7 @@ must be proved
 import ./sorting/bins { Agreement, Bin }
 import ./sorting/index { Route }
 import ./sorting/marks { Chars }
+import ./sorting/names { Name }
 import ./sorting/numerals { Number }
 import ./sorting/places { Place }
 import ./sorting/plan_text { Draft, Label }
@@ -235,6 +236,16 @@ export fn Plan.sort(self, address: Address) -> Decision {
     outcome: @outcome_of(agreement),
     reread: reread.advice(@routing, scan, agreement, street_doubts, not address.house.is_empty()),
   }
+}
+
+// Rule 8.
+pub proof fn Plan.names_sort_alike(self, address: Address, other_name: [u8]) {
+  require address.street_places.is_empty()
+  require not readings.is_unread(decoded(address.street))
+    and not readings.is_unread(decoded(other_name))
+  require @streets.by_name.get(Name.of(decoded(address.street))) is some(street)
+    and @streets.by_name.get(Name.of(decoded(other_name))) == street
+  claim @sort(Address { ..address, street: other_name }) == @sort(address)
 }
 
 // Whether `point` is one of the addresses that the scanner's candidates allow.

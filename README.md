@@ -14,6 +14,7 @@ In this small caller, `[38]` is a 3 or an 8, and `?` is a character that wasn't 
 `*` is a gap of any length. It prints:
 
     10115|Mill Lane|23         Bo (carrier)
+    10115|Mill Ln|23           Bo (carrier)
     [17]0115|Mill Lane|?3      Bo (carrier)
     10115|Mill Lane|2[38]      Hills (district), reread digit 2 of the house number
     10115|Mill Lane|[17]7      North (district), reread digit 1 of the house number
@@ -39,6 +40,7 @@ touches the end of an unquoted word.
     district NAME [in DISTRICT]
     carrier NAME [in DISTRICT]
     route CODE[-CODE] [street NAME] [houses N[-N]] [odd | even] [priority N] to BIN
+    alias NAME for NAME
 
 - The format comes first. It has up to 12 places, and each is `9` for a digit, `A` for a letter or
   `X` for either, as in `99999` or `A9A9A9`. Codes are written without spaces or hyphens.
@@ -48,6 +50,18 @@ touches the end of an unquoted word.
 - In place of a bin, write `review` for manual review, or `nowhere` for addresses that don't exist.
 - A reading is *valid* if a route covers it, and the one of highest priority doesn't say `nowhere`.
 - A plan is refused if two routes of equal priority send one address to different places.
+
+An alias gives a street another name, such as an abbreviation or an old name:
+
+    alias "Mill Ln" for "Mill Lane"
+
+- The two names are then one street, in every code. A piece may have either, and so may a route, so
+  routes under different names can overlap. A street may have any number of aliases.
+- The line may stand anywhere after the format. Its names are written and compared as a route's
+  street is, and a piece matches an alias as it does any street: exactly, loosely or partly read.
+- The plan is refused, with the alias's line, if no route uses the second name, if the second name
+  is itself an alias anywhere in the plan, or if an earlier line gives the same alias to another
+  street. Giving it to the same street again is harmless.
 
 ## An address
 
@@ -81,8 +95,9 @@ can each be house 12 as well as one of the 120s, and that last place can be name
   is valid wherever a route that names no street covers it. So in a code with such a route, a piece
   with a partly read street will often get only a district: `Mi[l1]l Lane` may be Mi1l Lane. Listing
   the code's streets in place of that route avoids it.
-- A street that the plan doesn't name doesn't count as unread. `Mill Ln` is another street than Mill
-  Lane, so it goes to the code's usual bin with nothing to reread.
+- A street that the plan doesn't name doesn't count as unread. Nothing is abbreviated by itself, so
+  without an alias `Hill Ln` is another street than Hill Lane, and goes to the code's usual bin with
+  nothing to reread.
 - A plan that names Park Way has to name Parkway too if both exist, or Parkway's mail goes where
   Park Way's does. Within a plan, they're two streets.
 
@@ -155,10 +170,15 @@ A partly read street is compared with each of the plan's, however many spellings
 - Korean names, where a gap or three unread places at the start take 20 ms.
 - Thousands of accents on one letter, in any name. Putting 20,000 in order can take 1 s.
 
+A plan with an alias for each of 100,000 streets compiles in about 0.5 s. Aliases don't slow a piece
+with a whole name. A partly read street is compared with each alias too, as with any other name, so
+in that plan it takes about twice as long, or 1 to 6 ms.
+
 ## What's proved
 
 Of `Plan.sort`, for any candidates that a scanner offers:
 - A piece's street is the plan's of the same name, or else any of those that match it loosely.
+- A piece with a whole name gets the same answer whichever of its street's names that is.
 - A street that's given place by place can be just the streets that its spellings stand for as whole
   names. All that follows holds of those readings together.
 - A piece goes to a bin only if every valid reading belongs under it, and no lower bin would do.
@@ -176,10 +196,12 @@ Of `Plan.sort`, for any candidates that a scanner offers:
   settle the bin by itself and the other would. That's judged over all the valid readings, whatever
   their code.
 
-Of `Plan.compile`, once the text has been parsed:
-- The plan has the format, bins, streets and routes that were parsed, and no others.
-- It's refused exactly when two routes of equal priority send an address to different places. The
-  refusal names two such lines, and the first of them is the first that has an overlap.
+Of `Plan.compile`, once the text's lines have been parsed:
+- The plan has the format, bins, streets and routes that were parsed, and no others. Each alias is
+  one street with its second name, for pieces and routes alike, and no other names are joined.
+- It's refused if an alias has one of the three faults above, with the first such alias's line.
+- Otherwise it's refused exactly when two routes of equal priority send an address to different
+  places. The refusal names two such lines, and the first of them is the first that has an overlap.
 - A mistake that the parser finds is refused with the parser's line.
 
 Of every call to the library, whatever the plan or the scan:
@@ -197,11 +219,12 @@ Of every call to the library, whatever the plan or the scan:
 - That the character that's named is the most helpful one, that a place in the street is only named
   if it helps by itself, and the rule in NOTES.md for choosing between the street and an unread
   house number if both would settle the bin, or neither would.
+- That an alias's place in the plan makes no difference to any answer.
 - A refusal's wording, `Plan.bin_count` and `Plan.bin_name`.
 - The C interface, the small caller, sorting on several threads, and the stack that a call needs.
 
 tests/model.tests compares whole calls, from a plan's text to a decision, with a model that lists
-every reading. It draws the formats, hierarchies, routes and scans of small towns.
+every reading. It draws the formats, hierarchies, routes, aliases and scans of small towns.
 sorting/streets.tests does the same for names whose characters fold, combine or vanish.
 
 Running out of memory ends the C program, unless the call is inside `sortplan_TRY`. Nothing checks

@@ -1,4 +1,5 @@
 10115|Mill Lane|23
+10115|Mill Ln|23
 [17]0115|Mill Lane|?3
 10115|Mill Lane|2[38]
 10115|Mill Lane|[17]7

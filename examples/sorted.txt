@@ -1,4 +1,5 @@
 10115|Mill Lane|23         Bo (carrier)
+10115|Mill Ln|23           Bo (carrier)
 [17]0115|Mill Lane|?3      Bo (carrier)
 10115|Mill Lane|2[38]      Hills (district), reread digit 2 of the house number
 10115|Mill Lane|[17]7      North (district), reread digit 1 of the house number

@@ -20,3 +20,6 @@ route 10200-10299 to Dee
 route 10115 street "Mill Lane" houses 17 priority 1 to Ann
 route 10115 street "Mill Lane" houses 40-49 priority 1 to nowhere
 route 10250 priority 1 to review
+
+# People often shorten this one.
+alias "Mill Ln" for "Mill Lane"

@@ -31,7 +31,7 @@ expect_failure() {
 }
 
 { cat examples/town.plan; echo 'route 10115 houses 98-200 to Dee'; } > dist/overlap.plan
-expect_failure dist/overlap.plan '' 'dist/overlap.plan:13: line 23 has the same priority'
+expect_failure dist/overlap.plan '' 'dist/overlap.plan:13: line 26 has the same priority'
 expect_failure dist/missing.plan '' 'dist/missing.plan: '
 expect_failure examples/town.plan '101[15||' "isn't CODE|STREET|HOUSE"
 expect_failure examples/town.plan '10115|Mi[l Lane|12' "isn't CODE|STREET|HOUSE"

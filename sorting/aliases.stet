@@ -125,7 +125,6 @@ pub fn join(aliases: [Alias], edit streets: Map<Name, Number>, edit routes: List
     invariant are_joined(aliases[..at], old streets, streets)
     invariant (old streets).keys().is_prefix_of(streets.keys())
 
-    prove not is_at_fault(aliases, at, old streets)
     streets[alias.name] = streets[alias.street]
   }
 

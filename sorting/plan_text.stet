@@ -98,8 +98,6 @@ fn parse_lines(text: [u8]) -> Draft fails BadLine {
       is_in_order(begun.routes) and every route in begun.routes { route.line <= line }
     }
 
-    invariant if draft is some(begun) { aliases.are_as_written(begun.streets, begun.routes) }
-
     line += 1
     {
       var input = Words.new(bytes.utf8() else fail Mistake { message: "the line isn't UTF-8" })

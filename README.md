@@ -176,49 +176,56 @@ in that plan it takes about twice as long, or 1 to 6 ms.
 
 ## What's proved
 
+The rules for sorting and compiling are proved of the plan as its lines were read. Reading those
+lines is only tested, and so is which spellings count as one name. The next section has the details.
+
 Of `Plan.sort`, for any candidates that a scanner offers:
-- A piece's street is the plan's of the same name, or else any of those that match it loosely.
-- A piece with a whole name gets the same answer whichever of its street's names that is.
-- A street that's given place by place can be just the streets that its spellings stand for as whole
-  names. All that follows holds of those readings together.
 - A piece goes to a bin only if every valid reading belongs under it, and no lower bin would do.
   Each choice of candidates that fits the format is a reading, including those with a suffix, as
   sorting/readings.stet spells out.
 - An address with no valid reading goes to manual review, and no other is said to have none.
 - The bin is one of the plan's, and the outcome says truly whether it's a carrier, a district or
   manual review, and for which reason.
+- A street that's read in full is the plan's street of that name. If there's none, it can be any
+  that matches loosely, and failing that it's a street that the plan doesn't name.
+- A piece gets the same answer whichever of its street's names it has, when that name is read in
+  full and matches exactly.
+- A street that's given place by place has the readings of all its spellings, and no others.
 - Something is named for rereading exactly when the valid readings don't all go to one bin.
 - What's named makes a difference: swapping it between some two valid readings sends one of them
-  elsewhere, or makes it invalid. A street is only named if it can be several, and a whole house
-  number if it was unread. A place in the street is never named if there's a gap, or if the street
-  counts as unread.
-- If the house number was unread, neither it nor the street is named whole where that wouldn't
-  settle the bin by itself and the other would. That's judged over all the valid readings, whatever
-  their code.
+  elsewhere, or makes it invalid. It may still take more than one reread to get a more precise bin.
+- The whole street is only named if it can be several streets, and the whole house number only if it
+  was unread. A place in the street is never named if the street has a gap or counts as unread.
+- Where the house number is unread, the whole street is never named if the number would settle the
+  bin and the street wouldn't. The same holds the other way around. That's judged over all the valid
+  readings, whatever their code.
 
-Of `Plan.compile`, once the text's lines have been parsed:
-- The plan has the format, bins, streets and routes that were parsed, and no others. Each alias is
-  one street with its second name, for pieces and routes alike, and no other names are joined.
-- It's refused if an alias has one of the three faults above, with the first such alias's line.
+Of `Plan.compile`:
+- The plan has the format, bins, streets and routes that were read, and no others. Each alias is one
+  street with the name that it's for, for pieces and routes alike, and no other names are joined.
+- If a line can't be read, the plan is refused with that line.
+- Otherwise it's refused at the first alias that has one of the three faults under "A plan". One of
+  those is that no route uses the second name, and finding the names that routes use is only tested.
 - Otherwise it's refused exactly when two routes of equal priority send an address to different
-  places. The refusal names two such lines, and the first of them is the first that has an overlap.
-- A mistake that the parser finds is refused with the parser's line.
+  places. The refusal gives the first line that has such an overlap, and a line that it overlaps.
 
 Of every call to the library, whatever the plan or the scan:
-- It ends, and doesn't panic, as long as it has enough memory and the stack that's asked for above.
-  That doesn't limit how long it takes.
+- It ends, and doesn't stop the sorting program, as long as it has enough memory and the stack that's
+  asked for above, and C passes it valid values. That doesn't limit how long it takes.
 
 ## What's only tested
 
-- That the parser reads each statement as this page describes it, and leaves none out. Only parts of
-  that are proved: a format means what it says, a code that's accepted is the one that's written,
-  and no two streets get one number.
+- Reading a plan's lines: that each good statement is accepted and means what this page says, that
+  none is left out, and that lines are counted correctly. Only parts of that are proved: a format
+  means what it says, and a code that's accepted is the one that's written.
 - Which spellings are the same name, which match loosely, and which are blank or damaged. The proofs
   take sorting/letters.stet and the order of marks in sorting/marks.stet as their definitions, and
   likewise how sortplan.stet decodes a street's UTF-8 and its places.
 - That the character that's named is the most helpful one, that a place in the street is only named
   if it helps by itself, and the rule in NOTES.md for choosing between the street and an unread
   house number if both would settle the bin, or neither would.
+- That a name which matches just one street loosely gets the same thing to reread as that street's
+  exact name. That it gets the same bin is proved.
 - That an alias's place in the plan makes no difference to any answer.
 - A refusal's wording, `Plan.bin_count` and `Plan.bin_name`.
 - The C interface, the small caller, sorting on several threads, and the stack that a call needs.
@@ -228,4 +235,5 @@ every reading. It draws the formats, hierarchies, routes, aliases and scans of s
 sorting/streets.tests does the same for names whose characters fold, combine or vanish.
 
 Running out of memory ends the C program, unless the call is inside `sortplan_TRY`. Nothing checks
-that the pointers which C passes are good.
+that the pointers which C passes are good, and a street's place whose `kind` is none of the three
+ends the program.

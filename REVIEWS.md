@@ -74,3 +74,49 @@ The limits that the owner has already settled are as README.md says. A code that
 is ignored as a reading, and examples/town.plan cut before its exceptions sends the school's mail to
 Bo. A call has no time limit: a letter and 40 unread places took 26 s, and 50,000 wide ranges of codes
 took 39 s to compile.
+
+## 2027-01-07, again, at 38bb210
+
+I found no new bug. The code hasn't changed, so the two above are still open.
+
+What I tried, all through C, on a release build:
+- Unread places among letters that fold, combine or vanish, in Latin, Greek, Cyrillic, Hebrew,
+  Devanagari, kana and Hangul. A model in Python filled the place with each of 1,884 characters, and
+  agreed on the bin and the reread for 29,852 pieces. Over half of those name a place in the street.
+- Eight plans of about 350,000 routes, with sides, blocks and exceptions, and streets like those of
+  English, German, Vietnamese, Hindi, Thai and Russian. Of 9,600 smudged pieces, 99% took under 5 ms
+  and none over 12 ms. Every answer was the same with the routes shuffled, and from the library as
+  it was before aliases (b24461d).
+- About 20 other shapes of plan, such as a line for each of a million addresses, a priority for each
+  line, and a region hidden by exceptions for codes, sides or houses. The slowest piece was `||`, at
+  1 s under 500,000 ranges of 11-digit codes. The slowest to compile took 6 s, for 400,000 routes
+  that each span up to 300 codes.
+- Eight threads that share a plan while they compile others, 10,000 short threads, and eight reloads
+  of a large plan. No answer changed, and the memory in use didn't grow.
+- Running out of memory at 6,000 points inside `sortplan_TRY`, after which the plan still sorted as
+  before. 400,000 cut or damaged plans and random scans, each beside an unreadable page, didn't crash.
+- Odd numbers and quotes in a route, a plan in UTF-16, and one reached through a link or a pipe.
+
+### For the owner to decide
+
+These also follow the rules as written. The first four send mail to the wrong carrier with nothing
+to reread. In 2 to 4, the plan has `route 10115 to Ann`, and the street is Bo's there at priority 1.
+
+1. **A house number's last digit that's read as a letter becomes a suffix.** Under
+   examples/town.plan, 10 Mill Lane is Cy's, but `10115|Mill Lane|1O` goes to Bo as house 1. Likewise
+   `2l` goes to Cy, though 21 is Bo's. The same slip in a code, `1O115`, goes to manual review. Should
+   O, I and l be suffixes? Also, a space among the candidates is dropped, so `2[3 ]` goes to Bo,
+   though house 2 is Cy's.
+2. **An unread place is one Unicode character, which can be less than a scanner sees as one.** The
+   first cell of Bo's สีลม has two, so `10115|?ลม|1` goes to Ann, while `??ลม` and `*ลม` go to North.
+   `गां? मार्ग` misses गांधी मार्ग in the same way. So does a candidate й that's given as и and a
+   breve, since that's two candidates. README.md doesn't warn of this.
+3. **A plan can't name a street that has a `"` in it,** even as an alias. Hebrew names such as רש"י
+   are often typed that way. Bo's route can have the Hebrew mark U+05F4 there, or nothing, but a piece
+   with `"` matches neither, and goes to Ann.
+4. **Loose matching joins numbers.** `10115|Road 12|1` goes to Bo if his street is Road 1-2, and so
+   does Calle 15 for Calle 1.5. README.md's warning about Parkway covers this, but a plan's author
+   may not think of it. In the other direction, `MUELLERSTRASSE` misses Müllerstraße, and `中山１路`
+   with a wide digit misses 中山1路.
+5. **`carrier Walk #1 in North` declares Walk in no district,** since the rest is a comment. Pieces
+   that should go to North then go to manual review. That's the harm for which `Walk#1` is refused.

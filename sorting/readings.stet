@@ -114,14 +114,27 @@ pub spec fn offers_letter(candidates: [u8]) -> Bool {
   any digit in 10..36 { offers(candidates, digit) }
 }
 
+// A scanner may take a 0 for an O, or a 1 for an I or an L.
+pub spec fn offers_lookalike(candidates: [u8], digit: Int) -> Bool {
+  any byte in candidates {
+    (digit == 0 and byte is 'O' | 'o') or (digit == 1 and byte is 'I' | 'i' | 'L' | 'l')
+  }
+}
+
 // A house number that's wholly unread can be any house, so a suffix would add no bin to it.
 pub spec fn can_be_house(characters: [[u8]], house: Int, has_suffix: Bool) -> Bool {
   if characters.is_empty() { return 0 <= house < 10.power(18) and not has_suffix }
-  if not has_suffix {
-    return characters.size <= 18 and can_write(characters, 10, house)
-  }
 
   last = characters.size - 1
+  if not has_suffix {
+    return characters.size <= 18
+      and 0 <= house < 10.power(characters.size)
+      and every at, digit in digits_of(house, 10, characters.size) {
+        offers(characters[at], digit)
+          or (0 < at == last and offers_lookalike(characters[at], digit))
+      }
+  }
+
   1 <= last <= 18 and can_write(characters[..last], 10, house) and offers_letter(characters[last])
 }
 

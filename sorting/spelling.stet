@@ -95,7 +95,10 @@ pub fn house_candidates(characters: [[u8]]) -> List<Digits> {
 // Only the last of several places can be a suffix, and nothing else can follow the longest number.
 fn house_place(bytes: [u8], at: Int, is_last: Bool) -> Digits {
   claim every digit in 0..10 {
-    result.has(digit) == (at < max_house_size and readings.offers(bytes, digit))
+    result.has(digit)
+      == (at < max_house_size
+        and (readings.offers(bytes, digit)
+          or (is_last and at > 0 and readings.offers_lookalike(bytes, digit))))
   }
 
   claim result.has(numerals.suffix) == (is_last and at > 0 and readings.offers_letter(bytes))

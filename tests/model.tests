@@ -121,14 +121,17 @@ fn Town.candidates(self, piece: Piece) -> List<List<u8>> {
   code = if piece.code.is_empty() { List.filled(@format.size, List<u8>()) } else { piece.code }
   symbols = @format + "9".repeat(piece.house.size)
   var candidates = List<List<u8>>()
-  for at, offered in code + piece.house {
+  for at, scanned in code + piece.house {
+    can_be_suffix = piece.house.size >= 2 and at == symbols.size - 1
+    var offered = scanned.upper_ascii()
+    if can_be_suffix and offered.has('O') { offered.push('0') }
+    if can_be_suffix and (offered.has('I') or offered.has('L')) { offered.push('1') }
+
     alphabet = alphabet_of(symbols[at])
-    candidates.push(alphabet.bytes.filter(c => offered.is_empty() or offered.upper_ascii().has(c)))
+    candidates.push(alphabet.bytes.filter(c => offered.is_empty() or offered.has(c)))
 
     can_be_letter = offered.is_empty() or offered.any(c => c.is_letter())
-    if piece.house.size >= 2 and at == symbols.size - 1 and can_be_letter {
-      candidates[at].extend(suffix)
-    }
+    if can_be_suffix and can_be_letter { candidates[at].extend(suffix) }
   }
 
   candidates
@@ -330,9 +333,10 @@ fn random_offer(symbol: u8, edit rng: Rng) -> List<u8> {
   if rng.below(6) == 0 { return offered }
 
   for _ in 0..rng.between(1, 4) {
-    character = match rng.below(12) {
+    character = match rng.below(13) {
       0 => rng.choice(smudges) else never
       1 => random_character('X', edit rng)  // This may not fit the format.
+      2 => rng.choice("OIL".bytes) else never
       else => random_character(symbol, edit rng)
     }
 

@@ -5,7 +5,7 @@ None.
 
 ## Rules that must always hold
 1. A piece goes to a bin only if every valid reading of its address belongs under that bin, the
-   readings with a suffix included.
+   readings with a suffix included, and those with the digit that a suffix O, I or L looks like.
 2. A piece goes to the most precise such bin, and to manual review only if there's none.
 3. An address with no valid reading goes to manual review.
 4. A plan is refused if two ranges of equal priority overlap and have different bins, and ranges

@@ -81,6 +81,7 @@ unread.
 In a house number of two or more characters, a letter from A to Z in the last place, in either case,
 is a suffix. 12A goes wherever house 12 goes, and plans don't name suffixes. So `12[4A]` and `12?`
 can each be house 12 as well as one of the 120s, and that last place can be named for rereading.
+There an O may also be a 0, and an I or an L may also be a 1, so `1O` is sorted as `1[0O]` is.
 
 ## Limits
 
@@ -88,6 +89,8 @@ can each be house 12 as well as one of the 120s, and that last place can be name
   out 10117, then `1011[57]` goes to 10115's bin with nothing to reread.
 - All of a center's codes have one length. One of another length, such as a ZIP+4 code under a plan
   of five digits, has no valid reading.
+- Only O, I and L are taken for digits, and only where a suffix can stand. So `1B` is never house 18,
+  and `l2` has no valid reading. A real 1O or 2L gets only the bin that it shares with 10 or 21.
 - A plan needs no closing line, so a file that's cut short between lines is accepted without its
   last routes.
 - A call has no time limit. The shapes of plan that are slow are given below.
@@ -181,8 +184,8 @@ lines is only tested, and so is which spellings count as one name. The next sect
 
 Of `Plan.sort`, for any candidates that a scanner offers:
 - A piece goes to a bin only if every valid reading belongs under it, and no lower bin would do.
-  Each choice of candidates that fits the format is a reading, including those with a suffix, as
-  sorting/readings.stet spells out.
+  Each choice of candidates that fits the format is a reading, including those with a suffix, and
+  with the digit that a last O, I or L looks like, as sorting/readings.stet spells out.
 - An address with no valid reading goes to manual review, and no other is said to have none.
 - The bin is one of the plan's, and the outcome says truly whether it's a carrier, a district or
   manual review, and for which reason.

@@ -107,10 +107,20 @@ fn house_place(bytes: [u8], at: Int, is_last: Bool) -> Digits {
   digits = candidates_of(bytes, allowed)
   has_letter = not candidates_of(bytes, numerals.letters).list().is_empty()
   if is_last and at > 0 and has_letter {
-    digits.union(Digits.only(numerals.suffix))
+    digits.union(lookalikes_of(bytes).meet(allowed)).union(Digits.only(numerals.suffix))
   } else {
     digits
   }
+}
+
+// Returns the digits that may have been misread as one of these letters.
+fn lookalikes_of(bytes: [u8]) -> Digits {
+  claim every digit: Digit { result.has(digit) == readings.offers_lookalike(bytes, digit) }
+
+  var found = numerals.no_digits
+  if bytes.any(byte => byte is 'O' | 'o') { found = found.union(Digits.only(0)) }
+  if bytes.any(byte => byte is 'I' | 'i' | 'L' | 'l') { found = found.union(Digits.only(1)) }
+  found
 }
 
 // Returns the allowed digits that are among the scanner's candidates, or all of them if it has

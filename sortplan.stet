@@ -7,6 +7,7 @@ must terminate
 // README.md calls these claims proved, so none may become a `tested claim` unnoticed.
 must be proved
 
+import ./sorting/alike
 import ./sorting/bins { Agreement, Bin }
 import ./sorting/index { Route }
 import ./sorting/marks { Chars }
@@ -88,6 +89,14 @@ export fn Plan.compile(text: [u8]) -> Plan fails Refusal {
   // The plan has all that was parsed, and nothing else.
   claim if succeeds {
     plan_text.parse(text) returns draft and result.is_made_from(draft)
+  }
+
+  // Each address goes where the routes send it, on its own street or on the one that stands in.
+  claim if succeeds and plan_text.parse(text) returns draft {
+    every point: Point, bin: Bin {
+      search.sends(result.routing, point, bin)
+        == alike.goes_to(draft.streets, draft.routes, point, bin)
+    }
   }
 
   // Rule 4.

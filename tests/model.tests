@@ -202,8 +202,21 @@ fn Town.streets_of(self, piece: Piece) -> List<Int> {
   @streets_spelled(piece.places.map(fillings_of))
 }
 
+fn Town.streets_like(self, street: Int) -> List<Int> {
+  keys = @names_of(street).map(name => letters_of(name))
+  @used_streets().filter(other => @names_of(other).any(name => keys.has(letters_of(name))))
+}
+
+// Returns the street that this one's addresses go by, in a code with these rules.
+fn routed_street(for_code: [Rule], street: Int, alike: [Int]) -> Int {
+  if for_code.any(rule => rule.street == street) { return street }
+
+  [only] = alike.filter(other => for_code.any(rule => rule.street == other)) else return street
+  only
+}
+
 fn Town.valid_readings(self, piece: Piece) -> List<Reading> {
-  streets = @streets_of(piece)
+  streets = @streets_of(piece).map(street => (street, @streets_like(street)))
   var choices: List<List<u8>> = [[]]
   for candidates in @candidates(piece) {
     choices = choices.flat_map(chosen => candidates.map(character => chosen + [character]))
@@ -218,9 +231,10 @@ fn Town.valid_readings(self, piece: Piece) -> List<Reading> {
       [number_of(characters[@format.size..].filter(c => c.is_digit()))]
     }
 
-    for street in streets {
+    for (street, alike) in streets {
+      routed = routed_street(for_code, street, alike)
       for house in houses {
-        bin = bin_for(for_code, street, house) else continue
+        bin = bin_for(for_code, routed, house) else continue
         readings.push(Reading { characters, street, house, bin })
       }
     }

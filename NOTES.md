@@ -37,6 +37,8 @@ None.
   keep a Latin letter's accents from being left out.
 - A name that matches several streets loosely stands for just those. Several names of one street
   are one match.
+- Two streets aren't alike just because a third is alike to both. A street that another stands in for
+  is still a street of its own in choosing what to reread.
 - Some route has to use an alias's second name itself. Routes that use its aliases don't count, and
   nor does a name that only matches it loosely.
 - An alias for its own name is refused, since its second name is then an alias.

@@ -71,6 +71,12 @@ and `’`), and with ł, ø, đ, ħ and ŧ as l, o, d, h and t. If just one of t
 matches, it's that street, so `MillLane` is Mill Lane. If several do, it can be any of those.
 If none does, it's a street that the plan doesn't name.
 
+Two of the plan's streets are *alike* if a name of one matches a name of the other in that loose way,
+aliases included. If a code's routes don't name a street, but name just one that's alike, the
+street's addresses in that code go wherever that one's go. A route counts for every code in its
+range, whatever its houses, priority or bin. So `ST JOHNS ROAD` finds this code's St. John's Road,
+even if another code has a St Johns Road. Overlaps are judged by the routes as they're written.
+
 A street may be given place by place instead. Each place is one or more candidates, an unread
 character, which may be a space, or a gap, which may be any run of characters or none. Each way of
 filling them spells a name, which stands for what it would if it were read in full, and the piece
@@ -101,8 +107,11 @@ There an O may also be a 0, and an I or an L may also be a 1, so `1O` is sorted 
 - A street that the plan doesn't name doesn't count as unread. Nothing is abbreviated by itself, so
   without an alias `Hill Ln` is another street than Hill Lane, and goes to the code's usual bin with
   nothing to reread.
-- A plan that names Park Way has to name Parkway too if both exist, or Parkway's mail goes where
-  Park Way's does. Within a plan, they're two streets.
+- A code whose routes name Park Way has to name Parkway too if both exist there, or Parkway's mail
+  goes where Park Way's does.
+- If a code's routes name both of those, neither stands in for another code's Park-Way, which goes to
+  this code's usual bin with nothing to reread. Nor does one stand in for a street that the code
+  names, even for a single house. Where they're all one street, use aliases.
 
 ## Calling it
 
@@ -204,8 +213,10 @@ Of `Plan.sort`, for any candidates that a scanner offers:
   readings, whatever their code.
 
 Of `Plan.compile`:
-- The plan has the format, bins, streets and routes that were read, and no others. Each alias is one
-  street with the name that it's for, for pieces and routes alike, and no other names are joined.
+- The plan has the format, bins and streets that were read, and no others. Each alias is one street
+  with the name that it's for, on pieces and in routes, and no other names are joined.
+- Each address goes just where the routes that were read send it. If its code's routes don't name
+  its street, but name just one that's alike, it goes where they send that house on that street.
 - If a line can't be read, the plan is refused with that line.
 - Otherwise it's refused at the first alias that has one of the three faults under "A plan". One of
   those is that no route uses the second name, and finding the names that routes use is only tested.

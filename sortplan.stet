@@ -9,6 +9,7 @@ must be proved
 
 import ./sorting/alike
 import ./sorting/bins { Agreement, Bin }
+import ./sorting/borrowing
 import ./sorting/index { Route }
 import ./sorting/marks { Chars }
 import ./sorting/names { Name }
@@ -86,7 +87,7 @@ export fn Plan.compile(text: [u8]) -> Plan fails Refusal {
     fails Refusal { line, other_line, .. } and line == bad.line and other_line is none
   }
 
-  // The plan has all that was parsed, and nothing else.
+  // The plan has all that was parsed.
   claim if succeeds {
     plan_text.parse(text) returns draft and result.is_made_from(draft)
   }
@@ -116,12 +117,9 @@ export fn Plan.compile(text: [u8]) -> Plan fails Refusal {
     fail refusal_for(clash, draft)
   }
 
-  Plan {
-    format: draft.format,
-    streets: Streets(draft.streets),
-    labels: draft.labels,
-    routing: checked,
-  }
+  named = Streets(draft.streets)
+  whole = borrowing.with_borrowed_routes(checked, named, draft.routes)
+  Plan { format: draft.format, streets: named, labels: draft.labels, routing: whole }
 }
 
 spec fn Plan.is_made_from(self, draft: Draft) -> Bool {
@@ -129,7 +127,7 @@ spec fn Plan.is_made_from(self, draft: Draft) -> Bool {
     and @streets.by_name == draft.streets
     and @labels == draft.labels
     and @routing.hierarchy == draft.hierarchy
-    and every route: Route { @routing.tree.holds(route) == draft.routes.has(route) }
+    and every route in draft.routes { @routing.tree.holds(route) }
 }
 
 // Whether the routes on these lines clash, and none above `line` does.

@@ -14,14 +14,14 @@ pub spec fn are_alike(streets: Map<Name, Number>, a: Number, b: Number) -> Bool 
   }
 }
 
-spec fn is_named(routes: [Route], code: Number, street: Number) -> Bool {
+pub spec fn is_named(routes: [Route], code: Number, street: Number) -> Bool {
   any route in routes {
     route.region.streets == Span.only(street) and route.region.codes.has(code)
   }
 }
 
 // Whether the code's routes don't name `street`, and `other` is the only alike one that they do.
-spec fn stands_in(
+pub spec fn stands_in(
   streets: Map<Name, Number>,
   routes: [Route],
   code: Number,
@@ -37,7 +37,7 @@ spec fn stands_in(
 }
 
 // Whether one of the routes sends the address to `bin`, and none of higher priority covers it.
-spec fn is_sent(routes: [Route], point: Point, bin: Bin) -> Bool {
+pub spec fn is_sent(routes: [Route], point: Point, bin: Bin) -> Bool {
   any route in routes {
     route.bin == bin and route.region.has(point) and every other in routes {
       other.priority <= route.priority or not other.region.has(point)

@@ -38,6 +38,10 @@ pub spec fn Route.is_for(self, hierarchy: Hierarchy) -> Bool {
   if @bin is some(bin) { bin < hierarchy.parents.size } else { true }
 }
 
+pub spec fn Route.has_one_street_or_all(self) -> Bool {
+  @region.streets.low == @region.streets.high or @region.streets == regions.all_numbers
+}
+
 pub spec fn Index.holds(self, route: Route) -> Bool {
   match self {
     :one(only) => only == route
@@ -96,6 +100,34 @@ pub fn Index.build(
   }
 
   :group(Group { summary, route_count: sorted.size, parts })
+}
+
+// Makes one tree of two, without sorting their routes again.
+pub fn Index.merged(take self, take other: Index, hierarchy: Hierarchy) -> Index {
+  proved require @is_sound(hierarchy) and other.is_sound(hierarchy)
+  proved require 0 < @route_count() <= Size.max_items()
+  proved require 0 < other.route_count() <= Size.max_items()
+  claim result.is_sound(hierarchy)
+  claim every route: Route {
+    result.holds(route) == ((old self).holds(route) or (old other).holds(route))
+  }
+
+  :group(Group {
+    summary: @summary().merge(other.summary(), hierarchy),
+    route_count: @route_count() + other.route_count(),
+    parts: @into_parts() + other.into_parts(),
+  })
+}
+
+fn Index.into_parts(take self) -> List<Index> {
+  claim every part in result {
+    part.route_count() == 1 or 0 < 2 * part.route_count() <= (old self).route_count()
+  }
+
+  match take self {
+    :one(route) => [:one(route)]
+    :group(group) => group.parts
+  }
 }
 
 // Codes and streets take turns, so that a search is quick if it knows either.

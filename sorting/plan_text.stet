@@ -50,6 +50,10 @@ pub spec fn is_in_order(routes: [Route]) -> Bool {
 
 pub fn parse(text: [u8]) -> Draft fails BadLine {
   claim if succeeds { is_in_order(result.routes) }
+  claim if succeeds {
+    every route in result.routes { route.has_one_street_or_all() }
+  }
+
   claim if parse_lines(text) fails bad { fails BadLine { line, .. } and line == bad.line }
   claim if parse_lines(text) returns written {
     fails == aliases.has_fault(written.aliases, written.streets)

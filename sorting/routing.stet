@@ -27,6 +27,7 @@ pub fn Routing.new(hierarchy: Hierarchy, routes: [Route]) -> Routing fails Clash
   proved require every route in routes { route.is_for(hierarchy) }
   claim if succeeds {
     result.hierarchy == hierarchy
+      and result.tree.route_count() == routes.size
       and every route: Route { result.tree.holds(route) == routes.has(route) }
   }
 
@@ -51,4 +52,23 @@ pub fn Routing.new(hierarchy: Hierarchy, routes: [Route]) -> Routing fails Clash
   }
 
   Routing { hierarchy, tree }
+}
+
+// Adds routes that are known to contradict neither these nor each other.
+pub fn Routing.with_routes(take self, take routes: List<Route>) -> Routing {
+  proved require routes.is_empty() or 0 < @tree.route_count() <= Size.max_items()
+  proved require every route in routes { route.is_for(@hierarchy) }
+  proved require every a: Route, b: Route, point: Point {
+    if (@tree.holds(a) or routes.has(a)) and routes.has(b) { not clash_at(a, b, point) }
+  }
+
+  claim result.hierarchy == old @hierarchy
+  claim every route: Route {
+    result.tree.holds(route) == ((old @tree).holds(route) or (old routes).has(route))
+  }
+
+  if routes.is_empty() { return self }
+
+  Routing { hierarchy, tree } = take self
+  Routing { tree: tree.merged(Index.build(routes, hierarchy), hierarchy), hierarchy }
 }

@@ -2,6 +2,7 @@
 
 part streets_proofs
 
+import ./alike { are_alike }
 import ./letters { Context, exact_step, first_context, loose_step }
 import ./lexicon { Lexicon, can_have }
 import ./marks { Chars }
@@ -53,6 +54,32 @@ pub fn Streets.new(take by_name: Map<Name, Number>) -> Streets {
   }
 
   Streets { by_name, by_loose_key, lexicon }
+}
+
+// Returns the streets of each loose key that several have.
+pub fn Streets.alike_sets(self) -> List<Set<Number>> {
+  claim every a: Number, b: Number {
+    a == b or are_alike(@by_name, a, b) == any set in result { set.has(a) and set.has(b) }
+  }
+
+  var sets = List<Set<Number>>()
+  for position in 0..@by_loose_key.size {
+    invariant every a: Number, b: Number {
+      a == b
+        or (any done in 0..position { @is_in_group(done, a) and @is_in_group(done, b) })
+          == any set in sets { set.has(a) and set.has(b) }
+    }
+
+    group = @by_loose_key.value_at(position)
+    if @is_one_street(group) { continue }
+
+    set = Set.of(group.map(at => @by_name.value_at(at)))
+    prove every street: Number { set.has(street) == @is_in_group(position, street) }
+    sets.push(set)
+  }
+
+  proof @alike_streets_share_a_group()
+  sets
 }
 
 // Returns the streets that a name which was read in full stands for.

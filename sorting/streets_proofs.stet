@@ -4,6 +4,23 @@ part of streets
 
 spec fn Streets.number_at(self, at: Int) -> Number? { @by_name.entry_list().get(at)?.value }
 
+spec fn Streets.is_in_group(self, position: Int, street: Number) -> Bool {
+  @by_loose_key.entry_list().get(position) is some(entry)
+    and any at in entry.value { @number_at(at) == street }
+}
+
+proof fn Streets.alike_streets_share_a_group(self) {
+  claim every a: Number, b: Number {
+    are_alike(@by_name, a, b) == any position in 0..@by_loose_key.size {
+      @is_in_group(position, a) and @is_in_group(position, b)
+    }
+  }
+
+  prove every name, number in @by_name {
+    @by_loose_key.position(name.loose_key) is some(position) and @is_in_group(position, number)
+  }
+}
+
 spec fn Streets.has_key_at(self, at: Int, key: [Char]) -> Bool {
   @by_name.entry_list().get(at) is some(entry) and entry.key.key == key
 }

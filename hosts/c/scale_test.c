@@ -309,6 +309,25 @@ static void test_one_street(void) {
   sortplan_drop_Plan(&plan);
 }
 
+// Each street is alike to one in another code, which has the other carrier.
+static void write_alike_pairs(FILE *out) {
+  fputs(two_carriers, out);
+  for (int i = 0; i < AWKWARD_ROUTES / 2; i++) {
+    fprintf(out, "route %d street s%d to a\n", 10000 + i / 250, i);
+    fprintf(out, "route %d street s.%d to b\n", 10500 + i / 250, i);
+  }
+}
+
+// All the streets are alike, and only the first has a code to itself.
+static void write_alike_streets(FILE *out) {
+  fputs(two_carriers, out);
+  for (int i = 0; i < AWKWARD_ROUTES; i++) {
+    fprintf(out, "route %d street s", i == 0 ? 10500 : 10000);
+    for (int bit = 0; bit < 17; bit++) fputc(".-"[i >> bit & 1], out);
+    fprintf(out, "1 to %c\n", "ba"[i % 2]);
+  }
+}
+
 static void *test_all(void *unused) {
   test_region();
   test_shape("A grid", write_grid, BIN_D);
@@ -316,6 +335,8 @@ static void *test_all(void *unused) {
   test_shape("A hidden route", write_hidden, BIN_B);
   test_shape("Hidden streets", write_hidden_streets, BIN_B);
   test_shape("Separate streets", write_separate_streets, BIN_D);
+  test_shape("Pairs of alike streets", write_alike_pairs, BIN_D);
+  test_shape("100,000 alike streets", write_alike_streets, BIN_D);
   test_crossed_streets();
   test_partial_streets();
   test_aliases();

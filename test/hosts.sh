@@ -80,6 +80,32 @@ for byte in $(seq 0 9) $(seq 11 31) 127; do
 done | dist/sorter dist/lane.plan > dist/strays.txt || test $? = 1
 test "$(grep -ac -e ' review (no valid reading)$' -e "isn't CODE" dist/strays.txt)" = 64
 
+# Writes a plan of 100,000 streets. Their names are drawn from the 3,000 characters that begin with
+# the first argument, and end with the second.
+draw_plan() {
+  python3 -X utf8 - "$1" "$2" > dist/drawn.plan <<'END'
+import random, sys
+random.seed(1)
+print("format 99999\ndistrict North\ncarrier Ann in North\ncarrier Bo in North")
+for i in range(100000):
+    name = "".join(chr(ord(sys.argv[1]) + random.randrange(3000)) for _ in range(2 + i % 3))
+    print("route", 10000 + i // 250, "street", name + sys.argv[2], "to", ["Ann", "Bo"][i % 2])
+END
+}
+
+# The sorter gets 3 s of CPU time to compile that plan and name a character of this street.
+expect_quick_reread() {
+  answer=$(ulimit -t 3 && echo "10000|$1|12" | dist/sorter dist/drawn.plan)
+  test "${answer%" North (district), reread character $2 of the street"}" != "$answer"
+}
+
+draw_plan 一 路
+expect_quick_reread '??路' 1
+expect_quick_reread '???路' 3
+expect_quick_reread '????路' 1
+draw_plan 가 로
+expect_quick_reread '???로' 1
+
 # This takes a few seconds, but would take hours if a search visited every pair of routes.
 build scale_test
 timeout 120 dist/scale_test

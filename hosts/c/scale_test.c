@@ -1,9 +1,10 @@
 // Sorts mail for a large region on several threads, and compiles plans of awkward shapes.
-// It prints its timings, and fails on a wrong answer.
+// It prints its timings, and fails on a wrong answer, or a smudged street that stalls it.
 #include <pthread.h>
 #include <stdio.h>
 #include <stdlib.h>
 #include <string.h>
+#include <sys/time.h>
 #include <time.h>
 
 #include "sortplan.h"
@@ -328,6 +329,87 @@ static void write_alike_streets(FILE *out) {
   }
 }
 
+// Each character of a name is drawn from one of two ranges.
+typedef struct {
+  const char *title;
+  struct { int first, count; } ranges[2];
+} Script;
+
+static const Script scripts[] = {
+    {"Chinese streets", {{0x4e00, 3000}, {0x4e00, 20000}}},
+    {"Chinese streets with Latin letters", {{0x4e00, 3000}, {'a', 26}}},
+    {"Japanese streets", {{0x4e00, 2000}, {0x3041, 86}}},
+    {"Korean streets", {{0xac00, 3000}, {0xac00, 11172}}},
+    {"Amharic streets", {{0x1200, 72}, {0x1318, 64}}},
+};
+
+enum { LONGEST_NAME = 5 };
+typedef struct { char characters[LONGEST_NAME][4]; } Name;
+
+static const Script *script;
+
+// Names have 3 to 5 characters, and all end with the same one. Any before the first are empty.
+static Name drawn_name(int street) {
+  Name name = {0};
+  unsigned seed = (unsigned)street * 2654435761u;
+  for (int at = street % 3; at < LONGEST_NAME; at++) {
+    int range = rand_r(&seed) / 7 % 2;
+    int c = script->ranges[range].first + rand_r(&seed) % script->ranges[range].count;
+    if (at == LONGEST_NAME - 1) c = script->ranges[0].first;
+    if (c < 0x80) {
+      sprintf(name.characters[at], "%c", c);
+    } else {
+      sprintf(name.characters[at], "%c%c%c", 0xe0 | c >> 12, 0x80 | (c >> 6 & 63), 0x80 | (c & 63));
+    }
+  }
+  return name;
+}
+
+static void write_drawn_streets(FILE *out) {
+  fputs(two_carriers, out);
+  for (int i = 0; i < AWKWARD_ROUTES; i++) {
+    Name name = drawn_name(i);
+    fprintf(out, "route %d street ", 10000 + i / 250);
+    for (int at = 0; at < LONGEST_NAME; at++) fputs(name.characters[at], out);
+    fprintf(out, " to %c\n", "ab"[i % 2]);
+  }
+}
+
+// Has the program killed once it has used this much more CPU time, or never if that's 0.
+static void limit_cpu_time(int whole_seconds) {
+  EXPECT(!setitimer(ITIMER_PROF, &(struct itimerval){.it_value = {whole_seconds, 0}}, NULL));
+}
+
+// Whichever of the first street's characters are unread, its piece takes a fraction of a second.
+// The limit leaves room for a slow machine.
+static void test_smudges(void) {
+  sortplan_Plan plan = compile(script->title, write_drawn_streets);
+  Name name = drawn_name(0);
+  double slowest = 0;
+  for (int unread = 0; unread < 1 << LONGEST_NAME; unread++) {
+    sortplan_StreetPlace places[LONGEST_NAME];
+    for (int at = 0; at < LONGEST_NAME; at++) {
+      const char *c = name.characters[at];
+      bool is_unread = unread >> at & 1;
+      places[at].kind = is_unread ? sortplan_StreetPlace_unread : sortplan_StreetPlace_one_of;
+      places[at].one_of = (sortplan_Bytes){(const uint8_t *)c, strlen(c)};
+    }
+
+    sortplan_Bytes code_room[18];
+    sortplan_Address address = {.code = characters("10000", code_room),
+                                .street_places = {places, LONGEST_NAME}};
+    double start = seconds();
+    limit_cpu_time(2);
+    int64_t bin = sortplan_Plan_sort(&plan, &address).bin;
+    limit_cpu_time(0);
+    double taken = seconds() - start;
+    EXPECT(bin == BIN_A || (unread && bin == BIN_D));
+    if (taken > slowest) slowest = taken;
+  }
+  printf("  the slowest smudge: %.3f ms\n", slowest * 1e3);
+  sortplan_drop_Plan(&plan);
+}
+
 static void *test_all(void *unused) {
   test_region();
   test_shape("A grid", write_grid, BIN_D);
@@ -342,6 +424,9 @@ static void *test_all(void *unused) {
   test_aliases();
   test_close_aliases();
   test_one_street();
+  for (script = scripts; script < scripts + sizeof scripts / sizeof *scripts; script++) {
+    test_smudges();
+  }
   return unused;
 }
 

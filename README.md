@@ -175,11 +175,13 @@ shapes of plan are much slower:
 A partly read street is compared with each of the plan's, however many spellings it has. With
 100,000 streets, a few doubts take 0.5 to 5 ms, and a gap up to 5 ms. These are slower:
 - Many unread places that fit thousands of streets, if the readings disagree, since each place is
-  judged for rereading. One letter and 9 unread places take 0.4 s, and with 19 it's 7 s. The time
+  judged for rereading. One letter and 9 unread places take 0.1 s, and with 19 it's 0.8 s. The time
   grows with the square of their number, so hundreds take minutes. Give a long smudge as a gap.
+- A Chinese or Korean name that's unread but for its ending, and so fits most of the plan's. Two to
+  four unread places take 0.1 to 0.7 s, or up to 1.5 s if the names use 10,000 characters or more.
 - A gap that fits tens of thousands of one code's streets, which can take 15 to 60 ms.
 - A few doubts that fit a thousand pairs of streets like Park Way and Parkway, which take 70 ms.
-- Korean names, where a gap or three unread places at the start take 20 ms.
+- Other Korean names, where a gap or three unread places at the start take 20 ms.
 - Thousands of accents on one letter, in any name. Putting 20,000 in order can take 1 s.
 
 A plan with an alias for each of 100,000 streets compiles in about 0.5 s. Aliases don't slow a piece

@@ -348,7 +348,7 @@ proof fn Plan.pointless_place_keeps_bins(
       any moved: Point { search.is_valid(@routing, narrow, moved, bin) }
     }
   } by {
-    streets.spells_by_place(piece.places, a.chars)
+    places.spells_by_place(piece.places, a.chars)
     swapped = Chars { chars: a.chars.with_item_at(at, b.chars[at]) }
     prove every street: Number {
       if @is_valid_as(piece, swapped.chars, Point { ..point, street }, bin) {

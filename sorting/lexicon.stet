@@ -1,10 +1,14 @@
 // Finds which of a plan's loose keys a partly read name can have.
 
+part lexicon_candidates, lexicon_proofs
+
 import ./cursors { Cursor, any_gives, are_alike, is_closed, leads }
-import ./marks { Chars, is_boundary }
-import ./names { loose_key_of }
-import ./places { Place }
+import ./letters { LooseStep, loose_step }
+import ./marks { Chars, arranged, is_boundary }
+import ./names { loose_key_of, loose_letters }
+import ./places { Place, spells_by_place }
 import ./readings { spells }
+import ./unnamed { Groups }
 
 type Glyphs = Set<List<Char>>
 
@@ -24,6 +28,7 @@ spec fn is_word(glyphs: [List<Char>], word: [u32], key: [Char]) -> Bool {
   glyphs.get(word[0]) is some(glyph)
     and not glyph.is_empty()
     and glyph.is_prefix_of(key)
+    and (every at in 1..glyph.size { not marks.starts_glyph(glyph[at]) })
     and is_boundary(key[glyph.size..])
     and is_word(glyphs, word[1..], key[glyph.size..])
 }
@@ -70,6 +75,7 @@ fn word_for(edit glyphs: Glyphs, key: [Char]) -> List<u32> {
   for start in reverse 0..key.size {
     invariant (old glyphs.keys()).is_prefix_of(glyphs.keys()) and start <= end <= key.size
     invariant if start == 0 { end == 0 } else { is_boundary(key[end..]) }
+    invariant start == 0 or every at in start..end { not marks.starts_glyph(key[at]) }
     invariant is_word(glyphs.keys(), backward.reversed(), key[end..])
 
     if start > 0 and not marks.starts_glyph(key[start]) { continue }
@@ -94,6 +100,10 @@ pub spec fn can_have(places: [Place], loose_key: [Char]) -> Bool {
   }
 }
 
+pub spec fn can_have_with(places: [Place], at: Size, c: Char, loose_key: [Char]) -> Bool {
+  at < places.size and can_have(places.with_item_at(at, :one_of([c])), loose_key)
+}
+
 // Returns the positions of the keys that some spelling has. It only tries those in `among`.
 pub fn Lexicon.matches(self, places: [Place], among: [Size]) -> List<Size> {
   proved require every at in among { at < @keys.size }
@@ -103,7 +113,7 @@ pub fn Lexicon.matches(self, places: [Place], among: [Size]) -> List<Size> {
 
   var found = List<Size>(), automaton = Automaton.new(places, @glyphs)
   for at in among {
-    if automaton.accepts(places, @glyphs, @words[at], proof_only(@keys[at])) { found.push(at) }
+    if automaton.accepts(places, @glyphs, 0, @words[at], proof_only(@keys[at])) { found.push(at) }
   }
 
   found
@@ -168,17 +178,20 @@ fn Automaton.accepts(
   edit self,
   places: [Place],
   glyphs: Glyphs,
+  start: u32,
   word: [u32],
   key: ProofOnly<[Char]>,
 ) -> Bool {
   proved require @is_sound(places, glyphs.keys()) and is_word(glyphs.keys(), word, key)
-  claim @is_sound(places, glyphs.keys()) and result == can_have(places, key)
+  proved require start < @states.size
+  spec is_accepted = any_gives(places, (old @numbers.keys())[start], key)
+  claim @is_sound(places, glyphs.keys()) and result == is_accepted
 
-  var state: u32 = 0
+  var state = start
   spec var rest = key
   for at, glyph in word {
     invariant is_word(glyphs.keys(), word[at..], rest)
-    invariant any_gives(places, @numbers.keys()[state], rest) == can_have(places, key)
+    invariant any_gives(places, @numbers.keys()[state], rest) == is_accepted
 
     spec tail = rest[glyphs.keys()[glyph].size..]
     prove word[at..][1..] == word[at + 1..] and rest == glyphs.keys()[glyph] + tail

@@ -178,4 +178,7 @@ pub fn first_letters(key: [Char]) -> List<Char> {
 // A glyph is a letter with its marks. No mark is ever moved from one to another.
 pub fn starts_glyph(c: Char) -> Bool { rank_of(c) == 0 and c != iota }
 
+// Whether putting a key in order neither changes this character nor moves a mark past it.
+pub fn stays_put(c: Char) -> Bool { starts_glyph(c) and settled(c) == c }
+
 pub spec fn is_boundary(key: [Char]) -> Bool { key.is_empty() or starts_glyph(key[0]) }

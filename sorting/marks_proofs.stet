@@ -83,3 +83,30 @@ proof fn inserting_is_alike(start: [Char], at: Int, c: Char, other: [Char]) {
     alike_with(start, other, [c] + tail.chars)
   }
 }
+
+pub proof fn start_stays_put(letters: [Char], size: Int) {
+  decreases size
+  require 0 <= size <= letters.size and every c in letters[..size] { stays_put(c) }
+  claim arranged(letters) == letters[..size] + arranged(letters[size..])
+
+  if size > 0 { start_stays_put(letters[1..], size - 1) }
+}
+
+proof fn put_stops_at_boundary(c: Char, start: [Char], tail: [Char]) {
+  decreases start.size
+  require is_boundary(tail)
+  claim put(c, start + tail) == put(c, start) + tail
+
+  if not start.is_empty() { put_stops_at_boundary(c, start[1..], tail) }
+}
+
+pub proof fn arranged_in_two(start: [Char], tail: [Char]) {
+  decreases start.size
+  require is_boundary(arranged(tail))
+  claim arranged(start + tail) == arranged(start) + arranged(tail)
+
+  if not start.is_empty() {
+    arranged_in_two(start[1..], tail)
+    put_stops_at_boundary(start[0], arranged(start[1..]), arranged(tail))
+  }
+}

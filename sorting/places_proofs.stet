@@ -75,6 +75,16 @@ pub proof fn spells_in_turn(places: [Place], chars: [Char]) {
   if not places.is_empty() { spells_in_turn(places[1..], chars[1..]) }
 }
 
+// With no gap, a spelling is a character for each place.
+pub proof fn spells_by_place(places: [Place], chars: [Char]) {
+  decreases places.size
+  require not places.has(:gap)
+  claim spells(places, chars)
+    == (chars.size == places.size and every at, c in chars { can_hold(places[at], c) })
+
+  if not places.is_empty() and not chars.is_empty() { spells_by_place(places[1..], chars[1..]) }
+}
+
 proof fn blank_spelling(places: [Place]) {
   claim (every place in places { can_be_blank(place) })
     == any spelling: Chars { spells(places, spelling.chars) and is_blank(spelling.chars) }

@@ -4,11 +4,11 @@ part streets_proofs
 
 import ./alike { are_alike }
 import ./letters { Context, exact_step, first_context, loose_step }
-import ./lexicon { Lexicon, can_have }
+import ./lexicon { ByCandidate, Lexicon, can_have, can_have_with, leaves }
 import ./marks { Chars }
 import ./names { LooseDraft, Name, exact_letters, key_of, loose_key_of, loose_letters }
 import ./numerals { Number }
-import ./places { Place, can_be_unread }
+import ./places { Place, can_be_unread, spells_by_place }
 import ./readings { can_hold, can_mean, is_unread, means, spells }
 import ./samples
 import ./street_sets { StreetSet, unnamed_street }
@@ -219,11 +219,12 @@ pub fn Streets.doubts(self, places: [Place], near: [Size]) -> List<StreetDoubt> 
     candidates = if place is :one_of(listed) { listed[..] } else { unread[..] }
     if candidates.size < 2 { continue }
 
+    by_candidate = @lexicon.matches_by_candidate(@by_loose_key, places, at, candidates, near)
     var outcomes = Set<StreetSet>()
     for c in candidates {
       invariant every set in outcomes { @is_outcome(places, at, set) }
 
-      outcomes.put(@left_by(places, near, at, c))
+      outcomes.put(@left_by(places, proof_only(near), at, c, by_candidate))
     }
 
     doubts.push(StreetDoubt { at, outcomes })
@@ -233,15 +234,27 @@ pub fn Streets.doubts(self, places: [Place], near: [Size]) -> List<StreetDoubt> 
 }
 
 // Returns the streets that would be left if the place at `at` were reread as `c`.
-fn Streets.left_by(self, places: [Place], near: [Size], at: Size, c: Char) -> StreetSet {
+fn Streets.left_by(
+  self,
+  places: [Place],
+  near: ProofOnly<[Size]>,
+  at: Size,
+  c: Char,
+  by_candidate: ByCandidate,
+) -> StreetSet {
   proved require @are_near(places, near) and not readings.has_unread_spelling(places)
   proved require not places.has(:gap) and at < places.size and can_hold(places[at], c)
+  proved require every position: Size {
+    leaves(by_candidate, c, position)
+      == (near.has(position) and can_have_with(places, at, c, @by_loose_key.keys()[position]))
+  }
+
   claim @is_left_by(places, at, c, result)
 
   var resolved = copy places
   resolved[at] = :one_of([c])
   proof resolved_spells_less(places, at, c, resolved)
-  @spelled(resolved, @lexicon.matches(resolved, near))
+  @spelled(resolved, by_candidate.get(c) else [])
 }
 
 fn Streets.samples_for(self, near: [Size]) -> List<Char> {

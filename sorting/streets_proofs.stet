@@ -257,16 +257,6 @@ proof fn gap_can_miss(places: [Place], known: Groups) {
   long_gaps_give_too_many(places, false)
 }
 
-// With no gap, a spelling is a character for each place.
-pub proof fn spells_by_place(places: [Place], chars: [Char]) {
-  decreases places.size
-  require not places.has(:gap)
-  claim spells(places, chars)
-    == (chars.size == places.size and every at, c in chars { can_hold(places[at], c) })
-
-  if not places.is_empty() and not chars.is_empty() { spells_by_place(places[1..], chars[1..]) }
-}
-
 proof fn resolved_spells_less(places: [Place], at: Size, c: Char, resolved: [Place]) {
   require not places.has(:gap) and at < places.size and can_hold(places[at], c)
   require resolved == places.with_item_at(at, :one_of([c]))

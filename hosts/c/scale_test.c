@@ -371,7 +371,7 @@ static void write_drawn_streets(FILE *out) {
     Name name = drawn_name(i);
     fprintf(out, "route %d street ", 10000 + i / 250);
     for (int at = 0; at < LONGEST_NAME; at++) fputs(name.characters[at], out);
-    fprintf(out, " to %c\n", "ab"[i % 2]);
+    fprintf(out, " priority %d to %c\n", i % 2, "ab"[i % 2]);  // A name may be drawn twice.
   }
 }
 
@@ -380,7 +380,7 @@ static void limit_cpu_time(int whole_seconds) {
   EXPECT(!setitimer(ITIMER_PROF, &(struct itimerval){.it_value = {whole_seconds, 0}}, NULL));
 }
 
-// Whichever of the first street's characters are unread, its piece takes a fraction of a second.
+// Whichever of the first street's characters are unread, its piece takes about a second at most.
 // The limit leaves room for a slow machine.
 static void test_smudges(void) {
   sortplan_Plan plan = compile(script->title, write_drawn_streets);
@@ -399,7 +399,7 @@ static void test_smudges(void) {
     sortplan_Address address = {.code = characters("10000", code_room),
                                 .street_places = {places, LONGEST_NAME}};
     double start = seconds();
-    limit_cpu_time(2);
+    limit_cpu_time(5);
     int64_t bin = sortplan_Plan_sort(&plan, &address).bin;
     limit_cpu_time(0);
     double taken = seconds() - start;

@@ -70,13 +70,16 @@ fn expect_plain_keys(text: Str) {
 
 test "every character gives the keys that the model does" {
   set_time_limit(120s)
+  letters_and_digits = Set.of(characters_with("L") + characters_with("N"))
   for code in 0..0x110000 {
     c = Char.of(u32(code)) else continue
     if unicode.category(c) is :private_use | :unassigned { continue }
 
     expect_plain_keys("{c}i{c}α{c}\u{316}\u{301}")
     is_damaged = c == '\u{fffd}' or (unicode.category(c) == :control and not c.is_space())
-    expect is_unread([c]) == (plain_key("{c}").is_empty() or is_damaged)
+    is_blank = plain_key("{c}").is_empty() or not letters_and_digits.has(c)
+    expect is_unread([c]) == is_blank and is_unread(['-', c, '/']) == is_blank
+    expect is_unread(['a', c]) == is_damaged
   }
 }
 

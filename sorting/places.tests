@@ -24,7 +24,8 @@ pub fn places_of(street: Str) -> List<Place> {
 
 test "a street is unread if a spelling is blank or damaged" {
   expect can_be_unread(places_of(each("???", "*", "[a ]?[b\u{ad}]", "El[m\u{fffd}]", "El[m\u{7}]")))
-  expect not can_be_unread(places_of(each("??a", "*.", "[a ][bc]", "El[m\t]")))
+  expect can_be_unread(places_of(each("*.", "[a/][-b]")))
+  expect not can_be_unread(places_of(each("??a", "*5.", "[a ][bc]", "El[m\t]")))
 }
 
 test "an unread place has every character that isn't damaged" {

@@ -149,7 +149,7 @@ fn Town.names_of(self, street: Int) -> List<Text> {
 
 // Returns the streets that a whole name stands for.
 fn Town.streets_named(self, name: Str) -> List<Int> {
-  if name.is_blank() { return List.filled_by(street_names.size, street => street) }
+  if letters_of(name).is_empty() { return List.filled_by(street_names.size, street => street) }
 
   used = @used_streets()
   plain = name.lower_ascii().words().list().join(" ")
@@ -450,7 +450,7 @@ fn decide(plan: Plan, piece: Piece, edit rng: Rng) -> Decision {
   street = if piece.street is some(known) {
     spelled_street(known, edit rng).into_bytes()
   } else {
-    unread: List<List<u8>> = [[], [' '], ['E', 'l', 'm', 0xff]]
+    unread: List<List<u8>> = [[], [' '], ['-', '_', '.'], ['E', 'l', 'm', 0xff]]
     rng.choice(unread) else never
   }
 
@@ -544,7 +544,8 @@ fn Town.prospects(self, piece: Piece, readings: [Reading]) -> List<(Reread, F64)
     prospects.push((:code_character(at), @levels_after_reread(readings, at)))
   }
 
-  can_be_blank = spellings_of(piece.places.map(fillings_of)).any(name => name.is_blank())
+  can_be_blank =
+    spellings_of(piece.places.map(fillings_of)).any(name => letters_of(name).is_empty())
   if not can_be_blank and not piece.places.has(:gap) {
     for at in 0..piece.places.size {
       prospects.push((:street_character(at), @levels_after_street(piece, readings, at)))

@@ -49,6 +49,8 @@ None.
   ignored.
 - An unread character may be an invisible one, an accent by itself, or one like ß that stands for
   several letters. So `Mill? Lane` can be Mill Lane, and `Stra?e` can be Strasse.
+- Any of Unicode's numerals, such as Ⅳ or 〇, keeps a street's name from being blank. An accent by
+  itself doesn't, and nor does an invisible letter. A bin's name needs no letter or digit.
 - If any spelling of a street is blank or damaged, the whole street counts as unread.
 - A street that the plan doesn't name is only covered by routes that name no street.
 - A street that isn't UTF-8, or has U+FFFD or a control character other than spacing, counts as

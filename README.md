@@ -69,7 +69,8 @@ A piece's street is the plan's street of the same name, in any case. If there's 
 compared again without spaces, accents on Latin letters, full stops, hyphens and apostrophes (`'`
 and `’`), and with ł, ø, đ, ħ and ŧ as l, o, d, h and t. If just one of the plan's streets then
 matches, it's that street, so `MillLane` is Mill Lane. If several do, it can be any of those.
-If none does, it's a street that the plan doesn't name.
+If none does, it's a street that the plan doesn't name. But a name with no letter or digit, in any
+script, is *blank*. It counts as unread on a piece, and is refused in a plan.
 
 Two of the plan's streets are *alike* if a name of one matches a name of the other in that loose way,
 aliases included. If a code's routes don't name a street, but name just one that's alike, the
@@ -80,9 +81,9 @@ even if another code has a St Johns Road. Overlaps are judged by the routes as t
 A street may be given place by place instead. Each place is one or more candidates, an unread
 character, which may be a space, or a gap, which may be any run of characters or none. Each way of
 filling them spells a name, which stands for what it would if it were read in full, and the piece
-has the readings of them all. If any spelling is blank or damaged, as with `???` or `*`, the street
-counts as unread. A place can be named for rereading, unless the street has a gap or counts as
-unread.
+has the readings of them all. If any spelling is blank or damaged, as with `???`, `*` or `?.`, the
+street counts as unread. A place can be named for rereading, unless the street has a gap or counts
+as unread.
 
 In a house number of two or more characters, a letter from A to Z in the last place, in either case,
 is a suffix. 12A goes wherever house 12 goes, and plans don't name suffixes. So `12[4A]` and `12?`

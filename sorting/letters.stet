@@ -78,7 +78,17 @@ pub fn is_damaged(c: Char) -> Bool {
 }
 
 // Whether it's a space, or can't be seen.
-pub fn is_blank(c: Char) -> Bool { c.is_space() or unicode.is_default_ignorable(c) }
+pub fn is_invisible(c: Char) -> Bool { c.is_space() or unicode.is_default_ignorable(c) }
+
+// Whether it's no letter or digit, and so may just be a smudge. A few letters can't be seen.
+pub fn is_blank(c: Char) -> Bool {
+  is_invisible(c) or not (unicode.is_letter(c) or is_numeral(c))
+}
+
+// Some scripts' digits aren't decimal, such as Ethiopic ones.
+fn is_numeral(c: Char) -> Bool {
+  unicode.category(c) is :decimal_number | :letter_number | :other_number
+}
 
 fn is_mark(c: Char) -> Bool { unicode.category(c) == :nonspacing_mark or rank_of(c) > 0 }
 

@@ -38,7 +38,7 @@ fn strangers(known: Set<Char>) -> List<Char> {
     for code in 0x300..0x110000 {
       c = marks.character(code) else continue
       if not known.has(c)
-          and not letters.is_blank(c)
+          and not letters.is_invisible(c)
           and letters.is_accent(c) == is_accent
           and (is_accent or letters.is_usual(c)) {
         found.push(c)

@@ -1,0 +1,29 @@
+// Compiles plans whose quotes a word processor has curled.
+
+import ../sortplan { Plan }
+import ./alike_streets { sorted_with, town }
+
+fn refusal_of(added: Str) -> Text {
+  _ = Plan.compile(town + added) catch refusal { return "{refusal.line}: {refusal.message}" }
+  "accepted"
+}
+
+test "a curly quote around a name is refused" {
+  (line, word) = each(
+    ("route 10115 street “Broadway” priority 1 to Bo", "“Broadway”"),
+    ("route 10115 street “Broad Way” priority 1 to Bo", "“Broad"),
+    (`alias „Mühlweg“ for "Mill Lane"`, "„Mühlweg“"),
+    ("carrier “Dee” in North", "“Dee”"),
+    ("carrier “Walk#1” in North", "“Walk"),
+  )
+  expect refusal_of(line) == "15: `{word}` has a curly quote, so use straight quotes (\") instead"
+}
+
+test "curly quotes may stand in quotes and comments, and an apostrophe anywhere" {
+  added = """
+    route 10115 street O’Neil priority 1 to Cy # the “new” road
+    route 10115 street "The “Old” Road" priority 1 to Bo
+    """
+  expect sorted_with(added, "10115|O'Neil|1") == ("Cy", :nothing)
+  expect sorted_with(added, "10115|The “Old” Road|1") == ("Bo", :nothing)
+}

@@ -131,3 +131,21 @@ test "a # that's added anywhere in a word is kept in it, or its line is refused"
     expect changed.hierarchy == plain.hierarchy
   }
 }
+
+test "a curly quote that's added anywhere is refused, unless it's in quotes or a comment" {
+  quote = each("“", "”", "„")
+  for at in 0..=every_statement.size {
+    lines = every_statement[..at].split('\n').list()
+    start = lines.last() else never
+    is_allowed = start.has('#') or start.count("\"") % 2 == 1
+
+    _ = parse(every_statement[..at] + quote + every_statement[at..]) catch bad {
+      expect not is_allowed
+        and bad.line == lines.size
+        and bad.message.contains("use straight quotes")
+      continue
+    }
+
+    expect is_allowed
+  }
+}

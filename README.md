@@ -33,8 +33,8 @@ To ship the library, write `release` in place of `build`. test/hosts.sh runs the
 ## A plan
 
 A plan is UTF-8 text with one statement on each line, as in examples/town.plan. `#` begins a
-comment, and a name that has spaces or a `#` goes in double quotes. A plan is refused if a `#`
-touches the end of an unquoted word.
+comment, and a name that has spaces or a `#` goes in straight double quotes. A plan is refused if a
+`#` touches the end of an unquoted word, or if `“`, `”` or `„` stands outside quotes and comments.
 
     format FORMAT
     district NAME [in DISTRICT]

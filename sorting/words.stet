@@ -28,6 +28,11 @@ pub fn Words.new(line: Str) -> Words fails Mistake {
       end = rest.find_in(word_end) else rest.size
       word = rest[..end]
 
+      // It was surely meant as a quote, but would become part of a name.
+      if word.chars.any(c => c is '“' | '”' | '„') {
+        fail Mistake { message: "`{word}` has a curly quote, so use straight quotes (\") instead" }
+      }
+
       // A no-break space could be meant as part of a name, or as the end of one.
       if word.chars.any(c => c.is_space()) {
         fail Mistake { message: "`{word}` has an unusual space, which is only allowed in quotes" }

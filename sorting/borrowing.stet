@@ -275,7 +275,6 @@ fn uncontested_codes(routes: [Route]) -> List<Span> {
   // street, any code that the route shares with another street is already known to be contested.
   var spans = List<Span>(), from = 0, furthest = regions.nowhere
   for at, Route { region, .. } in routes {
-    invariant 0 <= from <= numerals.max_number + 1
     invariant are_in_order(spans) and every span in spans {
       span.high < from and at > 0 and span.high < routes[at - 1].region.codes.low
     }
@@ -292,7 +291,6 @@ fn uncontested_codes(routes: [Route]) -> List<Span> {
     }
 
     shared = region.codes.meet(furthest.codes)
-    proof furthest_shows_contest(routes, at, furthest)
     if region.streets != furthest.streets and not shared.is_empty() {
       if from < shared.low { spans.push(Span { low: from, high: shared.low - 1 }) }
       from = max(from, shared.high + 1)

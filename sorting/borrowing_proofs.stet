@@ -75,12 +75,6 @@ proof fn copies_cover_what_is_lent(members: [Number], routes: [Route]) {
       }
   } by {
     prove every route in routes {
-      if moved(route, point.street).region.has(point) {
-        lends(routes, route.region.streets.low, point, route.priority, route.bin)
-      }
-    }
-
-    prove every route in routes {
       if members.has(point.street) and route.region.streets.low != point.street {
         is_copy(members, route, moved(route, point.street))
       }
@@ -113,33 +107,6 @@ spec fn are_uncontested_parts(routes: [Route], parts: [Route]) -> Bool {
   every street: Number, point: Point, priority: Number, bin: Bin? {
     lends(parts, street, point, priority, bin)
       == (lends(routes, street, point, priority, bin) and not is_contested(routes, point.code))
-  }
-}
-
-proof fn furthest_shows_contest(routes: [Route], at: Size, furthest: Region) {
-  require at < routes.size
-  require if at == 0 {
-    furthest == regions.nowhere
-  } else {
-    any done in routes[..at] { done.region == furthest }
-  }
-
-  spec region = routes[at].region
-
-  require every done in routes[..at] {
-    done.region.codes.low <= region.codes.low and done.region.codes.high <= furthest.codes.high
-  }
-
-  claim every code: Number {
-    is_contested(routes[..at + 1], code)
-      == (is_contested(routes[..at], code)
-        or (region.streets != furthest.streets
-          and region.codes.has(code)
-          and furthest.codes.has(code)))
-  }
-
-  prove every route: Route {
-    routes[..at + 1].has(route) == (routes[..at].has(route) or route == routes[at])
   }
 }
 

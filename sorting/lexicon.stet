@@ -76,7 +76,6 @@ fn word_for(edit glyphs: Glyphs, key: [Char]) -> List<u32> {
     invariant (old glyphs.keys()).is_prefix_of(glyphs.keys()) and start <= end <= key.size
     invariant if start == 0 { end == 0 } else { is_boundary(key[end..]) }
     invariant start == 0 or every at in start..end { not marks.starts_glyph(key[at]) }
-    invariant is_word(glyphs.keys(), backward.reversed(), key[end..])
 
     if start > 0 and not marks.starts_glyph(key[start]) { continue }
 

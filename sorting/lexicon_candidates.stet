@@ -34,8 +34,6 @@ pub fn Lexicon.matches_by_candidate(
   var found = @matches_by_stem(groups, places, at, Stems.of(candidates), among)
   var resolved = copy places
   for done, c in candidates {
-    invariant resolved.size == places.size
-      and every other in 0..places.size { other == at or resolved[other] == places[other] }
     invariant every other: Char, position: Size {
       leaves(found, other, position)
         == (candidates.has(other)
@@ -47,7 +45,6 @@ pub fn Lexicon.matches_by_candidate(
     // Only a few have no stem, such as a space or an accent.
     if stem_of(c) is none {
       resolved[at] = :one_of([c])
-      prove resolved == places.with_item_at(at, :one_of([c]))
       found[c] = @matches(resolved, among)
     }
   }
@@ -76,7 +73,6 @@ fn Lexicon.matches_by_stem(
   var start = Automaton.new(before, @glyphs), end = Automaton.new(after, @glyphs)
   var found = ByCandidate()
   for done, position in among {
-    invariant start.is_sound(before, @glyphs.keys()) and end.is_sound(after, @glyphs.keys())
     invariant every c: Char, other: Size {
       leaves(found, c, other)
         == (stems.has(c)
@@ -132,7 +128,6 @@ fn Stems.of(characters: [Char]) -> Stems {
 
   var candidates = Map<List<Char>, List<Candidate>>(), longest: Size = 0
   for done, character in characters {
-    invariant are_under_stems(candidates, longest)
     invariant every c: Char {
       is_under_stem(candidates, c) == (characters[..done].has(c) and has_stem(c))
     }
@@ -169,7 +164,6 @@ fn Automaton.cuts(
   var found = List<Cut>(), state: u32 = 0, size: Size = 0
   for at, glyph in word {
     invariant @is_sound(places, glyphs.keys()) and state < @states.size
-    invariant size <= key.size and is_word(glyphs.keys(), word[at..], key[size..])
     invariant every tail: Chars {
       if at == 0 or is_boundary(tail.chars) {
         any_gives(places, @numbers.keys()[state], tail.chars)
@@ -178,21 +172,14 @@ fn Automaton.cuts(
     }
 
     invariant at == 0 or is_boundary(key[size..])
-    invariant every cut in found {
-      cut.is_in(glyphs.keys(), word, key) and can_have(places, key[..cut.letters])
-    }
 
     invariant has_cuts(places, key, size, found)
 
-    spec nothing = Chars { chars: [] }
-    prove any_gives(places, @numbers.keys()[state], nothing.chars)
-      == can_have(places, key[..size] + nothing.chars)
     prove @states[state].can_end == can_have(places, key[..size])
     if @states[state].can_end { found.push(Cut { glyphs: at, letters: size }) }
 
     end = size + glyphs.key_at(glyph).size
     proof word_goes_on(glyphs.keys(), word, key, at, size)
-    prove has_cuts(places, key, end, found)
     if @states[state].next[glyph] == :unknown { @learn(places, glyphs, state, glyph) }
     proof @move_extends_start(places, glyphs.keys(), state, glyph, key[..size], at == 0)
     :to(next) = @states[state].next[glyph] else {
@@ -225,14 +212,7 @@ fn Automaton.fitting(
   }
 
   var found = List<Char>()
-  for done, cut in cuts {
-    invariant @is_sound(places, glyphs.keys())
-    invariant every c: Char {
-      found.has(c)
-        == (stems.has(c)
-          and any earlier in cuts[..done] { can_begin(c, places, key[earlier.letters..]) })
-    }
-
+  for cut in cuts {
     @add_first(places, glyphs, stems, word[cut.glyphs..], key[cut.letters..], edit found)
   }
 
@@ -258,7 +238,6 @@ fn Automaton.add_first(
   }
 
   for last in 0..min(stems.longest, key.size) {
-    invariant @is_sound(places, glyphs.keys())
     invariant every c: Char {
       found.has(c)
         == ((old found).has(c)
@@ -272,7 +251,6 @@ fn Automaton.add_first(
     listed = stems.candidates.get(key[..last + 1]) else continue
     spec shorter = found
     for done, candidate in listed {
-      invariant @is_sound(places, glyphs.keys())
       invariant every c: Char {
         found.has(c)
           == (shorter.has(c)
@@ -309,7 +287,6 @@ fn Automaton.accepts_after(
       and done <= word.size
       and is_word(glyphs.keys(), word[done..], key[done..])
 
-    proof word_goes_on(glyphs.keys(), word, key, done, done)
     done += 1
   }
 

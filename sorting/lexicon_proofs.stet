@@ -62,8 +62,6 @@ proof fn word_goes_on(glyphs: [List<Char>], word: [u32], key: [Char], at: Int, s
     and is_word(glyphs, word[at + 1..], key[size + glyph.size..])
     and is_boundary(key[size + glyph.size..])
     and every inner in size + 1..size + glyph.size { not marks.starts_glyph(key[inner]) }
-
-  prove word[at..][1..] == word[at + 1..]
 }
 
 // `is_first` says that the state is the first, where a key may begin with a mark.
@@ -93,10 +91,6 @@ proof fn Automaton.move_extends_start(
     }
   } by {
     @move_is_right(places, glyphs, state, glyph, tail.chars)
-    longer = Chars { chars: glyphs[glyph] + tail.chars }
-    prove any_gives(places, @numbers.keys()[state], longer.chars)
-      == can_have(places, start + longer.chars)
-    prove start + longer.chars == start + glyphs[glyph] + tail.chars
   }
 }
 
@@ -147,7 +141,6 @@ proof fn stem_can_be_passed(
   } by {
     rest = loose_letters(step.is_on_latin, ending.chars)
     marks.start_stays_put(step.letters + rest, size)
-    prove (step.letters + rest)[size..] == cursor.pending + rest
   }
 }
 
@@ -160,7 +153,6 @@ proof fn letters_around(is_on_latin: Bool, start: [Char], c: Char, ending: [Char
     == loose_letters(is_on_latin, start) + (step.letters + loose_letters(step.is_on_latin, ending))
 
   if not start.is_empty() {
-    prove (start + [c] + ending)[1..] == start[1..] + [c] + ending
     letters_around(loose_step(is_on_latin, start[0]).is_on_latin, start[1..], c, ending)
   }
 }
@@ -187,10 +179,6 @@ proof fn spells_around(places: [Place], at: Size, c: Char, chars: [Char]) {
       and spells(places[at + 1..], chars[at + 1..]))
 
   spells_by_place(places.with_item_at(at, :one_of([c])), chars)
-  if at < chars.size {
-    spells_by_place(places[..at], chars[..at])
-    spells_by_place(places[at + 1..], chars[at + 1..])
-  }
 }
 
 spec fn fits_at(places: [Place], at: Size, c: Char, key: [Char], cut: Int) -> Bool {
@@ -218,12 +206,7 @@ proof fn stem_cuts_the_key(places: [Place], at: Size, c: Char, key: [Char]) {
       spells_around(places, at, c, spelling.chars)
       start = Chars { chars: spelling.chars[..at] }
       ending = Chars { chars: spelling.chars[at + 1..] }
-      prove spelling.chars == start.chars + [c] + ending.chars
       key_around(start.chars, c, ending.chars)
-      size = loose_key_of(start.chars).size
-      prove key[..size] == loose_key_of(start.chars)
-      prove can_begin(c, places[at + 1..], key[size..])
-      prove marks.starts_glyph(key[size]) and fits_at(places, at, c, key, size)
     }
   }
 
@@ -240,11 +223,7 @@ proof fn stem_cuts_the_key(places: [Place], at: Size, c: Char, key: [Char]) {
       }
     } by {
       spells_by_place(places[..at], start.chars)
-      whole = Chars { chars: start.chars + [c] + ending.chars }
-      prove whole.chars[..at] == start.chars and whole.chars[at + 1..] == ending.chars
-      spells_around(places, at, c, whole.chars)
       key_around(start.chars, c, ending.chars)
-      prove loose_key_of(whole.chars) == key
     }
   }
 }

@@ -15,10 +15,6 @@ proof fn Streets.alike_streets_share_a_group(self) {
       @is_in_group(position, a) and @is_in_group(position, b)
     }
   }
-
-  prove every name, number in @by_name {
-    @by_loose_key.position(name.loose_key) is some(position) and @is_in_group(position, number)
-  }
 }
 
 spec fn Streets.has_key_at(self, at: Int, key: [Char]) -> Bool {

@@ -6,6 +6,7 @@ None.
 ## Rules that must always hold
 1. A piece goes to a bin only if every valid reading of its address belongs under that bin, the
    readings with a suffix included, and those with the digit that a suffix O, I or L looks like.
+   Where an alike street stands in for a reading's own, the reading belongs where that one's does.
 2. A piece goes to the most precise such bin, and to manual review only if there's none.
 3. An address with no valid reading goes to manual review.
 4. A plan is refused if two ranges of equal priority overlap and have different bins, and ranges
@@ -17,7 +18,7 @@ None.
    each is sorted as a whole name, leaving out those with no valid reading.
 8. A piece gets the same answer whichever of its street's names it has, when that name is read in
    full.
-9. A plan with no aliases gives every answer that it did before there were any.
+9. The rules for aliases change no answer of a plan that has none.
 
 ## Other rules
 - A candidate that can't be in its place, such as a letter O where the format has a digit, is
@@ -37,8 +38,8 @@ None.
   keep a Latin letter's accents from being left out.
 - A name that matches several streets loosely stands for just those. Several names of one street
   are one match.
-- Two streets aren't alike just because a third is alike to both. A street that another stands in for
-  is still a street of its own in choosing what to reread.
+- Two streets aren't alike just because a third is alike to both. A street that another stands in
+  for is still a street of its own in choosing what to reread.
 - Some route has to use an alias's second name itself. Routes that use its aliases don't count, and
   nor does a name that only matches it loosely.
 - An alias for its own name is refused, since its second name is then an alias.

@@ -72,8 +72,8 @@ matches, it's that street, so `MillLane` is Mill Lane. If several do, it can be 
 If none does, it's a street that the plan doesn't name. But a name with no letter or digit, in any
 script, is *blank*. It counts as unread on a piece, and is refused in a plan.
 
-Two of the plan's streets are *alike* if a name of one matches a name of the other in that loose way,
-aliases included. If a code's routes don't name a street, but name just one that's alike, the
+Two of the plan's streets are *alike* if a name of one matches a name of the other in that loose
+way, aliases included. If a code's routes don't name a street, but name just one that's alike, the
 street's addresses in that code go wherever that one's go. A route counts for every code in its
 range, whatever its houses, priority or bin. So `ST JOHNS ROAD` finds this code's St. John's Road,
 even if another code has a St Johns Road. Overlaps are judged by the routes as they're written.
@@ -96,10 +96,12 @@ There an O may also be a 0, and an I or an L may also be a 1, so `1O` is sorted 
   out 10117, then `1011[57]` goes to 10115's bin with nothing to reread.
 - All of a center's codes have one length. One of another length, such as a ZIP+4 code under a plan
   of five digits, has no valid reading.
-- Only O, I and L are taken for digits, and only where a suffix can stand. So `1B` is never house 18,
-  and `l2` has no valid reading. A real 1O or 2L gets only the bin that it shares with 10 or 21.
+- Only O, I and L are taken for digits, and only where a suffix can stand. So `1B` is never house
+  18, and `l2` has no valid reading. A real 1O or 2L gets only the bin that it shares with 10 or 21.
 - A plan needs no closing line, so a file that's cut short between lines is accepted without its
-  last routes.
+  last routes. One that's cut inside its last line may be too, as if `to Walk12` were `to Walk1`.
+- A plan's names can't hold `"`, and `Walk #1` is Walk and a comment unless it's in quotes.
+- A space among a house number's candidates is dropped, so `2[3 ]` is never house 2.
 - A call has no time limit. The shapes of plan that are slow are given below.
 - A spelling that matches none of the plan's streets is a street that the plan doesn't name, which
   is valid wherever a route that names no street covers it. So in a code with such a route, a piece
@@ -108,10 +110,16 @@ There an O may also be a 0, and an I or an L may also be a 1, so `1O` is sorted 
 - A street that the plan doesn't name doesn't count as unread. Nothing is abbreviated by itself, so
   without an alias `Hill Ln` is another street than Hill Lane, and goes to the code's usual bin with
   nothing to reread.
+- Other spellings need an alias too, such as Greek capitals without accents, UE for ü, or a name
+  with a trailing comma.
+- An alias holds in every code, even where a real street has that name.
+- Loose matching joins numbers, so Road 12 matches Road 1-2.
+- An unread place is one Unicode character, so a smudged Thai or Hindi cell is better given as a
+  gap.
 - A code whose routes name Park Way has to name Parkway too if both exist there, or Parkway's mail
   goes where Park Way's does.
-- If a code's routes name both of those, neither stands in for another code's Park-Way, which goes to
-  this code's usual bin with nothing to reread. Nor does one stand in for a street that the code
+- If a code's routes name both of those, neither stands in for another code's Park-Way, which goes
+  to this code's usual bin with nothing to reread. Nor does one stand in for a street that the code
   names, even for a single house. Where they're all one street, use aliases.
 
 ## Calling it
@@ -171,7 +179,12 @@ shapes of plan are much slower:
 - Many wide and differing ranges of codes that overlap, and are only kept apart by their priorities
   or house numbers. The time to compile grows with their square, and 100,000 take 6 minutes.
 - Many streets that share no house number. Choosing between an unread street and house number then
-  takes about 1 s for 100,000 routes, and 8 s for 500,000.
+  takes about 1 s for 100,000 routes and 5 to 8 s for 500,000, if each street has one house. If each
+  has a range of houses, it takes about 10 s and a minute.
+- Many streets that are all alike and each have their own codes, or a street whose many routes each
+  span many codes that name an alike one. A street gets a copy of its stand-in's routes, so time and
+  memory grow with the square. 1,000 spellings of one name take 0.4 s and 300 MB to compile, and a
+  wholly unread address then takes 0.4 s.
 
 A partly read street is compared with each of the plan's, however many spellings it has. With
 100,000 streets, a few doubts take 0.5 to 5 ms, and a gap up to 5 ms. These are slower:

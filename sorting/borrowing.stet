@@ -67,6 +67,8 @@ fn borrowed_routes(streets: Streets, routes: [Route]) -> List<Route> {
 
     invariant have_bins_of(routes, borrowed)
 
+    // So `by_street` has all of this family's routes.
+    prove every street in family.alike { lenders.has(street) }
     theirs = family.routes_in(by_street)
     parts = uncontested_parts(theirs)
     proof family.lends_where_uncontested(streets.by_name, routes, theirs, parts)

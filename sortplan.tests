@@ -1,4 +1,5 @@
 import unicode
+import ./tests/helpers { lanes, three_carriers }
 
 test "bins are numbered in the order of the plan" {
   plan = Plan.compile("format 9\ndistrict north\ncarrier ann in north")
@@ -131,26 +132,6 @@ test "a Turkish street is the same in capitals" {
   plan = Plan.compile(town.replace("Mill Lane", "Işık Caddesi"))
   expect plan.bin_name(decide(plan, "1 0 1 1 5", "IŞIK CADDESİ", "1 7").bin) == "ann"
 }
-
-const three_carriers = """
-  format 99999
-  district North
-  carrier Ann in North
-  carrier Bo in North
-  carrier Cy in North
-
-  """
-
-// Whatever is taken for another street goes to Ann.
-const lanes = three_carriers + """
-  route 10115 to Ann
-  route 10115 street "Mill Lane" houses 1-99 priority 1 to Bo
-  route 10115 street "Mill Lane" houses 100-199 priority 1 to Cy
-  route 10115 street "Rue Émile" priority 1 to Cy
-  route 10115 street "O'Neil Road" priority 1 to Cy
-  route 10115 street "Park Way" priority 1 to Bo
-  route 10115 street Parkway priority 1 to Cy
-  """
 
 fn bin_and_reread(text: Str, code: Str, street: Str, house: Str) -> (Text, Reread) {
   plan = Plan.compile(text)

@@ -1,5 +1,5 @@
+import ../tests/helpers { places_of }
 import ./names { Name }
-import ./places { places_of }
 
 fn is_match(street: Str, name: Str) -> Bool {
   var lexicon = Lexicon.new()

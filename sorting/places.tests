@@ -1,26 +1,5 @@
+import ../tests/helpers { places_of }
 import ./marks
-
-// Reads the small caller's notation.
-pub fn places_of(street: Str) -> List<Place> {
-  var found = List<Place>(), open: List<Char>? = none
-  for c in street.chars {
-    if edit open is some(candidates) {
-      if c != ']' {
-        candidates.push(c)
-        continue
-      }
-
-      found.push(:one_of(candidates))
-      open = none
-    } else if c == '[' {
-      open = []
-    } else {
-      found.push(if c == '?' { :unread } else if c == '*' { :gap } else { :one_of([c]) })
-    }
-  }
-
-  found
-}
 
 test "a street is unread if a spelling is blank or damaged" {
   expect can_be_unread(places_of(each("???", "*", "[a ]?[b\u{ad}]", "El[m\u{fffd}]", "El[m\u{7}]")))

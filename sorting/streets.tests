@@ -1,6 +1,6 @@
 import random { Rng }
+import ../tests/helpers { places_of }
 import ./letters
-import ./places { places_of }
 import ./regions { Span }
 
 fn streets_of(plan_names: [Text]) -> Streets {

@@ -1,8 +1,7 @@
 // Sorts pieces by plans whose streets have several names.
 
 import ../sortplan { Plan, Refusal }
-import ../sorting/reread { Reread }
-import ./partial_streets { sorted_by, sorted_by_name, three_carriers }
+import ./helpers { Answer, refusal_of, sorted_by, three_carriers }
 
 // This has 13 lines.
 const town = three_carriers + """
@@ -17,16 +16,10 @@ const town = three_carriers + """
 
   """
 
-// The answer has to be the same if an alias is repeated, and if a street with no doubt in it is
-// given as a whole name.
-fn sorted_in_town(piece: Str) -> (Text, Reread) {
+// The answer has to be the same if an alias is repeated.
+fn sorted_in_town(piece: Str) -> Answer {
   found = sorted_by(town, piece)
-  is_whole = not (piece.split('|').get(1) else never).chars.any(c => c is '[' | '?' | '*')
-  for text in [town, town + `alias "KING ST" for "king street"`] {
-    expect sorted_by(text, piece) == found
-    if is_whole { expect sorted_by_name(text, piece) == found }
-  }
-
+  expect sorted_by(town + `alias "KING ST" for "king street"`, piece) == found
   found
 }
 
@@ -49,12 +42,9 @@ test sorted_in_town {
   "10116|[MH]ill L*|120" => ("North", :street)
 }
 
-fn refusal_of(added: Str) -> Text {
-  _ = Plan.compile(town + added) catch refusal { return "{refusal.line}: {refusal.message}" }
-  "accepted"
-}
+fn refusal_with(added: Str) -> Text { refusal_of(town + added) }
 
-test refusal_of {
+test refusal_with {
   `alias "Oak Rd" for "Oak Road"`        => "14: no route uses the name `oak road`"
   `alias "Mill L" for "Mill Ln"`         => "14: `mill ln` is itself an alias, on line 6"
   `alias "King St" for "Mill Lane"`      => "14: line 13 gives the alias `king st` to another street"
@@ -90,25 +80,25 @@ test "an alias can't come before the format" {
 
 test "a name that matches several of one street's names loosely is that street" {
   text = town + `alias MillLane for "Mill Lane"`
-  expect sorted_by_name(text, "10115|Mill-Lane|12") == ("Bo", :nothing)
+  expect sorted_by(text, "10115|Mill-Lane|12") == ("Bo", :nothing)
   expect sorted_by(text, "10115|Mill[ -]Lane|12") == ("Bo", :nothing)
 }
 
 test "an alias is told from another street that it matches loosely" {
   text = town + `alias HillLane for "King Street"`
-  expect sorted_by_name(text, "10116|HillLane|5") == ("Bo", :nothing)
-  expect sorted_by_name(text, "10116|Hill Lane|5") == ("Ann", :nothing)
-  expect sorted_by_name(text, "10116|Hill-Lane|5") == ("North", :street)
+  expect sorted_by(text, "10116|HillLane|5") == ("Bo", :nothing)
+  expect sorted_by(text, "10116|Hill Lane|5") == ("Ann", :nothing)
+  expect sorted_by(text, "10116|Hill-Lane|5") == ("North", :street)
 }
 
 test "routes overlap whichever of a street's names they use" {
   name = each(`"Mill Lane"`, `"Mill Ln"`)
-  expect refusal_of("route 10116 street {name} houses 150 to Bo")
+  expect refusal_with("route 10116 street {name} houses 150 to Bo")
     == "9: line 14 has the same priority and a different bin for code 10116, mill lane, house 150"
 }
 
 test "an alias makes routes above it overlap" {
-  expect refusal_of(`alias "Hill Lane" for "King Street"`)
+  expect refusal_with(`alias "Hill Lane" for "King Street"`)
     == "10: line 11 has the same priority and a different bin for code 10116, king street"
 }
 

@@ -1,11 +1,10 @@
 // Sorts pieces by plans that spell a street differently in different codes.
 
 import ../sortplan { Plan, Refusal }
-import ../sorting/reread { Reread }
-import ./partial_streets { sorted_by, sorted_by_name, three_carriers }
+import ./helpers { Answer, sorted_by, three_carriers }
 
 // This has 14 lines. Whatever is taken for another street goes to Ann.
-pub const town = three_carriers + """
+const town = three_carriers + """
   route 10115-10117 to Ann
   route 10115 street "St. John's Road" houses 1-99 priority 1 to Bo
   route 10116 street "St Johns Road" priority 1 to Cy
@@ -18,15 +17,7 @@ pub const town = three_carriers + """
 
   """
 
-// The answer has to be the same if a street with no doubt in it is given as a whole name.
-pub fn sorted_with(added: Str, piece: Str) -> (Text, Reread) {
-  found = sorted_by(town + added, piece)
-  is_whole = not (piece.split('|').get(1) else never).chars.any(c => c is '[' | '?' | '*')
-  if is_whole { expect sorted_by_name(town + added, piece) == found }
-  found
-}
-
-fn sorted_in_town(piece: Str) -> (Text, Reread) { sorted_with("", piece) }
+fn sorted_in_town(piece: Str) -> Answer { sorted_by(town, piece) }
 
 test sorted_in_town {
   "10115|ST JOHNS ROAD|1"    => ("Bo", :nothing)
@@ -53,20 +44,20 @@ test sorted_in_town {
 
 test "a route names its street whatever its houses, priority or bin" {
   own = `route 10115 street "St Johns Road" houses 500 priority 7 to nowhere`
-  expect sorted_with(own, "10115|St Johns Road|1") == ("Ann", :nothing)
+  expect sorted_by(town + own, "10115|St Johns Road|1") == ("Ann", :nothing)
 
   second = "route 10114-10115 street StJohnsRoad houses 500 to Ann"
-  expect sorted_with(second, "10115|St Johns Road|1") == ("Ann", :nothing)
+  expect sorted_by(town + second, "10115|St Johns Road|1") == ("Ann", :nothing)
 
   only = "route 10117 street StJohnsRoad houses 1 priority 1 to nowhere"
-  expect sorted_with(only, "10117|St Johns Road|1") == ("invalid", :nothing)
+  expect sorted_by(town + only, "10117|St Johns Road|1") == ("invalid", :nothing)
 }
 
 test "two streets aren't alike just because a third is alike to both" {
   third = "route 10117 street MillLane priority 1 to Cy"
-  expect sorted_with(third, "10117|Mill Ln|1") == ("Cy", :nothing)
-  expect sorted_with(third, "10117|Mill Ln.|1") == ("Ann", :nothing)
-  expect sorted_with(third, "10115|MillLane|1") == ("Ann", :nothing)
+  expect sorted_by(town + third, "10117|Mill Ln|1") == ("Cy", :nothing)
+  expect sorted_by(town + third, "10117|Mill Ln.|1") == ("Ann", :nothing)
+  expect sorted_by(town + third, "10115|MillLane|1") == ("Ann", :nothing)
 }
 
 test "an overlap is judged by the streets that the routes name" {

@@ -1,10 +1,9 @@
 // Sorts pieces whose street is a smudge that was read as punctuation.
 
 import ../sortplan { Plan, Refusal }
-import ../sorting/reread { Reread }
-import ./alike_streets { sorted_with, town }
+import ./helpers { Answer, lanes, sorted_by }
 
-fn sorted_on(street: Str) -> (Text, Reread) { sorted_with("", "10115|{street}|1") }
+fn sorted_on(street: Str) -> Answer { sorted_by(lanes, "10115|{street}|1") }
 
 test sorted_on {
   "---"  => ("North", :street)
@@ -17,8 +16,8 @@ test sorted_on {
 
 test "a plan can't have a street with no letter or digit" {
   line = each(`route 10115 street "---" priority 1 to Bo`, `alias "..." for "Mill Lane"`)
-  expect Plan.compile(town + line) fails Refusal {
-    line: 15,
+  expect Plan.compile(lanes + line) fails Refusal {
+    line: 13,
     message: "a street's name can't be blank",
     ..,
   }

@@ -1,13 +1,8 @@
 // Sorts pieces whose house number may end in a digit that was read as a letter.
 
-import ../sorting/reread { Reread }
-import ./partial_streets { sorted_by_name }
+import ./helpers { Answer, example_plan, sorted_by }
 
-const example_plan: [u8] = embed "../examples/town.plan"
-
-fn sorted_on_mill_lane(house: Str) -> (Text, Reread) {
-  sorted_by_name(example_plan.utf8_lossy(), "10115|Mill Lane|{house}")
-}
+fn sorted_on_mill_lane(house: Str) -> Answer { sorted_by(example_plan, "10115|Mill Lane|{house}") }
 
 test sorted_on_mill_lane {
   "1O" => ("Hills", :house_digit(1))
@@ -25,5 +20,5 @@ test sorted_on_mill_lane {
 
 test "a letter in a code is never a digit" {
   piece = each("1010O||1", "1010l||1")
-  expect sorted_by_name(example_plan.utf8_lossy(), piece) == ("invalid", :nothing)
+  expect sorted_by(example_plan, piece) == ("invalid", :nothing)
 }

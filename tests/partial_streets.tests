@@ -1,16 +1,7 @@
-// Sorts pieces that are written as the small caller takes them, with streets that are partly read.
+// Sorts pieces whose streets are partly read.
 
 import ../sortplan { Address, Plan, StreetPlace }
-import ../sorting/reread { Reread }
-
-pub const three_carriers = """
-  format 99999
-  district North
-  carrier Ann in North
-  carrier Bo in North
-  carrier Cy in North
-
-  """
+import ./helpers { Answer, answer_of, decide_on, sorted_by, street_places_of, three_carriers }
 
 const town = three_carriers + """
   route 10115 street "Mill Lane" houses 1-99 to Bo
@@ -26,61 +17,7 @@ const town = three_carriers + """
   route 10116 street "Mill Lane" priority 1 to Bo
   """
 
-// Splits a field into its places, with the brackets left on.
-fn split_places(field: Str) -> List<Str> {
-  var found = List<Str>(), rest = field
-  while not rest.is_empty() {
-    size = if rest.starts_with("[") {
-      (rest.find(']') else never) + 1
-    } else {
-      rest.first_chars(1).size
-    }
-
-    found.push(rest[..size])
-    rest = rest[size..]
-  }
-
-  found
-}
-
-fn candidates_of(place: Str) -> [u8] { place.trim_prefix("?").trim_prefix("[").trim_suffix("]") }
-
-fn street_place(place: Str) -> StreetPlace {
-  match place {
-    "?" => :unread
-    "*" => :gap
-    else => :one_of(candidates_of(place))
-  }
-}
-
-fn answer(text: Str, address: Address) -> (Text, Reread) {
-  plan = Plan.compile(text)
-  decision = plan.sort(address)
-  name = plan.bin_name(decision.bin) else never
-  (if decision.outcome == :no_valid_reading { "invalid" } else { name }, decision.reread)
-}
-
-pub fn sorted_by(text: Str, piece: Str) -> (Text, Reread) {
-  [code, street, house] = piece.split('|').map(split_places) else panic("a piece has three fields")
-  answer(text, Address {
-    code: code.map(candidates_of),
-    street: "",
-    house: house.map(candidates_of),
-    street_places: street.map(street_place),
-  })
-}
-
-// The same for a piece whose street is given as a whole name.
-pub fn sorted_by_name(text: Str, piece: Str) -> (Text, Reread) {
-  [code, street, house] = piece.split('|').list() else panic("a piece has three fields")
-  answer(text, Address {
-    code: split_places(code).map(candidates_of),
-    street,
-    house: split_places(house).map(candidates_of),
-  })
-}
-
-fn sorted_in_town(piece: Str) -> (Text, Reread) { sorted_by(town, piece) }
+fn sorted_in_town(piece: Str) -> Answer { sorted_by(town, piece) }
 
 test sorted_in_town {
   "10115|Mi[l1][l1] Lane|12"  => ("Bo", :nothing)
@@ -116,13 +53,13 @@ test sorted_in_town {
   "10115|*|12"                => ("North", :street)
 }
 
-fn sorted_at_house_12(street: Str, street_places: [StreetPlace]) -> (Text, Reread) {
-  code: [[u8]] = ["1", "0", "1", "1", "5"]
-  answer(town, Address { code, street, house: ["1", "2"], street_places })
+fn sorted_at_house_12(street: Str, street_places: [StreetPlace]) -> Answer {
+  plan = Plan.compile(town)
+  answer_of(plan, decide_on(plan, "10115||12", street, street_places))
 }
 
 test "a candidate that isn't UTF-8 leaves the street unread" {
-  rest = split_places("ill Lane").map(street_place)
+  rest = street_places_of("ill Lane")
   expect sorted_at_house_12("", [StreetPlace.one_of(['M', 0xff])] + rest) == ("North", :street)
 }
 
@@ -132,7 +69,7 @@ test "a place with no candidates is unread" {
 
 test "the places are used if a piece has a whole name too" {
   expect sorted_at_house_12("Hill Lane", []) == ("Ann", :nothing)
-  expect sorted_at_house_12("Hill Lane", split_places("Mi*").map(street_place)) == ("Bo", :nothing)
+  expect sorted_at_house_12("Hill Lane", street_places_of("Mi*")) == ("Bo", :nothing)
 }
 
 test "a street's spellings aren't tried one by one" {

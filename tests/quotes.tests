@@ -1,12 +1,6 @@
 // Compiles plans whose quotes a word processor has curled.
 
-import ../sortplan { Plan }
-import ./alike_streets { sorted_with, town }
-
-fn refusal_of(added: Str) -> Text {
-  _ = Plan.compile(town + added) catch refusal { return "{refusal.line}: {refusal.message}" }
-  "accepted"
-}
+import ./helpers { lanes, refusal_of, sorted_by }
 
 test "a curly quote around a name is refused" {
   (line, word) = each(
@@ -16,7 +10,8 @@ test "a curly quote around a name is refused" {
     ("carrier “Dee” in North", "“Dee”"),
     ("carrier “Walk#1” in North", "“Walk"),
   )
-  expect refusal_of(line) == "15: `{word}` has a curly quote, so use straight quotes (\") instead"
+  expect refusal_of(lanes + line)
+    == "13: `{word}` has a curly quote, so use straight quotes (\") instead"
 }
 
 test "curly quotes may stand in quotes and comments, and an apostrophe anywhere" {
@@ -24,6 +19,6 @@ test "curly quotes may stand in quotes and comments, and an apostrophe anywhere"
     route 10115 street O’Neil priority 1 to Cy # the “new” road
     route 10115 street "The “Old” Road" priority 1 to Bo
     """
-  expect sorted_with(added, "10115|O'Neil|1") == ("Cy", :nothing)
-  expect sorted_with(added, "10115|The “Old” Road|1") == ("Bo", :nothing)
+  expect sorted_by(lanes + added, "10115|O'Neil|1") == ("Cy", :nothing)
+  expect sorted_by(lanes + added, "10115|The “Old” Road|1") == ("Bo", :nothing)
 }

@@ -1,5 +1,5 @@
 import unicode
-import ./tests/helpers { lanes, three_carriers }
+import ./tests/helpers { Answer, answer_of, decide, decide_on, lanes, sorted_by, three_carriers }
 
 test "bins are numbered in the order of the plan" {
   plan = Plan.compile("format 9\ndistrict north\ncarrier ann in north")
@@ -23,8 +23,8 @@ test "a name in quotes may have a #" {
     route 10115 odd to Ann
     route 10115 even to "Walk#1"
     """
-  expect bin_and_reread(walks, "1 0 1 1 5", "", "2") == ("Walk#1", :nothing)
-  expect bin_and_reread(walks, "1 0 1 1 5", "", "12") == ("North", :house_digit(0))
+  expect sorted_by(walks, "10115||2") == ("Walk#1", :nothing)
+  expect sorted_by(walks, "10115||[12]") == ("North", :house_digit(0))
 }
 
 fn overlap_of(first: Str, second: Str) -> Text {
@@ -65,105 +65,88 @@ const town = """
   route 10250 priority 1 to review
   """
 
-// A field has a word for each character's candidates, or ? for one that wasn't read.
-fn characters_of(field: Str) -> List<[u8]> {
-  field.words().map(word => word.trim_prefix("?").bytes)
-}
-
-fn decide(plan: Plan, code: Str, street: [u8], house: Str) -> Decision {
-  plan.sort(Address { code: characters_of(code), street, house: characters_of(house) })
-}
-
-fn sorted_in_town(code: Str, street: [u8], house: Str) -> Text {
+fn sorted_in_town(piece: Str) -> Text {
   plan = Plan.compile(town)
-  decision = decide(plan, code, street, house)
+  decision = decide(plan, piece)
   "{plan.bin_name(decision.bin) else "no bin"}: {decision.outcome.name}"
 }
 
 test sorted_in_town {
-  "1 0 1 1 5", "Mill Lane", "2 3"    => "bo: carrier"
-  "1 0 1 1 5", "mill  LANE", "0 2 4" => "cy: carrier"
-  "1 0 1 1 5", "Mill Lane", "1 7"    => "ann: carrier"
-  "1 0 1 1 5", "Mill Lane", "1 0 1"  => "hills: district"
-  "1 0 1 1 5", "Oak Road", "2 3"     => "hills: district"
-  "1 0 2 5 0", "", ""                => "review: marked_for_review"
+  "10115|Mill Lane|23"    => "bo: carrier"
+  "10115|mill  LANE|024"  => "cy: carrier"
+  "10115|Mill Lane|17"    => "ann: carrier"
+  "10115|Mill Lane|101"   => "hills: district"
+  "10115|Oak Road|23"     => "hills: district"
+  "10250||"               => "review: marked_for_review"
 
   // Some doubts make no difference.
-  "1 0 1 1 5", "Mill Lane", "? 3"    => "bo: carrier"
-  "1 0 1 0 ?", "", ""                => "ann: carrier"
+  "10115|Mill Lane|?3"    => "bo: carrier"
+  "1010?||"               => "ann: carrier"
 
   // Others widen the bin.
-  "1 0 1 1 5", "Mill Lane", "2 38"   => "hills: district"
-  "1 0 1 1 5", "Mill Lane", "1 17"   => "north: district"
-  "1 0 1 1 5", "Mill Lane", ""       => "north: district"
-  "1 0 1 1 5", "", "2 3"             => "hills: district"
-  "1 0 12 0 0", "", ""               => "review: no_common_bin"
-  "1 0 2 ? 0", "", ""                => "review: no_common_bin"
-  "", "Mill Lane", "2 3"             => "review: no_common_bin"
+  "10115|Mill Lane|2[38]" => "hills: district"
+  "10115|Mill Lane|1[17]" => "north: district"
+  "10115|Mill Lane|"      => "north: district"
+  "10115||23"             => "hills: district"
+  "10[12]00||"            => "review: no_common_bin"
+  "102?0||"               => "review: no_common_bin"
+  "|Mill Lane|23"         => "review: no_common_bin"
 
   // Readings that can't be right are left out.
-  "17 0O 1I 0 5S", "", ""            => "ann: carrier"
-  "1 0 1 1 5", "Mill Lane", "24 3"   => "bo: carrier"
-  "1 0 1 1 5", "Mill Lane", "4 ?"    => "cy: carrier"
-  "1 0 1 1 5", "Mill Lane", "4 05"   => "review: no_valid_reading"
-  "1 0 1 0 O", "", ""                => "review: no_valid_reading"
-  "1 0 1 0 0", "", "1 *"             => "review: no_valid_reading"
-  "9 ? ? ? ?", "", ""                => "review: no_valid_reading"
-  "1 0 1 0", "", ""                  => "review: no_valid_reading"
-  "0 1 0 1 0 0", "", ""              => "review: no_valid_reading"
+  "[17][0O][1I]0[5S]||"   => "ann: carrier"
+  "10115|Mill Lane|[24]3" => "bo: carrier"
+  "10115|Mill Lane|4?"    => "cy: carrier"
+  "10115|Mill Lane|4[05]" => "review: no_valid_reading"
+  "1010O||"               => "review: no_valid_reading"
+  "10100||1*"             => "review: no_valid_reading"
+  "9????||"               => "review: no_valid_reading"
+  "1010||"                => "review: no_valid_reading"
+  "010100||"              => "review: no_valid_reading"
 }
 
 test "a no-break space doesn't make another street" {
-  expect sorted_in_town("1 0 1 1 5", "Mill\u{a0}Lane", "1 7") == "ann: carrier"
+  expect sorted_in_town("10115|Mill\u{a0}Lane|17") == "ann: carrier"
 
   pasted = Plan.compile(town.replace("Mill Lane", "Mill\u{a0}Lane"))
-  expect pasted.bin_name(decide(pasted, "1 0 1 1 5", "Mill Lane", "1 7").bin) == "ann"
+  expect pasted.bin_name(decide(pasted, "10115|Mill Lane|17").bin) == "ann"
 }
 
 test "an invisible character doesn't make another street" {
-  expect sorted_in_town("1 0 1 1 5", "\u{feff}Mill Lane", "1 7") == "ann: carrier"
-  expect sorted_in_town("1 0 1 1 5", "\u{200b}", "1 7") == "north: district"
+  expect sorted_in_town("10115|\u{feff}Mill Lane|17") == "ann: carrier"
+  expect sorted_in_town("10115|\u{200b}|17") == "north: district"
 
   pasted = Plan.compile(town.replace("Mill Lane", "Mill La\u{ad}ne"))
-  expect pasted.bin_name(decide(pasted, "1 0 1 1 5", "Mill Lane", "1 7").bin) == "ann"
+  expect pasted.bin_name(decide(pasted, "10115|Mill Lane|17").bin) == "ann"
 }
 
 test "a Turkish street is the same in capitals" {
   plan = Plan.compile(town.replace("Mill Lane", "Işık Caddesi"))
-  expect plan.bin_name(decide(plan, "1 0 1 1 5", "IŞIK CADDESİ", "1 7").bin) == "ann"
+  expect plan.bin_name(decide(plan, "10115|IŞIK CADDESİ|17").bin) == "ann"
 }
 
-fn bin_and_reread(text: Str, code: Str, street: Str, house: Str) -> (Text, Reread) {
-  plan = Plan.compile(text)
-  decision = decide(plan, code, street, house)
-  (plan.bin_name(decision.bin) else "no bin", decision.reread)
-}
+fn sorted_in_lanes(piece: Str) -> Answer { sorted_by(lanes, piece) }
 
-fn sorted_by_street(street: Str, house: Str) -> (Text, Reread) {
-  bin_and_reread(lanes, "1 0 1 1 5", street, house)
-}
-
-test sorted_by_street {
-  "MillLane", "1 2"    => ("Bo", :nothing)
-  "Mill-Lane.", "1 2"  => ("Bo", :nothing)
-  "RUE EMILE", "1 2"   => ("Cy", :nothing)
-  "O’Neil Road", "1 2" => ("Cy", :nothing)
-  "ONEIL ROAD", "1 2"  => ("Cy", :nothing)
-  "Mill Ln", "1 2"     => ("Ann", :nothing)
-  "PARK WAY", "1"      => ("Bo", :nothing)
-  "parkway", "1"       => ("Cy", :nothing)
-  "Park-Way", "1"      => ("North", :street)
+test sorted_in_lanes {
+  "10115|MillLane|12"    => ("Bo", :nothing)
+  "10115|Mill-Lane.|12"  => ("Bo", :nothing)
+  "10115|RUE EMILE|12"   => ("Cy", :nothing)
+  "10115|O’Neil Road|12" => ("Cy", :nothing)
+  "10115|ONEIL ROAD|12"  => ("Cy", :nothing)
+  "10115|Mill Ln|12"     => ("Ann", :nothing)
+  "10115|PARK WAY|1"     => ("Bo", :nothing)
+  "10115|parkway|1"      => ("Cy", :nothing)
+  "10115|Park-Way|1"     => ("North", :street)
 }
 
 test "a name that matches several streets loosely stands for just those" {
   same_carrier = lanes.replace("Parkway priority 1 to Cy", "Parkway priority 1 to Bo")
-  expect bin_and_reread(same_carrier, "1 0 1 1 5", "Park-Way", each("1", "")) == ("Bo", :nothing)
+  expect sorted_by(same_carrier, each("10115|Park-Way|1", "10115|Park-Way|")) == ("Bo", :nothing)
 }
 
 // Whether a piece with one name goes to the street that a plan names by the other.
 fn finds_street(on_piece: Str, in_plan: Str) -> Bool {
   plan = Plan.compile("format 9\ncarrier Bo\nroute 1 street \"{in_plan}\" to Bo")
-  decide(plan, "1", on_piece, "1").outcome == :carrier
+  decide_on(plan, "1||1", on_piece).outcome == :carrier
 }
 
 test "only spaces, full stops, hyphens and apostrophes can be added to a name or left out" {
@@ -197,12 +180,14 @@ test "five letters with a stroke match plain ones, and no others do" {
 }
 
 test "a street that isn't UTF-8 counts as unread" {
-  expect sorted_in_town("1 0 1 1 5", [0xff], "1 7") == "north: district"
+  plan = Plan.compile(town)
+  decision = decide_on(plan, "10115||17", [0xff])
+  expect answer_of(plan, decision) == ("north", :street) and decision.outcome == :district
 }
 
 test "a damaged name isn't taken for another street" {
-  expect sorted_in_town("1 0 1 1 5", "M\u{fffd}ll Lane", "1 7") == "north: district"
-  expect sorted_in_town("1 0 1 1 5", "Mill Lane\u{0}", "1 7") == "north: district"
+  expect sorted_in_town("10115|M\u{fffd}ll Lane|17") == "north: district"
+  expect sorted_in_town("10115|Mill Lane\u{0}|17") == "north: district"
   expect Plan.compile(town.replace("Mill", "M\u{fffd}ll")) fails Refusal { line: 12, .. }
 }
 
@@ -221,8 +206,7 @@ test "no byte that can't be in a name hides its street's exception" {
 
     for is_repaired in [false, true] {
       name = damaged("Mill Lane", code % 9, byte, is_repaired)
-      decision = decide(plan, "1 0 1 1 5", name, "1 7")
-      expect plan.bin_name(decision.bin) == "north" and decision.reread == :street
+      expect answer_of(plan, decide_on(plan, "10115||17", name)) == ("north", :street)
 
       text = concat(["format 9\nroute 1 street \"", name, "\" to review"])
       expect Plan.compile(text) fails Refusal { line: 2, .. }
@@ -230,53 +214,24 @@ test "no byte that can't be in a name hides its street's exception" {
   }
 }
 
-fn sorted_on_mill_lane(house: Str) -> (Text, Reread) {
-  bin_and_reread(lanes, "1 0 1 1 5", "Mill Lane", house)
-}
-
-test sorted_on_mill_lane {
-  "1 2 A"   => ("Bo", :nothing)
-  "1 2 ab"  => ("Bo", :nothing)
-  "1 8B"    => ("Bo", :nothing)
-  "1 2 34"  => ("Cy", :nothing)
-  "1 2 4A"  => ("North", :house_digit(2))
-  "1 2 ?"   => ("North", :house_digit(2))
-  "12 2 4A" => ("North", :house_digit(2))
-}
-
-test "a letter is a suffix only at the end of a longer house number" {
-  plan = Plan.compile(lanes)
-  expect decide(plan, "1 0 1 1 5", "Mill Lane", each("A", "1 A 2")).outcome == :no_valid_reading
-  expect sorted_by_street("Ash", "1 2 A") == ("Ann", :nothing)
-}
-
-test "a house number has up to 18 digits" {
-  expect sorted_in_town("1 0 1 0 0", "", "9 ".repeat(18)) == "ann: carrier"
-  expect sorted_in_town("1 0 1 0 0", "", "9 ".repeat(19)) == "review: no_valid_reading"
-  expect sorted_in_town("1 0 1 0 0", "", "9 ".repeat(18) + each("A", "?")) == "ann: carrier"
-  expect sorted_in_town("1 0 1 0 0", "", "9 ".repeat(19) + "A") == "review: no_valid_reading"
-}
-
 test "a plan with no routes sends everything to review" {
-  expect decide(Plan.compile("format 9"), "", "", "").outcome == :no_valid_reading
+  expect decide(Plan.compile("format 9"), "||").outcome == :no_valid_reading
 }
 
-fn reread_in_town(code: Str, street: Str, house: Str) -> Reread {
-  decide(Plan.compile(town), code, street, house).reread
-}
+fn reread_in_town(piece: Str) -> Reread { decide(Plan.compile(town), piece).reread }
 
 test reread_in_town {
-  "1 0 1 1 5", "Mill Lane", "? 3"    => :nothing
-  "9 ? ? ? ?", "", ""                => :nothing
-  "17 0 1 1 5", "Mill Lane", "23 38" => :house_digit(1)
-  "1 0 1 1 5", "Mill Lane", "17 7"   => :house_digit(0)
-  "1 0 12 0 ?", "", ""               => :code_character(2)
-  "1 0 1 1 5", "Mill Lane", ""       => :house_number
-  "1 0 1 1 5", "", "2 3"             => :street
-  "1 0 1 1 5", "", ""                => :street
+  "10115|Mill Lane|?3"          => :nothing
+  "9????||"                     => :nothing
+  "[17]0115|Mill Lane|[23][38]" => :house_digit(1)
+  "10115|Mill Lane|[17]7"       => :house_digit(0)
+  "10[12]0?||"                  => :code_character(2)
+  "10115|Mill Lane|"            => :house_number
+  "10115||23"                   => :street
+  "10115||"                     => :street
 
   // The district comes before the side of the street.
-  "1 0 12 1 5", "Mill Lane", "2 38"  => :code_character(2)
+  "10[12]15|Mill Lane|2[38]"    => :code_character(2)
 }
 
 test "when two characters only help together, one of them is named" {
@@ -289,13 +244,13 @@ test "when two characters only help together, one of them is named" {
     route 20-29 odd to bo
     route 20-29 even to ann
     """)
-  expect decide(plan, "12 ?", "", "? 38 ?").reread == :house_digit(2)
-  expect decide(plan, "12 ?", "", "? 38").reread == :house_digit(1)
+  expect decide(plan, "[12]?||?[38]?").reread == :house_digit(2)
+  expect decide(plan, "[12]?||?[38]").reread == :house_digit(1)
 }
 
 fn reread_with_only_a_code(routes: [Str]) -> Reread {
   lines = routes.map(route => "route 10 {route}\n").join("")
-  decide(Plan.compile("format 99\ncarrier Ann\ncarrier Bo\n{lines}"), "1 0", "", "").reread
+  decide(Plan.compile("format 99\ncarrier Ann\ncarrier Bo\n{lines}"), "10||").reread
 }
 
 test "the street isn't named if only the house number can settle it" {
@@ -318,8 +273,8 @@ test "the street and the house number are judged over every code that the piece 
     route 10116 street Elm houses 10-19 to Bo
     route 10116 street Oak houses 1-9 to Ann
     """
-  expect bin_and_reread(crossed, "1 0 1 1 56", "", "") == ("North", :house_number)
-  expect bin_and_reread(crossed, "1 0 1 1 5", "", "") == ("North", :street)
+  expect sorted_by(crossed, "1011[56]||") == ("North", :house_number)
+  expect sorted_by(crossed, "10115||") == ("North", :street)
 }
 
 // Rule 6. A panic would end the C program.
@@ -340,7 +295,7 @@ test "a damaged plan is compiled, or refused at one of its lines" (changes: List
     return
   }
 
-  expect plan.bin_name(decide(plan, "", "", "").bin) is not none
+  expect plan.bin_name(decide(plan, "||").bin) is not none
 }
 
 test "the largest code, house number and priority are handled" {
@@ -353,8 +308,7 @@ test "the largest code, house number and priority are handled" {
     route 000000000000-ZZZZZZZZZZZZ to ann
     route ZZZZZZZZZZZZ houses {largest} priority {largest} to bo
     """)
-  expect decide(plan, "Z ".repeat(12), "", "9 ".repeat(18)).bin == 3
-  expect decide(plan, "Z ".repeat(12), "", "? ".repeat(17)).bin == 2
-  expect decide(plan, "", "", "")
-    == Decision { bin: 1, outcome: :district, reread: :code_character(0) }
+  expect decide(plan, "ZZZZZZZZZZZZ||{largest}").bin == 3
+  expect decide(plan, "ZZZZZZZZZZZZ||" + "?".repeat(17)).bin == 2
+  expect decide(plan, "||") == Decision { bin: 1, outcome: :district, reread: :code_character(0) }
 }

@@ -1,5 +1,7 @@
 import unicode
-import ./tests/helpers { Answer, answer_of, decide, decide_on, lanes, sorted_by, three_carriers }
+import ./tests/helpers {
+  Answer, answer_of, decide, decide_on, example_plan, lanes, sorted_by, three_carriers,
+}
 
 test "bins are numbered in the order of the plan" {
   plan = Plan.compile("format 9\ndistrict north\ncarrier ann in north")
@@ -15,6 +17,17 @@ test "a mistake is refused with its line" {
 test "a # in a name doesn't cut the line short" {
   line = each("carrier Walk#1 in North", "route 10115 to Ann#old")
   expect Plan.compile(three_carriers + line) fails Refusal { line: 6, other_line: none, .. }
+}
+
+test "a # after a space begins a comment, even if that hides a district" {
+  text = three_carriers + """
+    carrier Walk #1 in North
+    route 10115 odd to Walk
+    route 10115 even to Ann
+    """
+  expect sorted_by(text, "10115||1") == ("Walk", :nothing)
+  expect decide(Plan.compile(text), "10115||[12]")
+    == Decision { bin: review_bin, outcome: :no_common_bin, reread: :house_digit(0) }
 }
 
 test "a name in quotes may have a #" {
@@ -104,6 +117,17 @@ test sorted_in_town {
   "010100||"              => "review: no_valid_reading"
 }
 
+test "a code has to fit the format, with no space or hyphen" {
+  text = three_carriers.replace("99999", "A9A9A9") + """
+    route K0A0A0-K1Z9Z9 to Ann
+    route K2A0A0-K9Z9Z9 to Bo
+    """
+  expect sorted_by(text, "k[1I]a[0O]b1||") == ("Ann", :nothing)
+  expect sorted_by(text, "K[17]A0B1||") == ("North", :code_character(1))
+  expect sorted_by(text, "K1A 0B1||") == ("invalid", :nothing)
+  expect sorted_by(example_plan, "10115-1234|Mill Lane|23") == ("invalid", :nothing)
+}
+
 test "a no-break space doesn't make another street" {
   expect sorted_in_town("10115|Mill\u{a0}Lane|17") == "ann: carrier"
 
@@ -141,6 +165,21 @@ test sorted_in_lanes {
 test "a name that matches several streets loosely stands for just those" {
   same_carrier = lanes.replace("Parkway priority 1 to Cy", "Parkway priority 1 to Bo")
   expect sorted_by(same_carrier, each("10115|Park-Way|1", "10115|Park-Way|")) == ("Bo", :nothing)
+}
+
+test "a loose match joins numbers, but other ways to write a name need an alias" {
+  text = three_carriers + """
+    route 10115 to Ann
+    route 10115 street Αθηνάς priority 1 to Bo
+    route 10115 street Mühlweg priority 1 to Bo
+    route 10115 street "Road 1-2" priority 1 to Cy
+
+    """
+  expect sorted_by(text, "10115|Road 12|1") == ("Cy", :nothing)
+  expect sorted_by(text + "alias ΑΘΗΝΑΣ for Αθηνάς", "10115|ΑΘΗΝΑΣ|1") == ("Bo", :nothing)
+
+  street = each("ΑΘΗΝΑΣ", "MUEHLWEG", "Mühlweg,")
+  expect sorted_by(text, "10115|{street}|1") == ("Ann", :nothing)
 }
 
 // Whether a piece with one name goes to the street that a plan names by the other.

@@ -91,6 +91,17 @@ test "an alias is told from another street that it matches loosely" {
   expect sorted_by(text, "10116|Hill-Lane|5") == ("North", :street)
 }
 
+test "an alias holds even in a code that has a real street of that name" {
+  text = three_carriers + """
+    route 10115 street "King Street" to Bo
+    route 10116 street "Station Road" to Cy
+    alias "Station Road" for "King Street"
+    """
+  expect sorted_by(text, "10116|King Street|1") == ("Cy", :nothing)
+  expect sorted_by(text, "10115|Station Road|1") == ("Bo", :nothing)
+  expect sorted_by(text, "1011[56]|Station Road|1") == ("North", :code_character(4))
+}
+
 test "routes overlap whichever of a street's names they use" {
   name = each(`"Mill Lane"`, `"Mill Ln"`)
   expect refusal_with("route 10116 street {name} houses 150 to Bo")

@@ -42,6 +42,16 @@ test sorted_in_town {
   "10115|Park-Way|1"         => ("Ann", :nothing)
 }
 
+test "a range's street stands in for another, except in the code that names that one" {
+  text = three_carriers + """
+    route 10115-10117 street "Park Way" to Bo
+    route 10116 street Parkway to Cy
+    """
+  expect sorted_by(text, each("1011[57]|Parkway|1", "1011?|Park Way|1")) == ("Bo", :nothing)
+  expect sorted_by(text, "10116|Parkway|1") == ("Cy", :nothing)
+  expect sorted_by(text, "1011?|Parkway|1") == ("North", :code_character(4))
+}
+
 test "a route names its street whatever its houses, priority or bin" {
   own = `route 10115 street "St Johns Road" houses 500 priority 7 to nowhere`
   expect sorted_by(town + own, "10115|St Johns Road|1") == ("Ann", :nothing)

@@ -1,5 +1,6 @@
-// Sorts mail for a large region on several threads, and compiles plans of awkward shapes.
-// It prints its timings, and fails on a wrong answer, or a smudged street that stalls it.
+// All the checks of speed. They sort mail for a large region on several threads, by plans of
+// awkward shapes, and with smudged streets in scripts that have thousands of characters.
+// This prints its timings, and fails on a wrong answer, or a smudged street that stalls it.
 #include <pthread.h>
 #include <stdio.h>
 #include <stdlib.h>
@@ -8,6 +9,7 @@
 #include <time.h>
 
 #include "sortplan.h"
+#include "twister.h"
 
 #define EXPECT(condition) \
   ((condition) ? (void)0 : (fprintf(stderr, "line %d: %s\n", __LINE__, #condition), exit(1)))
@@ -32,21 +34,32 @@ static double seconds(void) {
   return (double)now.tv_sec + (double)now.tv_nsec / 1e9;
 }
 
-static sortplan_Plan compile(const char *title, void (*write_plan)(FILE *)) {
-  char *text;
-  size_t size;
-  FILE *out = open_memstream(&text, &size);
-  EXPECT(out);
-  fputs("format 99999\n", out);
-  write_plan(out);
-  EXPECT(fclose(out) == 0);
+// A plan's text, while it's being written to `out`.
+typedef struct { FILE *out; char *bytes; size_t size; } PlanText;
+
+static void begin_plan(PlanText *text) {
+  text->out = open_memstream(&text->bytes, &text->size);
+  EXPECT(text->out);
+  fputs("format 99999\n", text->out);
+}
+
+static sortplan_Plan finish_plan(const char *title, PlanText *text) {
+  EXPECT(fclose(text->out) == 0);
 
   double start = seconds();
-  sortplan_PlanOrRefusal result = sortplan_Plan_compile((sortplan_Bytes){(uint8_t *)text, size});
+  sortplan_PlanOrRefusal result =
+      sortplan_Plan_compile((sortplan_Bytes){(uint8_t *)text->bytes, text->size});
   printf("%s: compiled in %.2f s\n", title, seconds() - start);
-  free(text);
+  free(text->bytes);
   EXPECT(result.kind == sortplan_PlanOrRefusal_ok);
   return result.ok;
+}
+
+static sortplan_Plan compile(const char *title, void (*write_plan)(FILE *)) {
+  PlanText text;
+  begin_plan(&text);
+  write_plan(text.out);
+  return finish_plan(title, &text);
 }
 
 // A ? is a character that wasn't read.
@@ -329,50 +342,82 @@ static void write_alike_streets(FILE *out) {
   }
 }
 
-// Each character of a name is drawn from one of two ranges.
+// A name's last character is `ending`, and each of the others is drawn from one or two ranges.
 typedef struct {
   const char *title;
+  int ending;
   struct { int first, count; } ranges[2];
 } Script;
 
-static const Script scripts[] = {
-    {"Chinese streets", {{0x4e00, 3000}, {0x4e00, 20000}}},
-    {"Chinese streets with Latin letters", {{0x4e00, 3000}, {'a', 26}}},
-    {"Japanese streets", {{0x4e00, 2000}, {0x3041, 86}}},
-    {"Korean streets", {{0xac00, 3000}, {0xac00, 11172}}},
-    {"Amharic streets", {{0x1200, 72}, {0x1318, 64}}},
+static const Script common_chinese = {"Streets in 3,000 Chinese letters", U'路', {{0x4e00, 3000}}};
+static const Script common_korean = {"Streets in 3,000 Korean letters", U'로', {{0xac00, 3000}}};
+
+static const Script mixed_scripts[] = {
+    {"Chinese streets", 0x4e00, {{0x4e00, 3000}, {0x4e00, 20000}}},
+    {"Chinese streets with Latin letters", 0x4e00, {{0x4e00, 3000}, {'a', 26}}},
+    {"Japanese streets", 0x4e00, {{0x4e00, 2000}, {0x3041, 86}}},
+    {"Korean streets", 0xac00, {{0xac00, 3000}, {0xac00, 11172}}},
+    {"Amharic streets", 0x1200, {{0x1200, 72}, {0x1318, 64}}},
 };
 
 enum { LONGEST_NAME = 5 };
-typedef struct { char characters[LONGEST_NAME][4]; } Name;
+typedef struct { int size; char characters[LONGEST_NAME][4]; } Name;
 
-static const Script *script;
-
-// Names have 3 to 5 characters, and all end with the same one. Any before the first are empty.
-static Name drawn_name(int street) {
-  Name name = {0};
-  unsigned seed = (unsigned)street * 2654435761u;
-  for (int at = street % 3; at < LONGEST_NAME; at++) {
-    int range = rand_r(&seed) / 7 % 2;
-    int c = script->ranges[range].first + rand_r(&seed) % script->ranges[range].count;
-    if (at == LONGEST_NAME - 1) c = script->ranges[0].first;
-    if (c < 0x80) {
-      sprintf(name.characters[at], "%c", c);
-    } else {
-      sprintf(name.characters[at], "%c%c%c", 0xe0 | c >> 12, 0x80 | (c >> 6 & 63), 0x80 | (c & 63));
-    }
+// The character has to take one or three bytes in UTF-8.
+static void add_character(Name *name, int c) {
+  char *bytes = name->characters[name->size++];
+  if (c < 0x80) {
+    sprintf(bytes, "%c", c);
+  } else {
+    sprintf(bytes, "%c%c%c", 0xe0 | c >> 12, 0x80 | (c >> 6 & 63), 0x80 | (c & 63));
   }
+}
+
+static Name draw_name(const Script *script, int size, Twister *twister) {
+  Name name = {0};
+  while (name.size < size - 1) {
+    int range = script->ranges[1].count ? draw_below(twister, 2) : 0;
+    int offset = draw_below(twister, script->ranges[range].count);
+    add_character(&name, script->ranges[range].first + offset);
+  }
+  add_character(&name, script->ending);
   return name;
 }
 
-static void write_drawn_streets(FILE *out) {
-  fputs(two_carriers, out);
+// Names have 3 to 5 characters. `sample` is one of the longest, and is carrier a's in code 10000.
+typedef struct { sortplan_Plan plan; Name sample; } DrawnPlan;
+
+static DrawnPlan draw_plan(const Script *script) {
+  Twister twister = new_twister();
+  Name sample = {0};
+  PlanText text;
+  begin_plan(&text);
+  fputs(two_carriers, text.out);
   for (int i = 0; i < AWKWARD_ROUTES; i++) {
-    Name name = drawn_name(i);
-    fprintf(out, "route %d street ", 10000 + i / 250);
-    for (int at = 0; at < LONGEST_NAME; at++) fputs(name.characters[at], out);
-    fprintf(out, " priority %d to %c\n", i % 2, "ab"[i % 2]);  // A name may be drawn twice.
+    Name name = draw_name(script, 3 + i % 3, &twister);
+    if (i == 2) sample = name;
+    fprintf(text.out, "route %d street ", 10000 + i / 250);
+    for (int at = 0; at < name.size; at++) fputs(name.characters[at], text.out);
+    fprintf(text.out, " priority %d to %c\n", i % 2, "ab"[i % 2]);  // A name may be drawn twice.
   }
+  return (DrawnPlan){finish_plan(script->title, &text), sample};
+}
+
+// Sorts a piece in code 10000. `unread` has a bit for each of the name's characters that's unread.
+static sortplan_Decision sort_smudged(const sortplan_Plan *plan, const Name *name, int unread,
+                                      const char *house) {
+  sortplan_StreetPlace places[LONGEST_NAME];
+  for (int at = 0; at < name->size; at++) {
+    const char *c = name->characters[at];
+    places[at].kind = unread >> at & 1 ? sortplan_StreetPlace_unread : sortplan_StreetPlace_one_of;
+    places[at].one_of = (sortplan_Bytes){(const uint8_t *)c, strlen(c)};
+  }
+
+  sortplan_Bytes code_room[18], house_room[18];
+  sortplan_Address address = {.code = characters("10000", code_room),
+                              .house = characters(house, house_room),
+                              .street_places = {places, name->size}};
+  return sortplan_Plan_sort(plan, &address);
 }
 
 // Has the program killed once it has used this much more CPU time, or never if that's 0.
@@ -380,34 +425,51 @@ static void limit_cpu_time(int whole_seconds) {
   EXPECT(!setitimer(ITIMER_PROF, &(struct itimerval){.it_value = {whole_seconds, 0}}, NULL));
 }
 
-// Whichever of the first street's characters are unread, its piece takes about a second at most.
-// The limit leaves room for a slow machine.
-static void test_smudges(void) {
-  sortplan_Plan plan = compile(script->title, write_drawn_streets);
-  Name name = drawn_name(0);
+// Whichever of a street's characters are unread, its piece takes about a second at most. The limit
+// leaves room for a slow machine.
+static void test_every_smudge(const Script *script) {
+  DrawnPlan drawn = draw_plan(script);
   double slowest = 0;
   for (int unread = 0; unread < 1 << LONGEST_NAME; unread++) {
-    sortplan_StreetPlace places[LONGEST_NAME];
-    for (int at = 0; at < LONGEST_NAME; at++) {
-      const char *c = name.characters[at];
-      bool is_unread = unread >> at & 1;
-      places[at].kind = is_unread ? sortplan_StreetPlace_unread : sortplan_StreetPlace_one_of;
-      places[at].one_of = (sortplan_Bytes){(const uint8_t *)c, strlen(c)};
-    }
-
-    sortplan_Bytes code_room[18];
-    sortplan_Address address = {.code = characters("10000", code_room),
-                                .street_places = {places, LONGEST_NAME}};
     double start = seconds();
     limit_cpu_time(5);
-    int64_t bin = sortplan_Plan_sort(&plan, &address).bin;
+    int64_t bin = sort_smudged(&drawn.plan, &drawn.sample, unread, "").bin;
     limit_cpu_time(0);
     double taken = seconds() - start;
     EXPECT(bin == BIN_A || (unread && bin == BIN_D));
     if (taken > slowest) slowest = taken;
   }
   printf("  the slowest smudge: %.3f ms\n", slowest * 1e3);
+  sortplan_drop_Plan(&drawn.plan);
+}
+
+// Allows 3 s to compile the plan, and to name the right place in a street that's unread but for
+// its ending.
+static void test_only_ending(const Script *script, int unread_count, int64_t place_to_reread) {
+  Name name = {.size = unread_count};
+  add_character(&name, script->ending);
+
+  limit_cpu_time(3);
+  sortplan_Plan plan = draw_plan(script).plan;
+  double start = seconds();
+  sortplan_Decision decision = sort_smudged(&plan, &name, (1 << unread_count) - 1, "12");
+  limit_cpu_time(0);
+  printf("  %d unread places: %.3f ms\n", unread_count, (seconds() - start) * 1e3);
+
+  EXPECT(decision.bin == BIN_D && decision.outcome == sortplan_Outcome_district);
+  EXPECT(decision.reread.kind == sortplan_Reread_street_character);
+  EXPECT(decision.reread.street_character == place_to_reread);
   sortplan_drop_Plan(&plan);
+}
+
+static void test_smudges(void) {
+  test_only_ending(&common_chinese, 2, 0);
+  test_only_ending(&common_chinese, 3, 2);
+  test_only_ending(&common_chinese, 4, 0);
+  test_only_ending(&common_korean, 3, 0);
+  for (size_t i = 0; i < sizeof mixed_scripts / sizeof *mixed_scripts; i++) {
+    test_every_smudge(&mixed_scripts[i]);
+  }
 }
 
 static void *test_all(void *unused) {
@@ -424,9 +486,7 @@ static void *test_all(void *unused) {
   test_aliases();
   test_close_aliases();
   test_one_street();
-  for (script = scripts; script < scripts + sizeof scripts / sizeof *scripts; script++) {
-    test_smudges();
-  }
+  test_smudges();
   return unused;
 }
 

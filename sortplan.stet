@@ -10,6 +10,7 @@ must be proved
 import ./sorting/alike
 import ./sorting/bins { Agreement, Bin }
 import ./sorting/borrowing
+import ./sorting/codes_and_houses { Format }
 import ./sorting/index { Route }
 import ./sorting/marks { Chars }
 import ./sorting/names { Name }
@@ -22,7 +23,6 @@ import ./sorting/reread { Reread }
 import ./sorting/routing { Clash, Routing }
 import ./sorting/scans { Scan }
 import ./sorting/search
-import ./sorting/spelling { Format }
 import ./sorting/street_sets { StreetSet }
 import ./sorting/streets { StreetDoubt, Streets }
 
@@ -56,7 +56,8 @@ pub type StreetPlace =
 pub data Address {
   // The candidates for each character of the postal code, such as "17" for a 1 or a 7.
   code: [[u8]],
-  // The street's name in UTF-8. Leave it empty unless the scanner is sure of it.
+  // The street's name in UTF-8, if the scanner is sure of it. If it has doubts, use
+  // `street_places`.
   street: [u8],
   // The candidates for each character of the house number, including a suffix like the A of 12A.
   house: [[u8]],
@@ -246,7 +247,7 @@ export fn Plan.sort(self, address: Address) -> Decision {
 }
 
 // Rule 8.
-pub proof fn Plan.names_sort_alike(self, address: Address, other_name: [u8]) {
+pub proof fn Plan.names_sort_the_same(self, address: Address, other_name: [u8]) {
   require address.street_places.is_empty()
   require not readings.is_unread(decoded(address.street))
     and not readings.is_unread(decoded(other_name))
@@ -422,7 +423,7 @@ fn Plan.scan_of(self, address: Address, name: [Char], places: [Place], near: [Si
   Scan {
     code: @format.code_candidates(address.code),
     streets: if places.is_empty() { @streets.named(name) } else { @streets.spelled(places, near) },
-    house: spelling.house_candidates(address.house),
+    house: codes_and_houses.house_candidates(address.house),
   }
 }
 

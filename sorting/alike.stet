@@ -1,4 +1,4 @@
-// Where a street's addresses go in a code whose routes only name it by another spelling.
+// Where a street's addresses go in a code whose routes only name a street that's alike.
 
 import ./bins { Bin }
 import ./index { Route }

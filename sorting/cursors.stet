@@ -38,7 +38,7 @@ pub spec fn leads(places: [Place], from: [Cursor], glyph: [Char], to: [Cursor]) 
   }
 }
 
-pub spec fn are_alike(places: [Place], a: [Cursor], b: [Cursor]) -> Bool {
+pub spec fn give_the_same(places: [Place], a: [Cursor], b: [Cursor]) -> Bool {
   every key: Chars {
     any_gives(places, a, key.chars) == any_gives(places, b, key.chars)
   }
@@ -54,7 +54,7 @@ pub spec fn is_closed(places: [Place], cursors: [Cursor]) -> Bool {
 
 // Adds wherever the cursors can get to without giving a letter. The functions below need this done.
 pub fn with_silent_moves(places: [Place], cursors: [Cursor]) -> List<Cursor> {
-  claim is_closed(places, result) and are_alike(places, cursors, result)
+  claim is_closed(places, result) and give_the_same(places, cursors, result)
 
   var found = Set.of(cursors), done = 0
   while done < found.size {

@@ -1,7 +1,9 @@
 // A tree over a plan's routes, which lets a search skip the groups that can't matter to it.
 //
-// Routes are stored as they were written. Cutting them into pieces that don't overlap would make
-// a lookup simpler, but n streets that cross m exceptions would then take n * m pieces.
+// It holds the routes that the plan has, and the copies that borrowing.stet makes for alike
+// streets, which are cut to the codes where one stands in. Routes may overlap. Cutting them into
+// pieces that don't would make a lookup simpler, but n streets that cross m exceptions would then
+// take n * m.
 
 import ./bins { Agreement, Bin, Hierarchy }
 import ./numerals { Number }
@@ -10,8 +12,8 @@ import ./regions { Region, Span }
 // Sends a region's addresses to a bin, or says that they don't exist if the bin is none.
 pub data Route { region: Region, priority: Number, bin: Bin?, line: Int }
 
-// What's true of every route in a group.
-pub data Summary { region: Region, priorities: Span, bins: Agreement, has_gaps: Bool }
+// What's true of every route in a group. `has_nowhere` says that some route leads to `nowhere`.
+pub data Summary { region: Region, priorities: Span, bins: Agreement, has_nowhere: Bool }
 
 pub type Index = one(Route) | group(Group)
 
@@ -31,7 +33,7 @@ const empty_summary = Summary {
   region: regions.nowhere,
   priorities: regions.no_numbers,
   bins: :no_reading,
-  has_gaps: false,
+  has_nowhere: false,
 }
 
 pub spec fn Route.is_for(self, hierarchy: Hierarchy) -> Bool {
@@ -52,7 +54,7 @@ pub spec fn Index.holds(self, route: Route) -> Bool {
 pub spec fn Summary.describes(self, route: Route, hierarchy: Hierarchy) -> Bool {
   @region.contains(route.region)
     and @priorities.has(route.priority)
-    and if route.bin is some(bin) { hierarchy.fits(:exactly(bin), @bins) } else { @has_gaps }
+    and if route.bin is some(bin) { hierarchy.fits(:exactly(bin), @bins) } else { @has_nowhere }
 }
 
 // Whether every summary in the tree is true.
@@ -171,7 +173,7 @@ fn summary_of(route: Route) -> Summary {
     region: route.region,
     priorities: Span.only(route.priority),
     bins: if route.bin is some(bin) { :exactly(bin) } else { :no_reading },
-    has_gaps: route.bin is none,
+    has_nowhere: route.bin is none,
   }
 }
 
@@ -188,12 +190,16 @@ fn Summary.merge(self, other: Summary, hierarchy: Hierarchy) -> Summary {
     region: @region.hull(other.region),
     priorities: @priorities.hull(other.priorities),
     bins: hierarchy.join(@bins, other.bins),
-    has_gaps: @has_gaps or other.has_gaps,
+    has_nowhere: @has_nowhere or other.has_nowhere,
   }
 }
 
 fn Summary.only_leads_to(self, bin: Bin?) -> Bool {
-  if bin is some(only) { @bins == :exactly(only) and not @has_gaps } else { @bins == :no_reading }
+  if bin is some(only) {
+    @bins == :exactly(only) and not @has_nowhere
+  } else {
+    @bins == :no_reading
+  }
 }
 
 // Whether the route covers part of `region`, has one of these priorities and leads where it should.

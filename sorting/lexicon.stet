@@ -2,7 +2,7 @@
 
 part lexicon_candidates, lexicon_proofs
 
-import ./cursors { Cursor, any_gives, are_alike, is_closed, leads }
+import ./cursors { Cursor, any_gives, give_the_same, is_closed, leads }
 import ./letters { LooseStep, loose_step }
 import ./marks { Chars, arranged, is_boundary }
 import ./names { loose_key_of, loose_letters }
@@ -142,7 +142,7 @@ spec fn State.is_sound(
 ) -> Bool {
   0 <= at < starts.size
     and is_closed(places, @cursors)
-    and are_alike(places, starts[at], @cursors)
+    and give_the_same(places, starts[at], @cursors)
     and @can_end == any_gives(places, @cursors, [])
     and @next.size == glyphs.size
     and every glyph, move in @next {
@@ -164,7 +164,7 @@ fn Automaton.new(places: [Place], glyphs: Glyphs) -> Automaton {
 }
 
 fn State.new(places: [Place], glyphs: Glyphs, start: [Cursor]) -> State {
-  claim is_closed(places, result.cursors) and are_alike(places, start, result.cursors)
+  claim is_closed(places, result.cursors) and give_the_same(places, start, result.cursors)
   claim result.can_end == any_gives(places, result.cursors, [])
   claim result.next.size == glyphs.size and every move in result.next { move == :unknown }
 

@@ -100,17 +100,17 @@ fn put_first(edit letters: [Char]) {
 }
 
 // Whether these starts of a name give the same key, whatever follows them.
-pub spec fn start_alike(a: [Char], b: [Char]) -> Bool {
+pub spec fn is_same_start(a: [Char], b: [Char]) -> Bool {
   every tail: Chars { arranged(a + tail.chars) == arranged(b + tail.chars) }
 }
 
 // Adds letters to the start of a name, so that it doesn't matter what order the marks came in.
 pub fn extend_in_order(edit start: List<Char>, letters: [Char]) {
-  claim start_alike(start, old start + letters)
+  claim is_same_start(start, old start + letters)
 
   for done, c in letters {
     at = (start.find_last_where(mark => not passes(mark, c)) else -1) + 1
-    proof inserting_is_alike(start, at, c, old start + letters[..done])
+    proof inserting_keeps_the_start(start, at, c, old start + letters[..done])
     start.insert(at, c)
   }
 }

@@ -64,23 +64,23 @@ proof fn mark_moves_back(start: [Char], at: Int, c: Char, tail: [Char]) {
   }
 }
 
-pub proof fn alike_with(a: [Char], b: [Char], tail: [Char]) {
-  require start_alike(a, b)
+pub proof fn same_start_gives_same_key(a: [Char], b: [Char], tail: [Char]) {
+  require is_same_start(a, b)
   claim arranged(a + tail) == arranged(b + tail)
 
   wrapped = Chars { chars: tail }
   prove arranged(a + wrapped.chars) == arranged(b + wrapped.chars)
 }
 
-proof fn inserting_is_alike(start: [Char], at: Int, c: Char, other: [Char]) {
-  require start_alike(start, other)
+proof fn inserting_keeps_the_start(start: [Char], at: Int, c: Char, other: [Char]) {
+  require is_same_start(start, other)
     and 0 <= at <= start.size
     and every mark in start[at..] { passes(mark, c) }
   claim every tail: Chars {
     arranged(start[..at] + [c] + start[at..] + tail.chars) == arranged(other + [c] + tail.chars)
   } by {
     mark_moves_back(start, at, c, tail.chars)
-    alike_with(start, other, [c] + tail.chars)
+    same_start_gives_same_key(start, other, [c] + tail.chars)
   }
 }
 

@@ -1,4 +1,4 @@
-// The keys that a street's name is matched by, in a plan and on a piece alike.
+// The keys that a street's name is matched by, both in a plan and on a piece.
 
 import unicode
 import ./letters { Context, ExactStep, exact_step, first_context, loose_step }

@@ -88,13 +88,13 @@ fn Digits.first_from(self, from: Digit, radix: Radix) -> Digit? {
 }
 
 // Whether choosing one candidate for each place can give `number`. Leading zeros are allowed.
-pub spec fn spells(places: [Digits], radix: Radix, number: Int) -> Bool {
+pub spec fn has_reading(places: [Digits], radix: Radix, number: Int) -> Bool {
   decreases places.size
 
   last = places.last() else return number == 0
   number >= 0
     and last.has(number % radix)
-    and spells(places[..places.size - 1], radix, number / radix)
+    and has_reading(places[..places.size - 1], radix, number / radix)
 }
 
 // The last `size` digits of a number, from left to right.
@@ -107,38 +107,38 @@ pub spec fn digits_of(number: Int, radix: Radix, size: Int) -> [Digit] {
   digits_of(number.floor_div(radix), radix, size - 1) + [number.floor_mod(radix)]
 }
 
-pub proof fn spells_by_place(places: [Digits], radix: Radix, number: Int) {
+pub proof fn reading_by_place(places: [Digits], radix: Radix, number: Int) {
   decreases places.size
-  claim spells(places, radix, number)
+  claim has_reading(places, radix, number)
     == (0 <= number < radix.power(places.size)
       and every at, digit in digits_of(number, radix, places.size) { places[at].has(digit) })
 
   if places.size > 0 and number >= 0 {
-    spells_by_place(places[..places.size - 1], radix, number / radix)
+    reading_by_place(places[..places.size - 1], radix, number / radix)
   }
 }
 
 // Whether choosing one candidate for each place can give this house number, and then its suffix.
-pub spec fn spells_house(places: [Digits], house: Int, has_suffix: Bool) -> Bool {
-  if not has_suffix { return spells(places, house_radix, house) }
+pub spec fn has_house_reading(places: [Digits], house: Int, has_suffix: Bool) -> Bool {
+  if not has_suffix { return has_reading(places, house_radix, house) }
   places.size >= 2
     and places[places.size - 1].has(suffix)
-    and spells(places[..places.size - 1], house_radix, house)
+    and has_reading(places[..places.size - 1], house_radix, house)
 }
 
-pub proof fn certain_places_spell_one(places: [Digits], radix: Radix, a: Int, b: Int) {
+pub proof fn certain_places_have_one_reading(places: [Digits], radix: Radix, a: Int, b: Int) {
   decreases places.size
   require every place in places { place.is_certain() }
-  claim if spells(places, radix, a) and spells(places, radix, b) { a == b }
+  claim if has_reading(places, radix, a) and has_reading(places, radix, b) { a == b }
 
   if places.size > 0 and a >= 0 and b >= 0 {
-    certain_places_spell_one(places[..places.size - 1], radix, a / radix, b / radix)
+    certain_places_have_one_reading(places[..places.size - 1], radix, a / radix, b / radix)
   }
 }
 
-pub proof fn unread_places_spell_all(places: [Digits], number: Int) {
+pub proof fn unread_places_have_every_reading(places: [Digits], number: Int) {
   require every place in places { place == decimal_digits }
-  claim spells(places, house_radix, number) == (0 <= number < 10.power(places.size))
+  claim has_reading(places, house_radix, number) == (0 <= number < 10.power(places.size))
 }
 
 // Returns the lowest reading in low..=high whose last digit is one of `endings`. A numeral with no
@@ -154,12 +154,12 @@ pub fn first_reading(
   decreases places.size
   claim if result is some(found) {
     low <= found <= high
-      and spells(places, radix, found)
+      and has_reading(places, radix, found)
       and (places.is_empty() or endings.has(found % radix))
   }
 
   claim every other: Number {
-    if low <= other <= high and spells(places, radix, other) and endings.has(other % radix) {
+    if low <= other <= high and has_reading(places, radix, other) and endings.has(other % radix) {
       result is some(found) and found <= other
     }
   }

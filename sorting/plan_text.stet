@@ -2,12 +2,12 @@
 
 import ./aliases { Alias }
 import ./bins { Bin, Hierarchy }
+import ./codes_and_houses { Format }
 import ./index { Route }
 import ./letters
 import ./names { Name }
 import ./numerals { Number }
 import ./regions { Region, Span }
-import ./spelling { Format }
 import ./words { Mistake, Words }
 
 pub type BinKind = manual_review | district | carrier

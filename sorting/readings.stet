@@ -56,12 +56,12 @@ pub spec fn is_unread(spelling: [Char]) -> Bool {
   (every c in spelling { letters.is_blank(c) }) or any c in spelling { letters.is_damaged(c) }
 }
 
-pub spec fn is_near(name: Name, spelling: [Char]) -> Bool {
+pub spec fn matches_loosely(name: Name, spelling: [Char]) -> Bool {
   name.loose_key == loose_key_of(spelling)
 }
 
 pub spec fn is_same(name: Name, spelling: [Char]) -> Bool {
-  is_near(name, spelling) and name.key == key_of(spelling)
+  matches_loosely(name, spelling) and name.key == key_of(spelling)
 }
 
 // Whether a name that's read in full stands for this street. The streets that the plan doesn't name
@@ -72,8 +72,8 @@ pub spec fn means(spelling: [Char], streets: Map<Name, Number>, street: Int) -> 
     return any name, number in streets { is_same(name, spelling) and number == street }
   }
 
-  if any name, _ in streets { is_near(name, spelling) } {
-    return any name, number in streets { is_near(name, spelling) and number == street }
+  if any name, _ in streets { matches_loosely(name, spelling) } {
+    return any name, number in streets { matches_loosely(name, spelling) and number == street }
   }
 
   street == 0

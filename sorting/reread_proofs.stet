@@ -215,7 +215,7 @@ proof fn one_code_or_house(scan: Scan) {
     prove every a: Point, b: Point {
       if scan.reads(a) and scan.reads(b) { a.code == b.code }
     } by {
-      numerals.certain_places_spell_one(scan.code, numerals.code_radix, a.code, b.code)
+      numerals.certain_places_have_one_reading(scan.code, numerals.code_radix, a.code, b.code)
     }
   }
 
@@ -223,8 +223,8 @@ proof fn one_code_or_house(scan: Scan) {
     prove every a: Point, b: Point {
       if scan.reads(a) and scan.reads(b) { a.house == b.house }
     } by {
-      numerals.certain_places_spell_one(scan.house, numerals.house_radix, a.house, b.house)
-      numerals.certain_places_spell_one(
+      numerals.certain_places_have_one_reading(scan.house, numerals.house_radix, a.house, b.house)
+      numerals.certain_places_have_one_reading(
         scan.house[..scan.house.size - 1],
         numerals.house_radix,
         a.house,
@@ -241,8 +241,8 @@ proof fn shorter_houses_are_read(short: Scan, scan: Scan) {
   claim every point: Point {
     if short.reads(point) { scan.reads(point) }
   } by {
-    numerals.unread_places_spell_all(short.house, point.house)
-    numerals.unread_places_spell_all(scan.house, point.house)
+    numerals.unread_places_have_every_reading(short.house, point.house)
+    numerals.unread_places_have_every_reading(scan.house, point.house)
   }
 }
 

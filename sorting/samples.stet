@@ -8,7 +8,8 @@ import ./places { Place }
 data Likeness { loose: List<(List<Char?>, Bool)>, parts: List<Char?> }
 
 // Returns characters that between them leave every set of streets that any character would.
-// `loose` has the letters of those streets' loose keys, and `exact` has those of any twins' keys.
+// `loose` has the letters of those streets' loose keys, and `exact` has those of the keys of any
+// that are alike.
 pub fn for_unread_place(loose: Set<Char>, exact: Set<Char>) -> List<Char> {
   claim every c in result { not letters.is_damaged(c) }
 
@@ -50,9 +51,9 @@ fn strangers(known: Set<Char>) -> List<Char> {
   found
 }
 
-fn likeness(c: Char, known: Set<Char>, has_twins: Bool) -> Likeness {
+fn likeness(c: Char, known: Set<Char>, has_exact_keys: Bool) -> Likeness {
   steps = [loose_step(false, c), loose_step(true, c)]
-  parts: List<Char> = if has_twins { unusual.get(c) else [c] } else { [] }
+  parts: List<Char> = if has_exact_keys { unusual.get(c) else [c] } else { [] }
   Likeness {
     loose: steps.map(step => (masked(step.letters, known), step.is_on_latin)),
     parts: masked(parts, known),

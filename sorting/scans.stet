@@ -1,7 +1,7 @@
 // All the readings of one address.
 
 import ./numerals {
-  Digit, Digits, Number, code_radix, digits_of, house_radix, spells, spells_house, suffix,
+  Digit, Digits, Number, code_radix, digits_of, house_radix, has_reading, has_house_reading, suffix,
 }
 import ./regions { Point, Region, Span }
 import ./street_sets { StreetSet }
@@ -11,9 +11,9 @@ pub data Scan { code: List<Digits>, streets: StreetSet, house: List<Digits> }
   where code.size <= numerals.max_code_size and 1 <= house.size <= numerals.max_house_size + 1
 
 pub spec fn Scan.reads(self, point: Point) -> Bool {
-  spells(@code, code_radix, point.code)
+  has_reading(@code, code_radix, point.code)
     and @streets.has(point.street)
-    and spells_house(@house, point.house, point.has_suffix)
+    and has_house_reading(@house, point.house, point.has_suffix)
 }
 
 pub spec fn Scan.code_of(self, point: Point) -> [Digit] {
@@ -35,9 +35,9 @@ pub proof fn Scan.reads_by_place(self, point: Point) {
       and every at, digit in @house_of(point) { @house[at].has(digit) })
 
   // The same fact gives the code and the house number.
-  numerals.spells_by_place(@code, code_radix, point.code)
-  numerals.spells_by_place(@house, house_radix, point.house)
-  numerals.spells_by_place(@house[..@house.size - 1], house_radix, point.house)
+  numerals.reading_by_place(@code, code_radix, point.code)
+  numerals.reading_by_place(@house, house_radix, point.house)
+  numerals.reading_by_place(@house[..@house.size - 1], house_radix, point.house)
 }
 
 // Whether this is `other` with some of its candidates ruled out.

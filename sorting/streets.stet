@@ -3,6 +3,7 @@
 part streets_proofs
 
 import ./alike { are_alike }
+import ./alike_names { AlikeName }
 import ./letters { Context, exact_step, first_context, loose_step }
 import ./lexicon { ByCandidate, Lexicon, can_have, can_have_with, leaves }
 import ./marks { Chars }
@@ -12,7 +13,6 @@ import ./places { Place, can_be_unread, spells_by_place }
 import ./readings { can_hold, can_mean, is_unread, means, spells }
 import ./samples
 import ./street_sets { StreetSet, unnamed_street }
-import ./twins { Twin }
 import ./unnamed { Groups }
 
 pub type Streets {
@@ -162,9 +162,9 @@ fn Streets.add_meant(
     proof @whole_group_is_meant(places, position)
     @add_numbers(group, edit found)
   } else {
-    all = group.map(at => Twin { position: at, rest: @by_name.key_at(at).key })
-    proof @twins_are_the_group(position, all)
-    @add_numbers(twins.meant_by(places, @by_loose_key.key_at(position), all), edit found)
+    all = group.map(at => AlikeName { position: at, rest: @by_name.key_at(at).key })
+    proof @names_are_the_group(position, all)
+    @add_numbers(alike_names.meant_by(places, @by_loose_key.key_at(position), all), edit found)
   }
 }
 

@@ -47,14 +47,14 @@ proof fn Streets.meaning_in_group(self, chars: [Char], position: Int, street: Nu
 
   group = @by_loose_key.entry_list()[position].value
   prove every at, entry in @by_name.entry_list() {
-    readings.is_near(entry.key, chars) == group.has(at)
+    readings.matches_loosely(entry.key, chars) == group.has(at)
   }
 
   prove every at, entry in @by_name.entry_list() {
     readings.is_same(entry.key, chars) == (group.has(at) and @has_key_at(at, key_of(chars)))
   }
 
-  prove readings.is_near(@by_name.entry_list()[group[0]].key, chars)
+  prove readings.matches_loosely(@by_name.entry_list()[group[0]].key, chars)
 }
 
 proof fn Streets.meaning_by_group(self, chars: [Char], street: Number) {
@@ -98,24 +98,25 @@ proof fn Streets.meanings_by_group(self, places: [Place], near: [Size]) {
   }
 }
 
-proof fn Streets.twins_are_the_group(self, position: Int, all: [Twin]) {
+proof fn Streets.names_are_the_group(self, position: Int, all: [AlikeName]) {
   require 0 <= position < @by_loose_key.size
 
   spec group = @by_loose_key.entry_list()[position].value
 
   require all.size == group.size
-  require every n, twin in all {
-    twin.position == group[n] and @has_key_at(group[n], twin.rest)
+  require every n, name in all {
+    name.position == group[n] and @has_key_at(group[n], name.rest)
   }
 
   claim every spelling: Chars, at: Size {
     if group.has(at) {
-      twins.picks(key_of(spelling.chars), all, at) == @picks(group, key_of(spelling.chars), at)
+      alike_names.picks(key_of(spelling.chars), all, at)
+        == @picks(group, key_of(spelling.chars), at)
     }
   }
 
   claim every at: Size {
-    group.has(at) == any twin in all { twin.position == at }
+    group.has(at) == any name in all { name.position == at }
   }
 }
 
@@ -140,7 +141,7 @@ proof fn Streets.whole_group_is_meant(self, places: [Place], position: Int) {
   } by {
     if places.has(:gap) {
       padded = Chars { chars: lengthened(places, spelling.chars, false) }
-      lengthened_is_near(places, spelling.chars, false, first_context)
+      lengthening_keeps_loose_key(places, spelling.chars, false, first_context)
       prove every other in group { not @has_key_at(other, key_of(padded.chars)) }
     }
   }
@@ -168,7 +169,7 @@ spec fn lengthened(places: [Place], chars: [Char], is_on_latin: Bool) -> [Char] 
   [chars[0]] + lengthened(places[1..], chars[1..], loose_step(is_on_latin, chars[0]).is_on_latin)
 }
 
-proof fn padding_is_near(
+proof fn padding_keeps_loose_key(
   places: [Place],
   chars: [Char],
   is_on_latin: Bool,
@@ -187,11 +188,16 @@ proof fn padding_is_near(
 
     // Each one lengthens the key, and leaves the loose key as it was.
     letters.padding_is_loose(is_on_latin, context)
-    padding_is_near(places, chars, is_on_latin, exact_step(context, c).context, count - 1)
+    padding_keeps_loose_key(places, chars, is_on_latin, exact_step(context, c).context, count - 1)
   }
 }
 
-proof fn lengthened_is_near(places: [Place], chars: [Char], is_on_latin: Bool, context: Context) {
+proof fn lengthening_keeps_loose_key(
+  places: [Place],
+  chars: [Char],
+  is_on_latin: Bool,
+  context: Context,
+) {
   decreases places.size
   require places.has(:gap) and spells(places, chars)
 
@@ -200,10 +206,15 @@ proof fn lengthened_is_near(places: [Place], chars: [Char], is_on_latin: Bool, c
   claim loose_letters(is_on_latin, padded) == loose_letters(is_on_latin, chars)
 
   if places[0] == :gap {
-    padding_is_near(places, chars, is_on_latin, context, too_many())
+    padding_keeps_loose_key(places, chars, is_on_latin, context, too_many())
   } else {
     later = loose_step(is_on_latin, chars[0]).is_on_latin
-    lengthened_is_near(places[1..], chars[1..], later, exact_step(context, chars[0]).context)
+    lengthening_keeps_loose_key(
+      places[1..],
+      chars[1..],
+      later,
+      exact_step(context, chars[0]).context,
+    )
   }
 }
 

@@ -106,7 +106,7 @@ fn misses(draft: LooseDraft, ending: [Char], known: Groups) -> Bool {
 
 spec fn is_longer(draft: LooseDraft, c: Char, longer: LooseDraft) -> Bool {
   step = loose_step(draft.is_on_latin, c)
-  marks.start_alike(longer.letters, draft.letters + step.letters)
+  marks.is_same_start(longer.letters, draft.letters + step.letters)
     and longer.is_on_latin == step.is_on_latin
 }
 
@@ -133,7 +133,7 @@ proof fn longer_gives_the_same(draft: LooseDraft, longer: LooseDraft, chars: [Ch
 
   step = loose_step(draft.is_on_latin, chars[0])
   tail = names.loose_letters(step.is_on_latin, chars[1..])
-  marks.alike_with(longer.letters, draft.letters + step.letters, tail)
+  marks.same_start_gives_same_key(longer.letters, draft.letters + step.letters, tail)
 }
 
 proof fn longer_misses(

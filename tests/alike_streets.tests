@@ -1,4 +1,4 @@
-// Sorts pieces by plans that spell a street differently in different codes.
+// Sorts pieces by plans that write a street's name differently in different codes.
 
 import ../sortplan { Plan, Refusal }
 import ./helpers { Answer, sorted_by, three_carriers }

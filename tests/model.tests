@@ -1,5 +1,6 @@
 // Compares the library with a model that lists every reading, on random plans of a small town.
-// The model is written from SPEC.md, and calls none of the library's code.
+// The model is written from the rules in README.md and NOTES.md, and calls none of the library's
+// code.
 
 import random { Rng }
 import ../sortplan { Address, Decision, Outcome, Plan, StreetPlace }
@@ -24,7 +25,7 @@ const alias_names: List<Text> = ["Oak Ln", "Oak.Lane", "Elm.", "Alm"]
 // Only pieces have these.
 const other_spellings: List<Text> = ["É'lm.", "Oak-Lane"]
 
-// Routes stay below this, so higher houses are all alike.
+// Routes stay below this, so higher houses all go to the same bin.
 const house_limit = 23
 
 // A piece with more readings than this takes too long to list, and is drawn again.

@@ -74,9 +74,9 @@ test "the places are used if a piece has a whole name too" {
 
 test "a street's spellings aren't tried one by one" {
   forty = three_carriers + "route 10115 street {"a".repeat(40)} to Ann\n"
-  twin = each("", "route 10115 street {"a".repeat(40)}. to Ann")
+  alike = each("", "route 10115 street {"a".repeat(40)}. to Ann")
   street = each("[abcde]".repeat(40), "[aAáà]".repeat(40), "a" + "?".repeat(39), "*a".repeat(40))
-  expect sorted_by(forty + twin, "10115|{street}|1") == ("Ann", :nothing)
+  expect sorted_by(forty + alike, "10115|{street}|1") == ("Ann", :nothing)
 }
 
 // Rule 6. A panic would end the C program.

@@ -1,7 +1,8 @@
-// Tells apart streets that have one loose key, such as Park Way and Parkway. A spelling that's the
-// same name as one of them stands for just that one, and any other match stands for them all.
+// Tells apart the names of alike streets, such as Park Way and Parkway, which have one loose key. A
+// spelling that's the same as one of them stands for just that one, and any other match stands for
+// them all.
 
-part twins_proofs
+part alike_names_proofs
 
 import ./letters { Context, LooseStep, exact_step, loose_step }
 import ./marks { Chars, arranged, remainder }
@@ -9,35 +10,40 @@ import ./names { exact_letters, key_of, loose_key_of, loose_letters }
 import ./places { Place }
 import ./readings { can_hold, spells }
 
-// One of the streets, and what a spelling still has to give of its key.
-pub data Twin { position: Size, rest: List<Char> }
+// One of the names, and what a spelling still has to give of its key.
+pub data AlikeName { position: Size, rest: List<Char> }
 
-// What the start of a spelling has left to match. `twins` has those that it can still be the same
+// What the start of a spelling has left to match. `alike` has those that it can still be the same
 // as.
-data Progress { loose_rest: List<Char>, is_on_latin: Bool, twins: List<Twin>, context: Context }
-
-// Whether a name with this key, and with the twins' loose key, stands for the one at `position`.
-pub spec fn picks(key: [Char], twins: [Twin], position: Int) -> Bool {
-  (any twin in twins { twin.rest == key and twin.position == position })
-    or every twin in twins { twin.rest != key }
+data Progress {
+  loose_rest: List<Char>,
+  is_on_latin: Bool,
+  alike: List<AlikeName>,
+  context: Context,
 }
 
-// Returns the positions of the twins that some spelling stands for.
-pub fn meant_by(places: [Place], loose_key: [Char], twins: [Twin]) -> List<Size> {
+// Whether a name with this key, and with these names' loose key, stands for the one at `position`.
+pub spec fn picks(key: [Char], alike: [AlikeName], position: Int) -> Bool {
+  (any name in alike { name.rest == key and name.position == position })
+    or every name in alike { name.rest != key }
+}
+
+// Returns the positions of the names that some spelling stands for.
+pub fn meant_by(places: [Place], loose_key: [Char], alike: [AlikeName]) -> List<Size> {
   proved require not places.has(:gap)
   claim every position: Size {
     result.has(position)
-      == ((any twin in twins { twin.position == position }) and any spelling: Chars {
+      == ((any name in alike { name.position == position }) and any spelling: Chars {
         spells(places, spelling.chars)
           and loose_key_of(spelling.chars) == loose_key
-          and picks(key_of(spelling.chars), twins, position)
+          and picks(key_of(spelling.chars), alike, position)
       })
   }
 
   start = Progress {
     loose_rest: loose_key,
     is_on_latin: false,
-    twins,
+    alike,
     context: letters.first_context,
   }
 
@@ -53,16 +59,16 @@ pub fn meant_by(places: [Place], loose_key: [Char], twins: [Twin]) -> List<Size>
   }
 
   proof finds_at_the_end()
-  positions = twins.map(twin => twin.position)
+  positions = alike.map(name => name.position)
   positions.filter(position => reached.any(progress => progress.ends_as(position)))
 }
 
 fn Progress.ends_as(self, position: Size) -> Bool {
-  claim result == (@loose_rest.is_empty() and picks([], @twins, position))
+  claim result == (@loose_rest.is_empty() and picks([], @alike, position))
 
   @loose_rest.is_empty()
-    and (@twins.any(twin => twin.rest.is_empty() and twin.position == position)
-      or @twins.all(twin => not twin.rest.is_empty()))
+    and (@alike.any(name => name.rest.is_empty() and name.position == position)
+      or @alike.all(name => not name.rest.is_empty()))
 }
 
 fn Progress.after_place(self, place: Place) -> List<Progress> {
@@ -115,24 +121,24 @@ fn Progress.after_step(self, place: Place, step: LooseStep) -> List<Progress> {
     }
 
     exact = exact_step(@context, c)
-    twins = twins_after(@twins, exact.letters)
-    next = Progress { loose_rest, is_on_latin: step.is_on_latin, twins, context: exact.context }
+    alike = names_after(@alike, exact.letters)
+    next = Progress { loose_rest, is_on_latin: step.is_on_latin, alike, context: exact.context }
 
-    // If this spelling matches at all it stands for every twin, so the others would add nothing.
-    if twins.is_empty() { return [next] }
+    // If this spelling matches at all it stands for every name, so the others would add nothing.
+    if alike.is_empty() { return [next] }
     found.push(next)
   }
 
   found
 }
 
-fn twins_after(twins: [Twin], letters: [Char]) -> List<Twin> {
-  claim are_left(twins, letters, result)
+fn names_after(alike: [AlikeName], letters: [Char]) -> List<AlikeName> {
+  claim are_left(alike, letters, result)
 
-  var left = List<Twin>()
-  for twin in twins {
-    rest = marks.without_start(twin.rest, letters) else continue
-    left.push(Twin { position: twin.position, rest })
+  var left = List<AlikeName>()
+  for name in alike {
+    rest = marks.without_start(name.rest, letters) else continue
+    left.push(AlikeName { position: name.position, rest })
   }
 
   left

@@ -1,11 +1,11 @@
-// Why following the twins' keys finds just those that some spelling stands for.
+// Why following the names' keys finds just those that some spelling stands for.
 
-part of twins
+part of alike_names
 
-// Whether ending with these characters makes a spelling that stands for the twin at `position`.
+// Whether ending with these characters makes a spelling that stands for the name at `position`.
 spec fn Progress.finds_by(self, chars: [Char], position: Int) -> Bool {
   arranged(loose_letters(@is_on_latin, chars)) == @loose_rest
-    and picks(arranged(exact_letters(@context, chars)), @twins, position)
+    and picks(arranged(exact_letters(@context, chars)), @alike, position)
 }
 
 spec fn Progress.finds(self, places: [Place], position: Int) -> Bool {
@@ -18,17 +18,17 @@ spec fn any_finds(reached: [Progress], places: [Place], position: Int) -> Bool {
   any progress in reached { progress.finds(places, position) }
 }
 
-spec fn is_left_of(twin: Twin, letters: [Char], shorter: Twin) -> Bool {
-  shorter.position == twin.position and remainder(twin.rest, letters) == shorter.rest
+spec fn is_left_of(name: AlikeName, letters: [Char], shorter: AlikeName) -> Bool {
+  shorter.position == name.position and remainder(name.rest, letters) == shorter.rest
 }
 
-spec fn are_left(twins: [Twin], letters: [Char], left: [Twin]) -> Bool {
+spec fn are_left(alike: [AlikeName], letters: [Char], left: [AlikeName]) -> Bool {
   (every shorter in left {
-    any twin in twins { is_left_of(twin, letters, shorter) }
+    any name in alike { is_left_of(name, letters, shorter) }
   })
-    and every twin in twins {
-      remainder(twin.rest, letters) is none
-        or any shorter in left { is_left_of(twin, letters, shorter) }
+    and every name in alike {
+      remainder(name.rest, letters) is none
+        or any shorter in left { is_left_of(name, letters, shorter) }
     }
 }
 
@@ -41,7 +41,7 @@ spec fn Progress.is_next(self, c: Char, next: Progress) -> Bool {
   step = exact_step(@context, c)
   @is_loosely_next(c, next)
     and next.context == step.context
-    and are_left(@twins, step.letters, next.twins)
+    and are_left(@alike, step.letters, next.alike)
 }
 
 spec fn Progress.can_reach(self, place: Place, next: Progress) -> Bool {
@@ -49,7 +49,7 @@ spec fn Progress.can_reach(self, place: Place, next: Progress) -> Bool {
 }
 
 spec fn Progress.covers(self, c: Char, next: Progress) -> Bool {
-  @is_next(c, next) or (@is_loosely_next(c, next) and next.twins.is_empty())
+  @is_next(c, next) or (@is_loosely_next(c, next) and next.alike.is_empty())
 }
 
 // Whether `found` has all that this character can lead to.
@@ -58,21 +58,21 @@ spec fn Progress.is_covered(self, c: Char, found: [Progress]) -> Bool {
     or any next in found { @covers(c, next) }
 }
 
-proof fn left_twins_pick_the_same(
-  twins: [Twin],
+proof fn left_names_pick_the_same(
+  alike: [AlikeName],
   start: [Char],
-  left: [Twin],
+  left: [AlikeName],
   letters: [Char],
   position: Int,
 ) {
-  require are_left(twins, start, left)
-  claim picks(arranged(start + letters), twins, position)
+  require are_left(alike, start, left)
+  claim picks(arranged(start + letters), alike, position)
     == picks(arranged(letters), left, position)
 
-  prove every twin in twins {
-    (arranged(start + letters) == twin.rest) == (remainder(twin.rest, start) == arranged(letters))
+  prove every name in alike {
+    (arranged(start + letters) == name.rest) == (remainder(name.rest, start) == arranged(letters))
   } by {
-    marks.remainder_is_the_rest(start, letters, twin.rest)
+    marks.remainder_is_the_rest(start, letters, name.rest)
   }
 }
 
@@ -95,10 +95,10 @@ proof fn Progress.next_finds_by(self, c: Char, next: Progress, chars: [Char], po
   )
   exact = exact_step(@context, c)
   if @is_next(c, next) {
-    left_twins_pick_the_same(
-      @twins,
+    left_names_pick_the_same(
+      @alike,
       exact.letters,
-      next.twins,
+      next.alike,
       exact_letters(exact.context, chars[1..]),
       position,
     )
@@ -152,6 +152,6 @@ proof fn next_finds_the_same(reached: [Progress], places: [Place], next: [Progre
 proof fn finds_at_the_end() {
   claim every progress: Progress, position: Size {
     progress.finds([], position)
-      == (progress.loose_rest.is_empty() and picks([], progress.twins, position))
+      == (progress.loose_rest.is_empty() and picks([], progress.alike, position))
   }
 }

@@ -1,8 +1,8 @@
-// How postal codes and house numbers are written, in a plan and on a piece alike.
+// How postal codes and house numbers are written, both in a plan and on a piece.
 
 import ./numerals {
-  Digit, Digits, Number, code_radix, house_radix, max_code_size, max_house_size, spells,
-  spells_house,
+  Digit, Digits, Number, code_radix, house_radix, max_code_size, max_house_size, has_reading,
+  has_house_reading,
 }
 import ./readings
 
@@ -62,9 +62,9 @@ pub fn Format.code_text(self, code: Number) -> Text {
 pub fn Format.code_candidates(self, characters: [[u8]]) -> List<Digits> {
   claim result.size <= max_code_size
   claim every code: Number {
-    spells(result, code_radix, code) == readings.can_be_code(characters, @places, code)
+    has_reading(result, code_radix, code) == readings.can_be_code(characters, @places, code)
   } by {
-    numerals.spells_by_place(result, code_radix, code)
+    numerals.reading_by_place(result, code_radix, code)
   }
 
   if characters.is_empty() { return @places }
@@ -81,10 +81,11 @@ pub fn house_candidates(characters: [[u8]]) -> List<Digits> {
   }
 
   claim every house: Number, has_suffix: Bool {
-    spells_house(result, house, has_suffix) == readings.can_be_house(characters, house, has_suffix)
+    has_house_reading(result, house, has_suffix)
+      == readings.can_be_house(characters, house, has_suffix)
   } by {
-    numerals.spells_by_place(result, house_radix, house)
-    numerals.spells_by_place(result[..result.size - 1], house_radix, house)
+    numerals.reading_by_place(result, house_radix, house)
+    numerals.reading_by_place(result[..result.size - 1], house_radix, house)
   }
 
   if characters.is_empty() { return List.filled(max_house_size, numerals.decimal_digits) }

@@ -14,6 +14,7 @@ import ./sorting/codes_and_houses { Format }
 import ./sorting/index { Route }
 import ./sorting/marks { Chars }
 import ./sorting/names { Name }
+import ./sorting/numbering
 import ./sorting/numerals { Number }
 import ./sorting/places { Place }
 import ./sorting/plan_text { Draft, Label }
@@ -144,10 +145,8 @@ spec fn is_first_clash(routes: [Route], line: Int, other_line: Int?) -> Bool {
 
 fn refusal_for(clash: Clash, draft: Draft) -> Refusal {
   var address = "code {draft.format.code_text(clash.point.code)}"
-
-  // A street's number is the position of the name that isn't an alias, counting from 1.
-  if 1 <= clash.point.street <= draft.streets.size {
-    address.add(", {draft.streets.key_at(clash.point.street - 1).text()}")
+  if numbering.name_of(draft.streets, clash.point.street) is some(name) {
+    address.add(", {name.text()}")
   }
 
   shared = clash.first.region.meet(clash.second.region)

@@ -2,6 +2,7 @@
 
 import ./index { Route }
 import ./names { Name }
+import ./numbering { own_number }
 import ./numerals { Number }
 import ./regions { Region, Span }
 
@@ -71,12 +72,14 @@ pub fn check(aliases: [Alias], used: Map<Name, Number>) fails BadAlias {
   }
 }
 
-// Whether each name's number is its position, counting from 1, and each route has one or them all.
+// Whether each name has its own number, and each route has one of those or every street.
 pub spec fn are_as_written(streets: Map<Name, Number>, routes: [Route]) -> Bool {
-  (every at, street in streets.entry_list() { street.value == at + 1 }) and every route in routes {
-    span = route.region.streets
-    span == regions.all_numbers or (span.low == span.high and 1 <= span.low <= streets.size)
-  }
+  (every at, street in streets.entry_list() { street.value == own_number(at) })
+    and every route in routes {
+      span = route.region.streets
+      span == regions.all_numbers
+        or (span.low == span.high and own_number(0) <= span.low < own_number(streets.size))
+    }
 }
 
 // Whether each alias has its street's number, and any other name has what it had in `used`.
@@ -115,7 +118,7 @@ pub fn join(aliases: [Alias], edit streets: Map<Name, Number>, edit routes: List
   proved require are_as_written(streets, routes) and not has_fault(aliases, streets)
   claim are_joined(aliases, old streets, streets)
   claim every at, street in streets.entry_list() {
-    street.value == at + 1 or is_alias(street.key, aliases)
+    street.value == own_number(at) or is_alias(street.key, aliases)
   }
 
   claim routes.size == (old routes).size
@@ -130,7 +133,7 @@ pub fn join(aliases: [Alias], edit streets: Map<Name, Number>, edit routes: List
 
   for edit route in routes {
     if route.region.streets != regions.all_numbers {
-      route.region.streets = Span.only(streets.value_at(route.region.streets.low - 1))
+      route.region.streets = Span.only(numbering.current_number(streets, route.region.streets.low))
     }
   }
 }

@@ -6,6 +6,7 @@ import ./codes_and_houses { Format }
 import ./index { Route }
 import ./letters
 import ./names { Name }
+import ./numbering { own_number }
 import ./numerals { Number }
 import ./regions { Region, Span }
 import ./words { Mistake, Words }
@@ -19,14 +20,14 @@ pub type Draft {
   pub readonly hierarchy: Hierarchy,
   pub readonly labels: List<Label>,  // One for each bin.
   bins_by_name: Map<Text, Bin>,
-  pub readonly streets: Map<Name, Number>,  // Numbered from 1. An alias has its street's number.
+  pub readonly streets: Map<Name, Number>,
   pub readonly aliases: List<Alias>,
   pub readonly routes: List<Route>,
 }
   claim are_labels_of(@labels, @hierarchy)
   claim every name, bin in @bins_by_name { bin < @labels.size and @labels[bin].name == name }
   claim every at, street in @streets.entry_list() {
-    street.value == at + 1 or aliases.is_alias(street.key, @aliases)
+    street.value == own_number(at) or aliases.is_alias(street.key, @aliases)
   }
 
   claim every route in @routes { route.is_for(@hierarchy) }
@@ -184,7 +185,7 @@ fn Draft.add_route(edit self, edit input: Words, line: Int) fails Mistake {
     word => @format.parse_code(word),
   )
   streets = if input.accept("street") {
-    Span.only(@streets.get_or_insert(parse_street(input.next("a street")), @streets.size + 1))
+    Span.only(numbering.number_for(edit @streets, parse_street(input.next("a street"))))
   } else {
     regions.all_numbers
   }

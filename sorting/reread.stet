@@ -4,6 +4,7 @@ part reread_proofs
 
 import ./bins { Agreement, Bin }
 import ./index { Index }
+import ./numbering
 import ./numerals { Digit, Digits, Number }
 import ./regions { Point, Span }
 import ./routing { Routing }
@@ -318,7 +319,7 @@ fn street_or_house(routing: Routing, scan: Scan, supposed: Scan) -> Reread {
 
   // This is the street that was read, or else all of those that the plan doesn't name.
   Span { low, high } = supposed.streets.span
-  street = if low == high { low } else { street_sets.unnamed_street }
+  street = if low == high { low } else { numbering.unnamed_street }
   if is_split(routing, supposed.on(Span.only(street))) { return :house_number }
   if finds_split_house(routing, supposed) { return :street }
   if has_split_street(routing, supposed) { return :house_number }

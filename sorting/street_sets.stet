@@ -3,9 +3,6 @@
 import ./numerals { Number }
 import ./regions { Span }
 
-// The number of every street that the plan doesn't name.
-pub const unnamed_street = 0
-
 // The streets in `span`, or just those of them that are listed. The list can be long, so the copies
 // that a search makes all share it.
 pub type StreetSet { pub readonly span: Span, listed: Frozen<List<Number>>? = none }

@@ -8,11 +8,12 @@ import ./letters { Context, exact_step, first_context, loose_step }
 import ./lexicon { ByCandidate, Lexicon, can_have, can_have_with, leaves }
 import ./marks { Chars }
 import ./names { LooseDraft, Name, exact_letters, key_of, loose_key_of, loose_letters }
+import ./numbering { unnamed_street }
 import ./numerals { Number }
 import ./places { Place, can_be_unread, spells_by_place }
 import ./readings { can_hold, can_mean, is_unread, means, spells }
 import ./samples
-import ./street_sets { StreetSet, unnamed_street }
+import ./street_sets { StreetSet }
 import ./unnamed { Groups }
 
 pub type Streets {

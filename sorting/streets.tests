@@ -6,7 +6,7 @@ import ./regions { Span }
 fn streets_of(plan_names: [Text]) -> Streets {
   var by_name = Map<Name, Number>()
   for name in plan_names {
-    _ = by_name.get_or_insert(Name.of(name.char_list()), by_name.size + 1)
+    _ = numbering.number_for(edit by_name, Name.of(name.char_list()))
   }
 
   Streets(by_name)

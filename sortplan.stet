@@ -14,6 +14,7 @@ import ./sorting/bins { Agreement, Bin }
 import ./sorting/borrowing
 import ./sorting/codes_and_houses { Format }
 import ./sorting/index { Route }
+import ./sorting/lexicon { KeyId }
 import ./sorting/marks { Chars }
 import ./sorting/names { Name }
 import ./sorting/numbering
@@ -245,7 +246,7 @@ fn refusal_for(clash: Clash, draft: Draft) -> Refusal {
 }
 
 // `name` and `places` are the address's street, decoded.
-fn Plan.scan_of(self, address: Address, name: [Char], places: [Place], near: [Size]) -> Scan {
+fn Plan.scan_of(self, address: Address, name: [Char], places: [Place], near: [KeyId]) -> Scan {
   proved require @streets.are_near(places, near)
   spec piece = Piece { code: address.code, name, places, house: address.house }
   claim every point: Point { result.reads(point) == @is_reading(piece, point) }

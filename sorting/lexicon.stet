@@ -1,4 +1,4 @@
-// Finds which of a plan's loose keys a partly read name can have.
+// Holds a plan's loose keys, and finds which of them a partly read name can have.
 
 part lexicon_candidates, lexicon_proofs
 
@@ -8,18 +8,18 @@ import ./marks { Chars, arranged, is_boundary }
 import ./names { loose_key_of, loose_letters }
 import ./places { Place, spells_by_place }
 import ./readings { spells }
-import ./unnamed { Groups }
+
+pub type LooseKeys = Set<List<Char>>
+
+// A key's position among the lexicon's.
+pub type KeyId = distinct Int
 
 type Glyphs = Set<List<Char>>
 
 // A word is a key, written as the numbers of its glyphs.
-pub type Lexicon {
-  glyphs: Glyphs = Set(),
-  words: List<List<u32>> = [],
-  pub readonly keys: ProofOnly<List<List<Char>>> = proof_only([]),
-}
+pub type Lexicon { pub readonly keys: LooseKeys, glyphs: Glyphs, words: List<List<u32>> }
   claim @words.size == @keys.size
-  claim every at, word in @words { is_word(@glyphs.keys(), word, @keys[at]) }
+  claim every at, word in @words { is_word(@glyphs.keys(), word, @keys.keys()[at]) }
 
 spec fn is_word(glyphs: [List<Char>], word: [u32], key: [Char]) -> Bool {
   decreases word.size
@@ -48,22 +48,40 @@ proof fn word_outlasts_new_glyphs(
   }
 }
 
-pub fn Lexicon.new() -> Lexicon {
-  claim result.keys.is_empty()
+pub fn Lexicon.new(take keys: LooseKeys) -> Lexicon {
+  claim identical(result.keys, old keys)
 
-  Lexicon {}
-}
+  var glyphs = Glyphs(), words = List<List<u32>>()
+  for done in 0..keys.size {
+    invariant words.size == done
+    invariant every at, word in words { is_word(glyphs.keys(), word, keys.keys()[at]) }
 
-pub fn Lexicon.add(edit self, key: [Char]) {
-  claim @keys == old @keys + [key]
+    spec before = glyphs.keys()
+    word = word_for(edit glyphs, keys.key_at(done))
+    prove every at, earlier in words { is_word(glyphs.keys(), earlier, keys.keys()[at]) } by {
+      word_outlasts_new_glyphs(before, glyphs.keys(), earlier, keys.keys()[at])
+    }
 
-  word = word_for(edit @glyphs, key)
-  prove every at, earlier in @words { is_word(@glyphs.keys(), earlier, @keys[at]) } by {
-    word_outlasts_new_glyphs(old @glyphs.keys(), @glyphs.keys(), earlier, @keys[at])
+    words.push(word)
   }
 
-  @words.push(word)
-  @keys = proof_only(@keys + [key])
+  Lexicon { keys, glyphs, words }
+}
+
+pub spec fn Lexicon.has(self, id: KeyId) -> Bool { 0 <= Int(id) < @keys.size }
+
+pub fn Lexicon.key(self, id: KeyId) -> [Char] {
+  proved require @has(id)
+
+  @keys.key_at(Int(id))
+}
+
+pub fn Lexicon.find(self, key: [Char]) -> KeyId? { KeyId(try @keys.position(key)) }
+
+pub fn Lexicon.ids(self) -> List<KeyId> {
+  claim every id: KeyId { result.has(id) == @has(id) }
+
+  List.filled_by(@keys.size, at => KeyId(at))
 }
 
 // Numbers any of the key's glyphs that are new.
@@ -103,16 +121,18 @@ pub spec fn can_have_with(places: [Place], at: Size, c: Char, loose_key: [Char])
   at < places.size and can_have(places.with_item_at(at, :one_of([c])), loose_key)
 }
 
-// Returns the positions of the keys that some spelling has. It only tries those in `among`.
-pub fn Lexicon.matches(self, places: [Place], among: [Size]) -> List<Size> {
-  proved require every at in among { at < @keys.size }
-  claim every at: Size {
-    result.has(at) == (among.has(at) and can_have(places, @keys[at]))
+// Returns the keys that some spelling has. It only tries those in `among`.
+pub fn Lexicon.matches(self, places: [Place], among: [KeyId]) -> List<KeyId> {
+  proved require every id in among { @has(id) }
+  claim every id: KeyId {
+    result.has(id) == (among.has(id) and can_have(places, @key(id)))
   }
 
-  var found = List<Size>(), automaton = Automaton.new(places, @glyphs)
-  for at in among {
-    if automaton.accepts(places, @glyphs, 0, @words[at], proof_only(@keys[at])) { found.push(at) }
+  var found = List<KeyId>(), automaton = Automaton.new(places, @glyphs)
+  for id in among {
+    if automaton.accepts(places, @glyphs, 0, @words[Int(id)], proof_only(@key(id))) {
+      found.push(id)
+    }
   }
 
   found

@@ -2,9 +2,8 @@ import ../tests/helpers { places_of }
 import ./names { Name }
 
 fn is_match(street: Str, name: Str) -> Bool {
-  var lexicon = Lexicon.new()
-  lexicon.add(Name.of(name.char_list()).loose_key)
-  lexicon.matches(places_of(street), [0]) == [0]
+  lexicon = Lexicon(Set.of([Name.of(name.char_list()).loose_key]))
+  lexicon.matches(places_of(street), lexicon.ids()) == [KeyId(0)]
 }
 
 test is_match {

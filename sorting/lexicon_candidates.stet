@@ -6,40 +6,37 @@
 
 part of lexicon
 
-// The positions of some keys, under each candidate that leaves them.
-pub type ByCandidate = Map<Char, List<Size>>
+// Some keys, under each candidate that leaves them.
+pub type ByCandidate = Map<Char, List<KeyId>>
 
-pub spec fn leaves(found: ByCandidate, c: Char, position: Size) -> Bool {
-  found.get(c) is some(positions) and positions.has(position)
+pub spec fn leaves(found: ByCandidate, c: Char, id: KeyId) -> Bool {
+  found.get(c) is some(ids) and ids.has(id)
 }
 
-// Returns what `matches` would if the place at `at` were each candidate. `groups` has the keys.
+// Returns what `matches` would if the place at `at` were each candidate.
 pub fn Lexicon.matches_by_candidate(
   self,
-  groups: Groups,
   places: [Place],
   at: Size,
   candidates: [Char],
-  among: [Size],
+  among: [KeyId],
 ) -> ByCandidate {
-  proved require groups.keys() == @keys and every position in among { position < @keys.size }
+  proved require every id in among { @has(id) }
   proved require at < places.size and not places.has(:gap)
-  claim every c: Char, position: Size {
-    leaves(result, c, position)
-      == (candidates.has(c)
-        and among.has(position)
-        and can_have_with(places, at, c, @keys[position]))
+  claim every c: Char, id: KeyId {
+    leaves(result, c, id)
+      == (candidates.has(c) and among.has(id) and can_have_with(places, at, c, @key(id)))
   }
 
-  var found = @matches_by_stem(groups, places, at, Stems.of(candidates), among)
+  var found = @matches_by_stem(places, at, Stems.of(candidates), among)
   var resolved = copy places
   for done, c in candidates {
-    invariant every other: Char, position: Size {
-      leaves(found, other, position)
+    invariant every other: Char, id: KeyId {
+      leaves(found, other, id)
         == (candidates.has(other)
           and (has_stem(other) or candidates[..done].has(other))
-          and among.has(position)
-          and can_have_with(places, at, other, @keys[position]))
+          and among.has(id)
+          and can_have_with(places, at, other, @key(id)))
     }
 
     // Only a few have no stem, such as a space or an accent.
@@ -55,33 +52,30 @@ pub fn Lexicon.matches_by_candidate(
 // The same for the candidates that have stems, in one pass over the keys.
 fn Lexicon.matches_by_stem(
   self,
-  groups: Groups,
   places: [Place],
   at: Size,
   stems: Stems,
-  among: [Size],
+  among: [KeyId],
 ) -> ByCandidate {
-  proved require groups.keys() == @keys and every position in among { position < @keys.size }
+  proved require every id in among { @has(id) }
   proved require at < places.size and not places.has(:gap)
-  claim every c: Char, position: Size {
-    leaves(result, c, position)
-      == (stems.has(c) and among.has(position) and can_have_with(places, at, c, @keys[position]))
+  claim every c: Char, id: KeyId {
+    leaves(result, c, id)
+      == (stems.has(c) and among.has(id) and can_have_with(places, at, c, @key(id)))
   }
 
   before = places[..at]
   after = places[at + 1..]
   var start = Automaton.new(before, @glyphs), end = Automaton.new(after, @glyphs)
   var found = ByCandidate()
-  for done, position in among {
-    invariant every c: Char, other: Size {
+  for done, id in among {
+    invariant every c: Char, other: KeyId {
       leaves(found, c, other)
-        == (stems.has(c)
-          and among[..done].has(other)
-          and can_have_with(places, at, c, @keys[other]))
+        == (stems.has(c) and among[..done].has(other) and can_have_with(places, at, c, @key(other)))
     }
 
-    word = @words[position]
-    key = groups.key_at(position)
+    word = @words[Int(id)]
+    key = @key(id)
     cuts = start.cuts(before, @glyphs, word, proof_only(key))
     fitting = end.fitting(after, @glyphs, stems, word, key, cuts)
     prove every c: Char {
@@ -90,19 +84,18 @@ fn Lexicon.matches_by_stem(
       if stems.has(c) { stem_cuts_the_key(places, at, c, key) }
     }
 
-    file(edit found, fitting, position)
+    file(edit found, fitting, id)
   }
 
   found
 }
 
-fn file(edit found: ByCandidate, candidates: [Char], position: Size) {
-  claim every c: Char, other: Size {
-    leaves(found, c, other)
-      == (leaves(old found, c, other) or (other == position and candidates.has(c)))
+fn file(edit found: ByCandidate, candidates: [Char], id: KeyId) {
+  claim every c: Char, other: KeyId {
+    leaves(found, c, other) == (leaves(old found, c, other) or (other == id and candidates.has(c)))
   }
 
-  for c in candidates { found.get_or_insert(c, []).push(position) }
+  for c in candidates { found.get_or_insert(c, []).push(id) }
 }
 
 // A character's stem is its letters up to any mark, such as the two or three of a Korean syllable.

@@ -5,7 +5,7 @@ part streets_proofs
 import ./alike { are_alike }
 import ./alike_names { AlikeName }
 import ./letters { Context, exact_step, first_context, loose_step }
-import ./lexicon { ByCandidate, Lexicon, can_have, can_have_with, leaves }
+import ./lexicon { ByCandidate, KeyId, Lexicon, LooseKeys, can_have, can_have_with, leaves }
 import ./marks { Chars }
 import ./names { LooseDraft, Name, exact_letters, key_of, loose_key_of, loose_letters }
 import ./numbering { unnamed_street }
@@ -14,47 +14,52 @@ import ./places { Place, can_be_unread, spells_by_place }
 import ./readings { can_hold, can_mean, is_unread, means, spells }
 import ./samples
 import ./street_sets { StreetSet }
-import ./unnamed { Groups }
+import ./unnamed
 
 pub type Streets {
   pub readonly by_name: Map<Name, Number>,
-  by_loose_key: Groups,  // Positions in `by_name`.
-  lexicon: Lexicon,      // The same loose keys, in the same order.
+  lexicon: Lexicon,
+  groups: List<List<Size>>,  // For each of the lexicon's keys, the names that have it.
 }
-  claim is_grouped(@by_name, @by_loose_key, @by_name.size)
-  claim @lexicon.keys == @by_loose_key.keys()
+  claim is_grouped(@by_name, @lexicon.keys, @groups, @by_name.size)
 
-// Whether the groups have just the first `count` streets, each under its loose key.
-spec fn is_grouped(streets: Map<Name, Number>, groups: Groups, count: Int) -> Bool {
-  count <= streets.size
-    and (every loose_key, group in groups {
+// Whether the groups have just the first `count` names, each under its loose key.
+spec fn is_grouped(
+  by_name: Map<Name, Number>,
+  keys: LooseKeys,
+  groups: [List<Size>],
+  count: Int,
+) -> Bool {
+  count <= by_name.size
+    and groups.size == keys.size
+    and (every n, group in groups {
       not group.is_empty() and every at in group {
-        at < count and streets.entry_list()[at].key.loose_key == loose_key
+        at < count and by_name.entry_list()[at].key.loose_key == keys.keys()[n]
       }
     })
     and every at in 0..count {
-      groups.get(streets.entry_list()[at].key.loose_key) is some(group) and group.has(at)
+      keys.position(by_name.entry_list()[at].key.loose_key) is some(n) and groups[n].has(at)
     }
 }
 
 pub fn Streets.new(take by_name: Map<Name, Number>) -> Streets {
   claim result.by_name == old by_name
 
-  var by_loose_key = Map<List<Char>, List<Size>>()
+  var keys = LooseKeys(), groups = List<List<Size>>()
   for at in 0..by_name.size {
-    invariant is_grouped(by_name, by_loose_key, at)
+    invariant is_grouped(by_name, keys, groups, at)
 
-    by_loose_key.get_or_insert(by_name.key_at(at).loose_key, []).push(at)
+    key = by_name.key_at(at).loose_key
+    if keys.add(key) { groups.push([at]) } else { groups[keys.position(key) else never].push(at) }
   }
 
-  var lexicon = Lexicon.new()
-  for at in 0..by_loose_key.size {
-    invariant lexicon.keys == by_loose_key.keys()[..at]
+  Streets { by_name, lexicon: Lexicon(keys), groups }
+}
 
-    lexicon.add(by_loose_key.key_at(at))
-  }
+fn Streets.group(self, key: KeyId) -> [Size] {
+  proved require @lexicon.has(key)
 
-  Streets { by_name, by_loose_key, lexicon }
+  @groups[Int(key)]
 }
 
 // Returns the streets of each loose key that several have.
@@ -64,18 +69,19 @@ pub fn Streets.alike_sets(self) -> List<Set<Number>> {
   }
 
   var sets = List<Set<Number>>()
-  for position in 0..@by_loose_key.size {
+  keys = @lexicon.ids()
+  for done, key in keys {
     invariant every a: Number, b: Number {
       a == b
-        or (any done in 0..position { @is_in_group(done, a) and @is_in_group(done, b) })
+        or (any earlier in keys[..done] { @is_in_group(earlier, a) and @is_in_group(earlier, b) })
           == any set in sets { set.has(a) and set.has(b) }
     }
 
-    group = @by_loose_key.value_at(position)
+    group = @group(key)
     if @is_one_street(group) { continue }
 
     set = Set.of(group.map(at => @by_name.value_at(at)))
-    prove every street: Number { set.has(street) == @is_in_group(position, street) }
+    prove every street: Number { set.has(street) == @is_in_group(key, street) }
     sets.push(set)
   }
 
@@ -94,28 +100,28 @@ pub fn Streets.named(self, spelling: [Char]) -> StreetSet {
   name = Name.of(spelling)
   if @by_name.get(name) is some(street) { return StreetSet.only(street) }
 
-  near = @by_loose_key.get(name.loose_key) else return StreetSet.only(unnamed_street)
-  StreetSet.of(near.map(at => @by_name.value_at(at)))
+  key = @lexicon.find(name.loose_key) else return StreetSet.only(unnamed_street)
+  StreetSet.of(@group(key).map(at => @by_name.value_at(at)))
 }
 
-// Whether these are the positions of just the plan's loose keys that some spelling has. It doesn't
+// Whether these are just the plan's loose keys that some spelling has. It doesn't
 // matter what they are if the street is unread.
-pub spec fn Streets.are_near(self, places: [Place], near: [Size]) -> Bool {
-  readings.has_unread_spelling(places) or every at: Size {
-    near.has(at) == (at < @by_loose_key.size and can_have(places, @by_loose_key.keys()[at]))
+pub spec fn Streets.are_near(self, places: [Place], near: [KeyId]) -> Bool {
+  readings.has_unread_spelling(places) or every key: KeyId {
+    near.has(key) == (@lexicon.has(key) and can_have(places, @lexicon.key(key)))
   }
 }
 
-pub fn Streets.near(self, places: [Place]) -> List<Size> {
+pub fn Streets.near(self, places: [Place]) -> List<KeyId> {
   claim @are_near(places, result)
 
   if can_be_unread(places) { return [] }
 
-  @lexicon.matches(places, List.filled_by(@by_loose_key.size, at => at))
+  @lexicon.matches(places, @lexicon.ids())
 }
 
 // Returns the streets that any of the spellings stands for.
-pub fn Streets.spelled(self, places: [Place], near: [Size]) -> StreetSet {
+pub fn Streets.spelled(self, places: [Place], near: [KeyId]) -> StreetSet {
   proved require @are_near(places, near)
 
   // Rule 7.
@@ -125,19 +131,19 @@ pub fn Streets.spelled(self, places: [Place], near: [Size]) -> StreetSet {
 
   // A gap can make a name longer than any of the plan's, with or without changing its loose key.
   has_gap = places.has(:gap)
-  proof if has_gap { gap_can_miss(places, @by_loose_key) }
+  proof if has_gap { gap_can_miss(places, @lexicon.keys) }
   var found = List<Number>()
-  if has_gap or unnamed.can_miss(places, @by_loose_key) { found.push(unnamed_street) }
+  if has_gap or unnamed.can_miss(places, @lexicon.keys) { found.push(unnamed_street) }
 
   spec unnamed_only = found
-  for done, position in near {
+  for done, key in near {
     invariant every street: Number {
       found.has(street)
         == (unnamed_only.has(street)
           or any earlier in near[..done] { @can_mean_in(places, earlier, street) })
     }
 
-    @add_meant(places, has_gap, position, edit found)
+    @add_meant(places, has_gap, key, edit found)
   }
 
   proof @meanings_by_group(places, near)
@@ -145,27 +151,21 @@ pub fn Streets.spelled(self, places: [Place], near: [Size]) -> StreetSet {
 }
 
 // Adds the streets with one loose key that some spelling stands for.
-fn Streets.add_meant(
-  self,
-  places: [Place],
-  has_gap: Bool,
-  position: Size,
-  edit found: List<Number>,
-) {
-  proved require position < @by_loose_key.size and can_have(places, @by_loose_key.keys()[position])
+fn Streets.add_meant(self, places: [Place], has_gap: Bool, key: KeyId, edit found: List<Number>) {
+  proved require @lexicon.has(key) and can_have(places, @lexicon.key(key))
   proved require has_gap == places.has(:gap)
   claim every street: Number {
-    found.has(street) == ((old found).has(street) or @can_mean_in(places, position, street))
+    found.has(street) == ((old found).has(street) or @can_mean_in(places, key, street))
   }
 
-  group = @by_loose_key.value_at(position)
+  group = @group(key)
   if has_gap or @is_one_street(group) {
-    proof @whole_group_is_meant(places, position)
+    proof @whole_group_is_meant(places, key)
     @add_numbers(group, edit found)
   } else {
     all = group.map(at => AlikeName { position: at, rest: @by_name.key_at(at).key })
-    proof @names_are_the_group(position, all)
-    @add_numbers(alike_names.meant_by(places, @by_loose_key.key_at(position), all), edit found)
+    proof @names_are_the_group(key, all)
+    @add_numbers(alike_names.meant_by(places, @lexicon.key(key), all), edit found)
   }
 }
 
@@ -205,7 +205,7 @@ pub spec fn Streets.is_left_by(self, places: [Place], at: Int, c: Char, set: Str
 }
 
 // Returns the places that could be named for rereading, in order.
-pub fn Streets.doubts(self, places: [Place], near: [Size]) -> List<StreetDoubt> {
+pub fn Streets.doubts(self, places: [Place], near: [KeyId]) -> List<StreetDoubt> {
   proved require @are_near(places, near)
   claim result.is_empty() or not (places.has(:gap) or readings.has_unread_spelling(places))
   claim every doubt in result {
@@ -220,7 +220,7 @@ pub fn Streets.doubts(self, places: [Place], near: [Size]) -> List<StreetDoubt> 
     candidates = if place is :one_of(listed) { listed[..] } else { unread[..] }
     if candidates.size < 2 { continue }
 
-    by_candidate = @lexicon.matches_by_candidate(@by_loose_key, places, at, candidates, near)
+    by_candidate = @lexicon.matches_by_candidate(places, at, candidates, near)
     var outcomes = Set<StreetSet>()
     for c in candidates {
       invariant every set in outcomes { @is_outcome(places, at, set) }
@@ -238,16 +238,16 @@ pub fn Streets.doubts(self, places: [Place], near: [Size]) -> List<StreetDoubt> 
 fn Streets.left_by(
   self,
   places: [Place],
-  near: ProofOnly<[Size]>,
+  near: ProofOnly<[KeyId]>,
   at: Size,
   c: Char,
   by_candidate: ByCandidate,
 ) -> StreetSet {
   proved require @are_near(places, near) and not readings.has_unread_spelling(places)
   proved require not places.has(:gap) and at < places.size and can_hold(places[at], c)
-  proved require every position: Size {
-    leaves(by_candidate, c, position)
-      == (near.has(position) and can_have_with(places, at, c, @by_loose_key.keys()[position]))
+  proved require every key: KeyId {
+    leaves(by_candidate, c, key)
+      == (near.has(key) and can_have_with(places, at, c, @lexicon.key(key)))
   }
 
   claim @is_left_by(places, at, c, result)
@@ -258,14 +258,14 @@ fn Streets.left_by(
   @spelled(resolved, by_candidate.get(c) else [])
 }
 
-fn Streets.samples_for(self, near: [Size]) -> List<Char> {
-  proved require every position in near { position < @by_loose_key.size }
+fn Streets.samples_for(self, near: [KeyId]) -> List<Char> {
+  proved require every key in near { @lexicon.has(key) }
   claim every c in result { not letters.is_damaged(c) }
 
   var loose = Set<Char>(), exact = Set<Char>()
-  for position in near {
-    loose.extend(@by_loose_key.key_at(position))
-    group = @by_loose_key.value_at(position)
+  for key in near {
+    loose.extend(@lexicon.key(key))
+    group = @group(key)
     if not @is_one_street(group) {
       for at in group { exact.extend(@by_name.key_at(at).key) }
     }

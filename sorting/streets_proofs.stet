@@ -4,16 +4,13 @@ part of streets
 
 spec fn Streets.number_at(self, at: Int) -> Number? { @by_name.entry_list().get(at)?.value }
 
-spec fn Streets.is_in_group(self, position: Int, street: Number) -> Bool {
-  @by_loose_key.entry_list().get(position) is some(entry)
-    and any at in entry.value { @number_at(at) == street }
+spec fn Streets.is_in_group(self, key: KeyId, street: Number) -> Bool {
+  @lexicon.has(key) and any at in @group(key) { @number_at(at) == street }
 }
 
 proof fn Streets.alike_streets_share_a_group(self) {
   claim every a: Number, b: Number {
-    are_alike(@by_name, a, b) == any position in 0..@by_loose_key.size {
-      @is_in_group(position, a) and @is_in_group(position, b)
-    }
+    are_alike(@by_name, a, b) == any key: KeyId { @is_in_group(key, a) and @is_in_group(key, b) }
   }
 }
 
@@ -26,26 +23,24 @@ spec fn Streets.picks(self, group: [Size], key: [Char], at: Int) -> Bool {
   @has_key_at(at, key) or every other in group { not @has_key_at(other, key) }
 }
 
-spec fn Streets.means_in(self, chars: [Char], position: Int, street: Number) -> Bool {
-  @by_loose_key.entry_list().get(position) is some(entry)
-    and loose_key_of(chars) == entry.key
-    and any at in entry.value {
-      @number_at(at) == street and @picks(entry.value, key_of(chars), at)
-    }
-}
-
-spec fn Streets.can_mean_in(self, places: [Place], position: Int, street: Number) -> Bool {
-  any spelling: Chars {
-    spells(places, spelling.chars) and @means_in(spelling.chars, position, street)
+spec fn Streets.means_in(self, chars: [Char], key: KeyId, street: Number) -> Bool {
+  @lexicon.has(key) and loose_key_of(chars) == @lexicon.key(key) and any at in @group(key) {
+    @number_at(at) == street and @picks(@group(key), key_of(chars), at)
   }
 }
 
-proof fn Streets.meaning_in_group(self, chars: [Char], position: Int, street: Number) {
-  require not is_unread(chars) and 0 <= position < @by_loose_key.size
-  require loose_key_of(chars) == @by_loose_key.keys()[position]
-  claim means(chars, @by_name, street) == @means_in(chars, position, street)
+spec fn Streets.can_mean_in(self, places: [Place], key: KeyId, street: Number) -> Bool {
+  any spelling: Chars {
+    spells(places, spelling.chars) and @means_in(spelling.chars, key, street)
+  }
+}
 
-  group = @by_loose_key.entry_list()[position].value
+proof fn Streets.meaning_in_group(self, chars: [Char], key: KeyId, street: Number) {
+  require not is_unread(chars) and @lexicon.has(key)
+  require loose_key_of(chars) == @lexicon.key(key)
+  claim means(chars, @by_name, street) == @means_in(chars, key, street)
+
+  group = @group(key)
   prove every at, entry in @by_name.entry_list() {
     readings.matches_loosely(entry.key, chars) == group.has(at)
   }
@@ -60,48 +55,48 @@ proof fn Streets.meaning_in_group(self, chars: [Char], position: Int, street: Nu
 proof fn Streets.meaning_by_group(self, chars: [Char], street: Number) {
   require not is_unread(chars)
   claim means(chars, @by_name, street)
-    == if unnamed.is_missing(@by_loose_key, LooseDraft {}, chars) {
+    == if unnamed.is_missing(@lexicon.keys, LooseDraft {}, chars) {
       street == unnamed_street
     } else {
-      any position in 0..@by_loose_key.size { @means_in(chars, position, street) }
+      any key: KeyId { @means_in(chars, key, street) }
     }
 
-  prove every position, key in @by_loose_key.keys() {
-    if key == loose_key_of(chars) {
-      means(chars, @by_name, street) == @means_in(chars, position, street)
+  prove every key: KeyId {
+    if @lexicon.has(key) and @lexicon.key(key) == loose_key_of(chars) {
+      means(chars, @by_name, street) == @means_in(chars, key, street)
     }
   } by {
-    @meaning_in_group(chars, position, street)
+    @meaning_in_group(chars, key, street)
   }
 }
 
-proof fn Streets.meanings_by_group(self, places: [Place], near: [Size]) {
+proof fn Streets.meanings_by_group(self, places: [Place], near: [KeyId]) {
   require @are_near(places, near) and not readings.has_unread_spelling(places)
   claim every street: Number {
     can_mean(places, @by_name, street)
-      == ((street == unnamed_street and unnamed.could_miss(places, @by_loose_key, LooseDraft {}))
-        or any position in near { @can_mean_in(places, position, street) })
+      == ((street == unnamed_street and unnamed.could_miss(places, @lexicon.keys, LooseDraft {}))
+        or any key in near { @can_mean_in(places, key, street) })
   } by {
     prove every spelling: Chars {
       if spells(places, spelling.chars) {
         means(spelling.chars, @by_name, street)
           == ((street == unnamed_street
-              and unnamed.is_missing(@by_loose_key, LooseDraft {}, spelling.chars))
-            or any position in near { @means_in(spelling.chars, position, street) })
+              and unnamed.is_missing(@lexicon.keys, LooseDraft {}, spelling.chars))
+            or any key in near { @means_in(spelling.chars, key, street) })
       }
     } by {
       @meaning_by_group(spelling.chars, street)
-      prove every position in 0..@by_loose_key.size {
-        if @means_in(spelling.chars, position, street) { near.has(position) }
+      prove every key: KeyId {
+        if @means_in(spelling.chars, key, street) { near.has(key) }
       }
     }
   }
 }
 
-proof fn Streets.names_are_the_group(self, position: Int, all: [AlikeName]) {
-  require 0 <= position < @by_loose_key.size
+proof fn Streets.names_are_the_group(self, key: KeyId, all: [AlikeName]) {
+  require @lexicon.has(key)
 
-  spec group = @by_loose_key.entry_list()[position].value
+  spec group = @group(key)
 
   require all.size == group.size
   require every n, name in all {
@@ -120,23 +115,23 @@ proof fn Streets.names_are_the_group(self, position: Int, all: [AlikeName]) {
   }
 }
 
-proof fn Streets.whole_group_is_meant(self, places: [Place], position: Int) {
-  require 0 <= position < @by_loose_key.size and can_have(places, @by_loose_key.keys()[position])
+proof fn Streets.whole_group_is_meant(self, places: [Place], key: KeyId) {
+  require @lexicon.has(key) and can_have(places, @lexicon.key(key))
 
-  spec group = @by_loose_key.entry_list()[position].value
+  spec group = @group(key)
 
   require places.has(:gap) or every at in group { @number_at(at) == @number_at(group[0]) }
 
   claim every street: Number {
-    @can_mean_in(places, position, street) == any at in group { @number_at(at) == street }
+    @can_mean_in(places, key, street) == any at in group { @number_at(at) == street }
   }
 
   prove every spelling: Chars, at: Size, street: Number {
     if spells(places, spelling.chars)
-        and loose_key_of(spelling.chars) == @by_loose_key.keys()[position]
+        and loose_key_of(spelling.chars) == @lexicon.key(key)
         and group.has(at)
         and @number_at(at) == street {
-      @can_mean_in(places, position, street)
+      @can_mean_in(places, key, street)
     }
   } by {
     if places.has(:gap) {
@@ -257,7 +252,7 @@ proof fn long_gaps_give_too_many(places: [Place], is_on_latin: Bool) {
   }
 }
 
-proof fn gap_can_miss(places: [Place], known: Groups) {
+proof fn gap_can_miss(places: [Place], known: LooseKeys) {
   require places.has(:gap)
   claim unnamed.could_miss(places, known, LooseDraft {})
 

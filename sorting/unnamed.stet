@@ -1,30 +1,28 @@
 // Finds whether a partly read name can be a street that the plan doesn't name.
 
 import ./letters { loose_step }
+import ./lexicon { LooseKeys }
 import ./marks { Chars, arranged }
 import ./names { LooseDraft }
 import ./places { Place, count_is_enough, spells_in_turn }
 import ./readings { can_hold, spells }
 
-// The plan's streets, under their loose keys.
-pub type Groups = Map<List<Char>, List<Size>>
-
-pub spec fn is_missing(known: Groups, draft: LooseDraft, ending: [Char]) -> Bool {
-  every key, _ in known { key != arranged(draft.then(ending)) }
+pub spec fn is_missing(known: LooseKeys, draft: LooseDraft, ending: [Char]) -> Bool {
+  every key in known { key != arranged(draft.then(ending)) }
 }
 
-pub spec fn could_miss(places: [Place], known: Groups, draft: LooseDraft) -> Bool {
+pub spec fn could_miss(places: [Place], known: LooseKeys, draft: LooseDraft) -> Bool {
   any ending: Chars {
     spells(places, ending.chars) and is_missing(known, draft, ending.chars)
   }
 }
 
-spec fn any_could_miss(places: [Place], known: Groups, drafts: Set<LooseDraft>) -> Bool {
+spec fn any_could_miss(places: [Place], known: LooseKeys, drafts: Set<LooseDraft>) -> Bool {
   any draft in drafts { could_miss(places, known, draft) }
 }
 
 // Whether some spelling has none of the plan's loose keys.
-pub fn can_miss(places: [Place], known: Groups) -> Bool {
+pub fn can_miss(places: [Place], known: LooseKeys) -> Bool {
   proved require not places.has(:gap)
   claim result == could_miss(places, known, LooseDraft {})
 
@@ -50,7 +48,7 @@ pub fn can_miss(places: [Place], known: Groups) -> Bool {
 // `ending` is a spelling of the other places.
 fn after_first_place(
   places: [Place],
-  known: Groups,
+  known: LooseKeys,
   drafts: Set<LooseDraft>,
   ending: [Char],
 ) -> Set<LooseDraft>? {
@@ -96,7 +94,7 @@ fn followed_by(draft: LooseDraft, c: Char) -> LooseDraft {
   longer
 }
 
-fn misses(draft: LooseDraft, ending: [Char], known: Groups) -> Bool {
+fn misses(draft: LooseDraft, ending: [Char], known: LooseKeys) -> Bool {
   claim result == is_missing(known, draft, ending)
 
   var whole = copy draft
@@ -122,7 +120,7 @@ spec fn has_each(drafts: [LooseDraft], c: Char, next: Set<LooseDraft>) -> Bool {
   }
 }
 
-proof fn misses_with(places: [Place], known: Groups, draft: LooseDraft, chars: [Char]) {
+proof fn misses_with(places: [Place], known: LooseKeys, draft: LooseDraft, chars: [Char]) {
   require spells(places, chars) and is_missing(known, draft, chars)
   claim could_miss(places, known, draft)
 }
@@ -138,7 +136,7 @@ proof fn longer_gives_the_same(draft: LooseDraft, longer: LooseDraft, chars: [Ch
 
 proof fn longer_misses(
   places: [Place],
-  known: Groups,
+  known: LooseKeys,
   draft: LooseDraft,
   c: Char,
   longer: LooseDraft,
@@ -156,7 +154,7 @@ proof fn longer_misses(
 
 proof fn next_misses_the_same(
   places: [Place],
-  known: Groups,
+  known: LooseKeys,
   drafts: Set<LooseDraft>,
   next: Set<LooseDraft>,
 ) {

@@ -7,11 +7,12 @@ part alike_names_proofs
 import ./letters { Context, LooseStep, exact_step, loose_step }
 import ./marks { Chars, arranged, remainder }
 import ./names { exact_letters, key_of, loose_key_of, loose_letters }
+import ./numerals { Number }
 import ./places { Place }
 import ./readings { can_hold, spells }
 
-// One of the names, and what a spelling still has to give of its key.
-pub data AlikeName { position: Size, rest: List<Char> }
+// The street that a name is for, and what a spelling still has to give of the name's key.
+pub data AlikeName { street: Number, rest: List<Char> }
 
 // What the start of a spelling has left to match. `alike` has those that it can still be the same
 // as.
@@ -22,21 +23,21 @@ data Progress {
   context: Context,
 }
 
-// Whether a name with this key, and with these names' loose key, stands for the one at `position`.
-pub spec fn picks(key: [Char], alike: [AlikeName], position: Int) -> Bool {
-  (any name in alike { name.rest == key and name.position == position })
+// Whether a name with this key, and with these names' loose key, stands for this street.
+pub spec fn picks(key: [Char], alike: [AlikeName], street: Number) -> Bool {
+  (any name in alike { name.rest == key and name.street == street })
     or every name in alike { name.rest != key }
 }
 
-// Returns the positions of the names that some spelling stands for.
-pub fn meant_by(places: [Place], loose_key: [Char], alike: [AlikeName]) -> List<Size> {
+// Returns those of the names' streets that some spelling stands for.
+pub fn meant_by(places: [Place], loose_key: [Char], alike: [AlikeName]) -> List<Number> {
   proved require not places.has(:gap)
-  claim every position: Size {
-    result.has(position)
-      == ((any name in alike { name.position == position }) and any spelling: Chars {
+  claim every street: Number {
+    result.has(street)
+      == ((any name in alike { name.street == street }) and any spelling: Chars {
         spells(places, spelling.chars)
           and loose_key_of(spelling.chars) == loose_key
-          and picks(key_of(spelling.chars), alike, position)
+          and picks(key_of(spelling.chars), alike, street)
       })
   }
 
@@ -49,8 +50,8 @@ pub fn meant_by(places: [Place], loose_key: [Char], alike: [AlikeName]) -> List<
 
   var reached: List<Progress> = [copy start]
   for at, place in places {
-    invariant every position: Size {
-      any_finds(reached, places[at..], position) == start.finds(places, position)
+    invariant every street: Number {
+      any_finds(reached, places[at..], street) == start.finds(places, street)
     }
 
     next = Set.of(reached.flat_map(progress => progress.after_place(place))).into_list()
@@ -59,15 +60,15 @@ pub fn meant_by(places: [Place], loose_key: [Char], alike: [AlikeName]) -> List<
   }
 
   proof finds_at_the_end()
-  positions = alike.map(name => name.position)
-  positions.filter(position => reached.any(progress => progress.ends_as(position)))
+  streets = alike.map(name => name.street)
+  streets.filter(street => reached.any(progress => progress.ends_as(street)))
 }
 
-fn Progress.ends_as(self, position: Size) -> Bool {
-  claim result == (@loose_rest.is_empty() and picks([], @alike, position))
+fn Progress.ends_as(self, street: Number) -> Bool {
+  claim result == (@loose_rest.is_empty() and picks([], @alike, street))
 
   @loose_rest.is_empty()
-    and (@alike.any(name => name.rest.is_empty() and name.position == position)
+    and (@alike.any(name => name.rest.is_empty() and name.street == street)
       or @alike.all(name => not name.rest.is_empty()))
 }
 
@@ -138,7 +139,7 @@ fn names_after(alike: [AlikeName], letters: [Char]) -> List<AlikeName> {
   var left = List<AlikeName>()
   for name in alike {
     rest = marks.without_start(name.rest, letters) else continue
-    left.push(AlikeName { position: name.position, rest })
+    left.push(AlikeName { street: name.street, rest })
   }
 
   left

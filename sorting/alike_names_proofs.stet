@@ -2,24 +2,24 @@
 
 part of alike_names
 
-// Whether ending with these characters makes a spelling that stands for the name at `position`.
-spec fn Progress.finds_by(self, chars: [Char], position: Int) -> Bool {
+// Whether ending with these characters makes a spelling that stands for this street.
+spec fn Progress.finds_by(self, chars: [Char], street: Number) -> Bool {
   arranged(loose_letters(@is_on_latin, chars)) == @loose_rest
-    and picks(arranged(exact_letters(@context, chars)), @alike, position)
+    and picks(arranged(exact_letters(@context, chars)), @alike, street)
 }
 
-spec fn Progress.finds(self, places: [Place], position: Int) -> Bool {
+spec fn Progress.finds(self, places: [Place], street: Number) -> Bool {
   any ending: Chars {
-    spells(places, ending.chars) and @finds_by(ending.chars, position)
+    spells(places, ending.chars) and @finds_by(ending.chars, street)
   }
 }
 
-spec fn any_finds(reached: [Progress], places: [Place], position: Int) -> Bool {
-  any progress in reached { progress.finds(places, position) }
+spec fn any_finds(reached: [Progress], places: [Place], street: Number) -> Bool {
+  any progress in reached { progress.finds(places, street) }
 }
 
 spec fn is_left_of(name: AlikeName, letters: [Char], shorter: AlikeName) -> Bool {
-  shorter.position == name.position and remainder(name.rest, letters) == shorter.rest
+  shorter.street == name.street and remainder(name.rest, letters) == shorter.rest
 }
 
 spec fn are_left(alike: [AlikeName], letters: [Char], left: [AlikeName]) -> Bool {
@@ -63,11 +63,10 @@ proof fn left_names_pick_the_same(
   start: [Char],
   left: [AlikeName],
   letters: [Char],
-  position: Int,
+  street: Number,
 ) {
   require are_left(alike, start, left)
-  claim picks(arranged(start + letters), alike, position)
-    == picks(arranged(letters), left, position)
+  claim picks(arranged(start + letters), alike, street) == picks(arranged(letters), left, street)
 
   prove every name in alike {
     (arranged(start + letters) == name.rest) == (remainder(name.rest, start) == arranged(letters))
@@ -76,14 +75,14 @@ proof fn left_names_pick_the_same(
   }
 }
 
-proof fn Progress.next_finds_by(self, c: Char, next: Progress, chars: [Char], position: Int) {
+proof fn Progress.next_finds_by(self, c: Char, next: Progress, chars: [Char], street: Number) {
   require not chars.is_empty() and chars[0] == c
   claim if @is_next(c, next) {
-    @finds_by(chars, position) == next.finds_by(chars[1..], position)
+    @finds_by(chars, street) == next.finds_by(chars[1..], street)
   }
 
-  claim if @covers(c, next) and @finds_by(chars, position) { next.finds_by(chars[1..], position) }
-  claim if @finds_by(chars, position) {
+  claim if @covers(c, next) and @finds_by(chars, street) { next.finds_by(chars[1..], street) }
+  claim if @finds_by(chars, street) {
     remainder(@loose_rest, loose_step(@is_on_latin, c).letters) is not none
   }
 
@@ -100,7 +99,7 @@ proof fn Progress.next_finds_by(self, c: Char, next: Progress, chars: [Char], po
       exact.letters,
       next.alike,
       exact_letters(exact.context, chars[1..]),
-      position,
+      street,
     )
   }
 }
@@ -117,41 +116,41 @@ proof fn next_finds_the_same(reached: [Progress], places: [Place], next: [Progre
     }
   }
 
-  claim every position: Size {
-    any_finds(next, places[1..], position) == any_finds(reached, places, position)
+  claim every street: Number {
+    any_finds(next, places[1..], street) == any_finds(reached, places, street)
   } by {
     prove every progress: Progress, c: Char, later: Progress, ending: Chars {
       if can_hold(places[0], c)
           and progress.is_next(c, later)
           and spells(places[1..], ending.chars)
-          and later.finds_by(ending.chars, position) {
-        progress.finds(places, position)
+          and later.finds_by(ending.chars, street) {
+        progress.finds(places, street)
       }
     } by {
-      progress.next_finds_by(c, later, [c] + ending.chars, position)
+      progress.next_finds_by(c, later, [c] + ending.chars, street)
     }
 
     prove every progress: Progress, ending: Chars {
       if reached.has(progress)
           and spells(places, ending.chars)
-          and progress.finds_by(ending.chars, position) {
-        any_finds(next, places[1..], position)
+          and progress.finds_by(ending.chars, street) {
+        any_finds(next, places[1..], street)
       }
     } by {
       c = ending.chars[0]
-      progress.next_finds_by(c, progress, ending.chars, position)
+      progress.next_finds_by(c, progress, ending.chars, street)
       prove every later in next {
-        if progress.covers(c, later) { later.finds(places[1..], position) }
+        if progress.covers(c, later) { later.finds(places[1..], street) }
       } by {
-        progress.next_finds_by(c, later, ending.chars, position)
+        progress.next_finds_by(c, later, ending.chars, street)
       }
     }
   }
 }
 
 proof fn finds_at_the_end() {
-  claim every progress: Progress, position: Size {
-    progress.finds([], position)
-      == (progress.loose_rest.is_empty() and picks([], progress.alike, position))
+  claim every progress: Progress, street: Number {
+    progress.finds([], street)
+      == (progress.loose_rest.is_empty() and picks([], progress.alike, street))
   }
 }

@@ -16,10 +16,13 @@ import ./samples
 import ./street_sets { StreetSet }
 import ./unnamed
 
+// A name's position in `by_name`. Several names can be one street's.
+type NameId = distinct Int
+
 pub type Streets {
   pub readonly by_name: Map<Name, Number>,
   lexicon: Lexicon,
-  groups: List<List<Size>>,  // For each of the lexicon's keys, the names that have it.
+  groups: List<List<NameId>>,  // For each of the lexicon's keys, the names that have it.
 }
   claim is_grouped(@by_name, @lexicon.keys, @groups, @by_name.size)
 
@@ -27,39 +30,57 @@ pub type Streets {
 spec fn is_grouped(
   by_name: Map<Name, Number>,
   keys: LooseKeys,
-  groups: [List<Size>],
+  groups: [List<NameId>],
   count: Int,
 ) -> Bool {
   count <= by_name.size
     and groups.size == keys.size
     and (every n, group in groups {
-      not group.is_empty() and every at in group {
-        at < count and by_name.entry_list()[at].key.loose_key == keys.keys()[n]
+      not group.is_empty() and every name in group {
+        0 <= Int(name) < count and by_name.entry_list()[Int(name)].key.loose_key == keys.keys()[n]
       }
     })
     and every at in 0..count {
-      keys.position(by_name.entry_list()[at].key.loose_key) is some(n) and groups[n].has(at)
+      keys.position(by_name.entry_list()[at].key.loose_key) is some(n) and groups[n].has(NameId(at))
     }
 }
 
 pub fn Streets.new(take by_name: Map<Name, Number>) -> Streets {
   claim result.by_name == old by_name
 
-  var keys = LooseKeys(), groups = List<List<Size>>()
+  var keys = LooseKeys(), groups = List<List<NameId>>()
   for at in 0..by_name.size {
     invariant is_grouped(by_name, keys, groups, at)
 
     key = by_name.key_at(at).loose_key
-    if keys.add(key) { groups.push([at]) } else { groups[keys.position(key) else never].push(at) }
+    if keys.add(key) {
+      groups.push([NameId(at)])
+    } else {
+      groups[keys.position(key) else never].push(NameId(at))
+    }
   }
 
   Streets { by_name, lexicon: Lexicon(keys), groups }
 }
 
-fn Streets.group(self, key: KeyId) -> [Size] {
+fn Streets.group(self, key: KeyId) -> [NameId] {
   proved require @lexicon.has(key)
 
   @groups[Int(key)]
+}
+
+spec fn Streets.has(self, name: NameId) -> Bool { 0 <= Int(name) < @by_name.size }
+
+fn Streets.street_of(self, name: NameId) -> Number {
+  proved require @has(name)
+
+  @by_name.value_at(Int(name))
+}
+
+fn Streets.exact_key(self, name: NameId) -> [Char] {
+  proved require @has(name)
+
+  @by_name.key_at(Int(name)).key
 }
 
 // Returns the streets of each loose key that several have.
@@ -80,7 +101,7 @@ pub fn Streets.alike_sets(self) -> List<Set<Number>> {
     group = @group(key)
     if @is_one_street(group) { continue }
 
-    set = Set.of(group.map(at => @by_name.value_at(at)))
+    set = Set.of(group.map(name => @street_of(name)))
     prove every street: Number { set.has(street) == @is_in_group(key, street) }
     sets.push(set)
   }
@@ -101,7 +122,7 @@ pub fn Streets.named(self, spelling: [Char]) -> StreetSet {
   if @by_name.get(name) is some(street) { return StreetSet.only(street) }
 
   key = @lexicon.find(name.loose_key) else return StreetSet.only(unnamed_street)
-  StreetSet.of(@group(key).map(at => @by_name.value_at(at)))
+  StreetSet.of(@group(key).map(id => @street_of(id)))
 }
 
 // Whether these are just the plan's loose keys that some spelling has. It doesn't
@@ -161,29 +182,19 @@ fn Streets.add_meant(self, places: [Place], has_gap: Bool, key: KeyId, edit foun
   group = @group(key)
   if has_gap or @is_one_street(group) {
     proof @whole_group_is_meant(places, key)
-    @add_numbers(group, edit found)
+    for name in group { found.push(@street_of(name)) }
   } else {
-    all = group.map(at => AlikeName { position: at, rest: @by_name.key_at(at).key })
-    proof @names_are_the_group(key, all)
-    @add_numbers(alike_names.meant_by(places, @lexicon.key(key), all), edit found)
+    alike = group.map(name => AlikeName { street: @street_of(name), rest: @exact_key(name) })
+    proof @names_are_the_group(key, alike)
+    found.append(alike_names.meant_by(places, @lexicon.key(key), alike))
   }
 }
 
 // Whether these names are all one street's, so that there's no need to tell them apart.
-fn Streets.is_one_street(self, positions: [Size]) -> Bool {
-  proved require every at in positions { at < @by_name.size }
+fn Streets.is_one_street(self, group: [NameId]) -> Bool {
+  proved require every name in group { @has(name) }
 
-  positions.all(at => @by_name.value_at(at) == @by_name.value_at(positions[0]))
-}
-
-fn Streets.add_numbers(self, positions: [Size], edit found: List<Number>) {
-  proved require every at in positions { at < @by_name.size }
-  claim every street: Number {
-    found.has(street)
-      == ((old found).has(street) or any at in positions { @number_at(at) == street })
-  }
-
-  for at in positions { found.push(@by_name.value_at(at)) }
+  group.all(name => @street_of(name) == @street_of(group[0]))
 }
 
 // A place in a street, and each of the sets of streets that its candidates would leave.
@@ -267,7 +278,7 @@ fn Streets.samples_for(self, near: [KeyId]) -> List<Char> {
     loose.extend(@lexicon.key(key))
     group = @group(key)
     if not @is_one_street(group) {
-      for at in group { exact.extend(@by_name.key_at(at).key) }
+      for name in group { exact.extend(@exact_key(name)) }
     }
   }
 

@@ -2,10 +2,8 @@
 
 part of streets
 
-spec fn Streets.number_at(self, at: Int) -> Number? { @by_name.entry_list().get(at)?.value }
-
 spec fn Streets.is_in_group(self, key: KeyId, street: Number) -> Bool {
-  @lexicon.has(key) and any at in @group(key) { @number_at(at) == street }
+  @lexicon.has(key) and any name in @group(key) { @street_of(name) == street }
 }
 
 proof fn Streets.alike_streets_share_a_group(self) {
@@ -14,18 +12,18 @@ proof fn Streets.alike_streets_share_a_group(self) {
   }
 }
 
-spec fn Streets.has_key_at(self, at: Int, key: [Char]) -> Bool {
-  @by_name.entry_list().get(at) is some(entry) and entry.key.key == key
+spec fn Streets.has_exact_key(self, name: NameId, exact: [Char]) -> Bool {
+  @has(name) and @exact_key(name) == exact
 }
 
-// Whether a name with this key, and with the group's loose key, stands for the street at `at`.
-spec fn Streets.picks(self, group: [Size], key: [Char], at: Int) -> Bool {
-  @has_key_at(at, key) or every other in group { not @has_key_at(other, key) }
+// Whether a spelling with this exact key, and the group's loose key, stands for this name's street.
+spec fn Streets.picks(self, group: [NameId], exact: [Char], name: NameId) -> Bool {
+  @has_exact_key(name, exact) or every other in group { not @has_exact_key(other, exact) }
 }
 
 spec fn Streets.means_in(self, chars: [Char], key: KeyId, street: Number) -> Bool {
-  @lexicon.has(key) and loose_key_of(chars) == @lexicon.key(key) and any at in @group(key) {
-    @number_at(at) == street and @picks(@group(key), key_of(chars), at)
+  @lexicon.has(key) and loose_key_of(chars) == @lexicon.key(key) and any name in @group(key) {
+    @street_of(name) == street and @picks(@group(key), key_of(chars), name)
   }
 }
 
@@ -42,14 +40,15 @@ proof fn Streets.meaning_in_group(self, chars: [Char], key: KeyId, street: Numbe
 
   group = @group(key)
   prove every at, entry in @by_name.entry_list() {
-    readings.matches_loosely(entry.key, chars) == group.has(at)
+    readings.matches_loosely(entry.key, chars) == group.has(NameId(at))
   }
 
   prove every at, entry in @by_name.entry_list() {
-    readings.is_same(entry.key, chars) == (group.has(at) and @has_key_at(at, key_of(chars)))
+    readings.is_same(entry.key, chars)
+      == (group.has(NameId(at)) and @has_exact_key(NameId(at), key_of(chars)))
   }
 
-  prove readings.matches_loosely(@by_name.entry_list()[group[0]].key, chars)
+  prove readings.matches_loosely(@by_name.entry_list()[Int(group[0])].key, chars)
 }
 
 proof fn Streets.meaning_by_group(self, chars: [Char], street: Number) {
@@ -93,25 +92,22 @@ proof fn Streets.meanings_by_group(self, places: [Place], near: [KeyId]) {
   }
 }
 
-proof fn Streets.names_are_the_group(self, key: KeyId, all: [AlikeName]) {
+proof fn Streets.names_are_the_group(self, key: KeyId, alike: [AlikeName]) {
   require @lexicon.has(key)
 
   spec group = @group(key)
 
-  require all.size == group.size
-  require every n, name in all {
-    name.position == group[n] and @has_key_at(group[n], name.rest)
+  require alike.size == group.size
+  require every n, name in alike {
+    name.street == @street_of(group[n]) and @has_exact_key(group[n], name.rest)
   }
 
-  claim every spelling: Chars, at: Size {
-    if group.has(at) {
-      alike_names.picks(key_of(spelling.chars), all, at)
-        == @picks(group, key_of(spelling.chars), at)
-    }
-  }
-
-  claim every at: Size {
-    group.has(at) == any name in all { name.position == at }
+  claim every spelling: Chars, street: Number {
+    (any name in group {
+      @street_of(name) == street and @picks(group, key_of(spelling.chars), name)
+    })
+      == ((any name in alike { name.street == street })
+        and alike_names.picks(key_of(spelling.chars), alike, street))
   }
 }
 
@@ -120,24 +116,24 @@ proof fn Streets.whole_group_is_meant(self, places: [Place], key: KeyId) {
 
   spec group = @group(key)
 
-  require places.has(:gap) or every at in group { @number_at(at) == @number_at(group[0]) }
+  require places.has(:gap) or every name in group { @street_of(name) == @street_of(group[0]) }
 
   claim every street: Number {
-    @can_mean_in(places, key, street) == any at in group { @number_at(at) == street }
+    @can_mean_in(places, key, street) == any name in group { @street_of(name) == street }
   }
 
-  prove every spelling: Chars, at: Size, street: Number {
+  prove every spelling: Chars, name: NameId, street: Number {
     if spells(places, spelling.chars)
         and loose_key_of(spelling.chars) == @lexicon.key(key)
-        and group.has(at)
-        and @number_at(at) == street {
+        and group.has(name)
+        and @street_of(name) == street {
       @can_mean_in(places, key, street)
     }
   } by {
     if places.has(:gap) {
       padded = Chars { chars: lengthened(places, spelling.chars, false) }
       lengthening_keeps_loose_key(places, spelling.chars, false, first_context)
-      prove every other in group { not @has_key_at(other, key_of(padded.chars)) }
+      prove every other in group { not @has_exact_key(other, key_of(padded.chars)) }
     }
   }
 }

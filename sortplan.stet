@@ -14,7 +14,6 @@ import ./sorting/bins { Agreement, Bin }
 import ./sorting/borrowing
 import ./sorting/codes_and_houses { Format }
 import ./sorting/index { Route }
-import ./sorting/lexicon { KeyId }
 import ./sorting/marks { Chars }
 import ./sorting/names { Name }
 import ./sorting/numbering
@@ -166,7 +165,7 @@ export fn Plan.sort(self, address: Address) -> Decision {
     if @is_valid(piece, point, bin) { bin == result.bin }
   }
 
-  spec scanned = @scan_of(address, name, places, @streets.near(places))
+  spec scanned = @scan_of(address, @streets.look_up(name, places).streets)
   claim if result.reread != :nothing { not result.reread.is_pointless(@routing, scanned) }
   claim match result.reread {
     :nothing => true
@@ -192,17 +191,12 @@ export fn Plan.sort(self, address: Address) -> Decision {
   }
 
   street_places = address.places()
-  near = @streets.near(street_places)
-  scan = @scan_of(address, decoded(address.street), street_places, near)
+  lookup = @streets.look_up(decoded(address.street), street_places)
+  scan = @scan_of(address, lookup.streets)
   agreement = search.agreement_of(@routing, scan)
   proof @agreement_is_tight(piece, scan, agreement)
   proof @split_is_above_carriers(scan, agreement)
-  street_doubts = if agreement is :split_under(_) {
-    @streets.doubts(street_places, near)
-  } else {
-    []
-  }
-
+  street_doubts = if agreement is :split_under(_) { @streets.doubts(lookup) } else { [] }
   proof @doubts_are_of_places(piece, scan, street_doubts)
   Decision {
     bin: agreement.bin() else review_bin,
@@ -245,18 +239,18 @@ fn refusal_for(clash: Clash, draft: Draft) -> Refusal {
   }
 }
 
-// `name` and `places` are the address's street, decoded.
-fn Plan.scan_of(self, address: Address, name: [Char], places: [Place], near: [KeyId]) -> Scan {
-  proved require @streets.are_near(places, near)
-  spec piece = Piece { code: address.code, name, places, house: address.house }
-  claim every point: Point { result.reads(point) == @is_reading(piece, point) }
-  claim every street: Number {
-    result.streets.has(street) == readings.can_be_street(piece, @streets.by_name, street)
+fn Plan.scan_of(self, address: Address, streets: StreetSet) -> Scan {
+  claim result.streets == streets
+  claim every point: Point {
+    result.reads(point)
+      == (readings.can_be_code(address.code, @format.places, point.code)
+        and streets.has(point.street)
+        and readings.can_be_house(address.house, point.house, point.has_suffix))
   }
 
   Scan {
     code: @format.code_candidates(address.code),
-    streets: if places.is_empty() { @streets.named(name) } else { @streets.spelled(places, near) },
+    streets,
     house: codes_and_houses.house_candidates(address.house),
   }
 }

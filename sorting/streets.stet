@@ -110,8 +110,47 @@ pub fn Streets.alike_sets(self) -> List<Set<Number>> {
   sets
 }
 
+// What was found for a piece's street. `doubts` takes this so that it needn't search the plan
+// again.
+pub type Lookup {
+  pub readonly streets: StreetSet,
+  pub readonly places: [Place],
+  // This is none for a whole name, or a street that counts as unread.
+  matches: List<KeyId>? = none,
+}
+
+pub spec fn Lookup.is_in(self, streets: Streets) -> Bool {
+  if @matches is some(matches) { streets.are_matches(@places, matches) } else { true }
+}
+
+// Whether the street counts as read, and these are just the loose keys that some spelling has.
+spec fn Streets.are_matches(self, places: [Place], matches: [KeyId]) -> Bool {
+  not readings.has_unread_spelling(places) and every key: KeyId {
+    matches.has(key) == (@lexicon.has(key) and can_have(places, @lexicon.key(key)))
+  }
+}
+
+// Finds the streets that a piece can be for. If it has any places, its whole name is ignored.
+pub fn Streets.look_up(self, name: [Char], places: [Place]) -> Lookup {
+  claim result.places == places and result.is_in(self)
+  claim every street: Number {
+    result.streets.has(street)
+      == if places.is_empty() {
+        means(name, @by_name, street)
+      } else {
+        can_mean(places, @by_name, street)
+      }
+  }
+
+  if places.is_empty() { return Lookup { streets: @named(name), places } }
+  if can_be_unread(places) { return Lookup { streets: StreetSet.all(), places } }
+
+  matches = @lexicon.matches(places, @lexicon.ids())
+  Lookup { streets: @spelled(places, matches), places, matches }
+}
+
 // Returns the streets that a name which was read in full stands for.
-pub fn Streets.named(self, spelling: [Char]) -> StreetSet {
+fn Streets.named(self, spelling: [Char]) -> StreetSet {
   claim every street: Number {
     result.has(street) == readings.means(spelling, @by_name, street)
   }
@@ -125,30 +164,12 @@ pub fn Streets.named(self, spelling: [Char]) -> StreetSet {
   StreetSet.of(@group(key).map(id => @street_of(id)))
 }
 
-// Whether these are just the plan's loose keys that some spelling has. It doesn't
-// matter what they are if the street is unread.
-pub spec fn Streets.are_near(self, places: [Place], near: [KeyId]) -> Bool {
-  readings.has_unread_spelling(places) or every key: KeyId {
-    near.has(key) == (@lexicon.has(key) and can_have(places, @lexicon.key(key)))
-  }
-}
-
-pub fn Streets.near(self, places: [Place]) -> List<KeyId> {
-  claim @are_near(places, result)
-
-  if can_be_unread(places) { return [] }
-
-  @lexicon.matches(places, @lexicon.ids())
-}
-
 // Returns the streets that any of the spellings stands for.
-pub fn Streets.spelled(self, places: [Place], near: [KeyId]) -> StreetSet {
-  proved require @are_near(places, near)
+fn Streets.spelled(self, places: [Place], matches: [KeyId]) -> StreetSet {
+  proved require @are_matches(places, matches)
 
   // Rule 7.
   claim every street: Number { result.has(street) == can_mean(places, @by_name, street) }
-
-  if can_be_unread(places) { return StreetSet.all() }
 
   // A gap can make a name longer than any of the plan's, with or without changing its loose key.
   has_gap = places.has(:gap)
@@ -157,17 +178,17 @@ pub fn Streets.spelled(self, places: [Place], near: [KeyId]) -> StreetSet {
   if has_gap or unnamed.can_miss(places, @lexicon.keys) { found.push(unnamed_street) }
 
   spec unnamed_only = found
-  for done, key in near {
+  for done, key in matches {
     invariant every street: Number {
       found.has(street)
         == (unnamed_only.has(street)
-          or any earlier in near[..done] { @can_mean_in(places, earlier, street) })
+          or any earlier in matches[..done] { @can_mean_in(places, earlier, street) })
     }
 
     @add_meant(places, has_gap, key, edit found)
   }
 
-  proof @meanings_by_group(places, near)
+  proof @meanings_by_group(places, matches)
   StreetSet.of(found)
 }
 
@@ -216,27 +237,31 @@ pub spec fn Streets.is_left_by(self, places: [Place], at: Int, c: Char, set: Str
 }
 
 // Returns the places that could be named for rereading, in order.
-pub fn Streets.doubts(self, places: [Place], near: [KeyId]) -> List<StreetDoubt> {
-  proved require @are_near(places, near)
-  claim result.is_empty() or not (places.has(:gap) or readings.has_unread_spelling(places))
+pub fn Streets.doubts(self, lookup: Lookup) -> List<StreetDoubt> {
+  proved require lookup.is_in(self)
+  claim result.is_empty()
+    or not (lookup.places.has(:gap) or readings.has_unread_spelling(lookup.places))
   claim every doubt in result {
-    doubt.at < places.size and every set in doubt.outcomes { @is_outcome(places, doubt.at, set) }
+    doubt.at < lookup.places.size
+      and every set in doubt.outcomes { @is_outcome(lookup.places, doubt.at, set) }
   }
 
-  if places.has(:gap) or can_be_unread(places) { return [] }
+  places = lookup.places
+  matches = lookup.matches else return []
+  if places.has(:gap) { return [] }
 
-  unread = if places.has(:unread) { @samples_for(near) } else { [] }
+  unread = if places.has(:unread) { @samples_for(matches) } else { [] }
   var doubts = List<StreetDoubt>()
   for at, place in places {
     candidates = if place is :one_of(listed) { listed[..] } else { unread[..] }
     if candidates.size < 2 { continue }
 
-    by_candidate = @lexicon.matches_by_candidate(places, at, candidates, near)
+    by_candidate = @lexicon.matches_by_candidate(places, at, candidates, matches)
     var outcomes = Set<StreetSet>()
     for c in candidates {
       invariant every set in outcomes { @is_outcome(places, at, set) }
 
-      outcomes.put(@left_by(places, proof_only(near), at, c, by_candidate))
+      outcomes.put(@left_by(places, proof_only(matches), at, c, by_candidate))
     }
 
     doubts.push(StreetDoubt { at, outcomes })
@@ -249,16 +274,16 @@ pub fn Streets.doubts(self, places: [Place], near: [KeyId]) -> List<StreetDoubt>
 fn Streets.left_by(
   self,
   places: [Place],
-  near: ProofOnly<[KeyId]>,
+  matches: ProofOnly<[KeyId]>,
   at: Size,
   c: Char,
   by_candidate: ByCandidate,
 ) -> StreetSet {
-  proved require @are_near(places, near) and not readings.has_unread_spelling(places)
+  proved require @are_matches(places, matches)
   proved require not places.has(:gap) and at < places.size and can_hold(places[at], c)
   proved require every key: KeyId {
     leaves(by_candidate, c, key)
-      == (near.has(key) and can_have_with(places, at, c, @lexicon.key(key)))
+      == (matches.has(key) and can_have_with(places, at, c, @lexicon.key(key)))
   }
 
   claim @is_left_by(places, at, c, result)
@@ -269,12 +294,12 @@ fn Streets.left_by(
   @spelled(resolved, by_candidate.get(c) else [])
 }
 
-fn Streets.samples_for(self, near: [KeyId]) -> List<Char> {
-  proved require every key in near { @lexicon.has(key) }
+fn Streets.samples_for(self, matches: [KeyId]) -> List<Char> {
+  proved require every key in matches { @lexicon.has(key) }
   claim every c in result { not letters.is_damaged(c) }
 
   var loose = Set<Char>(), exact = Set<Char>()
-  for key in near {
+  for key in matches {
     loose.extend(@lexicon.key(key))
     group = @group(key)
     if not @is_one_street(group) {

@@ -18,7 +18,7 @@ fn Streets.numbers_in(self, set: StreetSet) -> List<Int> {
 }
 
 fn Streets.numbers_spelled(self, street: [Place]) -> List<Int> {
-  @numbers_in(@spelled(street, @near(street)))
+  @numbers_in(@look_up([], street).streets)
 }
 
 fn spelled_in_park(street: Str) -> List<Int> {
@@ -142,7 +142,7 @@ test "a place's outcomes are the sets of streets that its characters leave" (see
   var street = random_places(alphabet, 3, edit rng)
   for _ in 0..rng.between(1, 2) { street.insert(rng.below(street.size + 1), :unread) }
 
-  doubts = streets.doubts(street, streets.near(street))
+  doubts = streets.doubts(streets.look_up([], street))
   if can_be_unread(street) {
     expect doubts.is_empty()
     return

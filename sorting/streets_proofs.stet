@@ -69,24 +69,24 @@ proof fn Streets.meaning_by_group(self, chars: [Char], street: Number) {
   }
 }
 
-proof fn Streets.meanings_by_group(self, places: [Place], near: [KeyId]) {
-  require @are_near(places, near) and not readings.has_unread_spelling(places)
+proof fn Streets.meanings_by_group(self, places: [Place], matches: [KeyId]) {
+  require @are_matches(places, matches)
   claim every street: Number {
     can_mean(places, @by_name, street)
       == ((street == unnamed_street and unnamed.could_miss(places, @lexicon.keys, LooseDraft {}))
-        or any key in near { @can_mean_in(places, key, street) })
+        or any key in matches { @can_mean_in(places, key, street) })
   } by {
     prove every spelling: Chars {
       if spells(places, spelling.chars) {
         means(spelling.chars, @by_name, street)
           == ((street == unnamed_street
               and unnamed.is_missing(@lexicon.keys, LooseDraft {}, spelling.chars))
-            or any key in near { @means_in(spelling.chars, key, street) })
+            or any key in matches { @means_in(spelling.chars, key, street) })
       }
     } by {
       @meaning_by_group(spelling.chars, street)
       prove every key: KeyId {
-        if @means_in(spelling.chars, key, street) { near.has(key) }
+        if @means_in(spelling.chars, key, street) { matches.has(key) }
       }
     }
   }

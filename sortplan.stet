@@ -9,6 +9,7 @@ must be proved
 
 part sortplan_proofs
 
+import ./sorting/advice
 import ./sorting/alike
 import ./sorting/bins { Agreement, Bin }
 import ./sorting/borrowing
@@ -198,10 +199,11 @@ export fn Plan.sort(self, address: Address) -> Decision {
   proof @split_is_above_carriers(scan, agreement)
   street_doubts = if agreement is :split_under(_) { @streets.doubts(lookup) } else { [] }
   proof @doubts_are_of_places(piece, scan, street_doubts)
+  is_house_read = not address.house.is_empty()
   Decision {
     bin: agreement.bin() else review_bin,
     outcome: @outcome_of(agreement),
-    reread: reread.advice(@routing, scan, agreement, street_doubts, not address.house.is_empty()),
+    reread: advice.what_to_reread(@routing, scan, agreement, street_doubts, is_house_read),
   }
 }
 

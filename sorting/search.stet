@@ -100,6 +100,14 @@ pub fn agreement_of(routing: Routing, scan: Scan) -> Agreement {
   widen(routing, routing.tree, scan, :no_reading)
 }
 
+pub fn is_split(routing: Routing, scan: Scan) -> Bool {
+  claim result == disagree(routing, scan)
+
+  agreement = agreement_of(routing, scan)
+  proof split_if_readings_disagree(routing, scan, agreement)
+  agreement is :split_under(_)
+}
+
 // Whether `part` has only the plan's routes, and has all of those that cover one of the readings.
 pub spec fn serves(routing: Routing, part: Index, scan: Scan) -> Bool {
   part.is_sound(routing.hierarchy)

@@ -120,14 +120,14 @@ pub proof fn Doubt.pointless_keeps_agreement(
   digit: Digit,
   agreement: Agreement,
 ) {
-  require @is_in(scan) and is_tightest(routing, resolved, agreement) and agreement != :no_reading
+  require @is_in(scan) and is_tightest(routing, resolved, agreement)
   require every point: Point {
     resolved.reads(point) == (scan.reads(point) and @digit_in(scan, point) == digit)
   }
 
   claim every now: Agreement {
     if is_tightest(routing, scan, now) and @reread().is_pointless(routing, scan) {
-      agreement == now
+      agreement == now or agreement == :no_reading
     }
   }
 

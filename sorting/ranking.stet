@@ -70,11 +70,8 @@ fn prospect_of(routing: Routing, scan: Scan, doubt: Doubt) -> Prospect {
   for digit in doubt.candidates(scan).list() {
     resolved = doubt.resolve(scan, digit)
     agreement = agreement_of(routing, resolved)
-    if agreement == :no_reading { continue }
-
     proof doubt.pointless_keeps_agreement(routing, scan, resolved, digit, agreement)
-    prospect.levels += levels_left(routing, agreement)
-    prospect.candidates += 1
+    prospect.tally(routing, agreement)
   }
 
   prospect
@@ -98,14 +95,20 @@ fn street_prospect(routing: Routing, scan: Scan, doubt: StreetDoubt) -> Prospect
     streets = doubt.outcomes.key_at(at)
     narrow = Scan { ..copy scan, streets }
     agreement = agreement_of(routing, narrow)
-    if agreement == :no_reading { continue }
-
     proof reread.same_bins_keep_agreement(routing, scan, narrow, agreement)
-    prospect.levels += levels_left(routing, agreement)
-    prospect.candidates += 1
+    prospect.tally(routing, agreement)
   }
 
   prospect
+}
+
+// Counts a candidate that would leave this agreement, unless it can't be right.
+fn Prospect.tally(edit self, routing: Routing, agreement: Agreement) {
+  proved require routing.hierarchy.knows(agreement) and @is_possible()
+
+  if agreement == :no_reading { return }
+  @levels += levels_left(routing, agreement)
+  @candidates += 1
 }
 
 fn levels_left(routing: Routing, agreement: Agreement) -> Int {

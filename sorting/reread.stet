@@ -80,13 +80,17 @@ pub proof fn same_bins_keep_agreement(
   narrow: Scan,
   agreement: Agreement,
 ) {
-  require is_tightest(routing, narrow, agreement) and agreement != :no_reading
+  require is_tightest(routing, narrow, agreement)
   require every point: Point {
     if narrow.reads(point) { scan.reads(point) }
   }
 
   claim every now: Agreement {
-    if is_tightest(routing, scan, now) and keeps_bins(routing, scan, narrow) { agreement == now }
+    if agreement != :no_reading
+        and is_tightest(routing, scan, now)
+        and keeps_bins(routing, scan, narrow) {
+      agreement == now
+    }
   } by {
     search.split_if_readings_disagree(routing, narrow, agreement)
     prove every point: Point, bin: Bin {

@@ -33,21 +33,38 @@ pub fn choose(routing: Routing, scan: Scan, supposed: Scan) -> Reread {
 
   proof supposed.narrower_reads_less(scan)
 
-  // This is the street that was read, or else all of those that the plan doesn't name.
-  Span { low, high } = supposed.streets.span
-  street = if low == high { low } else { numbering.unnamed_street }
-  if is_split(routing, supposed.on(Span.only(street))) { return :house_number }
-  if finds_split_house(routing, supposed) { return :street }
-  if has_split_street(routing, supposed) { return :house_number }
+  // If the supposed code's readings disagree on one street, it needs the house number, and if they
+  // disagree at one house number, it needs the street. Either may be named if it needs both, so the
+  // quick tests come before the search of every street.
+  if is_split_on_sample_street(routing, supposed) { return :house_number }
+  if is_split_at_sample_house(routing, supposed) { return :street }
+  if is_split_on_any_street(routing, supposed) { return :house_number }
 
-  // The street settles this code, but it may not settle the others along with it.
-  if supposed == scan or has_split_house(routing, scan) { return :street }
-  if has_split_street(routing, scan) { :house_number } else { :street }
+  // The street settles this code, but it may not settle the piece's other codes along with it.
+  has_other_codes = supposed != scan
+  if has_other_codes and only_house_settles(routing, scan) { :house_number } else { :street }
 }
 
-// Looks for a house number whose readings disagree. It only tries the shortest numbers that
-// disagree, so it's quick but may miss one.
-fn finds_split_house(routing: Routing, scan: Scan) -> Bool {
+fn only_house_settles(routing: Routing, scan: Scan) -> Bool {
+  proved require scan.is_house_unread()
+  claim result == (house_settles(routing, scan) and not street_settles(routing, scan))
+
+  not is_split_at_any_house(routing, scan) and is_split_on_any_street(routing, scan)
+}
+
+// Tries only the street that was read, or else those that the plan doesn't name. So it's quick, but
+// may miss a street whose readings disagree.
+fn is_split_on_sample_street(routing: Routing, scan: Scan) -> Bool {
+  claim if result { not street_settles(routing, scan) }
+
+  Span { low, high } = scan.streets.span
+  street = if low == high { low } else { numbering.unnamed_street }
+  is_split(routing, scan.on(Span.only(street)))
+}
+
+// Tries only one of the shortest house numbers that could disagree. So it's quick, but may miss a
+// number whose readings do.
+fn is_split_at_sample_house(routing: Routing, scan: Scan) -> Bool {
   proved require scan.is_house_unread()
   claim if result { not house_settles(routing, scan) }
 
@@ -67,15 +84,15 @@ fn finds_split_house(routing: Routing, scan: Scan) -> Bool {
 }
 
 // Whether the readings with any one house number disagree.
-fn has_split_house(routing: Routing, scan: Scan) -> Bool {
+fn is_split_at_any_house(routing: Routing, scan: Scan) -> Bool {
   proved require scan.is_house_unread()
   claim result == not house_settles(routing, scan)
 
-  if finds_split_house(routing, scan) { return true }
+  if is_split_at_sample_house(routing, scan) { return true }
 
   // The last digit goes first, or a street whose sides differ would be tried one house at a time.
   side_first: List<Doubt> = [:in_house(scan.house.size - 1)]
-  has_split_choice(
+  is_split_for_any_choice(
     routing,
     search.index_by_house(routing, scan),
     scan,
@@ -84,7 +101,7 @@ fn has_split_house(routing: Routing, scan: Scan) -> Bool {
 }
 
 // Whether some choice of these digits, which fix the house number, leaves a disagreement.
-fn has_split_choice(routing: Routing, by_house: Index, scan: Scan, doubts: [Doubt]) -> Bool {
+fn is_split_for_any_choice(routing: Routing, by_house: Index, scan: Scan, doubts: [Doubt]) -> Bool {
   require doubts.size <= numerals.max_house_size + 1
   decreases doubts.size
   proved require fix_the_house(doubts, scan) and search.serves(routing, by_house, scan)
@@ -104,14 +121,16 @@ fn has_split_choice(routing: Routing, by_house: Index, scan: Scan, doubts: [Doub
   for at, digit in digits {
     invariant every tried in digits[..at] { house_settles_at(routing, scan, doubt, tried) }
 
-    if has_split_choice(routing, by_house, doubt.resolve(scan, digit), doubts[1..]) { return true }
+    if is_split_for_any_choice(routing, by_house, doubt.resolve(scan, digit), doubts[1..]) {
+      return true
+    }
   }
 
   false
 }
 
 // Whether the readings on any one street disagree.
-fn has_split_street(routing: Routing, scan: Scan) -> Bool {
+fn is_split_on_any_street(routing: Routing, scan: Scan) -> Bool {
   decreases scan.streets.span.high - scan.streets.span.low
   claim result == not street_settles(routing, scan)
 
@@ -121,8 +140,8 @@ fn has_split_street(routing: Routing, scan: Scan) -> Bool {
   if low >= high { return true }
 
   middle = low + (high - low) / 2
-  has_split_street(routing, scan.on(Span { low, high: middle }))
-    or has_split_street(routing, scan.on(Span { low: middle + 1, high }))
+  is_split_on_any_street(routing, scan.on(Span { low, high: middle }))
+    or is_split_on_any_street(routing, scan.on(Span { low: middle + 1, high }))
 }
 
 proof fn shorter_houses_are_read(short: Scan, scan: Scan) {

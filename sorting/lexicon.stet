@@ -130,7 +130,7 @@ pub fn Lexicon.matches(self, places: [Place], among: [KeyId]) -> List<KeyId> {
 
   var found = List<KeyId>(), automaton = Automaton.new(places, @glyphs)
   for id in among {
-    if automaton.accepts(places, @glyphs, 0, @words[Int(id)], proof_only(@key(id))) {
+    if automaton.accepts(places, @glyphs, 0, @words[Int(id)], proof_only(@keys.keys()[Int(id)])) {
       found.push(id)
     }
   }

@@ -1,34 +1,89 @@
 # sortplan
 
-A library for a mail center's sorting program, which is written in C. It compiles a sort plan, and
-sends each partly legible address to the most precise bin that all of its valid readings agree on:
-a carrier's, a district's or manual review. If they disagree, it names the character to reread.
+This is a library for a mail center's sorting program, which is written in C. Scanners often read
+only part of an address, and offer several candidates for some of its characters. Each way of
+choosing among those is a *reading*. The library compiles the center's sort plan, which says where
+each address goes. It then sends each piece of mail to the most precise bin that all of its valid
+readings agree on: a carrier's, a district's or manual review. If they disagree, it also names what
+is worth reading again.
+
+The library is written in Stet, whose compiler proves that the choice of bin follows the plan.
+Reading the plan's text, the rules for comparing street names, and the C interface are only tested.
+"What's proved" and "What's only tested" have the details. Read "Limits" before you write a real
+plan, since a plan that leaves something out can send mail to the wrong carrier.
 
 ## Try it
 
-    stet build --lib c sortplan.stet -o dist/c
-    cc -O2 -iquote dist/c hosts/c/sorter.c dist/c/libsortplan.a -pthread -o dist/sorter
-    dist/sorter examples/town.plan < examples/pieces.txt
+This plan is examples/town.plan. It declares the districts and carriers, and its routes then give
+them addresses.
 
-In this small caller, `[38]` is a 3 or an 8, and `?` is a character that wasn't read. In a street,
-`*` is a gap of any length. It prints:
+```text
+# A small town with two districts.
+format 99999
 
-    10115|Mill Lane|23         Bo (carrier)
-    10115|Mill Ln|23           Bo (carrier)
-    [17]0115|Mill Lane|?3      Bo (carrier)
-    10115|Mill Lane|2[38]      Hills (district), reread digit 2 of the house number
-    10115|Mill Lane|[17]7      North (district), reread digit 1 of the house number
-    10115||23                  Hills (district), reread the street
-    10115|Mi[l1][l1] L?ne|23   Bo (carrier)
-    10115|*ry Road|23          Cy (carrier)
-    10115|[MQ]*|23             Hills (district), reread the street
-    10115|[MQ]??????????|23    Hills (district), reread character 1 of the street
-    10[12]00||                 review (no common bin), reread character 3 of the code
-    10115|Mill Lane|4?         Cy (carrier)
-    10115|Mill Lane|4[05]      review (no valid reading)
-    10250||                    review (as planned)
+district North
+district Hills in North
+district South
+carrier Ann in North
+carrier Bo in Hills
+carrier Cy in Hills
+carrier Dee in South
 
-To ship the library, write `release` in place of `build`. test/hosts.sh runs the tests that are in C.
+route 10100-10114 to Ann
+route 10115 street "Mill Lane" houses 1-99 odd to Bo
+route 10115 street "Mill Lane" houses 2-98 even to Cy
+route 10115 street "Quarry Road" to Cy
+route 10200-10299 to Dee
+
+# Exceptions: the school takes its mail from Ann, the forties were pulled down, and the army post
+# is sorted by hand.
+route 10115 street "Mill Lane" houses 17 priority 1 to Ann
+route 10115 street "Mill Lane" houses 40-49 priority 1 to nowhere
+route 10250 priority 1 to review
+
+# People often shorten this one.
+alias "Mill Ln" for "Mill Lane"
+```
+
+hosts/c/sorter.c is a small caller, in which lines of text stand in for the scanner. Each line is
+one piece, written as `CODE|STREET|HOUSE`: its postal code, its street's name and its house number.
+`[38]` is a 3 or an 8, `?` is a character that wasn't read, and an empty field wasn't read at all.
+In a street, `*` is a gap of any length.
+
+You need `stet` and a C compiler. From this folder, these commands build the library and the small
+caller, and sort some pieces by that plan:
+
+```sh
+stet build --lib c sortplan.stet -o dist/c
+cc -O2 -iquote dist/c hosts/c/sorter.c dist/c/libsortplan.a -pthread -o dist/sorter
+dist/sorter examples/town.plan < examples/pieces.txt
+```
+
+The first may warn that `unusual_steps` is slow to work out, which is harmless. That's a table of
+Unicode's characters, and it's computed during the build so that no piece has to wait for it. The
+last command prints each piece with its bin:
+
+```text
+10115|Mill Lane|23         Bo (carrier)
+10115|Mill Ln|23           Bo (carrier)
+[17]0115|Mill Lane|?3      Bo (carrier)
+10115|Mill Lane|2[38]      Hills (district), reread digit 2 of the house number
+10115|Mill Lane|[17]7      North (district), reread digit 1 of the house number
+10115||23                  Hills (district), reread the street
+10115|Mi[l1][l1] L?ne|23   Bo (carrier)
+10115|*ry Road|23          Cy (carrier)
+10115|[MQ]*|23             Hills (district), reread the street
+10115|[MQ]??????????|23    Hills (district), reread character 1 of the street
+10[12]00||                 review (no common bin), reread character 3 of the code
+10115|Mill Lane|4?         Cy (carrier)
+10115|Mill Lane|4[05]      review (no valid reading)
+10250||                    review (as planned)
+```
+
+For example, `2[38]` is Bo's house 23 or Cy's house 28, so that piece goes to Hills, the district
+that they share. But `[17]0115` can only be 10115, since the plan has no code 70115.
+
+To ship the library, write `release` in place of `build`.
 
 ## A plan
 
@@ -90,39 +145,9 @@ is a suffix. 12A goes wherever house 12 goes, and plans don't name suffixes. So 
 can each be house 12 as well as one of the 120s, and that last place can be named for rereading.
 There an O may also be a 0, and an I or an L may also be a 1, so `1O` is sorted as `1[0O]` is.
 
-## Limits
-
-- A plan has to list every real address, since only a reading with a route is valid. If it leaves
-  out 10117, then `1011[57]` goes to 10115's bin with nothing to reread.
-- All of a center's codes have one length. One of another length, such as a ZIP+4 code under a plan
-  of five digits, has no valid reading.
-- Only O, I and L are taken for digits, and only where a suffix can stand. So `1B` is never house
-  18, and `l2` has no valid reading. A real 1O or 2L gets only the bin that it shares with 10 or 21.
-- A plan needs no closing line, so a file that's cut short between lines is accepted without its
-  last routes. One that's cut inside its last line may be too, as if `to Walk12` were `to Walk1`.
-- A plan's names can't hold `"`, and `Walk #1` is Walk and a comment unless it's in quotes.
-- A space among a house number's candidates is dropped, so `2[3 ]` is never house 2.
-- A call has no time limit. The shapes of plan that are slow are given below.
-- A spelling that matches none of the plan's streets is a street that the plan doesn't name, which
-  is valid wherever a route that names no street covers it. So in a code with such a route, a piece
-  with a partly read street will often get only a district: `Mi[l1]l Lane` may be Mi1l Lane. Listing
-  the code's streets in place of that route avoids it.
-- A street that the plan doesn't name doesn't count as unread. Nothing is abbreviated by itself, so
-  without an alias `Hill Ln` is another street than Hill Lane, and goes to the code's usual bin with
-  nothing to reread.
-- Other spellings need an alias too, such as Greek capitals without accents, UE for ü, or a name
-  with a trailing comma.
-- An alias holds in every code, even where a real street has that name.
-- Loose matching joins numbers, so Road 12 matches Road 1-2.
-- An unread place is one Unicode character, so a smudged Thai or Hindi cell is better given as a
-  gap.
-- A code whose routes name Park Way has to name Parkway too if both exist there, or Parkway's mail
-  goes where Park Way's does.
-- If a code's routes name both of those, neither stands in for another code's Park-Way, which goes
-  to this code's usual bin with nothing to reread. Nor does one stand in for a street that the code
-  names, even for a single house. Where they're all one street, use aliases.
-
 ## Calling it
+
+This program compiles a plan and sorts one piece. Build it as you did the small caller.
 
 ```c
 #include <stdio.h>
@@ -170,6 +195,61 @@ Bin 0 is manual review, and the plan's bins follow in the order that it declares
 share a plan, and each should leave a call a little over 1 MB of stack. dist/c/sortplan.h documents
 the rest, and NOTES.md has the finer rules.
 
+## Limits
+
+### Mail can go to the wrong carrier
+
+The library trusts the plan to be whole, and to say what was meant:
+- A plan has to list every real address, since only a reading with a route is valid. If it leaves
+  out 10117, then `1011[57]` goes to 10115's bin with nothing to reread.
+- A plan needs no closing line, so a file that's cut short between lines is accepted without its
+  last routes. One that's cut inside its last line may be too, as if `to Walk12` were `to Walk1`.
+- `Walk #1` is Walk and a comment unless it's in quotes. So `to Walk #1` sends mail to Walk, and
+  `carrier Walk #1 in North` declares Walk in no district.
+
+A street that the plan doesn't name doesn't count as unread. So if a name isn't recognized, its
+piece goes to the code's usual bin with nothing to reread:
+- Nothing is abbreviated by itself, so without an alias `Hill Ln` is another street than Hill Lane.
+- Other ways to write a name need an alias too, such as Greek capitals without accents, UE for ü, or
+  a name with a trailing comma.
+- A plan's names can't hold `"`, even in an alias.
+- An unread place is one Unicode character, so a smudged Thai or Hindi cell is better given as a
+  gap.
+- If a code's routes name both Park Way and Parkway, neither stands in for another code's Park-Way.
+  Nor does one stand in for a street that the code names, even for a single house. Where they're all
+  one street, use aliases.
+
+Two different streets can be taken for one:
+- An alias holds in every code, even where a real street has that name.
+- A code whose routes name Park Way has to name Parkway too if both exist there, or Parkway's mail
+  goes where Park Way's does.
+- Loose matching joins numbers, so Road 12 matches Road 1-2.
+
+A misread house number can be taken for another house:
+- Only O, I and L are taken for digits, so `1B` is never house 18.
+- A space among a house number's candidates is dropped, so `2[3 ]` is never house 2.
+
+### Mail can get only a district, or manual review
+
+- All of a center's codes have one length. One of another length, such as a ZIP+4 code under a plan
+  of five digits, has no valid reading. A space counts as a character, so give `K1A 0B1` without it.
+- A house number with a space or a hyphen in it, such as `12 A` or `12-14`, has no valid reading.
+- O, I and L are only taken for digits where a suffix can stand, so `l2` has no valid reading. A
+  real 1O or 2L gets only the bin that it shares with 10 or 21, if the plan has that house.
+- A spelling that matches none of the plan's streets is a street that the plan doesn't name, which
+  is valid wherever a route that names no street covers it. So in a code with such a route, a piece
+  with a partly read street will often get only a district: `Mi[l1]l Lane` may be Mi1l Lane. Listing
+  the code's streets in place of that route avoids it.
+
+### A call can be slow, or end the program
+
+- A call has no time limit. The next section gives the plans and pieces that are slow.
+- Running out of memory ends the C program, unless the call is inside `sortplan_TRY`.
+- Nothing checks that the pointers which C passes are good, and a street's place whose `kind` is
+  none of the three ends the program.
+
+## Speed
+
 A plan of 500,000 routes compiles in about 1.5 s and 300 MB. A typical piece then takes 0.05 ms, and
 one that's hardly legible a few ms, or half a second if exceptions hide most of the plan. These
 shapes of plan are much slower:
@@ -183,8 +263,8 @@ shapes of plan are much slower:
   has a range of houses, it takes about 10 s and a minute.
 - Many streets that are all alike and each have their own codes, or a street whose many routes each
   span many codes that name an alike one. A street gets a copy of its stand-in's routes, so time and
-  memory grow with the square. 1,000 spellings of one name take 0.4 s and 300 MB to compile, and a
-  wholly unread address then takes 0.4 s.
+  memory grow with the square. 1,000 such streets take 0.4 s and 300 MB to compile, and a wholly
+  unread address then takes 0.4 s.
 
 A partly read street is compared with each of the plan's, however many spellings it has. With
 100,000 streets, a few doubts take 0.5 to 5 ms, and a gap up to 5 ms. These are slower:
@@ -264,6 +344,13 @@ tests/model.tests compares whole calls, from a plan's text to a decision, with a
 every reading. It draws the formats, hierarchies, routes, aliases and scans of small towns.
 sorting/streets.tests does the same for names whose characters fold, combine or vanish.
 
-Running out of memory ends the C program, unless the call is inside `sortplan_TRY`. Nothing checks
-that the pointers which C passes are good, and a street's place whose `kind` is none of the three
-ends the program.
+## Working on it
+
+`stet prove` proves the claims, and `stet test --scripts` runs all the tests, including those in C.
+
+- sortplan.stet has the types and calls that C sees, with their claims, and sortplan_proofs.stet has
+  the terms that those use. The work is done in sorting/, where each file's first line says its job.
+- A module's own tests are beside it. tests/ has tests of whole calls by subject, and their shared
+  plans and helpers are in tests/helpers.tests.
+- The scripts in test/ check the C interface, the small caller, this page's examples and speed.
+  test/speed.sh prints its timings.

@@ -46,7 +46,6 @@ fn borrowed_routes(streets: Streets, routes: [Route]) -> List<Route> {
 
   sets = streets.alike_sets()
   families = families_of(sets)
-  prove every family in families { family.is_in(streets.by_name) }
   prove every a: Number, b: Number {
     if a != b and are_alike(streets.by_name, a, b) {
       any family in families { family.members.has(a) }

@@ -54,6 +54,8 @@ pub fn Lexicon.new(take keys: LooseKeys) -> Lexicon {
   var glyphs = Glyphs(), words = List<List<u32>>()
   for done in 0..keys.size {
     invariant words.size == done
+
+    // New glyphs get new numbers, so the earlier words keep their meaning.
     invariant every at, word in words { is_word(glyphs.keys(), word, keys.keys()[at]) }
 
     spec before = glyphs.keys()

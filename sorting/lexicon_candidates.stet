@@ -68,12 +68,7 @@ fn Lexicon.matches_by_stem(
   after = places[at + 1..]
   var start = Automaton.new(before, @glyphs), end = Automaton.new(after, @glyphs)
   var found = ByCandidate()
-  for done, id in among {
-    invariant every c: Char, other: KeyId {
-      leaves(found, c, other)
-        == (stems.has(c) and among[..done].has(other) and can_have_with(places, at, c, @key(other)))
-    }
-
+  for id in among {
     word = @words[Int(id)]
     key = @key(id)
     cuts = start.cuts(before, @glyphs, word, proof_only(key))

@@ -48,10 +48,7 @@ fn best_of(prospects: [Prospect], levels_now: Size) -> Prospect? {
     // The best so far is no worse than rereading nothing, so a pointless character can't beat it.
     invariant best.is_possible() and best.levels <= levels_now * best.candidates
 
-    if prospect.beats(best) {
-      proof prospect.beats_the_present(best, levels_now)
-      best = prospect
-    }
+    if prospect.beats(best) { best = prospect }
   }
 
   if best.reread == :nothing { none } else { best }
@@ -125,10 +122,4 @@ fn Prospect.beats(self, other: Prospect) -> Bool {
 
 spec fn Prospect.is_possible(self) -> Bool {
   0 <= @candidates <= 1 << 32 and 0 <= @levels <= @candidates * (1 << 56)
-}
-
-proof fn Prospect.beats_the_present(self, best: Prospect, levels_now: Int) {
-  require @is_possible() and best.is_possible() and @beats(best)
-  require best.candidates > 0 and best.levels <= levels_now * best.candidates
-  claim @candidates > 0 and @levels < levels_now * @candidates
 }

@@ -85,9 +85,6 @@ proof fn Streets.meanings_by_group(self, places: [Place], matches: [KeyId]) {
       }
     } by {
       @meaning_by_group(spelling.chars, street)
-      prove every key: KeyId {
-        if @means_in(spelling.chars, key, street) { matches.has(key) }
-      }
     }
   }
 }
@@ -131,8 +128,11 @@ proof fn Streets.whole_group_is_meant(self, places: [Place], key: KeyId) {
     }
   } by {
     if places.has(:gap) {
+      // A gap can pad the spelling without changing its loose key.
       padded = Chars { chars: lengthened(places, spelling.chars, false) }
       lengthening_keeps_loose_key(places, spelling.chars, false, first_context)
+
+      // It's then the same as none of the group's names, and so stands for them all.
       prove every other in group { not @has_exact_key(other, key_of(padded.chars)) }
     }
   }

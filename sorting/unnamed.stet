@@ -32,14 +32,11 @@ pub fn can_miss(places: [Place], known: LooseKeys) -> Bool {
     invariant any_could_miss(places[at..], known, drafts)
       == could_miss(places, known, LooseDraft {})
 
-    prove places[at..][1..] == places[at + 1..]
     proof spells_in_turn(places[at + 1..], samples[at + 1..])
     drafts = after_first_place(places[at..], known, drafts, samples[at + 1..]) else return true
   }
 
-  prove every draft in drafts { could_miss([], known, draft) == is_missing(known, draft, []) } by {
-    if is_missing(known, draft, []) { misses_with([], known, draft, []) }
-  }
+  prove every draft in drafts { could_miss([], known, draft) == is_missing(known, draft, []) }
 
   drafts.any(draft => misses(draft, [], known))
 }
@@ -118,11 +115,6 @@ spec fn has_each(drafts: [LooseDraft], c: Char, next: Set<LooseDraft>) -> Bool {
   every draft in drafts {
     any longer in next { is_longer(draft, c, longer) }
   }
-}
-
-proof fn misses_with(places: [Place], known: LooseKeys, draft: LooseDraft, chars: [Char]) {
-  require spells(places, chars) and is_missing(known, draft, chars)
-  claim could_miss(places, known, draft)
 }
 
 proof fn longer_gives_the_same(draft: LooseDraft, longer: LooseDraft, chars: [Char]) {

@@ -11,7 +11,8 @@ pub const unnamed_street = 0
 
 const first_street = 1
 
-pub spec fn own_number(at: Int) -> Int { first_street + at }
+// The claims check the code below against this, so it doesn't share `first_street`.
+pub spec fn own_number(at: Int) -> Int { at + 1 }
 
 // Returns the name's number, and gives it the next one if it's new.
 pub fn number_for(edit streets: Map<Name, Number>, name: Name) -> Number {
